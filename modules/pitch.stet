@@ -1,0 +1,45 @@
+// Frequencies in fixed point, and how a signal transposes them.
+
+import ./signal { Sample }
+
+pub type Hertz = Decimal(3) where it >= 0
+pub type SampleRate = u32 where it >= 1
+
+// A whole cycle is 2^32, so a u32 phase wraps around by itself.
+const cycle = 1 << 32
+
+// The part of a cycle that passes in one sample. Sampled sound can't go faster than half a cycle.
+pub type Speed = u32 where it <= 1 << 31
+
+// The signal that raises a pitch by one semitone. Full scale is 64 semitones either way.
+pub const semitone = 512
+
+const coarse_bits = 26
+const fine_bits = 31
+
+// The frequency ratio of each whole number of semitones from -64, and of each part of a semitone.
+const coarse_ratios: List<u32> = List.filled_by(128, i => ratio(F64(i - 64), coarse_bits))
+
+const fine_ratios: List<u32> =
+  List.filled_by(semitone, i => ratio(F64(i) / F64(semitone), fine_bits))
+
+fn ratio(semitones: F64, fraction_bits: Int) -> u32 {
+  scaled = F64(2).pow(semitones / 12.0 + F64(fraction_bits))
+  u32(scaled.round().to_int() else panic("the ratios are finite"))
+}
+
+// Rounds up, so that a cycle of a whole number of samples doesn't end one sample late.
+pub fn speed_of(frequency: Hertz, sample_rate: SampleRate) -> Speed {
+  claim never panics
+
+  rate_in_millihertz = i128(sample_rate) * 1000
+  speed = (i128(frequency.units) * cycle + rate_in_millihertz - 1) / rate_in_millihertz
+  u32(min(speed, cycle / 2))
+}
+
+pub inline fn transpose(speed: Speed, pitch: Sample) -> Speed {
+  coarse = coarse_ratios[Int(pitch).floor_div(semitone) + 64]
+  fine = fine_ratios[Int(pitch).floor_mod(semitone)]
+  nudged = (u64(speed) * fine) >> fine_bits
+  u32(min((nudged * coarse) >> coarse_bits, cycle / 2))
+}
