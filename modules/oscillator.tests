@@ -1,0 +1,63 @@
+import math { tau }
+import ./pitch { semitone }
+
+fn one_second(
+  knobs: Knobs,
+  rate: SampleRate,
+  pitch: Signal = 0,
+  level: Signal = 0,
+) -> List<Sample> {
+  var oscillator = Oscillator(knobs, rate)
+  List.filled_by(rate, _ => oscillator.step(pitch, level))
+}
+
+fn eighths(wave: Wave) -> List<Sample> { one_second(Knobs { wave, frequency: 1, level: 100 }, 8) }
+
+test eighths {
+  :sine     => [0, 71, 100, 71, 0, -71, -100, -71]
+  :triangle => [0, 50, 100, 50, 0, -50, -100, -50]
+  :saw      => [100, 75, 50, 25, 0, -25, -50, -75]
+  :square   => [100, 100, 100, 100, -100, -100, -100, -100]
+}
+
+test "a full-scale sine is within 8 of the real one" {
+  for at, sample in one_second(Knobs { wave: :sine, frequency: 1, level: max_level }, 65_536) {
+    expect (F64(sample) - 32_767.0 * (tau * F64(at) / 65_536.0).sin()).abs() < 8.0
+  }
+}
+
+fn cycles_in_a_second(semitones: i32) -> Int {
+  samples = one_second(Knobs { wave: :square, frequency: 440 }, 8_000, semitones * semitone)
+  samples.chunks_by(sample => sample > 0).size / 2
+}
+
+test cycles_in_a_second {
+  0   => 440
+  12  => 880
+  7   => 659
+  -24 => 110
+}
+
+fn peak(input: Signal) -> Sample {
+  one_second(Knobs { wave: :square, frequency: 1, level: 100 }, 8, level: input)[0]
+}
+
+test peak {
+  50          => 150
+  -500        => 0
+  0x7fff_ffff => 32_767
+}
+
+test "a block is the same as its steps" (
+  start: Oscillator,
+  inputs: [(Signal, Signal)],
+  is_steady: Bool,
+) {
+  pitches = inputs.map(input => if is_steady { inputs[0].0 } else { input.0 })
+  levels = inputs.map(input => input.1)
+
+  var fast = start, plain = start, out = List.filled(inputs.size, i32(0))
+  fast.run(pitches, levels, edit out)
+  for at, sample in out { expect sample == plain.step(pitches[at], levels[at]) }
+  expect fast == plain
+}
