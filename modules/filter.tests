@@ -1,0 +1,52 @@
+import math { tau }
+
+// How loud a sine comes out of a filter at 1 kHz, as a percentage, once it has settled.
+fn percent_passed(mode: Mode, resonance: Resonance, cutoff_input: Signal, frequency: Int) -> Int {
+  var filter = Filter(Knobs { mode, cutoff: 1_000, resonance }, 48_000), energy = 0
+  for at in 0..4_800 {
+    input = 2_000.0 * (tau * F64(at * frequency) / 48_000.0).sin()
+    output = Int(filter.step(i32(input.round().to_int() else panic("a sine")), cutoff_input))
+    if at >= 2_400 { energy += output * output }
+  }
+
+  ((energy / 1_200).isqrt() + 10) / 20
+}
+
+// These are the textbook responses of two-pole filters.
+test percent_passed {
+  :low_pass, 0, 0, 100         => 100
+  :low_pass, 0, 0, 1_000       => 71
+  :low_pass, 0, 0, 10_000      => 1
+  :high_pass, 0, 0, 100        => 1
+  :high_pass, 0, 0, 1_000      => 71
+  :high_pass, 0, 0, 10_000     => 100
+  :band_pass, 0, 0, 100        => 10
+  :band_pass, 100, 0, 1_000    => 1_000
+  :low_pass, 100, 0, 1_000     => 1_000
+  :low_pass, 0, 6_144, 2_000   => 71
+  :low_pass, 0, 24_576, 16_000 => 71
+}
+
+test "a filter settles on a steady input, and then falls silent" {
+  knobs = Knobs { cutoff: each(20, 500, 1_000_000), resonance: each(0, 100) }
+  var filter = Filter(knobs, 8_000)
+  for target in [i32(12_345), 0] {
+    for _ in 0..16_000 { _ = filter.step(target, 0) }
+    expect filter.step(target, 0) == target
+  }
+}
+
+test "a filter recovers from being driven by its own output" {
+  var filter = Filter(Knobs { mode: :band_pass, cutoff: 3_000, resonance: 100 }, 48_000)
+  var output: Signal = 1
+  for _ in 0..5_000 { output = filter.step(output * 1_000, output) }
+  for _ in 0..5_000 { output = filter.step(0, 0) }
+  expect output == 0
+}
+
+test "a block is the same as its steps" (start: Filter, inputs: [(Signal, Signal)]) {
+  var fast = start, plain = start, out = List.filled(inputs.size, i32(0))
+  fast.run(inputs.map(input => input.0), inputs.map(input => input.1), edit out)
+  for at, sample in out { expect sample == plain.step(inputs[at].0, inputs[at].1) }
+  expect fast == plain
+}
