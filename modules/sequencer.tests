@@ -1,0 +1,41 @@
+// Inputs are drawn a sample at a time, with # for high.
+fn played(clock: Str, reset: Str) -> Text {
+  var sequencer = Sequencer([1, 2, 3]), outputs = ""
+  for at in 0..clock.size {
+    outputs.add_int(sequencer.step(i32(clock[at] == '#'), i32(reset[at] == '#')))
+  }
+
+  outputs
+}
+
+test "the first tick plays the first step, and each later one moves on" {
+  expect played("..#.###.#.#.", "............") == "111122223311"
+}
+
+test "a reset lands on the same beat whether it's early, on time or late" {
+  expect played("##.##.##.##.", ".....#......") == "111221111222"
+  expect played("##.##.##.##.", "......#.....") == "111222111222"
+  expect played("##.##.##.##.", ".......#....") == "111222311222"
+}
+
+test "a reset that stays high only counts once" {
+  expect played("#.#.#.#.", "..######") == "11112233"
+}
+
+test "a block is the same as its steps" (steps: Steps, inputs: [(Signal, Signal)]) {
+  var fast = Sequencer(steps), plain = Sequencer(steps)
+  for block in inputs.chunks(each(1, 2, 100)) {
+    var out = List.filled(block.size, i32(0))
+    fast.run(block.map(input => input.0), block.map(input => input.1), edit out)
+    for at, sample in out { expect sample == plain.step(block[at].0, block[at].1) }
+    expect fast == plain
+  }
+}
+
+test "a tick of one sample is seen anywhere in a block" {
+  silence = List.filled(37, i32(0))
+  var sequencer = Sequencer([1, 2]), clocks = copy silence, out = copy silence
+  clocks[each(0..37)] = 1
+  for _ in 0..2 { sequencer.run(clocks, silence, edit out) }
+  expect out[36] == 2
+}
