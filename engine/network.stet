@@ -1,0 +1,93 @@
+// A patch as a network of nodes, each of which reads exactly two others. The modules come first,
+// under their own numbers. Then there's a node for silence, which feeds every empty input, and
+// then the adders that combine cords that share an input.
+
+import graph { Graph }
+import ./wiring { Wire, Wiring }
+
+pub type Node = Size
+pub data Source { node: Node, is_delayed: Bool = false }
+
+pub type Network { pub readonly silence: Node, pub readonly sources: List<[Source; 2]> }
+
+// A strongly connected group: one node that's in no loop, or nodes that all feed each other.
+pub type Group = single(Node) | feedback(List<Node>)
+
+pub fn Network.new(wiring: Wiring) -> Network {
+  silence = wiring.module_count
+  var network = Network {
+    silence,
+    sources: List.filled(silence + 1, [Source { node: silence }; 2]),
+  }
+
+  // Cords from outside a loop are added up first, so that their adders stay outside it too.
+  labels = wiring.sources(_ => true).strongly_connected_components().labels
+  wires =
+    wiring.wires.sorted_by(wire => labels[wire.cord.from.module] == labels[wire.cord.to.module])
+  for wire in wires { network.connect(wire) }
+  network
+}
+
+fn Network.connect(edit self, wire: Wire) {
+  input = wire.cord.to
+  var source = Source { node: wire.cord.from.module, is_delayed: wire.is_delayed }
+  earlier = @sources[input.module][Int(input.side)]
+  if earlier.node != @silence {
+    @sources.push([earlier, source])
+    source = Source { node: @sources.size - 1 }
+  }
+
+  @sources[input.module][Int(input.side)] = source
+}
+
+// Returns every node but silence, in groups. Each group comes after those that feed it, and within
+// a group, each node comes after its instant sources.
+pub fn Network.groups(self) -> List<Group> {
+  all = Graph.of(@sources, (edges, pair) => edges.add_all([pair[0].node, pair[1].node]))
+  components = all.strongly_connected_components()
+
+  var members = List.filled(components.count, List<Node>())
+  for node in @instant_order() { members[components.labels[node]].push(node) }
+
+  // When a depth-first search leaves a group's last node, it has left all the group's sources.
+  var groups = List<Group>(), unvisited = members.map(nodes => Int(nodes.size))
+  for node in @frugal_postorder(components.order) {
+    label = components.labels[node]
+    unvisited[label] -= 1
+    if unvisited[label] > 0 or node == @silence { continue }
+    groups.push(
+      if all.is_on_cycle(components, node) { :feedback(members[label]) } else { :single(node) }
+    )
+  }
+
+  groups
+}
+
+fn Network.instant_order(self) -> List<u32> {
+  instant = Graph.of(@sources, (edges, pair) => {
+    for source in pair {
+      if not source.is_delayed and source.node != @silence { edges.add(source.node) }
+    }
+  })
+
+  instant.reverse_toposort() catch _ { panic("every feedback loop has a delayed cord") }
+}
+
+// Searches depth first from the last readers, so that a signal is made just before it's needed. Of
+// two sources, it starts with the one that takes more buffers to make, as Sethi and Ullman do for
+// registers. A tree of n nodes then needs about log2(n) buffers at most.
+fn Network.frugal_postorder(self, sources_first: [u32]) -> List<u32> {
+  var needs = List.filled(@sources.size, 0)
+  for node in sources_first {
+    if node == @silence { continue }
+    (first, second) = (needs[@sources[node][0].node], needs[@sources[node][1].node])
+    needs[node] = if first == second { first + 1 } else { max(first, second) }
+  }
+
+  neediest_first = Graph.of(@sources, (edges, pair) => {
+    (first, second) = (pair[0].node, pair[1].node)
+    edges.add_all(if needs[first] >= needs[second] { [first, second] } else { [second, first] })
+  })
+
+  neediest_first.postorder(sources_first.reversed().map(node => Int(node)))
+}
