@@ -1,0 +1,30 @@
+import ./helpers { wired }
+
+// Each count includes the silent buffer.
+fn buffers_for(module_count: Size, cords: [(Int, Int)]) -> Size {
+  Plan(wired(module_count, cords), heard: 0).buffer_count
+}
+
+test "a chain passes one buffer along" {
+  expect buffers_for(100, List.filled_by(99, i => (i + 1, i))) == 2
+}
+
+test "modules that nobody hears share a buffer" { expect buffers_for(100, []) == 2 }
+
+test "voices on one input are added up as they're made" {
+  expect buffers_for(100, List.filled_by(99, i => (i + 1, 0))) == 3
+}
+
+test "a ring only needs a buffer for what leaves it" {
+  expect buffers_for(100, List.filled_by(100, i => (i, (i + 1) % 100))) == 2
+}
+
+test "a chain's side branches wait until they're needed" {
+  branches = List.filled_by(50, i => (50 + i, i))
+  chain = List.filled_by(49, i => (i + 1, i))
+  expect buffers_for(100, each(branches + chain, chain + branches)) == 3
+}
+
+test "a balanced tree needs a buffer for each level" {
+  expect buffers_for(127, List.filled_by(126, i => (i + 1, i / 2))) == 8
+}
