@@ -89,5 +89,6 @@ fn Network.frugal_postorder(self, sources_first: [u32]) -> List<u32> {
     edges.add_all(if needs[first] >= needs[second] { [first, second] } else { [second, first] })
   })
 
+  // allow(slow-guard): checking the starts takes less time than the search does.
   neediest_first.postorder(sources_first.reversed().map(node => Int(node)))
 }
