@@ -117,6 +117,25 @@ pub fn Patch.plug(edit self, from: Output, to: Input) {
   @replan()
 }
 
+pub fn Patch.unplug(edit self, from: Output, to: Input) fails NotPluggedIn {
+  claim identical(@modules, old @modules)
+  claim succeeds == (old self).is_plugged(from, to)
+  claim if fails { identical(self, old self) }
+
+  @wiring.unplug(Cord { from, to })
+  @replan()
+}
+
+// Moves either end of a cord, or both. It's the same as unplugging one and plugging in the other.
+pub fn Patch.move_cord(edit self, cord: Cord, moved: Cord) fails NotPluggedIn {
+  claim identical(@modules, old @modules)
+  claim succeeds == (old self).is_plugged(cord.from, cord.to)
+  claim if succeeds { @is_plugged(moved.from, moved.to) } else { identical(self, old self) }
+
+  @wiring.move_cord(cord, moved)
+  @replan()
+}
+
 fn Patch.replan(edit self) {
   @player = Player(Plan(@wiring, speaker.module), @player.block_size)
 }
@@ -128,4 +147,23 @@ pub fn Patch.render(edit self, edit out: [Sample]) {
   claim terminates
 
   @player.play(edit @modules, edit out)
+}
+
+// The step that a sequencer is on, counting from 0.
+pub fn Patch.position(self, steps: Sequencer) -> Int {
+  :sequencer(unit) =
+    @modules[steps.out.module].circuit else panic("the sequencer is from this patch")
+  unit.counter.position
+}
+
+// Every cord, from the oldest to the one that was last plugged in or moved.
+pub fn Patch.cords(self) -> List<Cord> { @wiring.wires.map(wire => wire.cord) }
+
+// The cords that have a one-sample delay, in the same order.
+pub fn Patch.delayed_cords(self) -> List<Cord> {
+  @wiring.wires.filter(wire => wire.is_delayed).map(wire => wire.cord)
+}
+
+pub fn Patch.is_plugged(self, from: Output, to: Input) -> Bool {
+  @wiring.wires.any(wire => wire.cord == Cord { from, to })
 }

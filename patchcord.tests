@@ -45,3 +45,65 @@ test "cords in one input are added up before they're clipped" {
   patch.plug(patch.add_sequencer([-29_000]).out, speaker)
   expect patch.next(1) == [31_000]
 }
+
+test "a sequencer goes on from its place when its cord moves to a faster clock" {
+  var patch = Patch(8)
+  slow = patch.add_oscillator(OscillatorKnobs { wave: :square, frequency: 2 })
+  fast = patch.add_oscillator(OscillatorKnobs { wave: :square, frequency: 4 })
+  steps = patch.add_sequencer([1, 2, 3, 4, 5])
+  patch.plug(slow.out, steps.clock)
+  patch.plug(steps.out, speaker)
+  expect patch.next(5) == [1, 1, 1, 1, 2]
+
+  patch.move_cord(
+    Cord { from: slow.out, to: steps.clock },
+    Cord { from: fast.out, to: steps.clock },
+  )
+  expect patch.position(steps) == 1
+  expect patch.next(5) == [2, 3, 3, 4, 4]
+
+  patch.unplug(fast.out, steps.clock)
+  expect patch.next(3) == [4, 4, 4] and patch.position(steps) == 3
+}
+
+test "an unplugged oscillator keeps time" {
+  var patch = Patch(8)
+  saw = patch.add_oscillator(OscillatorKnobs { wave: :saw, frequency: 1, level: 4 })
+  patch.plug(saw.out, speaker)
+  expect patch.next(2) == [4, 3]
+  patch.unplug(saw.out, speaker)
+  expect patch.next(3) == [0, 0, 0]
+  patch.plug(saw.out, speaker)
+  expect patch.next(2) == [-1, -2]
+}
+
+test "a cord that closes a loop carries the sample from just before it was plugged in" {
+  var patch = Patch(8)
+  offset = patch.add_offset(1)
+  patch.plug(offset.out, speaker)
+  expect patch.next(2) == [1, 1]
+  patch.plug(offset.out, offset.level)
+  expect patch.next(2) == [2, 3]
+  expect patch.delayed_cords() == [Cord { from: offset.out, to: offset.level }]
+
+  // The sample that's on its way round survives a change elsewhere.
+  patch.plug(offset.out, patch.add_offset(0).pitch)
+  expect patch.next(2) == [4, 5]
+}
+
+test "two cords between the same jacks come out one at a time" {
+  var patch = Patch(8)
+  offset = patch.add_offset(3)
+  for _ in 0..2 { patch.plug(offset.out, speaker) }
+  expect patch.next(1) == [6]
+  patch.unplug(offset.out, speaker)
+  expect patch.next(1) == [3] and patch.is_plugged(offset.out, speaker)
+}
+
+test "a cord that isn't there can't be unplugged or moved" {
+  var patch = Patch(8)
+  cord = Cord { from: patch.add_offset(3).out, to: speaker }
+  expect patch.unplug(cord.from, cord.to) fails NotPluggedIn {}
+  expect patch.move_cord(cord, cord) fails NotPluggedIn {}
+  expect patch.cords().is_empty()
+}

@@ -47,6 +47,13 @@ pub fn Wiring.unplug(edit self, cord: Cord) fails NotPluggedIn {
   if not removed.is_delayed { @drop_needless_delays() }
 }
 
+pub fn Wiring.move_cord(edit self, cord: Cord, moved: Cord) fails NotPluggedIn {
+  require @has_jacks_of(moved)
+
+  @unplug(cord)
+  @plug(moved)
+}
+
 // One pass is enough, since making a cord instant can only give the others more need of a delay.
 fn Wiring.drop_needless_delays(edit self) {
   var instant = @instant_sources()
