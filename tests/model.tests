@@ -1,0 +1,160 @@
+// Compares Patch with a plain synthesizer that has no blocks, groups or buffers. The two only share
+// each module's one-sample step, which has tests of its own.
+
+import random { Rng }
+import ../modules/divider
+import ../modules/filter
+import ../modules/module { Circuit, Module }
+import ../modules/oscillator
+import ../modules/sequencer
+import ../patchcord { Cord, Input, Output, Patch, Sample, speaker }
+
+// Input 0 is the speaker, and module n has inputs 2n + 1 and 2n + 2.
+data PlainCord { from: Int, input: Int, is_delayed: Bool = false }
+data Model { modules: List<Module> = [], previous: List<Int> = [], cords: List<PlainCord> = [] }
+
+fn Model.closes_loop(self, cord: PlainCord) -> Bool {
+  if cord.input == 0 { return false }
+  reader = (cord.input - 1) / 2
+  reader == cord.from or @cords.any(next => {
+    next.from == reader
+      and not next.is_delayed
+      and @closes_loop(PlainCord { ..next, from: cord.from })
+  })
+}
+
+fn Model.plug(edit self, cord: PlainCord) {
+  @cords.push(PlainCord { ..cord, is_delayed: @closes_loop(cord) })
+}
+
+fn Model.unplug(edit self, cord: PlainCord) {
+  _ = @cords.remove(@cords.find_last_where(other => other == cord) else panic("it's plugged in"))
+  for at in 0..@cords.size { @cords[at].is_delayed = @closes_loop(@cords[at]) }
+}
+
+fn Model.input(edit self, input: Int, edit outputs: List<Int?>) -> Sample {
+  var sum = 0
+  for cord in @cords.filter(cord => cord.input == input) {
+    sum += if cord.is_delayed { @previous[cord.from] } else { @output(cord.from, edit outputs) }
+  }
+
+  i16(sum.clamp(-32_768, 32_767))
+}
+
+fn Model.output(edit self, at: Int, edit outputs: List<Int?>) -> Int {
+  if outputs[at] is some(known) { return known }
+  first = @input(2 * at + 1, edit outputs)
+  second = @input(2 * at + 2, edit outputs)
+  sample = Int(@modules[at].step(first, second))
+  outputs[at] = sample
+  sample
+}
+
+fn Model.next_sample(edit self) -> Sample {
+  var outputs: List<Int?> = List.filled(@modules.size, none)
+  @previous = List.filled_by(outputs.size, at => @output(at, edit outputs))
+  @input(0, edit outputs)
+}
+
+// A real patch and a model, which are given the same changes.
+data Pair { patch: Patch, model: Model, inputs: List<Input>, outputs: List<Output> = [] }
+
+const rate = 1_000
+
+fn Pair.add_any_module(edit self, edit rng: Rng) {
+  frequency = patchcord.Hertz.units(rng.below(300_000))
+  level = i32(rng.below(if rng.chance(0.2) { 32_768 } else { 8_000 }))
+  match rng.below(5) {
+    0 => {
+      knobs = filter.Knobs {
+        mode: filter.Mode.all[rng.below(3)],
+        cutoff: frequency,
+        resonance: rng.below(101),
+      }
+
+      added = @patch.add_filter(knobs)
+      @record(:filter(filter.Filter(knobs, rate)), [added.input, added.cutoff], added.out)
+    }
+    1 => {
+      knobs = divider.Knobs { divisor: 1 + rng.below(4), level }
+      added = @patch.add_divider(knobs)
+      @record(:divider(divider.Divider(knobs)), [added.clock, added.reset], added.out)
+    }
+    2 => {
+      steps = List.filled_by(1 + rng.below(5), _ => i16(rng.between(-level, level)))
+      added = @patch.add_sequencer(steps)
+      @record(:sequencer(sequencer.Sequencer(steps)), [added.clock, added.reset], added.out)
+    }
+    else => {
+      knobs = oscillator.Knobs { wave: oscillator.Wave.all[rng.below(4)], frequency, level }
+      added = @patch.add_oscillator(knobs)
+      @record(
+        :oscillator(oscillator.Oscillator(knobs, rate)),
+        [added.pitch, added.level],
+        added.out,
+      )
+    }
+  }
+}
+
+fn Pair.record(edit self, take circuit: Circuit, inputs: [Input], output: Output) {
+  @model.modules.push(Module { circuit })
+  @model.previous.push(0)
+  @inputs.extend(inputs)
+  @outputs.push(output)
+}
+
+fn Pair.real(self, cord: PlainCord) -> Cord {
+  Cord { from: @outputs[cord.from], to: @inputs[cord.input] }
+}
+
+fn Pair.change_any_cord(edit self, edit rng: Rng) {
+  input = if rng.chance(0.2) { 0 } else { rng.below(@inputs.size) }
+  added = PlainCord { from: rng.below(@outputs.size), input }
+  if rng.chance(0.4) and rng.choice(@model.cords) is some(removed) {
+    @model.unplug(removed)
+    if rng.chance(0.5) {
+      @patch.unplug(@real(removed).from, @real(removed).to)
+      return
+    }
+
+    @patch.move_cord(@real(removed), @real(added))
+  } else {
+    @patch.plug(@real(added).from, @real(added).to)
+  }
+
+  @model.plug(added)
+}
+
+// Returns whether the session ended with a loop in the patch and a changing sound.
+fn play_at_random(seed: Int, block_size: patchcord.BlockSize) -> Bool {
+  var rng = random.new(seed), heard = List<Sample>()
+  var pair = Pair { patch: Patch(rate, block_size), model: Model {}, inputs: [speaker] }
+  for _ in 0..=rng.below(8) { pair.add_any_module(edit rng) }
+  for _ in 0..12 {
+    if rng.chance(0.3) { pair.add_any_module(edit rng) }
+    for _ in 0..rng.below(7) { pair.change_any_cord(edit rng) }
+
+    cords = pair.model.cords
+    expect pair.patch.cords() == cords.map(cord => pair.real(cord))
+    expect pair.patch.delayed_cords()
+      == cords.filter(cord => cord.is_delayed).map(cord => pair.real(cord))
+
+    heard = List.filled(rng.below(50), i16(0))
+    pair.patch.render(edit heard)
+    expect heard == List.filled_by(heard.size, _ => pair.model.next_sample())
+  }
+
+  not pair.patch.delayed_cords().is_empty() and heard.min() != heard.max()
+}
+
+test "any patch sounds like the model at any block size, as its cords move" (seed: Int, size: u8) {
+  _ = play_at_random(seed, 1 + Int(size) % 64)
+}
+
+test "the same sessions agree at each block size, and most of them have loops and make a sound" {
+  block_size = each(1, 2, 7, 32, 1_000)
+  var lively = 0
+  for seed in 0..40 { lively += Int(play_at_random(seed, block_size)) }
+  expect lively > 20
+}
