@@ -7,6 +7,7 @@ import ./engine/plan { Plan }
 import ./engine/player { Player }
 import ./engine/wiring { Wiring }
 import ./jacks
+import ./modules/counter
 import ./modules/divider
 import ./modules/filter
 import ./modules/module { Circuit, Module }
@@ -14,11 +15,6 @@ import ./modules/oscillator
 import ./modules/pitch
 import ./modules/sequencer
 import ./modules/signal
-import ./modules/counter
-
-pub type Length = counter.Length
-
-pub type Resonance = filter.Resonance
 
 pub type Sample = signal.Sample
 pub type Level = signal.Level
@@ -34,7 +30,9 @@ pub type NotPluggedIn = wiring.NotPluggedIn
 pub type Wave = oscillator.Wave
 pub type OscillatorKnobs = oscillator.Knobs
 pub type FilterMode = filter.Mode
+pub type Resonance = filter.Resonance
 pub type FilterKnobs = filter.Knobs
+pub type Divisor = counter.Length
 pub type DividerKnobs = divider.Knobs
 pub type Steps = sequencer.Steps
 

@@ -11,7 +11,7 @@ pub type Counter {
   // The first tick starts position 0 instead of leaving it, so that no tune skips its first note.
   pub readonly is_started: Bool = false,
   pub readonly is_clock_high: Bool = false,
-  pub readonly is_reset_high: Bool = false,
+  is_reset_high: Bool = false,
 } where 0 <= position < length
 
 pub fn Counter.new(length: Length) -> Counter {

@@ -34,8 +34,8 @@ pub type Filter {
   cutoff: Speed,
   damping: Coefficient,
   tuning: Tuning,
-  pub readonly band: Charge = 0,
-  pub readonly low: Charge = 0,
+  band: Charge = 0,
+  low: Charge = 0,
 }
 
 const most_damping = 23_726_566  // The square root of 2.

@@ -9,7 +9,7 @@ pub type Wave = sine | triangle | saw | square
 
 pub data Knobs { wave: Wave, frequency: Hertz, level: Level = default_level }
 
-pub type Oscillator { wave: Wave, speed: Speed, level: Level, pub readonly phase: u32 = 0 }
+pub type Oscillator { wave: Wave, speed: Speed, level: Level, phase: u32 = 0 }
 
 pub fn Oscillator.new(knobs: Knobs, sample_rate: SampleRate) -> Oscillator {
   Oscillator { wave: knobs.wave, speed: speed_of(knobs.frequency, sample_rate), level: knobs.level }
