@@ -107,3 +107,45 @@ test "a cord that isn't there can't be unplugged or moved" {
   expect patch.move_cord(cord, cord) fails NotPluggedIn {}
   expect patch.cords().is_empty()
 }
+
+// The model's sessions are short and busy. This one has long quiet stretches, as real music does.
+fn slow_tune(block_size: BlockSize, call_size: Size) -> List<Sample> {
+  var patch = Patch(12_000, block_size), heard = List<Sample>()
+  beat = patch.add_oscillator(OscillatorKnobs { wave: :sine, frequency: 9.7 })
+  third = patch.add_divider(DividerKnobs { divisor: 3 })
+  tune = patch.add_sequencer([0, 2_048, -3_584])
+  voice = patch.add_oscillator(OscillatorKnobs { wave: :saw, frequency: 220 })
+  tone = patch.add_filter(FilterKnobs { cutoff: 900, resonance: 90 })
+  patch.plug(beat.out, third.clock)
+  patch.plug(third.out, tune.clock)
+  patch.plug(tune.out, voice.pitch)
+  patch.plug(voice.out, tone.input)
+  patch.plug(tone.out, tone.cutoff)
+  patch.plug(tone.out, speaker)
+  while heard.size < 12_000 { heard.append(patch.next(call_size)) }
+  heard
+}
+
+test "a second of a slow tune is the same at every block size and call size" {
+  expect slow_tune(each(3, 128, 4_097, 100_000), each(480, 12_000)) == slow_tune(1, 1)
+}
+
+test "everything can be plugged into everything, with every knob at its limit" {
+  rate = each(u32(1), 48_000, u32.max_value())
+  frequency = each(Hertz.units(0), Hertz.units(440_000), Hertz.units(Int.max_value()))
+  sounds = [1, 64].map(block_size => {
+    var patch = Patch(rate, block_size)
+    voice = patch.add_oscillator(OscillatorKnobs { wave: :square, frequency, level: 32_767 })
+    tone = patch.add_filter(FilterKnobs { mode: :high_pass, cutoff: frequency, resonance: 100 })
+    slow = patch.add_divider(DividerKnobs { divisor: Int.max_value(), level: 32_767 })
+    tune = patch.add_sequencer([-32_768, 32_767])
+    for from in [voice.out, tone.out, slow.out, tune.out] {
+      for to in [voice.pitch, voice.level, tone.input, tone.cutoff] { patch.plug(from, to) }
+      for to in [slow.clock, slow.reset, tune.clock, tune.reset, speaker] { patch.plug(from, to) }
+    }
+
+    patch.next(500)
+  })
+
+  expect sounds[0] == sounds[1]
+}

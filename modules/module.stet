@@ -35,6 +35,7 @@ pub inline fn Module.step(edit self, first: Signal, second: Signal) -> Sample {
 pub simd fn Module.run(edit self, first: [Signal], second: [Signal], edit out: [Signal]) {
   require first.size == out.size, second.size == out.size
 
+  claim never panics
   tested claim same as Module.run_by_steps
 
   match edit @circuit {
