@@ -15,5 +15,19 @@
 2. Every feedback loop has a one-sample delay in it.
 3. A cord that isn't in a loop adds no delay.
 4. Moving a cord never resets a module or loses a sequencer's place.
-5. Playing allocates nothing, and a patch reuses a few buffers instead of having one for each module.
+5. Playing allocates nothing, and a buffer is reused as soon as its signal has been read.
 6. I can plug anything into anything. It's never refused, and nothing crashes or overflows.
+
+## Other rules that a user would notice
+- Modules keep running while they're unplugged. They can't be removed, and their knobs can't be turned.
+- An oscillator starts at the beginning of its cycle when it's added.
+- A sequencer puts out its first step until its second tick, so the first tick plays the first note.
+  A divider is silent until its first tick.
+- A reset goes to the first step at once. If the clock is high, that tick counts as the first.
+- Moving a clock cord from a low signal to a high one is a tick, as it would be on hardware.
+- Two cords between the same jacks double the signal, and come out one at a time.
+- A moved cord counts as newly plugged in, so it takes the delay if it closes a loop. When unplugging
+  leaves more delays than the loops need, the oldest cords lose theirs first.
+- An oscillator goes no higher than half the sample rate, and a cutoff no higher than 45% of it.
+- The waves aren't band-limited, so high saws and squares alias, as on an old games console.
+- The speaker doesn't filter out a steady signal, such as a sequencer's.
