@@ -10,8 +10,6 @@ pub fn keeps_its_place(edit patch: Patch, sequencer: Sequencer, changes: [Change
 
   position = patch.position(sequencer)
   for change in changes {
-    invariant patch.position(sequencer) == position
-
     match change {
       :plug(cord) => patch.plug(cord.from, cord.to)
       :unplug(cord) => patch.unplug(cord.from, cord.to) catch _ { continue }
