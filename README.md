@@ -74,7 +74,8 @@ Proved:
 - Plugging, unplugging or moving a cord leaves every module exactly as it was, including each
   sequencer's place. Adding a module leaves the others as they were.
 - `unplug` and `move_cord` fail exactly when the cord isn't there, and then change nothing.
-- A sequencer or a divider only changes its place on a tick or a reset.
+- The counter inside sequencers and dividers only changes its place when it's given a tick or a
+  reset. That it's given the right signals is only tested.
 - No signal or knob setting can make a module overflow or panic as it plays. The code that plans the
   blocks and passes signals between the modules is only tested.
 
