@@ -61,8 +61,8 @@ data Pair { patch: Patch, model: Model, inputs: List<Input>, outputs: List<Outpu
 
 const rate = 1_000
 
-fn Pair.add_any_module(edit self, edit rng: Rng) {
-  frequency = patchcord.Hertz.units(rng.below(300_000))
+fn Pair.add_any_module(edit self, edit rng: Rng, top_millihertz: Int = 300_000) {
+  frequency = patchcord.Hertz.units(rng.below(top_millihertz))
   level = i32(rng.below(if rng.chance(0.2) { 32_768 } else { 8_000 }))
   match rng.below(5) {
     0 => {
@@ -158,3 +158,23 @@ test "the same sessions agree at each block size, and most of them have loops an
   for seed in 0..40 { lively += Int(play_at_random(seed, block_size)) }
   expect lively > 20
 }
+
+// A large rack has many filters and loops at once, and its slow modules hold still for whole
+// blocks.
+fn play_a_rack(seed: Int) {
+  var rng = random.new(seed)
+  var pair = Pair { patch: Patch(rate), model: Model {}, inputs: [speaker] }
+  for _ in 0..rng.between(20, 120) {
+    pair.add_any_module(edit rng, if rng.chance(0.3) { 3_000 } else { 500_000 })
+  }
+
+  for _ in 0..rng.between(2, 4) * pair.outputs.size { pair.change_any_cord(edit rng) }
+  for _ in 0..4 {
+    pair.change_any_cord(edit rng)
+    var heard = List.filled(rng.below(200), i16(0))
+    pair.patch.render(edit heard)
+    expect heard == List.filled_by(heard.size, _ => pair.model.next_sample())
+  }
+}
+
+test "a large rack sounds like the model" { play_a_rack(each(0..12)) }
