@@ -1,6 +1,7 @@
 // Turns a patch's wiring into the stages that play one block, and shares buffers among them.
 
 import ./network { Group, Network, Node }
+import ./stepper { Stepper }
 import ./wiring { Wiring }
 
 // A buffer holds one block of one signal. This is its position in the engine's list.
@@ -21,7 +22,13 @@ pub data Crossing { node: Node, buffer: Buffer }
 
 pub type Stage = block(BlockStage) | feedback(LoopStage)
 
-pub data Plan { stages: List<Stage>, node_count: Size, buffer_count: Size, heard: Buffer }
+pub data Plan {
+  stages: List<Stage>,
+  node_count: Size,
+  buffer_count: Size,
+  heard: Buffer,
+  stepper: Stepper,
+}
 
 // After the plan's last stage, its `heard` buffer holds the output of the module that's given here.
 pub fn Plan.new(wiring: Wiring, heard: Node) -> Plan {
@@ -42,6 +49,7 @@ pub fn Plan.new(wiring: Wiring, heard: Node) -> Plan {
     node_count: network.sources.size,
     buffer_count: pool.size,
     heard: pool.read(heard),
+    stepper: Stepper(network, groups, heard),
   }
 }
 

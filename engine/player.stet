@@ -2,10 +2,13 @@
 // so replacing it when a cord moves can't be heard.
 
 import ../modules/module { Module }
-import ../modules/signal { Sample, Signal, clip }
+import ../modules/signal { Sample, Signal, add, clip }
 import ./plan { BlockStage, LoopStage, Plan }
 
 pub type BlockSize = Size where it >= 1
+
+// Fewer samples than this don't repay the work of starting each stage.
+const smallest_block = 5
 
 pub type Player { pub readonly plan: Plan, pub readonly block_size: BlockSize, scratch: Scratch }
 
@@ -34,6 +37,11 @@ pub fn Player.new(take plan: Plan, block_size: BlockSize) -> Player {
 pub simd fn Player.play(edit self, edit modules: [Module], edit out: [Sample]) {
   for start in 0..out.size by @block_size {
     size = min(@block_size, out.size - start)
+    if size < smallest_block {
+      @plan.stepper.play(edit modules, edit out[start..start + size])
+      continue
+    }
+
     for stage in @plan.stages {
       match stage {
         :block(block) => @scratch.run_block(block, edit modules, size)
@@ -86,6 +94,3 @@ fn Scratch.run_loop(edit self, stage: LoopStage, edit modules: [Module], size: S
     for crossing in stage.exports { @buffers[crossing.buffer][at] = cells[crossing.node] }
   }
 }
-
-// It takes more than 65,536 cords in one input to saturate the sum.
-inline fn add(first: Signal, second: Signal) -> Signal { first.saturating_add(second) }

@@ -22,6 +22,9 @@ pub inline fn clip(signal: Signal) -> Sample {
   i16(signal.clamp(-32_768, 32_767))
 }
 
+// It takes more than 65,536 cords in one input to saturate the sum.
+pub inline fn add(first: Signal, second: Signal) -> Signal { first.saturating_add(second) }
+
 test clip {
   -5      => -5
   32_768  => 32_767
