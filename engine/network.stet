@@ -8,7 +8,13 @@ import ./wiring { Wire, Wiring }
 pub type Node = Size
 pub data Source { node: Node, is_delayed: Bool = false }
 
-pub type Network { pub readonly silence: Node, pub readonly sources: List<[Source; 2]> }
+pub type Network {
+  pub readonly silence: Node,
+  pub readonly sources: List<[Source; 2]>,
+
+  // Whether each node is an adder that another adder carries on from, as its first source.
+  pub readonly is_partial_sum: List<Bool>,
+}
 
 // A strongly connected group: one node that's in no loop, or nodes that all feed each other.
 pub type Group = single(Node) | feedback(List<Node>)
@@ -18,6 +24,7 @@ pub fn Network.new(wiring: Wiring) -> Network {
   var network = Network {
     silence,
     sources: List.filled(silence + 1, [Source { node: silence }; 2]),
+    is_partial_sum: List.filled(silence + 1, false),
   }
 
   // Cords from outside a loop are added up first, so that their adders stay outside it too.
@@ -34,11 +41,15 @@ fn Network.connect(edit self, wire: Wire) {
   earlier = @sources[input.module][Int(input.side)]
   if earlier.node != @silence {
     @sources.push([earlier, source])
+    @is_partial_sum.push(false)
+    @is_partial_sum[earlier.node] = @is_adder(earlier.node)
     source = Source { node: @sources.size - 1 }
   }
 
   @sources[input.module][Int(input.side)] = source
 }
+
+pub fn Network.is_adder(self, node: Node) -> Bool { node > @silence }
 
 // Returns every node but silence, in groups. Each group comes after those that feed it, and within
 // a group, each node comes after its instant sources.

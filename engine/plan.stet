@@ -1,31 +1,28 @@
 // Turns a patch's wiring into the stages that play one block, and shares buffers among them.
 
+import ../modules/block { capacity }
+import ./buffers { Adder, Buffer }
 import ./network { Group, Network, Node }
 import ./stepper { Stepper }
 import ./wiring { Wiring }
 
-// A buffer holds one block of one signal. This is its position in the engine's list.
-pub type Buffer = Size
-
-// Nothing ever writes to this one.
-const silent_buffer = 0
-
-// Runs a node over a whole block. Its output may take over one of its inputs' buffers.
-pub data BlockStage { node: Node, first: Buffer, second: Buffer, out: Buffer }
+// Runs a module over a whole block. Its output may take over one of its inputs' buffers.
+pub data BlockStage { module: u32, first: Buffer, second: Buffer, out: Buffer }
 
 // Steps a feedback group one sample at a time. Its members pass single samples to each other, so
 // only a signal that enters or leaves the group has a buffer. An export may take over an import's.
 pub data LoopStage { imports: List<Crossing>, members: List<Member>, exports: List<Crossing> }
 
 pub data Member { node: Node, first: Node, second: Node }
-pub data Crossing { node: Node, buffer: Buffer }
+pub data Crossing { node: Node, buffer: Buffer, is_sum: Bool = false }
 
-pub type Stage = block(BlockStage) | feedback(LoopStage)
+pub type Stage = block(BlockStage) | add(Adder) | feedback(LoopStage)
 
 pub data Plan {
   stages: List<Stage>,
   node_count: Size,
   buffer_count: Size,
+  sum_count: Size,
   heard: Buffer,
   stepper: Stepper,
 }
@@ -40,26 +37,27 @@ pub fn Plan.new(wiring: Wiring, heard: Node) -> Plan {
   pool.reads_left[heard] += 1
 
   stages = groups.map(group => match group {
-    :single(node) => Stage.block(pool.block_stage(network, node))
+    :single(node) => pool.single_stage(network, node)
     :feedback(nodes) => Stage.feedback(pool.loop_stage(network, nodes))
   })
 
   Plan {
     stages,
     node_count: network.sources.size,
-    buffer_count: pool.size,
-    heard: pool.read(heard),
+    buffer_count: pool.buffers.count,
+    sum_count: pool.sums.count,
+    heard: pool.read(network, heard),
     stepper: Stepper(network, groups, heard),
   }
 }
 
 // Lends a buffer to each signal, from the stage that makes it to the last one that reads it.
 type Pool {
-  size: Size = 1,
-  free: List<Buffer> = [],
+  buffers: Shelf = Shelf { spacing: capacity },
+  sums: Shelf = Shelf { spacing: 1 },
 
   // These have an item for each node. Reads from within its own group don't count.
-  lent: List<Buffer?>,
+  lent: List<u32?>,
   reads_left: List<Int>,
 }
 
@@ -79,7 +77,7 @@ fn Pool.new(network: Network, groups: [Group]) -> Pool {
   }
 
   // One read that never comes keeps the silent buffer from being reused.
-  pool.lent[network.silence] = silent_buffer
+  _ = pool.lend(network, network.silence)
   pool.reads_left[network.silence] += 1
   pool
 }
@@ -93,20 +91,35 @@ fn outside_sources(network: Network, nodes: [Node]) -> List<Node> {
   sources.difference(Set.of(nodes)).keys()
 }
 
-fn Pool.block_stage(edit self, network: Network, node: Node) -> BlockStage {
-  first = @read(network.sources[node][0].node)
-  second = @read(network.sources[node][1].node)
-  out = @lend(node)
+fn Pool.single_stage(edit self, network: Network, node: Node) -> Stage {
+  [earlier, later] = network.sources[node]
+  first = @read(network, earlier.node)
+  second = @read(network, later.node)
+  out = @lend(network, node)
 
   // A module that nobody listens to still has to run, to keep time.
-  if @reads_left[node] == 0 { @release(node) }
-  BlockStage { node, first, second, out }
+  if @reads_left[node] == 0 { @release(network, node) }
+  if not network.is_adder(node) {
+    return :block(BlockStage { module: u32(node), first, second, out })
+  }
+
+  :add(match (network.is_partial_sum[earlier.node], network.is_partial_sum[node]) {
+    (false, false) => :pair(first, second, out)
+    (false, true) => :start(first, second, out)
+    (true, true) => :extend(first, second)  // It was lent the sum that it had just given back.
+    (true, false) => :finish(first, second, out)
+  })
 }
 
 fn Pool.loop_stage(edit self, network: Network, nodes: [Node]) -> LoopStage {
-  imports = outside_sources(network, nodes).map(node => Crossing { node, buffer: @read(node) })
+  imports = outside_sources(network, nodes).map(node => Crossing {
+    node,
+    buffer: @read(network, node),
+    is_sum: network.is_partial_sum[node],
+  })
+
   exported = nodes.filter(node => @reads_left[node] > 0)
-  exports = exported.map(node => Crossing { node, buffer: @lend(node) })
+  exports = exported.map(node => Crossing { node, buffer: @lend(network, node) })
   members = nodes.map(node => {
     Member { node, first: network.sources[node][0].node, second: network.sources[node][1].node }
   })
@@ -114,20 +127,29 @@ fn Pool.loop_stage(edit self, network: Network, nodes: [Node]) -> LoopStage {
   LoopStage { imports, members, exports }
 }
 
-fn Pool.lend(edit self, node: Node) -> Buffer {
-  buffer = @free.pop() else @size
-  if buffer == @size { @size += 1 }
-  @lent[node] = buffer
-  buffer
+fn Pool.lend(edit self, network: Network, node: Node) -> u32 {
+  place = if network.is_partial_sum[node] { @sums.lend() } else { @buffers.lend() }
+  @lent[node] = place
+  place
 }
 
-fn Pool.read(edit self, node: Node) -> Buffer {
-  buffer = @lent[node] else panic("a signal is made before it's read")
+fn Pool.read(edit self, network: Network, node: Node) -> u32 {
+  place = @lent[node] else panic("a signal is made before it's read")
   @reads_left[node] -= 1
-  if @reads_left[node] == 0 { @release(node) }
-  buffer
+  if @reads_left[node] == 0 { @release(network, node) }
+  place
 }
 
-fn Pool.release(edit self, node: Node) {
-  @free.push(@lent[node].take() else panic("a buffer is only released once"))
+fn Pool.release(edit self, network: Network, node: Node) {
+  edit shelf = if network.is_partial_sum[node] { @sums } else { @buffers }
+  shelf.free.push(@lent[node].take() else panic("a buffer is only released once"))
+}
+
+// Buffers or sums. The one that was last given back is lent first.
+type Shelf { spacing: Size, count: Size = 0, free: List<u32> = [] }
+
+fn Shelf.lend(edit self) -> u32 {
+  if @free.pop() is some(place) { return place }
+  @count += 1
+  u32((@count - 1) * @spacing)
 }

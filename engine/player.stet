@@ -1,9 +1,12 @@
 // Plays a plan. A Player only has scratch space, and carries nothing from one block to the next,
 // so replacing it when a cord moves can't be heard.
 
+import cpu/simd512
+import ../modules/block { Span, capacity }
 import ../modules/module { Module }
 import ../modules/signal { Sample, Signal, add, clip }
-import ./plan { BlockStage, LoopStage, Plan }
+import ./buffers { Buffers }
+import ./plan { LoopStage, Plan }
 
 pub type BlockSize = Size where it >= 1
 
@@ -13,75 +16,71 @@ const smallest_block = 5
 pub type Player { pub readonly plan: Plan, pub readonly block_size: BlockSize, scratch: Scratch }
 
 type Scratch {
-  buffers: List<List<Signal>>,
-
-  // A block stage writes here, and then swaps this with its output's buffer. That lets the output
-  // take over an input's buffer.
-  spare: List<Signal>,
+  buffers: Buffers,
 
   // The latest sample of each node that the running loop reads.
   cells: List<Signal>,
 }
 
 pub fn Player.new(take plan: Plan, block_size: BlockSize) -> Player {
-  silence = List.filled(block_size, i32(0))
   scratch = Scratch {
-    buffers: List.filled(plan.buffer_count, silence),
-    spare: silence,
+    buffers: Buffers {
+      samples: List.filled(plan.buffer_count * capacity, i16(0)),
+      sums: List.filled(plan.sum_count, [i32(0); capacity]),
+    },
     cells: List.filled(plan.node_count, i32(0)),
   }
 
   Player { plan, block_size, scratch }
 }
 
-pub simd fn Player.play(edit self, edit modules: [Module], edit out: [Sample]) {
-  for start in 0..out.size by @block_size {
-    size = min(@block_size, out.size - start)
-    if size < smallest_block {
-      @plan.stepper.play(edit modules, edit out[start..start + size])
-      continue
+pub fn Player.play(edit self, edit modules: [Module], edit out: [Sample]) {
+  block_size = min(@block_size, capacity)
+  for start in 0..out.size by block_size {
+    edit samples = out[start..min(start + block_size, out.size)]
+    if samples.size < smallest_block {
+      @plan.stepper.play(edit modules, edit samples)
+    } else {
+      @play_block(edit modules, edit samples)
     }
+  }
+}
 
-    for stage in @plan.stages {
-      match stage {
-        :block(block) => @scratch.run_block(block, edit modules, size)
-        :feedback(feedback) => @scratch.run_loop(feedback, edit modules, size)
+simd fn Player.play_block(edit self, edit modules: [Module], edit out: [Sample]) {
+  require 1 <= out.size <= capacity
+
+  simd512.enable()
+  for stage in @plan.stages {
+    match stage {
+      :block(run) => {
+        (first, second) = (@scratch.buffers.read(run.first), @scratch.buffers.read(run.second))
+        @scratch.buffers.write(run.out, modules[run.module].run(first, second, out.size))
       }
+      :add(adder) => @scratch.buffers.add_block(adder)
+      :feedback(feedback) => @scratch.run_loop(feedback, edit modules, out.size)
     }
-
-    narrow(@scratch.buffers[@plan.heard][..size], edit out[start..start + size])
-  }
-}
-
-inline fn narrow(signals: [Signal], edit out: [Sample]) {
-  require signals.size == out.size
-
-  for at in 0..out.size { out[at] = clip(signals[at]) }
-}
-
-inline fn Scratch.run_block(edit self, stage: BlockStage, edit modules: [Module], size: Size) {
-  first = @buffers[stage.first][..size]
-  second = @buffers[stage.second][..size]
-  edit out = @spare[..size]
-  if stage.node < modules.size {
-    modules[stage.node].run(first, second, edit out)
-  } else {
-    for at in 0..size { out[at] = add(first[at], second[at]) }
   }
 
-  swap(edit @spare, edit @buffers[stage.out])
+  out.copy_from(@scratch.buffers.samples[@plan.heard..@plan.heard + out.size])
 }
 
 // A delayed cord needs no code of its own. Instant cords lead from its reader round to its source,
 // so the reader runs first, while the source's cell still has the sample before.
-fn Scratch.run_loop(edit self, stage: LoopStage, edit modules: [Module], size: Size) {
+fn Scratch.run_loop(edit self, stage: LoopStage, edit modules: [Module], size: Span) {
   edit cells = @cells[..]
   for member in stage.members {
     if member.node < modules.size { cells[member.node] = modules[member.node].latest }
   }
 
   for at in 0..size {
-    for crossing in stage.imports { cells[crossing.node] = @buffers[crossing.buffer][at] }
+    for crossing in stage.imports {
+      cells[crossing.node] = if crossing.is_sum {
+        @buffers.sums[crossing.buffer][at]
+      } else {
+        @buffers.samples[crossing.buffer + at]
+      }
+    }
+
     for member in stage.members {
       (first, second) = (cells[member.first], cells[member.second])
       cells[member.node] = if member.node < modules.size {
@@ -91,6 +90,8 @@ fn Scratch.run_loop(edit self, stage: LoopStage, edit modules: [Module], size: S
       }
     }
 
-    for crossing in stage.exports { @buffers[crossing.buffer][at] = cells[crossing.node] }
+    for crossing in stage.exports {
+      @buffers.samples[crossing.buffer + at] = clip(cells[crossing.node])
+    }
   }
 }

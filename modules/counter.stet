@@ -1,6 +1,8 @@
 // Counts a clock's ticks around a circle. Dividers and sequencers are both built on it.
 
-import ./signal { Signal }
+import masks
+import ./block { Block, Span, capacity, row_count, row_size }
+import ./signal { Sample, Signal }
 
 pub type Length = Int where it >= 1
 
@@ -58,16 +60,47 @@ pub inline fn Counter.step(edit self, clock: Signal, reset: Signal) {
   @is_reset_high = is_high(reset)
 }
 
-// Whether neither input crosses zero in a block, so that stepping through it would change nothing.
-// At a musical tempo, that's true of nearly every block.
-pub simd fn Counter.is_idle(self, clocks: [Signal], resets: [Signal]) -> Bool {
-  require resets.size == clocks.size
+// Does what `step` would for each sample of a block, and returns the `output` after each. It only
+// steps where an input crosses zero, which at a musical tempo is in hardly any block.
+pub inline fn Counter.run(
+  edit self,
+  clocks: Block,
+  resets: Block,
+  size: Span,
+  output: fn(Counter) -> Sample,
+) -> Block {
+  claim @length == old @length
 
-  var crossings: i32 = 0
-  for at in 0..clocks.size {
-    crossings |= i32(is_high(clocks[at])) ^ i32(@is_clock_high)
-    crossings |= i32(is_high(resets[at])) ^ i32(@is_reset_high)
+  var out = [i16(0); capacity], latest = output(self)
+  for row in 0..row_count(size) {
+    start = row * row_size
+    var samples = [latest; row_size]
+    var changes =
+      u64(crossings(clocks, start, @is_clock_high) | crossings(resets, start, @is_reset_high))
+    while changes != 0 {
+      decreases changes
+
+      first = masks.first_set_bit(changes)
+      if start + first >= size { break }
+      @step(clocks[start + first], resets[start + first])
+      latest = output(self)
+      for lane in 0..row_size {
+        samples[lane] = if i16(lane) >= i16(first) { latest } else { samples[lane] }
+      }
+
+      changes = masks.clear_first_set_bit(changes)
+    }
+
+    for lane in 0..row_size { out[start + lane] = samples[lane] }
   }
 
-  crossings == 0
+  out
+}
+
+// Has a bit for each sample of a row that's on the other side of zero from the one before.
+inline fn crossings(samples: Block, start: Size, was_high: Bool) -> u32 {
+  require start + row_size <= capacity
+
+  highs = masks.bitmask_x32(lane => samples[start + lane] > 0)
+  highs ^ ((highs <<% 1) | u32(was_high))
 }

@@ -1,5 +1,7 @@
 // A clock divider. At audio rates, it makes a lower note out of a higher one.
 
+import cpu/simd512
+import ./block { Block, Span }
 import ./counter { Counter, Length }
 import ./signal { Level, Sample, Signal, default_level }
 
@@ -15,24 +17,19 @@ pub inline fn Divider.step(edit self, clock: Signal, reset: Signal) -> Sample {
   claim never panics
 
   @counter.step(clock, reset)
-  @output()
+  output(@counter, @level)
 }
 
 // Does what `step` would for each sample of a block.
-pub simd fn Divider.run(edit self, clocks: [Signal], resets: [Signal], edit out: [Signal]) {
-  require clocks.size == out.size, resets.size == out.size
-
-  if @counter.is_idle(clocks, resets) {
-    out.fill(@output())
-  } else {
-    for at in 0..out.size { out[at] = @step(clocks[at], resets[at]) }
-  }
+pub simd fn Divider.run(edit self, clocks: Block, resets: Block, size: Span) -> Block {
+  simd512.enable()
+  @counter.run(clocks, resets, size, count => output(count, @level))
 }
 
 // The output is high for the first half of the count. With an odd divisor, that half ends as the
 // clock falls.
-inline fn Divider.output(self) -> Sample {
-  ticks_ended = @counter.position + Int(not @counter.is_clock_high)
-  ticks_left = @counter.length - @counter.position
-  if @counter.is_started and ticks_ended < ticks_left { i16(@level) } else { 0 }
+inline fn output(count: Counter, level: Level) -> Sample {
+  ticks_ended = count.position + Int(not count.is_clock_high)
+  ticks_left = count.length - count.position
+  if count.is_started and ticks_ended < ticks_left { i16(level) } else { 0 }
 }

@@ -1,3 +1,5 @@
+import ./helpers { blocks_of }
+
 // Signals are drawn a sample at a time, with # for high.
 fn divided(divisor: Length, clock: Str, reset: Str) -> Text {
   var divider = Divider(Knobs { divisor }), drawing = ""
@@ -19,10 +21,10 @@ test divided {
 
 test "a block is the same as its steps" (start: Divider, inputs: [(Signal, Signal)]) {
   var fast = start, plain = start
-  for block in inputs.chunks(each(1, 2, 100)) {
-    var out = List.filled(block.size, i32(0))
-    fast.run(block.map(input => input.0), block.map(input => input.1), edit out)
-    for at, sample in out { expect sample == plain.step(block[at].0, block[at].1) }
+  for chunk in inputs.chunks(each(1, 2, 100)) {
+    (first, second) = blocks_of(chunk)
+    out = fast.run(first, second, chunk.size)
+    for at, input in chunk { expect out[at] == plain.step(input.0, input.1) }
     expect fast == plain
   }
 }

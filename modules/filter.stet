@@ -2,6 +2,7 @@
 // that stays stable at any cutoff, however fast a cord moves it.
 
 import math { pi }
+import ./block { Block, Span, capacity }
 import ./pitch { Hertz, SampleRate, Speed, speed_of, transpose }
 import ./signal { Sample, Signal, clip }
 
@@ -68,12 +69,12 @@ pub inline fn Filter.step(edit self, signal: Signal, cutoff: Signal) -> Sample {
 }
 
 // Does what `step` would for each sample of a block.
-pub fn Filter.run(edit self, signals: [Signal], cutoffs: [Signal], edit out: [Signal]) {
-  require signals.size == out.size, cutoffs.size == out.size
-
+pub fn Filter.run(edit self, signals: Block, cutoffs: Block, size: Span) -> Block {
   var filter = self  // A local copy can stay in registers.
-  for at in 0..out.size { out[at] = filter.step(signals[at], cutoffs[at]) }
+  var out = [i16(0); capacity]
+  for at in 0..size { out[at] = filter.step(signals[at], cutoffs[at]) }
   self = filter
+  out
 }
 
 inline fn drop_fraction(product: Int) -> Int { (product + one / 2) >> coefficient_bits }

@@ -1,4 +1,5 @@
 import math { tau }
+import ./helpers { blocks_of }
 
 // How loud a sine comes out of a filter at 1 kHz, as a percentage, once it has settled.
 fn percent_passed(mode: Mode, resonance: Resonance, cutoff_input: Signal, frequency: Int) -> Int {
@@ -45,8 +46,11 @@ test "a filter recovers from being driven by its own output" {
 }
 
 test "a block is the same as its steps" (start: Filter, inputs: [(Signal, Signal)]) {
-  var fast = start, plain = start, out = List.filled(inputs.size, i32(0))
-  fast.run(inputs.map(input => input.0), inputs.map(input => input.1), edit out)
-  for at, sample in out { expect sample == plain.step(inputs[at].0, inputs[at].1) }
-  expect fast == plain
+  var fast = start, plain = start
+  for chunk in inputs.chunks(128) {
+    (first, second) = blocks_of(chunk)
+    out = fast.run(first, second, chunk.size)
+    for at, input in chunk { expect out[at] == plain.step(input.0, input.1) }
+    expect fast == plain
+  }
 }

@@ -1,5 +1,6 @@
 // Any kind of module. Everything that a patch remembers as it plays is in its modules.
 
+import ./block { Block, Span }
 import ./divider { Divider }
 import ./filter { Filter }
 import ./oscillator { Oscillator }
@@ -15,7 +16,7 @@ pub type Circuit =
 
 // `latest` is the last sample that the module put out, which is what a delayed cord carries. It's
 // kept outside loops too, since a cord may close one at any time.
-pub data Module { circuit: Circuit, latest: Signal = 0 }
+pub data Module { circuit: Circuit, latest: Sample = 0 }
 
 pub inline fn Module.step(edit self, first: Signal, second: Signal) -> Sample {
   claim never panics
@@ -32,25 +33,28 @@ pub inline fn Module.step(edit self, first: Signal, second: Signal) -> Sample {
   sample
 }
 
-pub simd fn Module.run(edit self, first: [Signal], second: [Signal], edit out: [Signal]) {
-  require first.size == out.size, second.size == out.size
+pub inline fn Module.run(edit self, first: Block, second: Block, size: Span) -> Block {
+  tested claim never panics
+  tested claim (old self).steps_to(self, first, second, result[..size])
 
-  claim never panics
-  tested claim same as Module.run_by_steps
-
-  match edit @circuit {
-    :oscillator(unit) => unit.run(first, second, edit out)
-    :filter(unit) => unit.run(first, second, edit out)
-    :divider(unit) => unit.run(first, second, edit out)
-    :sequencer(unit) => unit.run(first, second, edit out)
-    :speaker => for at in 0..out.size { out[at] = clip(first[at]) }
+  out = match edit @circuit {
+    :oscillator(unit) => unit.run(first, second, size)
+    :filter(unit) => unit.run(first, second, size)
+    :divider(unit) => unit.run(first, second, size)
+    :sequencer(unit) => unit.run(first, second, size)
+    :speaker => first
   }
 
-  if out.last() is some(sample) { @latest = sample }
+  @latest = out[size - 1]
+  out
 }
 
-fn Module.run_by_steps(edit self, first: [Signal], second: [Signal], edit out: [Signal]) {
-  require first.size == out.size, second.size == out.size
+// Whether stepping through the inputs puts out these samples, and leaves the module as `after`.
+fn Module.steps_to(self, after: Module, first: Block, second: Block, out: [Sample]) -> Bool {
+  var stepped = copy self
+  for at, sample in out {
+    if stepped.step(first[at], second[at]) != sample { return false }
+  }
 
-  for at in 0..out.size { out[at] = @step(first[at], second[at]) }
+  stepped == after
 }

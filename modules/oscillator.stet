@@ -1,5 +1,8 @@
 // An oscillator. A slow one serves as a clock, an envelope or a vibrato.
 
+import cpu/simd
+import cpu/simd512
+import ./block { Block, Span, capacity, is_steady, row_count, row_size }
 import ./pitch { Hertz, SampleRate, Speed, speed_of, transpose }
 import ./signal { Level, Sample, Signal, clip, default_level, max_level }
 
@@ -24,48 +27,120 @@ pub inline fn Oscillator.step(edit self, pitch: Signal, level: Signal) -> Sample
 }
 
 // Does what `step` would for each sample of a block.
-pub simd fn Oscillator.run(edit self, pitches: [Signal], levels: [Signal], edit out: [Signal]) {
-  require pitches.size == out.size, levels.size == out.size
+pub simd fn Oscillator.run(edit self, pitches: Block, levels: Block, size: Span) -> Block {
+  simd512.enable()
+  simd.enable_gathers()
 
-  // Only the phases depend on each other. Once `out` holds them, the rest is vector work.
-  @write_phases(pitches, edit out)
   match @wave {
-    :sine => shape_phases(:sine, @level, levels, edit out)
-    :triangle => shape_phases(:triangle, @level, levels, edit out)
-    :saw => shape_phases(:saw, @level, levels, edit out)
-    :square => shape_phases(:square, @level, levels, edit out)
+    :sine => @run_wave(:sine, pitches, levels, size)
+    :triangle => @run_wave(:triangle, pitches, levels, size)
+    :saw => @run_wave(:saw, pitches, levels, size)
+    :square => @run_wave(:square, pitches, levels, size)
   }
 }
 
-inline fn Oscillator.write_phases(edit self, pitches: [Signal], edit out: [Signal]) {
-  require pitches.size == out.size
-
-  first = pitches.first() else return
-  var differences: Signal = 0, phase = @phase
-  for pitch in pitches { differences |= pitch ^ first }
-
-  if differences == 0 {
-    speed = transpose(@speed, clip(first))
-    for at in 0..out.size { out[at] = i32.wrap(phase +% u32.wrap(at) *% speed) }
-    phase +%= u32.wrap(out.size) *% speed
-  } else {
-    for at, pitch in pitches {
-      out[at] = i32.wrap(phase)
-      phase +%= transpose(@speed, clip(pitch))
+// This is inlined so that each wave gets loops of its own.
+inline fn Oscillator.run_wave(
+  edit self,
+  wave: Wave,
+  pitches: Block,
+  levels: Block,
+  size: Span,
+) -> Block {
+  var out = [i16(0); capacity]
+  knob = i16(@level)
+  @advance(pitches, size, (row, phases) => {
+    var turns = [i16(0); row_size], half_turns = [i16(0); row_size]
+    for lane in 0..row_size { turns[lane] = i16.wrap(phases[lane] >> 16) }
+    for lane in 0..row_size { half_turns[lane] = i16.wrap(phases[lane] >> 15) }
+    for lane in 0..row_size {
+      level = max(knob.saturating_add(levels[row * row_size + lane]), 0)
+      out[row * row_size + lane] = narrow_sample(wave, turns[lane], half_turns[lane], level)
     }
-  }
+  })
 
-  @phase = phase
+  out
 }
 
-// This is inlined so that each wave gets a loop of its own.
-inline fn shape_phases(wave: Wave, knob: Level, levels: [Signal], edit out: [Signal]) {
-  require levels.size == out.size
+type Phases = [u32; row_size]
 
-  for at in 0..out.size {
-    out[at] = amplify(shape(wave, u32.wrap(out[at])), knob, levels[at])
+// Moves the phase on by a block, and passes each row of the phases on the way to `visit`.
+inline fn Oscillator.advance(edit self, pitches: Block, size: Span, visit: fn(Int, Phases)) {
+  var phases = [u32(0); row_size]
+  if is_steady(pitches, size) {
+    speed = transpose(@speed, pitches[0])
+    for lane in 0..row_size { phases[lane] = @phase +% u32(lane) *% speed }
+    for row in 0..row_count(size) {
+      visit(row, phases)
+      for lane in 0..row_size { phases[lane] +%= row_size *% speed }
+    }
+
+    @phase +%= u32(size) *% speed
+  } else {
+    var speeds = [u32(0); row_size], ends = [@phase; row_size]
+    for row in 0..row_count(size) {
+      for lane in 0..row_size {
+        speeds[lane] = transpose(@speed, pitches[row * row_size + lane])
+      }
+
+      totals = running_totals(speeds)
+      start = ends[row_size - 1]
+      for lane in 0..row_size { ends[lane] = start +% totals[lane] }
+      for lane in 0..row_size { phases[lane] = ends[lane] -% speeds[lane] }
+      visit(row, phases)
+    }
+
+    last = copy ends
+    @phase = last[(size - 1) % row_size]
   }
 }
+
+inline fn running_totals(speeds: Phases) -> Phases {
+  add_earlier(add_earlier(add_earlier(add_earlier(add_earlier(speeds, 1), 2), 4), 8), 16)
+}
+
+inline fn add_earlier(row: Phases, distance: Int) -> Phases {
+  var sums = [u32(0); row_size]
+  for lane in 0..row_size {
+    sums[lane] = row[lane] +% (if lane >= distance { row[lane - distance] } else { 0 })
+  }
+
+  sums
+}
+
+// Does what `shape` and `amplify` do, in 16 bits, so that a vector holds twice as many samples.
+// `turn` is the position in the cycle, and `half_turn` is the position in this half of it.
+inline fn narrow_sample(wave: Wave, turn: i16, half_turn: i16, level: Sample) -> Sample {
+  require level >= 0
+
+  // A height of 32,768 doesn't fit, so above zero both the height and the level are negated.
+  is_above_zero = turn >= 0
+  depth = match wave {
+    :sine => negated(narrow_sine(half_turn.abs(), is_above_zero))
+    :triangle => negated(half_turn.abs())
+    :saw => turn ^ -32_768
+    :square => -32_768
+  }
+
+  signed_level = if wave is :saw or is_above_zero { -level } else { level }
+  i16((i32(depth) * signed_level + (1 << 14)) >> 15)
+}
+
+// How far a Height is from zero.
+type Distance = u16 where it <= 32_768
+
+inline fn negated(distance: Distance) -> i16 { i16(-i32(distance)) }
+
+inline fn narrow_sine(x: Distance, is_above_zero: Bool) -> Distance {
+  square = high_half(x.saturating_add(x), x) + (x >> 15)
+  curve = 21_027 - high_half(square, 2 * 2_341)
+  slope = 51_454 - high_half(square, curve + curve)
+  (high, low) = (high_half(x, slope), x *% slope)
+  rounded_down = high + high + (low >> 15)
+  min(if is_above_zero or (low & 0x7fff) == 0 { rounded_down } else { rounded_down + 1 }, 32_768)
+}
+
+inline fn high_half(a: u16, b: u16) -> u16 { u16((u32(a) * b) >> 16) }
 
 // A point on a wave, from -1 to 1.
 type Height = i32 where -32_768 <= it <= 32_768

@@ -1,4 +1,5 @@
 import math { tau }
+import ./helpers { blocks_of }
 import ./pitch { semitone }
 
 fn one_second(
@@ -51,13 +52,24 @@ test peak {
 test "a block is the same as its steps" (
   start: Oscillator,
   inputs: [(Signal, Signal)],
-  is_steady: Bool,
+  holds_pitch: Bool,
 ) {
-  pitches = inputs.map(input => if is_steady { inputs[0].0 } else { input.0 })
-  levels = inputs.map(input => input.1)
+  played = inputs.map(input => (if holds_pitch { inputs[0].0 } else { input.0 }, input.1))
+  var fast = start, plain = start
+  for chunk in played.chunks(128) {
+    (first, second) = blocks_of(chunk)
+    out = fast.run(first, second, chunk.size)
+    for at, input in chunk { expect out[at] == plain.step(input.0, input.1) }
+    expect fast == plain
+  }
+}
 
-  var fast = start, plain = start, out = List.filled(inputs.size, i32(0))
-  fast.run(pitches, levels, edit out)
-  for at, sample in out { expect sample == plain.step(pitches[at], levels[at]) }
-  expect fast == plain
+test "16-bit arithmetic gives the same sample at every point of every wave" {
+  wave = each(Wave.all)
+  level = each(i16(0), 1, 16_384, 16_385, 32_767)
+  for point in 0..1 << 17 {
+    phase = u32(point << 15)
+    sample = narrow_sample(wave, i16.wrap(point >> 1), i16.wrap(point), level)
+    expect sample == amplify(shape(wave, phase), level, 0)
+  }
 }

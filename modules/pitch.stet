@@ -40,6 +40,6 @@ pub fn speed_of(frequency: Hertz, sample_rate: SampleRate) -> Speed {
 pub inline fn transpose(speed: Speed, pitch: Sample) -> Speed {
   coarse = coarse_ratios[Int(pitch).floor_div(semitone) + 64]
   fine = fine_ratios[Int(pitch).floor_mod(semitone)]
-  nudged = (u64(speed) * fine) >> fine_bits
-  u32(min((nudged * coarse) >> coarse_bits, cycle / 2))
+  nudged = u32((u64(speed) * fine) >> fine_bits)
+  u32(min((u64(nudged) * coarse) >> coarse_bits, cycle / 2))
 }

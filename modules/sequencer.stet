@@ -1,5 +1,7 @@
 // A step sequencer, which puts out the value of one step until its clock ticks.
 
+import cpu/simd512
+import ./block { Block, Span }
 import ./counter { Counter }
 import ./signal { Sample, Signal }
 
@@ -16,18 +18,11 @@ pub inline fn Sequencer.step(edit self, clock: Signal, reset: Signal) -> Sample 
   claim never panics
 
   @counter.step(clock, reset)
-  @output()
+  @steps[@counter.position]
 }
 
 // Does what `step` would for each sample of a block.
-pub simd fn Sequencer.run(edit self, clocks: [Signal], resets: [Signal], edit out: [Signal]) {
-  require clocks.size == out.size, resets.size == out.size
-
-  if @counter.is_idle(clocks, resets) {
-    out.fill(@output())
-  } else {
-    for at in 0..out.size { out[at] = @step(clocks[at], resets[at]) }
-  }
+pub simd fn Sequencer.run(edit self, clocks: Block, resets: Block, size: Span) -> Block {
+  simd512.enable()
+  @counter.run(clocks, resets, size, count => @steps[count.position])
 }
-
-inline fn Sequencer.output(self) -> Sample { @steps[@counter.position] }

@@ -1,3 +1,5 @@
+import ./helpers { blocks_of }
+
 // Inputs are drawn a sample at a time, with # for high.
 fn played(clock: Str, reset: Str) -> Text {
   var sequencer = Sequencer([1, 2, 3]), outputs = ""
@@ -24,18 +26,18 @@ test "a reset that stays high only counts once" {
 
 test "a block is the same as its steps" (steps: Steps, inputs: [(Signal, Signal)]) {
   var fast = Sequencer(steps), plain = Sequencer(steps)
-  for block in inputs.chunks(each(1, 2, 100)) {
-    var out = List.filled(block.size, i32(0))
-    fast.run(block.map(input => input.0), block.map(input => input.1), edit out)
-    for at, sample in out { expect sample == plain.step(block[at].0, block[at].1) }
+  for chunk in inputs.chunks(each(1, 2, 100)) {
+    (first, second) = blocks_of(chunk)
+    out = fast.run(first, second, chunk.size)
+    for at, input in chunk { expect out[at] == plain.step(input.0, input.1) }
     expect fast == plain
   }
 }
 
 test "a tick of one sample is seen anywhere in a block" {
-  silence = List.filled(37, i32(0))
-  var sequencer = Sequencer([1, 2]), clocks = copy silence, out = copy silence
+  silence = [i16(0); 128]
+  var sequencer = Sequencer([1, 2]), clocks = [i16(0); 128], out = [i16(0); 128]
   clocks[each(0..37)] = 1
-  for _ in 0..2 { sequencer.run(clocks, silence, edit out) }
+  for _ in 0..2 { out = sequencer.run(clocks, silence, 37) }
   expect out[36] == 2
 }

@@ -1,0 +1,59 @@
+// The buffers that carry a block of each signal from one stage to the next, and the adders that
+// combine them.
+
+import ../modules/block { Block, WideBlock, capacity }
+import ../modules/signal { Sample, add, clip }
+
+// Where a block starts among the samples.
+pub type Buffer = u32
+
+// Which of the sums has the total, so far, of an input's cords. It's too wide for a Buffer.
+pub type Sum = u32
+
+pub data Buffers { samples: List<Sample> = [], sums: List<WideBlock> = [] }
+
+pub inline fn Buffers.read(self, buffer: Buffer) -> Block {
+  var samples = [i16(0); capacity]
+  stored = @samples[buffer..Int(buffer) + capacity]
+  for at in 0..capacity { samples[at] = stored[at] }
+  samples
+}
+
+pub inline fn Buffers.write(edit self, buffer: Buffer, samples: Block) {
+  edit stored = @samples[buffer..Int(buffer) + capacity]
+  for at in 0..capacity { stored[at] = samples[at] }
+}
+
+// Two cords in one input are a pair. With more, a sum is started, extended and finished.
+pub type Adder =
+  | pair(Buffer, Buffer, Buffer)
+  | start(Buffer, Buffer, Sum)
+  | extend(Sum, Buffer)
+  | finish(Sum, Buffer, Buffer)
+
+pub inline fn Buffers.add_block(edit self, adder: Adder) {
+  match adder {
+    :pair(first, second, out) => {
+      var total = @read(first)
+      cord = @read(second)
+      for at in 0..capacity { total[at] = total[at].saturating_add(cord[at]) }
+      @write(out, total)
+    }
+    :start(first, second, sum) => {
+      (earlier, cord) = (@read(first), @read(second))
+      edit total = @sums[sum]
+      for at in 0..capacity { total[at] = i32(earlier[at]) + cord[at] }
+    }
+    :extend(sum, second) => {
+      cord = @read(second)
+      edit total = @sums[sum]
+      for at in 0..capacity { total[at] = add(total[at], cord[at]) }
+    }
+    :finish(sum, second, out) => {
+      var total = @read(second)
+      earlier = @sums[sum]
+      for at in 0..capacity { total[at] = clip(add(earlier[at], total[at])) }
+      @write(out, total)
+    }
+  }
+}
