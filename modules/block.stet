@@ -17,6 +17,13 @@ pub type Span = Int where 1 <= it <= capacity
 
 pub inline fn row_count(size: Span) -> Int { (size + row_size - 1) >> 5 }
 
+// Visits each position in the rows that are in use.
+pub inline fn each_in_rows(size: Span, visit: fn(Int)) {
+  for row in 0..row_count(size) {
+    for lane in 0..row_size { visit(row * row_size + lane) }
+  }
+}
+
 // Whether a signal holds still, as a sequencer's or an empty input's does. This may say no because
 // of a sample beyond the size, so it's only for choosing a quicker way to the same answer.
 pub inline fn is_steady(samples: Block, size: Span) -> Bool {

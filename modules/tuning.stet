@@ -1,0 +1,88 @@
+// Works out a filter's coefficients from its cutoff.
+
+import hint
+import math { pi }
+import cpu/simd
+import cpu/simd512
+import ./block { Block, Span, capacity, each_in_rows }
+import ./pitch { Speed, transpose }
+import ./signal { Sample }
+
+pub const coefficient_bits = 24
+pub const one = 1 << coefficient_bits
+
+pub type Gain = i32 where 0 <= it <= 7 * one
+pub type Damping = i32 where 0 <= it <= 2 * one
+pub type Fraction = i32 where 0 <= it <= one
+
+// The usual names for these are g and a1, and `feed` is a2.
+pub data Tuning { gain: Gain, keep: Fraction }
+
+pub inline fn Tuning.feed(self) -> Gain { i32((Int(@gain) * @keep) >> coefficient_bits) }
+
+pub inline fn tune(cutoff: Speed, damping: Damping, input: Sample) -> Tuning {
+  gain = tangent(transpose(cutoff, input))
+  Tuning { gain, keep: i32(u64(one * one) / u64(divisor(gain, damping))) }
+}
+
+type Divisor = i32 where one <= it <= 64 * one
+
+inline fn divisor(gain: Gain, damping: Damping) -> Divisor {
+  one + i32((u64(u32(gain)) * u32(gain + damping)) >> coefficient_bits)
+}
+
+// A tuning for each sample of a block.
+pub data Tunings {
+  gains: [Gain; capacity] = [0; capacity],
+  keeps: [Fraction; capacity] = [0; capacity],
+}
+
+pub inline fn Tunings.get(self, at: Int) -> Tuning { Tuning { gain: @gains[at], keep: @keeps[at] } }
+
+pub inline fn Tunings.hold(edit self, tuning: Tuning) {
+  for at in 0..capacity { @gains[at] = tuning.gain }
+  for at in 0..capacity { @keeps[at] = tuning.keep }
+}
+
+// Does what `tune` would for each sample of a block.
+pub simd fn Tunings.sweep(edit self, cutoff: Speed, damping: Damping, inputs: Block, size: Span) {
+  simd512.enable()
+  simd.enable_gathers()
+  hint.no_inline()
+
+  // In one loop, a sample's chain of work would be too long for the processor to overlap many.
+  var speeds: [Speed; capacity] = [0; capacity]
+  each_in_rows(size, at => { speeds[at] = transpose(cutoff, inputs[at]) })
+  each_in_rows(size, at => { @gains[at] = tangent(speeds[at]) })
+  each_in_rows(size, at => { @keeps[at] = reciprocal(divisor(@gains[at], damping)) })
+}
+
+// Returns `one * one / number`. Vectors can only divide floats, and an F32's quotient may be out by
+// up to 2, so this starts below it and counts up by what remains.
+inline fn reciprocal(number: Divisor) -> Fraction {
+  guess = i32((F32(one * one) / F32(number)).to_int_clamped(2, one)) - 2
+
+  // The remainder is under 2^32, and `one * one` is a multiple of that.
+  remainder = 0 -% u32(guess) *% u32(number)
+  min(
+    guess
+      + i32(remainder >= u32(number))
+      + i32(remainder >= 2 * u32(number))
+      + i32(remainder >= 3 * u32(number)),
+    one,
+  )
+}
+
+// The tangent grows without limit at half the sample rate, so the table levels off at 45% of it.
+const tangents: List<Gain> = List.filled_by(1026, i => {
+  scaled = (pi * min(F64(i) / 2048.0, 0.45)).tan() * F64(one)
+  i32(scaled.round().to_int() else panic("the tangents are finite"))
+})
+
+// Returns tan(pi * frequency / sample rate), by interpolating in the table.
+inline fn tangent(speed: Speed) -> Gain {
+  entry = speed >> 21
+  between = i32(speed & ((1 << 21) - 1))
+  (below, above) = (tangents[entry], tangents[entry + 1])
+  below + i32((Int(above - below) * between) >> 21)
+}

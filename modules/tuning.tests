@@ -1,0 +1,28 @@
+// The coefficients as they're defined, in plain Ints.
+fn plain_tune(cutoff: Speed, damping: Int, input: Sample) -> (Int, Int) {
+  speed = Int(transpose(cutoff, input))
+  (entry, between) = (speed / (1 << 21), speed % (1 << 21))
+  gain = (Int(tangents[entry]) * ((1 << 21) - between) + Int(tangents[entry + 1]) * between) >> 21
+  (gain, one * one / (one + gain * (gain + damping) / one))
+}
+
+test "a sweep gives the plain coefficients for every input" {
+  cutoff = each(u32(0), 1_000_001, 89_478_486, 1 << 31)
+  damping = each(i32(one / 10), 23_726_566)
+  var inputs = [i16(0); capacity], tunings = Tunings {}
+  for start in -32_768..32_768 by capacity {
+    for at in 0..capacity { inputs[at] = i16(start + at) }
+    tunings.sweep(cutoff, damping, inputs, capacity)
+    for at, input in inputs {
+      tuned = tune(cutoff, damping, input)
+      expect (Int(tuned.gain), Int(tuned.keep)) == plain_tune(cutoff, damping, input)
+      expect tunings.get(at) == tuned
+    }
+  }
+}
+
+test "a reciprocal is exact" (start: Divisor) {
+  for number in start..=min(start + 1_000, 64 * one) {
+    expect reciprocal(number) == one * one / Int(number)
+  }
+}
