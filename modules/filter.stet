@@ -21,18 +21,7 @@ const max_charge = 16 << (15 + extra_bits)
 
 type Charge = Int where -max_charge <= it <= max_charge
 
-pub type Filter {
-  mode: Mode,
-  cutoff: Speed,
-  damping: Damping,
-
-  // The latest value of the cutoff input, and its coefficients.
-  tuned_for: Sample = 0,
-  tuning: Tuning,
-  band: Charge = 0,
-  low: Charge = 0,
-}
-  claim @tuning == tune(@cutoff, @damping, @tuned_for)
+pub type Filter { mode: Mode, cutoff: Speed, damping: Damping, band: Charge = 0, low: Charge = 0 }
 
 const most_damping = 23_726_566  // The square root of 2.
 const least_damping = one / 10
@@ -40,20 +29,13 @@ const least_damping = one / 10
 pub fn Filter.new(knobs: Knobs, sample_rate: SampleRate) -> Filter {
   cutoff = speed_of(knobs.cutoff, sample_rate)
   damping = i32(most_damping - (most_damping - least_damping) * knobs.resonance / 100)
-  Filter { mode: knobs.mode, cutoff, damping, tuning: tune(cutoff, damping, 0) }
+  Filter { mode: knobs.mode, cutoff, damping }
 }
 
 pub inline fn Filter.step(edit self, signal: Signal, cutoff: Signal) -> Sample {
   tested claim never panics
 
-  @retune(clip(cutoff))
-  @pass(clip(signal), @tuning)
-}
-
-inline fn Filter.retune(edit self, cutoff: Sample) {
-  if cutoff != @tuned_for {
-    (@tuned_for, @tuning) = (cutoff, tune(@cutoff, @damping, cutoff))
-  }
+  @pass(clip(signal), tune(@cutoff, @damping, clip(cutoff)))
 }
 
 inline fn Filter.pass(edit self, signal: Sample, tuned: Tuning) -> Sample {
@@ -86,10 +68,9 @@ pub simd fn Filter.run(edit self, signals: Block, cutoffs: Block, size: Span) ->
   out
 }
 
-inline fn Filter.tune_block(edit self, cutoffs: Block, size: Span, edit tunings: Tunings) {
-  @retune(cutoffs[size - 1])
+inline fn Filter.tune_block(self, cutoffs: Block, size: Span, edit tunings: Tunings) {
   if is_steady(cutoffs, size) {
-    tunings.hold(@tuning)
+    tunings.hold(tune(@cutoff, @damping, cutoffs[0]))
   } else {
     tunings.sweep(@cutoff, @damping, cutoffs, size)
   }
