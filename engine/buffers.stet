@@ -10,6 +10,9 @@ pub type Buffer = u32
 // Which of the sums has the total, so far, of an input's cords. It's too wide for a Buffer.
 pub type Sum = u32
 
+// A module's work on one block. Its output may take over one of its inputs' buffers.
+pub data Job { module: u32, first: Buffer, second: Buffer, out: Buffer }
+
 pub data Buffers { samples: List<Sample> = [], sums: List<WideBlock> = [] }
 
 pub inline fn Buffers.read(self, buffer: Buffer) -> Block {

@@ -1,13 +1,11 @@
 // Turns a patch's wiring into the stages that play one block, and shares buffers among them.
 
 import ../modules/block { capacity }
-import ./buffers { Adder, Buffer }
+import ./buffers { Adder, Buffer, Job }
 import ./network { Group, Network, Node }
+import ./schedule { batches }
 import ./stepper { Stepper }
 import ./wiring { Wiring }
-
-// Runs a module over a whole block. Its output may take over one of its inputs' buffers.
-pub data BlockStage { module: u32, first: Buffer, second: Buffer, out: Buffer }
 
 // Steps a feedback group one sample at a time. Its members pass single samples to each other, so
 // only a signal that enters or leaves the group has a buffer. An export may take over an import's.
@@ -16,7 +14,7 @@ pub data LoopStage { imports: List<Crossing>, members: List<Member>, exports: Li
 pub data Member { node: Node, first: Node, second: Node }
 pub data Crossing { node: Node, buffer: Buffer, is_sum: Bool = false }
 
-pub type Stage = block(BlockStage) | add(Adder) | feedback(LoopStage)
+pub type Stage = block(Job) | add(Adder) | filters(List<Job>) | feedback(LoopStage)
 
 pub data Plan {
   stages: List<Stage>,
@@ -28,7 +26,7 @@ pub data Plan {
 }
 
 // After the plan's last stage, its `heard` buffer holds the output of the module that's given here.
-pub fn Plan.new(wiring: Wiring, heard: Node) -> Plan {
+pub fn Plan.new(wiring: Wiring, heard: Node, is_filter: [Bool]) -> Plan {
   require heard < wiring.module_count
 
   network = Network(wiring)
@@ -36,9 +34,10 @@ pub fn Plan.new(wiring: Wiring, heard: Node) -> Plan {
   var pool = Pool(network, groups)
   pool.reads_left[heard] += 1
 
-  stages = groups.map(group => match group {
+  stages = batches(network, groups, is_filter).map(batch => match batch {
     :single(node) => pool.single_stage(network, node)
-    :feedback(nodes) => Stage.feedback(pool.loop_stage(network, nodes))
+    :filters(nodes) => Stage.filters(pool.filter_jobs(network, nodes))
+    :loops(nodes) => Stage.feedback(pool.loop_stage(network, nodes))
   })
 
   Plan {
@@ -92,23 +91,31 @@ fn outside_sources(network: Network, nodes: [Node]) -> List<Node> {
 }
 
 fn Pool.single_stage(edit self, network: Network, node: Node) -> Stage {
-  [earlier, later] = network.sources[node]
-  first = @read(network, earlier.node)
-  second = @read(network, later.node)
-  out = @lend(network, node)
-
   // A module that nobody listens to still has to run, to keep time.
-  if @reads_left[node] == 0 { @release(network, node) }
-  if not network.is_adder(node) {
-    return :block(BlockStage { module: u32(node), first, second, out })
-  }
+  job = @job(network, node)
+  @release_if_unread(network, node)
+  if not network.is_adder(node) { return :block(job) }
 
+  Job { first, second, out, .. } = job
+  earlier = network.sources[node][0]
   :add(match (network.is_partial_sum[earlier.node], network.is_partial_sum[node]) {
     (false, false) => :pair(first, second, out)
     (false, true) => :start(first, second, out)
     (true, true) => :extend(first, second)  // It was lent the sum that it had just given back.
     (true, false) => :finish(first, second, out)
   })
+}
+
+fn Pool.filter_jobs(edit self, network: Network, nodes: [Node]) -> List<Job> {
+  jobs = nodes.map(node => @job(network, node))
+  for node in nodes { @release_if_unread(network, node) }
+  jobs
+}
+
+fn Pool.job(edit self, network: Network, node: Node) -> Job {
+  first = @read(network, network.sources[node][0].node)
+  second = @read(network, network.sources[node][1].node)
+  Job { module: u32(node), first, second, out: @lend(network, node) }
 }
 
 fn Pool.loop_stage(edit self, network: Network, nodes: [Node]) -> LoopStage {
@@ -136,11 +143,12 @@ fn Pool.lend(edit self, network: Network, node: Node) -> u32 {
 fn Pool.read(edit self, network: Network, node: Node) -> u32 {
   place = @lent[node] else panic("a signal is made before it's read")
   @reads_left[node] -= 1
-  if @reads_left[node] == 0 { @release(network, node) }
+  @release_if_unread(network, node)
   place
 }
 
-fn Pool.release(edit self, network: Network, node: Node) {
+fn Pool.release_if_unread(edit self, network: Network, node: Node) {
+  if @reads_left[node] > 0 { return }
   edit shelf = if network.is_partial_sum[node] { @sums } else { @buffers }
   shelf.free.push(@lent[node].take() else panic("a buffer is only released once"))
 }

@@ -2,7 +2,7 @@ import ./helpers { wired }
 
 // Each count includes the silent buffer.
 fn buffers_for(module_count: Size, cords: [(Int, Int)]) -> Size {
-  Plan(wired(module_count, cords), heard: 0).buffer_count
+  Plan(wired(module_count, cords), heard: 0, is_filter: []).buffer_count
 }
 
 test "a chain passes one buffer along" {
@@ -27,4 +27,11 @@ test "a chain's side branches wait until they're needed" {
 
 test "a balanced tree needs a buffer for each level" {
   expect buffers_for(127, List.filled_by(126, i => (i + 1, i / 2))) == 8
+}
+
+test "filtered voices only need buffers for one batch at a time" {
+  voices =
+    List.filled_by(200, i => (2 * i + 2, 2 * i + 1)) + List.filled_by(200, i => (2 * i + 1, 0))
+  is_filter = List.filled_by(401, at => at % 2 == 1)
+  expect Plan(wired(401, voices), heard: 0, is_filter).buffer_count == 25
 }

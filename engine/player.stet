@@ -2,10 +2,13 @@
 // so replacing it when a cord moves can't be heard.
 
 import cpu/simd512
+import ../modules/bank { lane_count }
 import ../modules/block { Span, capacity }
 import ../modules/module { Module }
 import ../modules/signal { Sample, Signal, add, clip }
+import ../modules/tuning { Tunings }
 import ./buffers { Buffers }
+import ./filters { play_filters }
 import ./plan { LoopStage, Plan }
 
 pub type BlockSize = Size where it >= 1
@@ -17,6 +20,7 @@ pub type Player { pub readonly plan: Plan, pub readonly block_size: BlockSize, s
 
 type Scratch {
   buffers: Buffers,
+  tunings: List<Tunings>,
 
   // The latest sample of each node that the running loop reads.
   cells: List<Signal>,
@@ -28,6 +32,10 @@ pub fn Player.new(take plan: Plan, block_size: BlockSize) -> Player {
       samples: List.filled(plan.buffer_count * capacity, i16(0)),
       sums: List.filled(plan.sum_count, [i32(0); capacity]),
     },
+    tunings: List.filled(
+      if plan.stages.any(stage => stage is :filters(_)) { lane_count } else { 0 },
+      Tunings {},
+    ),
     cells: List.filled(plan.node_count, i32(0)),
   }
 
@@ -57,6 +65,13 @@ simd fn Player.play_block(edit self, edit modules: [Module], edit out: [Sample])
         @scratch.buffers.write(run.out, modules[run.module].run(first, second, out.size))
       }
       :add(adder) => @scratch.buffers.add_block(adder)
+      :filters(jobs) => play_filters(
+        jobs,
+        edit modules,
+        edit @scratch.buffers,
+        edit @scratch.tunings[..lane_count],
+        out.size,
+      )
       :feedback(feedback) => @scratch.run_loop(feedback, edit modules, out.size)
     }
   }

@@ -16,12 +16,18 @@ pub data Knobs { mode: Mode = :low_pass, cutoff: Hertz, resonance: Resonance = 0
 
 // The integrators keep more bits than a sample, so that a low cutoff doesn't stall them. They
 // saturate at 16 times full scale, as a circuit would at its supply voltage.
-const extra_bits = 14
+pub const extra_bits = 14
 const max_charge = 16 << (15 + extra_bits)
 
 type Charge = Int where -max_charge <= it <= max_charge
 
-pub type Filter { mode: Mode, cutoff: Speed, damping: Damping, band: Charge = 0, low: Charge = 0 }
+pub type Filter {
+  internal mode: Mode,
+  cutoff: Speed,
+  internal damping: Damping,
+  internal band: Charge = 0,
+  internal low: Charge = 0,
+}
 
 const most_damping = 23_726_566  // The square root of 2.
 const least_damping = one / 10
@@ -58,17 +64,43 @@ inline fn Filter.pass(edit self, signal: Sample, tuned: Tuning) -> Sample {
 pub simd fn Filter.run(edit self, signals: Block, cutoffs: Block, size: Span) -> Block {
   simd512.enable()
 
-  var tunings = Tunings {}
-  @tune_block(cutoffs, size, edit tunings)
+  if @resting_output(signals, cutoffs, size) is some(sample) { return [sample; capacity] }
 
-  var filter = self  // A local copy can stay in registers.
-  var out = [i16(0); capacity]
-  for at in 0..size { out[at] = filter.pass(signals[at], tunings.get(at)) }
-  self = filter
+  var tunings = Tunings {}, out = [i16(0); capacity]
+  @tune_block(cutoffs, size, edit tunings)
+  @pass_block(signals, tunings, 0, size, edit out)
   out
 }
 
-inline fn Filter.tune_block(self, cutoffs: Block, size: Span, edit tunings: Tunings) {
+// Returns the one sample that a filter puts out for a whole block, if it has settled on a steady
+// signal, as an unplugged one soon does.
+pub inline fn Filter.resting_output(self, signals: Block, cutoffs: Block, size: Span) -> Sample? {
+  if not is_steady(signals, size) { return none }
+
+  // With nothing flowing into either integrator, the cutoff makes no difference.
+  is_balanced = @band == 0 and @low == Int(signals[0]) * (1 << extra_bits)
+  if not is_balanced and not is_steady(cutoffs, size) { return none }
+
+  var next = self
+  sample = next.step(signals[0], cutoffs[0])
+  if next == self { sample } else { none }
+}
+
+// Filters a block's samples from `start` on.
+pub fn Filter.pass_block(
+  edit self,
+  signals: Block,
+  tunings: Tunings,
+  start: Size,
+  size: Span,
+  edit out: Block,
+) {
+  var filter = self  // A local copy can stay in registers.
+  for at in start..size { out[at] = filter.pass(signals[at], tunings.get(at)) }
+  self = filter
+}
+
+pub inline fn Filter.tune_block(self, cutoffs: Block, size: Span, edit tunings: Tunings) {
   if is_steady(cutoffs, size) {
     tunings.hold(tune(@cutoff, @damping, cutoffs[0]))
   } else {

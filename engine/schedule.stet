@@ -1,0 +1,94 @@
+// Reorders a patch's groups so that filters which don't depend on each other run together, since
+// a filter by itself mostly waits for its own last sample.
+
+import ./network { Group, Network, Node }
+
+pub type Batch = single(Node) | filters(List<Node>) | loops(List<Node>)
+
+// Everything in a batch needs its buffers at once. So a patch is reordered in stretches that have
+// no more than this many filters and loops, and a large one still needs few buffers.
+const most_batched = 24
+
+// Each batch comes after those that feed it, as each of the groups must.
+pub fn batches(network: Network, groups: [Group], is_filter: [Bool]) -> List<Batch> {
+  var schedule = Schedule { turns_needed: List.filled(network.sources.size, 0) }
+  var start: Size = 0, batched = 0
+  for at, group in groups {
+    if kind_of(group, is_filter) is :plain { continue }
+    if batched == most_batched {
+      schedule.add_stretch(network, groups[start..at], is_filter)
+      (start, batched) = (at, 0)
+    }
+
+    batched += 1
+  }
+
+  schedule.add_stretch(network, groups[start..], is_filter)
+  schedule.batches
+}
+
+// Turns are counted back from the end of a stretch, and go to each kind of group in rotation.
+table Kind | first_turn: Int | period: Int {
+  plain    | 0               | 2
+  filter   | 1               | 4
+  feedback | 3               | 4
+}
+
+fn kind_of(group: Group, is_filter: [Bool]) -> Kind {
+  match group {
+    :single(node) => if node < is_filter.size and is_filter[node] { :filter } else { :plain }
+    :feedback(_) => :feedback
+  }
+}
+
+// `turns_needed` has how many turns must be left after each node, for the nodes that read it.
+type Schedule { batches: List<Batch> = [], turns_needed: List<Int> }
+
+// Runs each group as late as it can, so that a signal is still made just before it's needed.
+fn Schedule.add_stretch(edit self, network: Network, groups: [Group], is_filter: [Bool]) {
+  var turns = List.filled(groups.size, 0)
+  for at, group in reverse groups {
+    kind = kind_of(group, is_filter)
+    turns[at] = match group {
+      :single(node) => @take_turn(network, [node], kind)
+      :feedback(nodes) => @take_turn(network, nodes, kind)
+    }
+  }
+
+  for turn in reverse 0..=(turns.max() else 0) {
+    var together = List<Node>()
+    for at, group in groups {
+      if turns[at] != turn { continue }
+      match group {
+        :single(node) => if turn % 2 == 0 {
+          @batches.push(:single(node))
+        } else {
+          together.push(node)
+        }
+        :feedback(nodes) => @batches.push(:loops(nodes))
+      }
+    }
+
+    match together {
+      [] => {}
+      [node] => @batches.push(:single(node))
+      else => @batches.push(:filters(together))
+    }
+  }
+}
+
+fn Schedule.take_turn(edit self, network: Network, nodes: [Node], kind: Kind) -> Int {
+  var turn = 0
+  for node in nodes { turn = max(turn, @turns_needed[node]) }
+  turn += (kind.first_turn - turn).floor_mod(kind.period)
+
+  // Plain nodes keep their order within a turn, so they can share one with their sources.
+  needed = if kind is :plain { turn } else { turn + 1 }
+  for node in nodes {
+    for source in network.sources[node] {
+      @turns_needed[source.node] = max(@turns_needed[source.node], needed)
+    }
+  }
+
+  turn
+}

@@ -1,0 +1,12 @@
+import ./helpers { wired }
+
+// Each letter is a module, with f for a filter.
+fn scheduled(kinds: Str, cords: [(Int, Int)]) -> List<Batch> {
+  network = Network(wired(kinds.size, cords))
+  batches(network, network.groups(), kinds.bytes.map(kind => kind == 'f'))
+}
+
+test "filters run together unless one feeds another" {
+  expect scheduled("ofof", [(0, 1), (2, 3)]) == [:single(2), :single(0), :filters([3, 1])]
+  expect scheduled("fof", [(0, 1), (1, 2)]) == [:single(0), :single(1), :single(2)]
+}
