@@ -72,7 +72,7 @@ pub fn Patch.new(sample_rate: SampleRate, block_size: BlockSize = 128) -> Patch 
   Patch {
     sample_rate,
     modules: [Module { circuit: :speaker }],
-    player: Player(Plan(empty, speaker.module, is_filter: [false]), block_size),
+    player: Player(Plan(empty, speaker.module, is_filter: [false]), [], block_size),
     wiring: empty,
   }
 }
@@ -136,7 +136,7 @@ pub fn Patch.move_cord(edit self, cord: Cord, moved: Cord) fails NotPluggedIn {
 
 fn Patch.replan(edit self) {
   is_filter = @modules.map(unit => unit.circuit is :filter(_))
-  @player = Player(Plan(@wiring, speaker.module, is_filter), @player.block_size)
+  @player = Player(Plan(@wiring, speaker.module, is_filter), @modules, @player.block_size)
 }
 
 // Fills `out`, which can have any size, with the next samples.

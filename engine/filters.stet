@@ -3,7 +3,6 @@
 import cpu/simd512
 import ../modules/bank { Bank, lane_count, steps_run }
 import ../modules/block { Block, Span, capacity }
-import ../modules/filter { Filter }
 import ../modules/module { Module }
 import ../modules/tuning { Tunings }
 import ./buffers { Buffers, Job }
@@ -24,7 +23,7 @@ pub simd fn play_filters(
   for at, job in jobs {
     signals[count] = buffers.read(job.first)
     cutoffs = buffers.read(job.second)
-    unit = filter_in(modules[job.module])
+    unit = modules[job.module].filter()
     if unit.resting_output(signals[count], cutoffs, size) is some(sample) {
       finish(job, [sample; capacity], edit modules, edit buffers, size)
     } else {
@@ -37,7 +36,7 @@ pub simd fn play_filters(
     if count < lane_count and at + 1 < jobs.size { continue }
     if count > 1 { bank.run(signals, tunings, size, edit outs) }
     for lane in 0..count {
-      edit played = filter_in(edit modules[jobs[loaded[lane]].module])
+      edit played = modules[jobs[loaded[lane]].module].filter()
       done = if count > 1 and bank.unload(lane, edit played) { steps_run(size) } else { 0 }
       if done < size {
         played.pass_block(signals[lane], tunings[lane], done, size, edit outs[lane])
@@ -47,13 +46,6 @@ pub simd fn play_filters(
     }
 
     (bank, count) = (Bank(), 0)
-  }
-}
-
-inline fn filter_in(module: Module) -> edit Filter {
-  match edit module.circuit {
-    :filter(unit) => unit
-    else => panic("only filters are batched")
   }
 }
 

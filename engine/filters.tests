@@ -1,5 +1,5 @@
 import random
-import ../modules/filter { Knobs, Mode }
+import ../modules/filter { Filter, Knobs, Mode }
 
 test "filters that run together put out what they would alone, however loud they are" (seed: Int) {
   var rng = random.new(seed), tunings = List.filled(lane_count, Tunings {})

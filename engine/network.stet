@@ -6,7 +6,7 @@ import graph { Graph }
 import ./wiring { Wire, Wiring }
 
 pub type Node = Size
-pub data Source { node: Node, is_delayed: Bool = false }
+pub data Source { node: Node, is_delayed: Bool = false, is_looped: Bool = false }
 
 pub type Network {
   pub readonly silence: Node,
@@ -29,21 +29,26 @@ pub fn Network.new(wiring: Wiring) -> Network {
 
   // Cords from outside a loop are added up first, so that their adders stay outside it too.
   labels = wiring.sources(_ => true).strongly_connected_components().labels
-  wires =
-    wiring.wires.sorted_by(wire => labels[wire.cord.from.module] == labels[wire.cord.to.module])
-  for wire in wires { network.connect(wire) }
+  for is_looped in [false, true] {
+    for wire in wiring.wires {
+      if (labels[wire.cord.from.module] == labels[wire.cord.to.module]) == is_looped {
+        network.connect(wire, is_looped)
+      }
+    }
+  }
+
   network
 }
 
-fn Network.connect(edit self, wire: Wire) {
+fn Network.connect(edit self, wire: Wire, is_looped: Bool) {
   input = wire.cord.to
-  var source = Source { node: wire.cord.from.module, is_delayed: wire.is_delayed }
+  var source = Source { node: wire.cord.from.module, is_delayed: wire.is_delayed, is_looped }
   earlier = @sources[input.module][Int(input.side)]
   if earlier.node != @silence {
     @sources.push([earlier, source])
     @is_partial_sum.push(false)
     @is_partial_sum[earlier.node] = @is_adder(earlier.node)
-    source = Source { node: @sources.size - 1 }
+    source = Source { node: @sources.size - 1, is_looped }
   }
 
   @sources[input.module][Int(input.side)] = source

@@ -1,24 +1,21 @@
 // Turns a patch's wiring into the stages that play one block, and shares buffers among them.
 
-import ../modules/block { capacity }
+import ../modules/block { capacity, row_size }
 import ./buffers { Adder, Buffer, Job }
-import ./network { Group, Network, Node }
-import ./schedule { batches }
+import ./loops { Looped, Member }
+import ./network { Network, Node, Source }
+import ./schedule { Batch, batches }
 import ./stepper { Stepper }
 import ./wiring { Wiring }
 
-// Steps a feedback group one sample at a time. Its members pass single samples to each other, so
-// only a signal that enters or leaves the group has a buffer. An export may take over an import's.
-pub data LoopStage { imports: List<Crossing>, members: List<Member>, exports: List<Crossing> }
+pub type Stage = block(Job) | add(Adder) | filters(List<Job>) | loops(List<Member>)
 
-pub data Member { node: Node, first: Node, second: Node }
-pub data Crossing { node: Node, buffer: Buffer, is_sum: Bool = false }
-
-pub type Stage = block(Job) | add(Adder) | filters(List<Job>) | feedback(LoopStage)
+// A delayed cord reads the sample before a buffer. A whole spare row keeps the buffers aligned.
+const buffer_spacing = capacity + row_size
 
 pub data Plan {
   stages: List<Stage>,
-  node_count: Size,
+  sample_count: Size,
   buffer_count: Size,
   sum_count: Size,
   heard: Buffer,
@@ -31,18 +28,19 @@ pub fn Plan.new(wiring: Wiring, heard: Node, is_filter: [Bool]) -> Plan {
 
   network = Network(wiring)
   groups = network.groups()
-  var pool = Pool(network, groups)
+  scheduled = batches(network, groups, is_filter)
+  var pool = Pool(network, scheduled)
   pool.reads_left[heard] += 1
 
-  stages = batches(network, groups, is_filter).map(batch => match batch {
+  stages = scheduled.map(batch => match batch {
     :single(node) => pool.single_stage(network, node)
     :filters(nodes) => Stage.filters(pool.filter_jobs(network, nodes))
-    :loops(nodes) => Stage.feedback(pool.loop_stage(network, nodes))
+    :loops(nodes) => Stage.loops(pool.loop_members(network, nodes))
   })
 
   Plan {
     stages,
-    node_count: network.sources.size,
+    sample_count: pool.buffers.next,
     buffer_count: pool.buffers.count,
     sum_count: pool.sums.count,
     heard: pool.read(network, heard),
@@ -52,26 +50,35 @@ pub fn Plan.new(wiring: Wiring, heard: Node, is_filter: [Bool]) -> Plan {
 
 // Lends a buffer to each signal, from the stage that makes it to the last one that reads it.
 type Pool {
-  buffers: Shelf = Shelf { spacing: capacity },
-  sums: Shelf = Shelf { spacing: 1 },
+  buffers: Shelf,
+  sums: Shelf = Shelf { next: 0, spacing: 1 },
 
-  // These have an item for each node. Reads from within its own group don't count.
+  // These have an item for each node. Local reads don't count.
   lent: List<u32?>,
   reads_left: List<Int>,
 }
 
-fn Pool.new(network: Network, groups: [Group]) -> Pool {
+fn Pool.new(network: Network, scheduled: [Batch]) -> Pool {
+  var most_members: Size = 0
+  for batch in scheduled {
+    if batch is :loops(nodes) { most_members = max(most_members, nodes.size) }
+  }
+
+  cells_size = if most_members == 0 {
+    0
+  } else {
+    (cell(most_members) + capacity).round_up(row_size)
+  }
+
   var pool = Pool {
+    buffers: Shelf { next: cells_size, spacing: buffer_spacing },
     lent: List.filled(network.sources.size, none),
     reads_left: List.filled(network.sources.size, 0),
   }
 
-  for group in groups {
-    match group {
-      :single(node) => for source in network.sources[node] { pool.reads_left[source.node] += 1 }
-      :feedback(nodes) => for source in outside_sources(network, nodes) {
-        pool.reads_left[source] += 1
-      }
+  for sources in network.sources {
+    for source in sources {
+      if not is_local(network, source) { pool.reads_left[source.node] += 1 }
     }
   }
 
@@ -81,29 +88,31 @@ fn Pool.new(network: Network, groups: [Group]) -> Pool {
   pool
 }
 
-fn outside_sources(network: Network, nodes: [Node]) -> List<Node> {
-  var sources = Set<Node>()
-  for node in nodes {
-    for source in network.sources[node] { sources.add(source.node) }
-  }
-
-  sources.difference(Set.of(nodes)).keys()
+// Whether a source only has to last until the next sample, and so needs no buffer for this reader.
+fn is_local(network: Network, source: Source) -> Bool {
+  source.is_looped and not network.is_partial_sum[source.node]
 }
+
+// A signal that stays within its loop has a cell, which is a buffer that overlaps the other cells.
+// Each of its samples is overwritten two samples later, when even a delayed cord has read it.
+fn cell(member: Size) -> Buffer { u32(2 * member + 1) }
 
 fn Pool.single_stage(edit self, network: Network, node: Node) -> Stage {
   // A module that nobody listens to still has to run, to keep time.
   job = @job(network, node)
   @release_if_unread(network, node)
-  if not network.is_adder(node) { return :block(job) }
+  if network.is_adder(node) { :add(adder_of(network, job)) } else { :block(job) }
+}
 
-  Job { first, second, out, .. } = job
+fn adder_of(network: Network, job: Job) -> Adder {
+  Job { module: node, first, second, out } = job
   earlier = network.sources[node][0]
-  :add(match (network.is_partial_sum[earlier.node], network.is_partial_sum[node]) {
+  match (network.is_partial_sum[earlier.node], network.is_partial_sum[node]) {
     (false, false) => :pair(first, second, out)
     (false, true) => :start(first, second, out)
     (true, true) => :extend(first, second)  // It was lent the sum that it had just given back.
     (true, false) => :finish(first, second, out)
-  })
+  }
 }
 
 fn Pool.filter_jobs(edit self, network: Network, nodes: [Node]) -> List<Job> {
@@ -112,26 +121,34 @@ fn Pool.filter_jobs(edit self, network: Network, nodes: [Node]) -> List<Job> {
   jobs
 }
 
-fn Pool.job(edit self, network: Network, node: Node) -> Job {
-  first = @read(network, network.sources[node][0].node)
-  second = @read(network, network.sources[node][1].node)
-  Job { module: u32(node), first, second, out: @lend(network, node) }
+// An input whose source is local is left as 0.
+fn Pool.job(edit self, network: Network, node: Node, own_cell: Buffer? = none) -> Job {
+  [earlier, later] = network.sources[node]
+  first = if is_local(network, earlier) { 0 } else { @read(network, earlier.node) }
+  second = if is_local(network, later) { 0 } else { @read(network, later.node) }
+  Job { module: u32(node), first, second, out: own_cell else @lend(network, node) }
 }
 
-fn Pool.loop_stage(edit self, network: Network, nodes: [Node]) -> LoopStage {
-  imports = outside_sources(network, nodes).map(node => Crossing {
-    node,
-    buffer: @read(network, node),
-    is_sum: network.is_partial_sum[node],
-  })
+fn Pool.loop_members(edit self, network: Network, nodes: [Node]) -> List<Member> {
+  var jobs = List<Job>()
+  for at, node in nodes {
+    jobs.push(@job(network, node, if @reads_left[node] == 0 { cell(at) } else { none }))
+    @lent[node] = jobs[at].out
+  }
 
-  exported = nodes.filter(node => @reads_left[node] > 0)
-  exports = exported.map(node => Crossing { node, buffer: @lend(network, node) })
-  members = nodes.map(node => {
-    Member { node, first: network.sources[node][0].node, second: network.sources[node][1].node }
+  // A delayed cord may come from a later member, so local inputs are filled in afterward.
+  jobs.map(planned => {
+    var job = planned
+    [first, second] = network.sources[job.module]
+    if is_local(network, first) { job.first = @place(first.node) - u32(first.is_delayed) }
+    if is_local(network, second) { job.second = @place(second.node) - u32(second.is_delayed) }
+    if network.is_adder(job.module) { return Member.add(adder_of(network, job)) }
+    Member.module(job, Looped { first: first.is_looped, second: second.is_looped })
   })
+}
 
-  LoopStage { imports, members, exports }
+fn Pool.place(self, node: Node) -> u32 {
+  @lent[node] else panic("a signal is made before it's read")
 }
 
 fn Pool.lend(edit self, network: Network, node: Node) -> u32 {
@@ -141,7 +158,7 @@ fn Pool.lend(edit self, network: Network, node: Node) -> u32 {
 }
 
 fn Pool.read(edit self, network: Network, node: Node) -> u32 {
-  place = @lent[node] else panic("a signal is made before it's read")
+  place = @place(node)
   @reads_left[node] -= 1
   @release_if_unread(network, node)
   place
@@ -154,10 +171,10 @@ fn Pool.release_if_unread(edit self, network: Network, node: Node) {
 }
 
 // Buffers or sums. The one that was last given back is lent first.
-type Shelf { spacing: Size, count: Size = 0, free: List<u32> = [] }
+type Shelf { next: u32, spacing: u32, count: Size = 0, free: List<u32> = [] }
 
 fn Shelf.lend(edit self) -> u32 {
   if @free.pop() is some(place) { return place }
   @count += 1
-  u32((@count - 1) * @spacing)
+  replace(edit @next, @next + @spacing)
 }

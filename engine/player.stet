@@ -3,13 +3,14 @@
 
 import cpu/simd512
 import ../modules/bank { lane_count }
-import ../modules/block { Span, capacity }
+import ../modules/block { capacity }
 import ../modules/module { Module }
-import ../modules/signal { Sample, Signal, add, clip }
+import ../modules/signal { Sample }
 import ../modules/tuning { Tunings }
 import ./buffers { Buffers }
 import ./filters { play_filters }
-import ./plan { LoopStage, Plan }
+import ./loops { Looper, Needs }
+import ./plan { Plan }
 
 pub type BlockSize = Size where it >= 1
 
@@ -18,25 +19,25 @@ const smallest_block = 5
 
 pub type Player { pub readonly plan: Plan, pub readonly block_size: BlockSize, scratch: Scratch }
 
-type Scratch {
-  buffers: Buffers,
-  tunings: List<Tunings>,
+type Scratch { buffers: Buffers, tunings: List<Tunings>, looper: Looper }
 
-  // The latest sample of each node that the running loop reads.
-  cells: List<Signal>,
-}
+pub fn Player.new(take plan: Plan, modules: [Module], block_size: BlockSize) -> Player {
+  var needs = Needs {}
+  for stage in plan.stages {
+    match stage {
+      :block(_) | :add(_) => {}
+      :filters(_) => needs.include(Needs { tunings: lane_count })
+      :loops(members) => needs.include(Needs.of(members, modules))
+    }
+  }
 
-pub fn Player.new(take plan: Plan, block_size: BlockSize) -> Player {
   scratch = Scratch {
     buffers: Buffers {
-      samples: List.filled(plan.buffer_count * capacity, i16(0)),
+      samples: List.filled(plan.sample_count, i16(0)),
       sums: List.filled(plan.sum_count, [i32(0); capacity]),
     },
-    tunings: List.filled(
-      if plan.stages.any(stage => stage is :filters(_)) { lane_count } else { 0 },
-      Tunings {},
-    ),
-    cells: List.filled(plan.node_count, i32(0)),
+    tunings: List.filled(needs.tunings, Tunings {}),
+    looper: Looper(needs),
   }
 
   Player { plan, block_size, scratch }
@@ -72,41 +73,15 @@ simd fn Player.play_block(edit self, edit modules: [Module], edit out: [Sample])
         edit @scratch.tunings[..lane_count],
         out.size,
       )
-      :feedback(feedback) => @scratch.run_loop(feedback, edit modules, out.size)
+      :loops(members) => @scratch.looper.play(
+        members,
+        edit modules,
+        edit @scratch.buffers,
+        edit @scratch.tunings,
+        out.size,
+      )
     }
   }
 
   out.copy_from(@scratch.buffers.samples[@plan.heard..@plan.heard + out.size])
-}
-
-// A delayed cord needs no code of its own. Instant cords lead from its reader round to its source,
-// so the reader runs first, while the source's cell still has the sample before.
-fn Scratch.run_loop(edit self, stage: LoopStage, edit modules: [Module], size: Span) {
-  edit cells = @cells[..]
-  for member in stage.members {
-    if member.node < modules.size { cells[member.node] = modules[member.node].latest }
-  }
-
-  for at in 0..size {
-    for crossing in stage.imports {
-      cells[crossing.node] = if crossing.is_sum {
-        @buffers.sums[crossing.buffer][at]
-      } else {
-        @buffers.samples[crossing.buffer + at]
-      }
-    }
-
-    for member in stage.members {
-      (first, second) = (cells[member.first], cells[member.second])
-      cells[member.node] = if member.node < modules.size {
-        modules[member.node].step(first, second)
-      } else {
-        add(first, second)
-      }
-    }
-
-    for crossing in stage.exports {
-      @buffers.samples[crossing.buffer + at] = clip(cells[crossing.node])
-    }
-  }
 }

@@ -1,5 +1,5 @@
-// Reorders a patch's groups so that filters which don't depend on each other run together, since
-// a filter by itself mostly waits for its own last sample.
+// Reorders a patch's groups so that filters which don't depend on each other run together, and
+// likewise loops. By itself, a filter or a loop mostly waits for its own last sample.
 
 import ./network { Group, Network, Node }
 
@@ -11,7 +11,11 @@ const most_batched = 24
 
 // Each batch comes after those that feed it, as each of the groups must.
 pub fn batches(network: Network, groups: [Group], is_filter: [Bool]) -> List<Batch> {
-  var schedule = Schedule { turns_needed: List.filled(network.sources.size, 0) }
+  var schedule = Schedule {
+    turns_needed: List.filled(network.sources.size, 0),
+    depths: List.filled(network.sources.size, 0),
+  }
+
   var start: Size = 0, batched = 0
   for at, group in groups {
     if kind_of(group, is_filter) is :plain { continue }
@@ -42,7 +46,7 @@ fn kind_of(group: Group, is_filter: [Bool]) -> Kind {
 }
 
 // `turns_needed` has how many turns must be left after each node, for the nodes that read it.
-type Schedule { batches: List<Batch> = [], turns_needed: List<Int> }
+type Schedule { batches: List<Batch> = [], turns_needed: List<Int>, depths: List<Int> }
 
 // Runs each group as late as it can, so that a signal is still made just before it's needed.
 fn Schedule.add_stretch(edit self, network: Network, groups: [Group], is_filter: [Bool]) {
@@ -65,16 +69,30 @@ fn Schedule.add_stretch(edit self, network: Network, groups: [Group], is_filter:
         } else {
           together.push(node)
         }
-        :feedback(nodes) => @batches.push(:loops(nodes))
+        :feedback(nodes) => together.extend(nodes)
       }
     }
 
     match together {
       [] => {}
+      _ if turn % Kind.feedback.period == Kind.feedback.first_turn => @add_loops(network, together)
       [node] => @batches.push(:single(node))
       else => @batches.push(:filters(together))
     }
   }
+}
+
+// Puts each node as far as it can from those that it waits for, so the processor can overlap them.
+fn Schedule.add_loops(edit self, network: Network, nodes: [Node]) {
+  for node in nodes {
+    for source in network.sources[node] {
+      if source.is_looped and not source.is_delayed {
+        @depths[node] = max(@depths[node], @depths[source.node] + 1)
+      }
+    }
+  }
+
+  @batches.push(:loops(nodes.sorted_by(node => @depths[node])))
 }
 
 fn Schedule.take_turn(edit self, network: Network, nodes: [Node], kind: Kind) -> Int {

@@ -44,7 +44,7 @@ pub inline fn Filter.step(edit self, signal: Signal, cutoff: Signal) -> Sample {
   @pass(clip(signal), tune(@cutoff, @damping, clip(cutoff)))
 }
 
-inline fn Filter.pass(edit self, signal: Sample, tuned: Tuning) -> Sample {
+pub inline fn Filter.pass(edit self, signal: Sample, tuned: Tuning) -> Sample {
   input = Int(signal) * (1 << extra_bits)
   band = drop_fraction(tuned.keep * @band + tuned.feed() * (input - @low))
   low = @low + drop_fraction(tuned.gain * band)

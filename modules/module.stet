@@ -33,6 +33,29 @@ pub inline fn Module.step(edit self, first: Signal, second: Signal) -> Sample {
   sample
 }
 
+// Steps a divider or a sequencer.
+pub inline fn Module.count(edit self, clock: Sample, reset: Sample) -> Sample {
+  match edit @circuit {
+    :divider(unit) => unit.step(clock, reset)
+    :sequencer(unit) => unit.step(clock, reset)
+    else => panic("the module has a counter")
+  }
+}
+
+pub inline fn Module.oscillator(self) -> edit Oscillator {
+  match edit @circuit {
+    :oscillator(unit) => unit
+    else => panic("the module is an oscillator")
+  }
+}
+
+pub inline fn Module.filter(self) -> edit Filter {
+  match edit @circuit {
+    :filter(unit) => unit
+    else => panic("the module is a filter")
+  }
+}
+
 pub inline fn Module.run(edit self, first: Block, second: Block, size: Span) -> Block {
   tested claim never panics
   tested claim (old self).steps_to(self, first, second, result[..size])

@@ -12,7 +12,12 @@ pub type Wave = sine | triangle | saw | square
 
 pub data Knobs { wave: Wave, frequency: Hertz, level: Level = default_level }
 
-pub type Oscillator { wave: Wave, speed: Speed, level: Level, phase: u32 = 0 }
+pub type Oscillator {
+  pub readonly wave: Wave,
+  speed: Speed,
+  pub readonly level: Level,
+  phase: u32 = 0,
+}
 
 pub fn Oscillator.new(knobs: Knobs, sample_rate: SampleRate) -> Oscillator {
   Oscillator { wave: knobs.wave, speed: speed_of(knobs.frequency, sample_rate), level: knobs.level }
@@ -21,7 +26,12 @@ pub fn Oscillator.new(knobs: Knobs, sample_rate: SampleRate) -> Oscillator {
 pub inline fn Oscillator.step(edit self, pitch: Signal, level: Signal) -> Sample {
   claim never panics
 
-  sample = amplify(shape(@wave, @phase), @level, level)
+  @step_as(@wave, pitch, level)
+}
+
+// A caller that already knows the wave can pass it as a constant, to save a branch.
+pub inline fn Oscillator.step_as(edit self, wave: Wave, pitch: Signal, level: Signal) -> Sample {
+  sample = amplify(shape(wave, @phase), @level, level)
   @phase +%= transpose(@speed, clip(pitch))
   sample
 }
@@ -60,6 +70,25 @@ inline fn Oscillator.run_wave(
   })
 
   out
+}
+
+pub type Heights = [Height; capacity]
+
+// Runs a block whose levels aren't known yet, and leaves it to the caller to `amplify` each height.
+pub simd fn Oscillator.run_heights(edit self, pitches: Block, size: Span, edit heights: Heights) {
+  simd512.enable()
+  simd.enable_gathers()
+
+  wave = @wave
+  @advance(pitches, size, (row, phases) => {
+    edit out = heights[row * row_size..(row + 1) * row_size]
+    match wave {
+      :sine => for lane in 0..row_size { out[lane] = shape(:sine, phases[lane]) }
+      :triangle => for lane in 0..row_size { out[lane] = shape(:triangle, phases[lane]) }
+      :saw => for lane in 0..row_size { out[lane] = shape(:saw, phases[lane]) }
+      :square => for lane in 0..row_size { out[lane] = shape(:square, phases[lane]) }
+    }
+  })
 }
 
 type Phases = [u32; row_size]
@@ -143,7 +172,7 @@ inline fn narrow_sine(x: Distance, is_above_zero: Bool) -> Distance {
 inline fn high_half(a: u16, b: u16) -> u16 { u16((u32(a) * b) >> 16) }
 
 // A point on a wave, from -1 to 1.
-type Height = i32 where -32_768 <= it <= 32_768
+pub type Height = i32 where -32_768 <= it <= 32_768
 
 inline fn shape(wave: Wave, phase: u32) -> Height {
   match wave {
@@ -168,7 +197,7 @@ inline fn round_to_sine(x: Height) -> Height {
   ((x * slope) >> 15).clamp(-32_768, 32_768)
 }
 
-inline fn amplify(height: Height, knob: Level, input: Signal) -> Sample {
+pub inline fn amplify(height: Height, knob: Level, input: Signal) -> Sample {
   level = (knob + clip(input)).clamp(0, max_level)
   i16((height * level + (1 << 14)) >> 15)
 }
