@@ -3,12 +3,13 @@
 // sample.
 
 import hint
+import cpu/simd512
 import ../modules/block { Span, WideBlock, capacity }
 import ../modules/filter { Filter }
 import ../modules/module { Module }
-import ../modules/oscillator { Heights, Oscillator, amplify }
-import ../modules/signal { Level, Sample, add, clip }
-import ../modules/tuning { Tunings }
+import ../modules/oscillator { Heights, Oscillator, Wave, amplify }
+import ../modules/signal { Level, Sample, add, clip_rarely }
+import ../modules/tuning { Tuning, Tunings }
 import ./buffers { Adder, Buffer, Buffers, Job, Sum }
 
 // Which of a module's inputs are fed from within its loop.
@@ -29,14 +30,13 @@ type Operation =
   | saw(Job, Oscillator)
   | square(Job, Oscillator)
   | amplify(Job, Level, u32)
-  | filter(Job, Filter)
+  | filter(Job, Filter, Memo<Tuning>)
   | tuned_filter(Job, Filter, u32)
-  | count(Job, Watch)
+  | count(Job, Memo<Sample>)
 
-// A divider or a sequencer repeats its output until one of its inputs crosses zero.
-data Watch { highs: u8, output: Sample }
-
-const unknown_highs = 4
+// What was last worked out, and the key that it was for. A cutoff often holds still, and a
+// counter's output only changes when an input crosses zero. No sample is equal to the first key.
+data Memo<T> { key: i32 = 1 << 16, value: T }
 
 // How much scratch space a stage takes.
 pub data Needs { operations: Size = 0, heights: Size = 0, tunings: Size = 0 }
@@ -67,7 +67,7 @@ pub fn Looper.new(needs: Needs) -> Looper {
   }
 }
 
-pub fn Looper.play(
+pub simd fn Looper.play(
   edit self,
   members: [Member],
   edit modules: [Module],
@@ -75,6 +75,7 @@ pub fn Looper.play(
   edit tunings: [Tunings],
   size: Span,
 ) {
+  simd512.enable()
   var heights_used: u32 = 0, tunings_used: u32 = 0
   for at, member in members {
     @operations[at] = match member {
@@ -96,14 +97,14 @@ pub fn Looper.play(
             heights_used += 1
             :amplify(job, unit.level, heights_used - 1)
           }
-          :filter(unit) if looped.second => :filter(job, unit)
+          :filter(unit) if looped.second =>
+            :filter(job, unit, Memo { value: Tuning { gain: 0, keep: 0 } })
           :filter(unit) => {
             unit.tune_block(buffers.read(job.second), size, edit tunings[tunings_used])
             tunings_used += 1
             :tuned_filter(job, unit, tunings_used - 1)
           }
-          :divider(_) | :sequencer(_) | :speaker =>
-            :count(job, Watch { highs: unknown_highs, output: 0 })
+          :divider(_) | :sequencer(_) | :speaker => :count(job, Memo { value: i16(0) })
         }
       }
     }
@@ -123,7 +124,7 @@ pub fn Looper.play(
     match operation {
       :sine(job, unit) | :triangle(job, unit) | :saw(job, unit) | :square(job, unit) =>
         modules[job.module].oscillator() = unit
-      :filter(job, unit) | :tuned_filter(job, unit, _) => modules[job.module].filter() = unit
+      :filter(job, unit, _) | :tuned_filter(job, unit, _) => modules[job.module].filter() = unit
       else => {}
     }
   }
@@ -146,35 +147,43 @@ fn step_through(
 ) {
   hint.no_inline()
   for at in 0..size {
-    edit now = samples[at..]
+    // Each buffer's sample for this moment is at the buffer's own position in this slice.
+    edit now = samples[at..][..samples.size - (capacity - 1)]
     for edit operation in operations {
       match edit operation {
-        :pair(first, second, out) => now[out] = clip(i32(now[first]) + now[second])
+        :pair(first, second, out) => now[out] = clip_rarely(Int(now[first]) + now[second])
         :start(first, second, sum) => sums[sum][at] = i32(now[first]) + now[second]
         :extend(sum, second) => sums[sum][at] = add(sums[sum][at], now[second])
-        :finish(sum, second, out) =>
-          now[out] = i16((Int(sums[sum][at]) + now[second]).clamp(-32_768, 32_767))
-        :sine(job, unit) => now[job.out] = unit.step_as(:sine, now[job.first], now[job.second])
-        :triangle(job, unit) =>
-          now[job.out] = unit.step_as(:triangle, now[job.first], now[job.second])
-        :saw(job, unit) => now[job.out] = unit.step_as(:saw, now[job.first], now[job.second])
-        :square(job, unit) => now[job.out] = unit.step_as(:square, now[job.first], now[job.second])
+        :finish(sum, second, out) => now[out] = clip_rarely(Int(sums[sum][at]) + now[second])
+        :sine(job, unit) => oscillate(:sine, job, edit unit, edit now)
+        :triangle(job, unit) => oscillate(:triangle, job, edit unit, edit now)
+        :saw(job, unit) => oscillate(:saw, job, edit unit, edit now)
+        :square(job, unit) => oscillate(:square, job, edit unit, edit now)
         :amplify(job, knob, wave) =>
           now[job.out] = amplify(heights[wave][at], knob, now[job.second])
-        :filter(job, unit) => now[job.out] = unit.step(now[job.first], now[job.second])
-        :tuned_filter(job, unit, tuned) =>
+        :filter(job, unit, memo) => {
+          cutoff = now[job.second]
+          if cutoff != memo.key { memo = Memo { key: cutoff, value: unit.tuning_for(cutoff) } }
+          now[job.out] = unit.pass(now[job.first], memo.value)
+        }
+        :tuned_filter(job, unit, tuned) => {
           now[job.out] = unit.pass(now[job.first], tunings[tuned].get(at))
-        :count(job, watch) => {
+        }
+        :count(job, memo) => {
           (clock, reset) = (now[job.first], now[job.second])
-          highs = u8(clock > 0) + 2 * u8(reset > 0)
-          if highs != watch.highs {
+          highs = i32(clock > 0) + 2 * i32(reset > 0)
+          if highs != memo.key {
             hint.cold_path()
-            watch = Watch { highs, output: modules[job.module].count(clock, reset) }
+            memo = Memo { key: highs, value: modules[job.module].count(clock, reset) }
           }
 
-          now[job.out] = watch.output
+          now[job.out] = memo.value
         }
       }
     }
   }
+}
+
+inline fn oscillate(wave: Wave, job: Job, edit unit: Oscillator, edit now: [Sample]) {
+  now[job.out] = unit.step_as(wave, now[job.first], now[job.second])
 }

@@ -1,10 +1,11 @@
 // A resonant two-pole filter. It's a state-variable filter with trapezoidal integrators, a form
 // that stays stable at any cutoff, however fast a cord moves it.
 
+import hint
 import cpu/simd512
 import ./block { Block, Span, capacity, is_steady }
 import ./pitch { Hertz, SampleRate, Speed, speed_of }
-import ./signal { Sample, Signal, clip }
+import ./signal { Sample, Signal, clip, clip_rarely }
 import ./tuning { Damping, Tuning, Tunings, coefficient_bits, one, tune }
 
 pub type Mode = low_pass | band_pass | high_pass
@@ -41,15 +42,16 @@ pub fn Filter.new(knobs: Knobs, sample_rate: SampleRate) -> Filter {
 pub inline fn Filter.step(edit self, signal: Signal, cutoff: Signal) -> Sample {
   tested claim never panics
 
-  @pass(clip(signal), tune(@cutoff, @damping, clip(cutoff)))
+  @pass(clip(signal), @tuning_for(clip(cutoff)))
 }
+
+pub inline fn Filter.tuning_for(self, cutoff: Sample) -> Tuning { tune(@cutoff, @damping, cutoff) }
 
 pub inline fn Filter.pass(edit self, signal: Sample, tuned: Tuning) -> Sample {
   input = Int(signal) * (1 << extra_bits)
   band = drop_fraction(tuned.keep * @band + tuned.feed() * (input - @low))
   low = @low + drop_fraction(tuned.gain * band)
-  @band = (2 * band - @band).clamp(-max_charge, max_charge)
-  @low = (2 * low - @low).clamp(-max_charge, max_charge)
+  (@band, @low) = (saturate(2 * band - @band), saturate(2 * low - @low))
 
   output = match @mode {
     :low_pass => low
@@ -57,7 +59,7 @@ pub inline fn Filter.pass(edit self, signal: Sample, tuned: Tuning) -> Sample {
     :high_pass => input - drop_fraction(@damping * band) - low
   }
 
-  i16(((output + (1 << (extra_bits - 1))) >> extra_bits).clamp(-32_768, 32_767))
+  clip_rarely((output + (1 << (extra_bits - 1))) >> extra_bits)
 }
 
 // Does what `step` would for each sample of a block.
@@ -102,10 +104,17 @@ pub fn Filter.pass_block(
 
 pub inline fn Filter.tune_block(self, cutoffs: Block, size: Span, edit tunings: Tunings) {
   if is_steady(cutoffs, size) {
-    tunings.hold(tune(@cutoff, @damping, cutoffs[0]))
+    tunings.hold(@tuning_for(cutoffs[0]))
   } else {
     tunings.sweep(@cutoff, @damping, cutoffs, size)
   }
+}
+
+// A branch that's hardly ever taken is quicker than a clamp, which the next sample has to wait for.
+inline fn saturate(charge: Int) -> Charge {
+  if -max_charge <= charge <= max_charge { return charge }
+  hint.cold_path()
+  charge.clamp(-max_charge, max_charge)
 }
 
 inline fn drop_fraction(product: Int) -> Int { (product + one / 2) >> coefficient_bits }
