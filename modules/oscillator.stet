@@ -3,7 +3,7 @@
 import cpu/simd
 import cpu/simd512
 import ./block { Block, Span, capacity, is_steady, row_count, row_size }
-import ./pitch { Hertz, SampleRate, Speed, speed_of, transpose }
+import ./pitch { Hertz, SampleRate, Speed, speed_of, transpose, transpose_block }
 import ./signal { Level, Sample, Signal, clip, default_level, max_level }
 
 // Every wave is above zero for the first half of its cycle, so any of them can be a clock. The saw
@@ -106,11 +106,10 @@ inline fn Oscillator.advance(edit self, pitches: Block, size: Span, visit: fn(In
 
     @phase +%= u32(size) *% speed
   } else {
+    all_speeds = transpose_block(@speed, pitches, size)
     var speeds = [u32(0); row_size], ends = [@phase; row_size]
     for row in 0..row_count(size) {
-      for lane in 0..row_size {
-        speeds[lane] = transpose(@speed, pitches[row * row_size + lane])
-      }
+      for lane in 0..row_size { speeds[lane] = all_speeds[row * row_size + lane] }
 
       totals = running_totals(speeds)
       start = ends[row_size - 1]

@@ -1,6 +1,8 @@
 // Frequencies in fixed point, and how a signal transposes them.
 
+import ./block { Block, Span, capacity, each_in_rows }
 import ./signal { Sample }
+import ./window { find_window, window_at, window_size }
 
 pub type Hertz = Decimal(3) where it >= 0
 pub type SampleRate = u32 where it >= 1
@@ -38,7 +40,30 @@ pub fn speed_of(frequency: Hertz, sample_rate: SampleRate) -> Speed {
 }
 
 pub inline fn transpose(speed: Speed, pitch: Sample) -> Speed {
-  coarse = coarse_ratios[Int(pitch).floor_div(semitone) + 64]
+  transpose_by(speed, pitch, coarse_ratios[coarse_entry(pitch)])
+}
+
+pub type Speeds = [Speed; capacity]
+
+// Does what `transpose` would for each pitch of a block.
+pub inline fn transpose_block(speed: Speed, pitches: Block, size: Span) -> Speeds {
+  var speeds: Speeds = [0; capacity]
+  if find_window(coarse_ratios.size, size, at => coarse_entry(pitches[at])) is some(start) {
+    nearby = window_at(coarse_ratios, start)
+    each_in_rows(size, at => {
+      coarse = nearby[(coarse_entry(pitches[at]) -% start) % window_size]
+      speeds[at] = transpose_by(speed, pitches[at], coarse)
+    })
+  } else {
+    each_in_rows(size, at => { speeds[at] = transpose(speed, pitches[at]) })
+  }
+
+  speeds
+}
+
+inline fn coarse_entry(pitch: Sample) -> u32 { u32(i32(pitch) + 64 * semitone) / semitone }
+
+inline fn transpose_by(speed: Speed, pitch: Sample, coarse: u32) -> Speed {
   fine = fine_ratios[Int(pitch).floor_mod(semitone)]
   nudged = u32((u64(speed) * fine) >> fine_bits)
   u32(min((u64(nudged) * coarse) >> coarse_bits, cycle / 2))

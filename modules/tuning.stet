@@ -5,8 +5,9 @@ import math { pi }
 import cpu/simd
 import cpu/simd512
 import ./block { Block, Span, capacity, each_in_rows }
-import ./pitch { Speed, transpose }
+import ./pitch { Speed, transpose, transpose_block }
 import ./signal { Sample }
+import ./window { find_window, window_at, window_size }
 
 pub const coefficient_bits = 24
 pub const one = 1 << coefficient_bits
@@ -51,9 +52,17 @@ pub simd fn Tunings.sweep(edit self, cutoff: Speed, damping: Damping, inputs: Bl
   hint.no_inline()
 
   // In one loop, a sample's chain of work would be too long for the processor to overlap many.
-  var speeds: [Speed; capacity] = [0; capacity]
-  each_in_rows(size, at => { speeds[at] = transpose(cutoff, inputs[at]) })
-  each_in_rows(size, at => { @gains[at] = tangent(speeds[at]) })
+  speeds = transpose_block(cutoff, inputs, size)
+  if find_window(tangents.size - 1, size, at => tangent_entry(speeds[at])) is some(start) {
+    (belows, aboves) = (window_at(tangents, start), window_at(tangents, start + 1))
+    each_in_rows(size, at => {
+      entry = (tangent_entry(speeds[at]) -% start) % window_size
+      @gains[at] = interpolate(belows[entry], aboves[entry], speeds[at])
+    })
+  } else {
+    each_in_rows(size, at => { @gains[at] = tangent(speeds[at]) })
+  }
+
   each_in_rows(size, at => { @keeps[at] = reciprocal(divisor(@gains[at], damping)) })
 }
 
@@ -81,8 +90,12 @@ const tangents: List<Gain> = List.filled_by(1026, i => {
 
 // Returns tan(pi * frequency / sample rate), by interpolating in the table.
 inline fn tangent(speed: Speed) -> Gain {
-  entry = speed >> 21
+  interpolate(tangents[tangent_entry(speed)], tangents[tangent_entry(speed) + 1], speed)
+}
+
+inline fn tangent_entry(speed: Speed) -> u32 { speed >> 21 }
+
+inline fn interpolate(below: Gain, above: Gain, speed: Speed) -> Gain {
   between = i32(speed & ((1 << 21) - 1))
-  (below, above) = (tangents[entry], tangents[entry + 1])
   below + i32((Int(above - below) * between) >> 21)
 }

@@ -26,3 +26,14 @@ test "a reciprocal is exact" (start: Divisor) {
     expect reciprocal(number) == one * one / Int(number)
   }
 }
+
+test "a sweep is right whether or not its inputs stay within a window" (
+  cutoff: Speed,
+  first: Sample,
+) {
+  slope = each(-500, -33, -32, -3, 3, 28, 33, 500)
+  var inputs = [i16(0); capacity], tunings = Tunings {}
+  for at in 0..capacity { inputs[at] = i16.wrap(first + slope * at) }
+  tunings.sweep(cutoff, one, inputs, capacity)
+  for at, input in inputs { expect tunings.get(at) == tune(cutoff, one, input) }
+}
