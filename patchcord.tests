@@ -149,3 +149,17 @@ test "everything can be plugged into everything, with every knob at its limit" {
 
   expect sounds[0] == sounds[1]
 }
+
+test "a filter that's resting in a loop wakes on the sample that its signal changes" {
+  sounds = [1, 128].map(block_size => {
+    var patch = Patch(8_000, block_size)
+    beat = patch.add_oscillator(OscillatorKnobs { wave: :square, frequency: 9 })
+    tone = patch.add_filter(FilterKnobs { mode: :band_pass, cutoff: 500 })
+    patch.plug(beat.out, tone.input)
+    patch.plug(tone.out, tone.cutoff)
+    patch.plug(tone.out, speaker)
+    patch.next(2_000)
+  })
+
+  expect sounds[0] == sounds[1]
+}

@@ -5,7 +5,7 @@
 import hint
 import cpu/simd512
 import ../modules/block { Span, WideBlock, capacity }
-import ../modules/filter { Filter }
+import ../modules/filter { Filter, Rest }
 import ../modules/module { Module }
 import ../modules/oscillator { Heights, Oscillator, Wave, amplify }
 import ../modules/signal { Level, Sample, add, clip_rarely }
@@ -31,6 +31,7 @@ type Operation =
   | square(Job, Oscillator)
   | amplify(Job, Level, u32)
   | filter(Job, Filter, Memo<Tuning>)
+  | resting_filter(Job, Rest)
   | tuned_filter(Job, Filter, u32)
   | count(Job, Memo<Sample>)
 
@@ -97,6 +98,7 @@ pub simd fn Looper.play(
             heights_used += 1
             :amplify(job, unit.level, heights_used - 1)
           }
+          :filter(unit) if unit.rest() is some(rest) => :resting_filter(job, rest)
           :filter(unit) if looped.second =>
             :filter(job, unit, Memo { value: Tuning { gain: 0, keep: 0 } })
           :filter(unit) => {
@@ -165,6 +167,18 @@ fn step_through(
           cutoff = now[job.second]
           if cutoff != memo.key { memo = Memo { key: cutoff, value: unit.tuning_for(cutoff) } }
           now[job.out] = unit.pass(now[job.first], memo.value)
+        }
+        :resting_filter(job, rest) => {
+          (signal, cutoff) = (now[job.first], now[job.second])
+          if signal == rest.signal and cutoff <= rest.highest_cutoff {
+            now[job.out] = rest.output
+          } else {
+            hint.cold_path()
+            var unit = modules[job.module].filter()
+            memo = Memo { key: cutoff, value: unit.tuning_for(cutoff) }
+            now[job.out] = unit.pass(signal, memo.value)
+            operation = :filter(job, unit, memo)
+          }
         }
         :tuned_filter(job, unit, tuned) => {
           now[job.out] = unit.pass(now[job.first], tunings[tuned].get(at))

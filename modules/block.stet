@@ -24,6 +24,13 @@ pub inline fn each_in_rows(size: Span, visit: fn(Int)) {
   }
 }
 
+// The highest sample in the rows that are in use.
+pub inline fn highest(samples: Block, size: Span) -> Sample {
+  var found = samples[0]
+  for at in 0..row_count(size) * row_size { found = max(found, samples[at]) }
+  found
+}
+
 // Whether a signal holds still, as a sequencer's or an empty input's does. This may say no because
 // of a sample beyond the size, so it's only for choosing a quicker way to the same answer.
 pub inline fn is_steady(samples: Block, size: Span) -> Bool {

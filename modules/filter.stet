@@ -3,7 +3,7 @@
 
 import hint
 import cpu/simd512
-import ./block { Block, Span, capacity, is_steady }
+import ./block { Block, Span, capacity, highest, is_steady }
 import ./pitch { Hertz, SampleRate, Speed, speed_of }
 import ./signal { Sample, Signal, clip, clip_rarely }
 import ./tuning { Damping, Tuning, Tunings, coefficient_bits, one, tune }
@@ -78,14 +78,48 @@ pub simd fn Filter.run(edit self, signals: Block, cutoffs: Block, size: Span) ->
 // signal, as an unplugged one soon does.
 pub inline fn Filter.resting_output(self, signals: Block, cutoffs: Block, size: Span) -> Sample? {
   if not is_steady(signals, size) { return none }
-
-  // With nothing flowing into either integrator, the cutoff makes no difference.
-  is_balanced = @band == 0 and @low == Int(signals[0]) * (1 << extra_bits)
-  if not is_balanced and not is_steady(cutoffs, size) { return none }
+  if not is_steady(cutoffs, size) and not @rests_up_to(signals[0], highest(cutoffs, size)) {
+    return none
+  }
 
   var next = self
   sample = next.step(signals[0], cutoffs[0])
   if next == self { sample } else { none }
+}
+
+// While a filter has this signal, and no higher a cutoff than this, its steps change nothing.
+pub data Rest { signal: Sample, highest_cutoff: Sample, output: Sample }
+
+pub fn Filter.rest(self) -> Rest? {
+  signal = clip_rarely((@low + (1 << (extra_bits - 1))) >> extra_bits)
+  if not @rests_up_to(signal, 0) { return none }
+
+  var cutoff: Sample = 32_767
+  if not @rests_up_to(signal, cutoff) {
+    cutoff = 0
+    for bit in reverse 10..15 {
+      if @rests_up_to(signal, cutoff | i16(1 << bit)) { cutoff |= i16(1 << bit) }
+    }
+  }
+
+  var next = self
+  Rest { signal, highest_cutoff: cutoff, output: next.step(signal, cutoff) }
+}
+
+// More than rounding can make any coefficient go the wrong way as the cutoff falls.
+const rounding_margin = 8
+
+// Rounding leaves a filter a little short of settling. This says whether what's left is sure to be
+// rounded away, at this cutoff and at every lower one.
+inline fn Filter.rests_up_to(self, signal: Sample, cutoff: Sample) -> Bool {
+  (band, gap) = (@band.abs(), (Int(signal) * (1 << extra_bits) - @low).abs())
+  if band + gap == 0 { return true }
+  if band + gap >= 1 << extra_bits { return false }
+
+  // Up to a gain of 1, all three of these factors grow with the cutoff.
+  tuned = @tuning_for(cutoff)
+  change = max(tuned.gain * band, (one - tuned.keep) * band + tuned.feed() * gap)
+  tuned.gain <= one and change + rounding_margin * (band + gap) < one / 2
 }
 
 // Filters a block's samples from `start` on.

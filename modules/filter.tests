@@ -54,3 +54,24 @@ test "a block is the same as its steps" (start: Filter, inputs: [(Signal, Signal
     expect fast == plain
   }
 }
+
+test "a filter at rest stays as it is at every cutoff up to its highest" (
+  cutoff: Speed,
+  band: i8,
+  low: i8,
+) {
+  damping = each(i32(least_damping), most_damping)
+  start = Filter { mode: :high_pass, cutoff: cutoff / 64, damping, band: band % 16, low: low % 16 }
+  rest = start.rest() else return
+  for below in 0..=Int(rest.highest_cutoff) + 32_768 by 511 {
+    var filter = copy start
+    expect filter.step(rest.signal, i32(rest.highest_cutoff - below)) == rest.output
+    expect filter == start
+  }
+}
+
+test "a filter whose signal holds still comes to rest" {
+  var filter = Filter(Knobs { cutoff: 1_000 }, 48_000)
+  for at in 0..2_000 { _ = filter.step(1_234, i32(at % 50 * 100)) }
+  expect filter.rest() is some(Rest { signal: 1_234, output: 1_234, .. })
+}
