@@ -9,7 +9,7 @@ import ../modules/filter { Filter, Rest }
 import ../modules/module { Module }
 import ../modules/oscillator { Heights, Oscillator, Wave, amplify }
 import ../modules/signal { Level, Sample, add, clip_rarely }
-import ../modules/tuning { Tuning, Tunings }
+import ../modules/tuning { Tunings }
 import ./buffers { Adder, Buffer, Buffers, Job, Sum }
 
 // Which of a module's inputs are fed from within its loop.
@@ -30,14 +30,14 @@ type Operation =
   | saw(Job, Oscillator)
   | square(Job, Oscillator)
   | amplify(Job, Level, u32)
-  | filter(Job, Filter, Memo<Tuning>)
+  | filter(Job, Filter)
   | resting_filter(Job, Rest)
   | tuned_filter(Job, Filter, u32)
-  | count(Job, Memo<Sample>)
+  | count(Job, Watch)
 
-// What was last worked out, and the key that it was for. A cutoff often holds still, and a
-// counter's output only changes when an input crosses zero. No sample is equal to the first key.
-data Memo<T> { key: i32 = 1 << 16, value: T }
+// A divider or a sequencer repeats its output until an input crosses zero. `highs` has a bit for
+// each input that's above zero, and is -1 before the first step.
+data Watch { highs: i32 = -1, output: Sample = 0 }
 
 // How much scratch space a stage takes.
 pub data Needs { operations: Size = 0, heights: Size = 0, tunings: Size = 0 }
@@ -99,14 +99,13 @@ pub simd fn Looper.play(
             :amplify(job, unit.level, heights_used - 1)
           }
           :filter(unit) if unit.rest() is some(rest) => :resting_filter(job, rest)
-          :filter(unit) if looped.second =>
-            :filter(job, unit, Memo { value: Tuning { gain: 0, keep: 0 } })
+          :filter(unit) if looped.second => :filter(job, unit)
           :filter(unit) => {
             unit.tune_block(buffers.read(job.second), size, edit tunings[tunings_used])
             tunings_used += 1
             :tuned_filter(job, unit, tunings_used - 1)
           }
-          :divider(_) | :sequencer(_) | :speaker => :count(job, Memo { value: i16(0) })
+          :divider(_) | :sequencer(_) | :speaker => :count(job, Watch {})
         }
       }
     }
@@ -126,7 +125,7 @@ pub simd fn Looper.play(
     match operation {
       :sine(job, unit) | :triangle(job, unit) | :saw(job, unit) | :square(job, unit) =>
         modules[job.module].oscillator() = unit
-      :filter(job, unit, _) | :tuned_filter(job, unit, _) => modules[job.module].filter() = unit
+      :filter(job, unit) | :tuned_filter(job, unit, _) => modules[job.module].filter() = unit
       else => {}
     }
   }
@@ -163,11 +162,7 @@ fn step_through(
         :square(job, unit) => oscillate(:square, job, edit unit, edit now)
         :amplify(job, knob, wave) =>
           now[job.out] = amplify(heights[wave][at], knob, now[job.second])
-        :filter(job, unit, memo) => {
-          cutoff = now[job.second]
-          if cutoff != memo.key { memo = Memo { key: cutoff, value: unit.tuning_for(cutoff) } }
-          now[job.out] = unit.pass(now[job.first], memo.value)
-        }
+        :filter(job, unit) => now[job.out] = unit.step(now[job.first], now[job.second])
         :resting_filter(job, rest) => {
           (signal, cutoff) = (now[job.first], now[job.second])
           if signal == rest.signal and cutoff <= rest.highest_cutoff {
@@ -175,23 +170,22 @@ fn step_through(
           } else {
             hint.cold_path()
             var unit = modules[job.module].filter()
-            memo = Memo { key: cutoff, value: unit.tuning_for(cutoff) }
-            now[job.out] = unit.pass(signal, memo.value)
-            operation = :filter(job, unit, memo)
+            now[job.out] = unit.step(signal, cutoff)
+            operation = :filter(job, unit)
           }
         }
         :tuned_filter(job, unit, tuned) => {
           now[job.out] = unit.pass(now[job.first], tunings[tuned].get(at))
         }
-        :count(job, memo) => {
+        :count(job, watch) => {
           (clock, reset) = (now[job.first], now[job.second])
           highs = i32(clock > 0) + 2 * i32(reset > 0)
-          if highs != memo.key {
+          if highs != watch.highs {
             hint.cold_path()
-            memo = Memo { key: highs, value: modules[job.module].count(clock, reset) }
+            watch = Watch { highs, output: modules[job.module].count(clock, reset) }
           }
 
-          now[job.out] = memo.value
+          now[job.out] = watch.output
         }
       }
     }

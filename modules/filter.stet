@@ -45,7 +45,7 @@ pub inline fn Filter.step(edit self, signal: Signal, cutoff: Signal) -> Sample {
   @pass(clip(signal), @tuning_for(clip(cutoff)))
 }
 
-pub inline fn Filter.tuning_for(self, cutoff: Sample) -> Tuning { tune(@cutoff, @damping, cutoff) }
+inline fn Filter.tuning_for(self, cutoff: Sample) -> Tuning { tune(@cutoff, @damping, cutoff) }
 
 pub inline fn Filter.pass(edit self, signal: Sample, tuned: Tuning) -> Sample {
   input = Int(signal) * (1 << extra_bits)
