@@ -135,6 +135,7 @@ pub fn Patch.move_cord(edit self, cord: Cord, moved: Cord) fails NotPluggedIn {
 }
 
 fn Patch.replan(edit self) {
+  @player.retire()
   is_filter = @modules.map(unit => unit.circuit is :filter(_))
   @player = Player(Plan(@wiring, speaker.module, is_filter), @modules, @player.block_size)
 }

@@ -15,7 +15,7 @@ import ./plan { Plan }
 pub type BlockSize = Size where it >= 1
 
 // Fewer samples than this don't repay the work of starting each stage.
-const smallest_block = 5
+const smallest_block = 4
 
 pub type Player { pub readonly plan: Plan, pub readonly block_size: BlockSize, scratch: Scratch }
 
@@ -41,6 +41,12 @@ pub fn Player.new(take plan: Plan, modules: [Module], block_size: BlockSize) -> 
   }
 
   Player { plan, block_size, scratch }
+}
+
+// Frees the scratch space, so that the Player which replaces this one can have the same memory.
+pub fn Player.retire(edit self) {
+  @plan.stages = []
+  @scratch = Scratch { buffers: Buffers {}, tunings: [], looper: Looper(Needs {}) }
 }
 
 pub fn Player.play(edit self, edit modules: [Module], edit out: [Sample]) {

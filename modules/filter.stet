@@ -91,6 +91,7 @@ pub inline fn Filter.resting_output(self, signals: Block, cutoffs: Block, size: 
 pub data Rest { signal: Sample, highest_cutoff: Sample, output: Sample }
 
 pub fn Filter.rest(self) -> Rest? {
+  hint.no_inline()
   signal = clip_rarely((@low + (1 << (extra_bits - 1))) >> extra_bits)
   if not @rests_up_to(signal, 0) { return none }
 
@@ -131,6 +132,7 @@ pub fn Filter.pass_block(
   size: Span,
   edit out: Block,
 ) {
+  hint.no_inline()
   var filter = self  // A local copy can stay in registers.
   for at in start..size { out[at] = filter.pass(signals[at], tunings.get(at)) }
   self = filter

@@ -1,6 +1,5 @@
 // An oscillator. A slow one serves as a clock, an envelope or a vibrato.
 
-import cpu/simd
 import cpu/simd512
 import ./block { Block, Span, capacity, is_steady, row_count, row_size }
 import ./pitch { Hertz, SampleRate, Speed, speed_of, transpose, transpose_block }
@@ -39,7 +38,6 @@ pub inline fn Oscillator.step_as(edit self, wave: Wave, pitch: Signal, level: Si
 // Does what `step` would for each sample of a block.
 pub simd fn Oscillator.run(edit self, pitches: Block, levels: Block, size: Span) -> Block {
   simd512.enable()
-  simd.enable_gathers()
 
   match @wave {
     :sine => @run_wave(:sine, pitches, levels, size)
@@ -77,7 +75,6 @@ pub type Heights = [Height; capacity]
 // Runs a block whose levels aren't known yet, and leaves it to the caller to `amplify` each height.
 pub simd fn Oscillator.run_heights(edit self, pitches: Block, size: Span, edit heights: Heights) {
   simd512.enable()
-  simd.enable_gathers()
 
   wave = @wave
   @advance(pitches, size, (row, phases) => {

@@ -1,5 +1,8 @@
 // Frequencies in fixed point, and how a signal transposes them.
 
+import hint
+import cpu/simd
+import cpu/simd512
 import ./block { Block, Span, capacity, each_in_rows }
 import ./signal { Sample }
 import ./window { find_window, window_at, window_size }
@@ -46,7 +49,11 @@ pub inline fn transpose(speed: Speed, pitch: Sample) -> Speed {
 pub type Speeds = [Speed; capacity]
 
 // Does what `transpose` would for each pitch of a block.
-pub inline fn transpose_block(speed: Speed, pitches: Block, size: Span) -> Speeds {
+pub simd fn transpose_block(speed: Speed, pitches: Block, size: Span) -> Speeds {
+  simd512.enable()
+  simd.enable_gathers()
+  hint.no_inline()
+
   var speeds: Speeds = [0; capacity]
   if find_window(coarse_ratios.size, size, at => coarse_entry(pitches[at])) is some(start) {
     nearby = window_at(coarse_ratios, start)
