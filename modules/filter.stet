@@ -40,7 +40,7 @@ pub fn Filter.new(knobs: Knobs, sample_rate: SampleRate) -> Filter {
 }
 
 pub inline fn Filter.step(edit self, signal: Signal, cutoff: Signal) -> Sample {
-  tested claim never panics
+  claim never panics
 
   @pass(clip(signal), @tuning_for(clip(cutoff)))
 }

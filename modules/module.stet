@@ -57,7 +57,7 @@ pub inline fn Module.filter(self) -> edit Filter {
 }
 
 pub inline fn Module.run(edit self, first: Block, second: Block, size: Span) -> Block {
-  tested claim never panics
+  claim never panics
   tested claim (old self).steps_to(self, first, second, result[..size])
 
   out = match edit @circuit {
