@@ -33,20 +33,21 @@ pub type Bank {
   band_weight: Lanes = [0; lane_count],
   low_weight: Lanes = [0; lane_count],
   input_weight: Lanes = [0; lane_count],
-  rounding: Lanes = [1 << (output_bits - 1); lane_count],
+  rounding: Lanes = [0; lane_count],
 
-  // The bits of every charge so far, after adding `quiet_charge` to each.
+  // The bits of every charge that a step has started from, after adding `quiet_charge` to each.
   reach: Lanes = [0; lane_count],
 }
 
 pub inline fn Bank.new() -> Bank { Bank {} }
 
-// Puts a filter in a lane that hasn't been used.
 pub inline fn Bank.load(edit self, lane: Size, unit: Filter) {
   require lane < lane_count
 
+  claim never panics
+
   (@band[lane], @low[lane]) = (unit.band, unit.low)
-  @reach[lane] = (unit.band + quiet_charge) | (unit.low + quiet_charge)
+  @reach[lane] = 0
   (@band_weight[lane], @low_weight[lane], @input_weight[lane]) = match unit.mode {
     :low_pass => (0, one, 0)
     :band_pass => (one, 0, 0)
@@ -54,17 +55,23 @@ pub inline fn Bank.load(edit self, lane: Size, unit: Filter) {
   }
 
   // A high pass rounds the band's share before it takes that away.
-  if unit.mode is :high_pass { @rounding[lane] += one / 2 - 1 }
+  @rounding[lane] =
+    (1 << (output_bits - 1)) + (if unit.mode is :high_pass { one / 2 - 1 } else { 0 })
 }
 
 // Gives a filter its new charges. If they grew too large, this returns false and leaves it alone.
 pub inline fn Bank.unload(self, lane: Size, edit unit: Filter) -> Bool {
   require lane < lane_count
 
+  claim never panics
+
   if not 0 <= @reach[lane] < 2 * quiet_charge { return false }
+  if not is_quiet(@band[lane]) or not is_quiet(@low[lane]) { return false }
   (unit.band, unit.low) = (@band[lane], @low[lane])
   true
 }
+
+inline fn is_quiet(charge: Int) -> Bool { -quiet_charge <= charge < quiet_charge }
 
 // How many of a block's samples `run` does. It works in fours, and leaves any others to its caller.
 pub inline fn steps_run(size: Span) -> Size { size.round_down(4) }
@@ -77,6 +84,8 @@ pub simd fn Bank.run(
   edit outs: [Block; lane_count],
 ) {
   require tunings.size == lane_count
+
+  claim never panics
 
   simd512.enable()
   hint.no_inline()
@@ -115,6 +124,10 @@ pub simd fn Bank.run(
 
 // Does what `Filter.pass` does in each lane. The outputs still have `output_bits` of fraction.
 inline fn Bank.step(edit self, input: Lanes, gain: Lanes, keep: Lanes) -> Lanes {
+  for lane in 0..lane_count {
+    @reach[lane] = @reach[lane] | (@band[lane] +% quiet_charge) | (@low[lane] +% quiet_charge)
+  }
+
   feed = shifted(times(gain, keep))
   band =
     shifted(plus(plus(times(keep, @band), [one / 2; lane_count]), times(feed, minus(input, @low))))
@@ -122,9 +135,6 @@ inline fn Bank.step(edit self, input: Lanes, gain: Lanes, keep: Lanes) -> Lanes 
   low = plus(@low, rise)
   @band = plus(band, minus(band, @band))
   @low = plus(low, rise)
-  for lane in 0..lane_count {
-    @reach[lane] = @reach[lane] | (@band[lane] +% quiet_charge) | (@low[lane] +% quiet_charge)
-  }
 
   plus(
     plus(times(@band_weight, band), times(@low_weight, low)),
@@ -147,6 +157,7 @@ inline fn each_lane(item: fn(Int) -> Int) -> Lanes {
   lanes
 }
 
+// Takes one of each lane's four samples, at the scale of a charge.
 inline fn charges(samples: Fours, at: Size) -> Lanes {
   each_lane(lane => Int(samples[4 * lane + at]) * (1 << extra_bits))
 }
@@ -155,6 +166,7 @@ inline fn one_of(coefficients: Twos, at: Size) -> Lanes {
   each_lane(lane => Int(coefficients[2 * lane + at]))
 }
 
+// Drops the fractions of four steps' outputs, clips them, and puts each lane's four side by side.
 inline fn samples_of(sums: [Lanes; 4]) -> Fours {
   var wide = [[i32(0); 16]; 2], clipped = [i16(0); 32], samples = [i16(0); 32]
   for half in 0..2 {

@@ -48,6 +48,8 @@ pub inline fn Filter.step(edit self, signal: Signal, cutoff: Signal) -> Sample {
 inline fn Filter.tuning_for(self, cutoff: Sample) -> Tuning { tune(@cutoff, @damping, cutoff) }
 
 pub inline fn Filter.pass(edit self, signal: Sample, tuned: Tuning) -> Sample {
+  claim never panics
+
   input = Int(signal) * (1 << extra_bits)
   band = drop_fraction(tuned.keep * @band + tuned.feed() * (input - @low))
   low = @low + drop_fraction(tuned.gain * band)
@@ -77,6 +79,8 @@ pub simd fn Filter.run(edit self, signals: Block, cutoffs: Block, size: Span) ->
 // Returns the one sample that a filter puts out for a whole block, if it has settled on a steady
 // signal, as an unplugged one soon does.
 pub inline fn Filter.resting_output(self, signals: Block, cutoffs: Block, size: Span) -> Sample? {
+  claim never panics
+
   if not is_steady(signals, size) { return none }
   if not is_steady(cutoffs, size) and not @rests_up_to(signals[0], highest(cutoffs, size)) {
     return none
@@ -91,6 +95,8 @@ pub inline fn Filter.resting_output(self, signals: Block, cutoffs: Block, size: 
 pub data Rest { signal: Sample, highest_cutoff: Sample, output: Sample }
 
 pub fn Filter.rest(self) -> Rest? {
+  claim never panics
+
   hint.no_inline()
   signal = clip_rarely((@low + (1 << (extra_bits - 1))) >> extra_bits)
   if not @rests_up_to(signal, 0) { return none }
@@ -132,6 +138,8 @@ pub fn Filter.pass_block(
   size: Span,
   edit out: Block,
 ) {
+  claim never panics
+
   hint.no_inline()
   var filter = self  // A local copy can stay in registers.
   for at in start..size { out[at] = filter.pass(signals[at], tunings.get(at)) }
@@ -139,6 +147,8 @@ pub fn Filter.pass_block(
 }
 
 pub inline fn Filter.tune_block(self, cutoffs: Block, size: Span, edit tunings: Tunings) {
+  claim never panics
+
   if is_steady(cutoffs, size) {
     tunings.hold(@tuning_for(cutoffs[0]))
   } else {

@@ -75,3 +75,30 @@ test "a filter whose signal holds still comes to rest" {
   for at in 0..2_000 { _ = filter.step(1_234, i32(at % 50 * 100)) }
   expect filter.rest() is some(Rest { signal: 1_234, output: 1_234, .. })
 }
+
+// A step as it's defined, with a clamp wherever the real one has a branch.
+fn Filter.plain_step(edit self, signal: Sample, cutoff: Sample) -> Sample {
+  tuned = tune(@cutoff, @damping, cutoff)
+  (gain, keep) = (Int(tuned.gain), Int(tuned.keep))
+  input = Int(signal) * (1 << extra_bits)
+  band = drop_fraction(keep * @band + gain * keep / one * (input - @low))
+  low = @low + drop_fraction(gain * band)
+  @band = (2 * band - @band).clamp(-max_charge, max_charge)
+  @low = (2 * low - @low).clamp(-max_charge, max_charge)
+
+  output = match @mode {
+    :low_pass => low
+    :band_pass => band
+    :high_pass => input - drop_fraction(@damping * band) - low
+  }
+
+  i16(((output + (1 << (extra_bits - 1))) >> extra_bits).clamp(-32_768, 32_767))
+}
+
+test "a step is the same as a plain one" (start: Filter, inputs: [(Sample, Sample)]) {
+  var fast = start, plain = start
+  for (signal, cutoff) in inputs {
+    expect fast.step(signal, cutoff) == plain.plain_step(signal, cutoff)
+    expect fast == plain
+  }
+}

@@ -30,6 +30,8 @@ pub inline fn Oscillator.step(edit self, pitch: Signal, level: Signal) -> Sample
 
 // A caller that already knows the wave can pass it as a constant, to save a branch.
 pub inline fn Oscillator.step_as(edit self, wave: Wave, pitch: Signal, level: Signal) -> Sample {
+  claim never panics
+
   sample = amplify(shape(wave, @phase), @level, level)
   @phase +%= transpose(@speed, clip(pitch))
   sample
@@ -74,6 +76,8 @@ pub type Heights = [Height; capacity]
 
 // Runs a block whose levels aren't known yet, and leaves it to the caller to `amplify` each height.
 pub simd fn Oscillator.run_heights(edit self, pitches: Block, size: Span, edit heights: Heights) {
+  claim never panics
+
   simd512.enable()
 
   wave = @wave
@@ -194,6 +198,8 @@ inline fn round_to_sine(x: Height) -> Height {
 }
 
 pub inline fn amplify(height: Height, knob: Level, input: Signal) -> Sample {
+  claim never panics
+
   level = (knob + clip(input)).clamp(0, max_level)
   i16((height * level + (1 << 14)) >> 15)
 }
