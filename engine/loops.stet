@@ -19,7 +19,8 @@ pub data Looped { first: Bool, second: Bool }
 // source's, so it needs no code of its own.
 pub type Member = module(Job, Looped) | add(Adder)
 
-// These cases are all on one level, so that choosing among them takes one jump.
+// These cases are all on one level, so that choosing among them takes one jump. A u32 says which
+// of the heights or tunings were worked out for the operation.
 type Operation =
   | pair(Buffer, Buffer, Buffer)
   | start(Buffer, Buffer, Sum)
@@ -77,6 +78,28 @@ pub simd fn Looper.play(
   size: Span,
 ) {
   simd512.enable()
+  @prepare(members, edit modules, edit buffers, edit tunings, size)
+  step_through(
+    edit @operations[..members.size],
+    edit modules,
+    edit buffers.samples,
+    edit buffers.sums,
+    @heights,
+    tunings,
+    size,
+  )
+  @write_back(members, edit modules, buffers, size)
+}
+
+// Chooses each member's operation for this block, and gives it a copy of the state that it changes.
+inline fn Looper.prepare(
+  edit self,
+  members: [Member],
+  edit modules: [Module],
+  edit buffers: Buffers,
+  edit tunings: [Tunings],
+  size: Span,
+) {
   var heights_used: u32 = 0, tunings_used: u32 = 0
   for at, member in members {
     @operations[at] = match member {
@@ -110,18 +133,16 @@ pub simd fn Looper.play(
       }
     }
   }
+}
 
-  edit operations = @operations[..members.size]
-  step_through(
-    edit operations,
-    edit modules,
-    edit buffers.samples,
-    edit buffers.sums,
-    @heights,
-    tunings,
-    size,
-  )
-  for operation in operations {
+inline fn Looper.write_back(
+  self,
+  members: [Member],
+  edit modules: [Module],
+  buffers: Buffers,
+  size: Span,
+) {
+  for operation in @operations[..members.size] {
     match operation {
       :sine(job, unit) | :triangle(job, unit) | :saw(job, unit) | :square(job, unit) =>
         modules[job.module].oscillator() = unit
