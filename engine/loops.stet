@@ -2,13 +2,12 @@
 // loop is worked out beforehand for the whole block, which leaves a short operation for each
 // sample.
 
-import hint
 import cpu/simd512
 import ../modules/block { Span, WideBlock, capacity }
 import ../modules/filter { Filter, Rest }
 import ../modules/module { Module }
 import ../modules/oscillator { Heights, Oscillator, Wave, amplify }
-import ../modules/signal { Level, Sample, add, clip_rarely }
+import ../modules/signal { Level, Sample, add, clip_int }
 import ../modules/tuning { Tunings }
 import ./buffers { Adder, Buffer, Buffers, Job, Sum }
 
@@ -69,7 +68,7 @@ pub fn Looper.new(needs: Needs) -> Looper {
   }
 }
 
-pub simd fn Looper.play(
+pub fn Looper.play(
   edit self,
   members: [Member],
   edit modules: [Module],
@@ -77,7 +76,6 @@ pub simd fn Looper.play(
   edit tunings: [Tunings],
   size: Span,
 ) {
-  simd512.enable()
   @prepare(members, edit modules, edit buffers, edit tunings, size)
   step_through(
     edit @operations[..members.size],
@@ -92,7 +90,7 @@ pub simd fn Looper.play(
 }
 
 // Chooses each member's operation for this block, and gives it a copy of the state that it changes.
-inline fn Looper.prepare(
+simd fn Looper.prepare(
   edit self,
   members: [Member],
   edit modules: [Module],
@@ -100,6 +98,7 @@ inline fn Looper.prepare(
   edit tunings: [Tunings],
   size: Span,
 ) {
+  simd512.enable()
   var heights_used: u32 = 0, tunings_used: u32 = 0
   for at, member in members {
     @operations[at] = match member {
@@ -167,16 +166,15 @@ fn step_through(
   tunings: [Tunings],
   size: Span,
 ) {
-  hint.no_inline()
   for at in 0..size {
     // Each buffer's sample for this moment is at the buffer's own position in this slice.
     edit now = samples[at..][..samples.size - (capacity - 1)]
     for edit operation in operations {
       match edit operation {
-        :pair(first, second, out) => now[out] = clip_rarely(Int(now[first]) + now[second])
+        :pair(first, second, out) => now[out] = clip_int(Int(now[first]) + now[second])
         :start(first, second, sum) => sums[sum][at] = i32(now[first]) + now[second]
         :extend(sum, second) => sums[sum][at] = add(sums[sum][at], now[second])
-        :finish(sum, second, out) => now[out] = clip_rarely(Int(sums[sum][at]) + now[second])
+        :finish(sum, second, out) => now[out] = clip_int(Int(sums[sum][at]) + now[second])
         :sine(job, unit) => oscillate(:sine, job, edit unit, edit now)
         :triangle(job, unit) => oscillate(:triangle, job, edit unit, edit now)
         :saw(job, unit) => oscillate(:saw, job, edit unit, edit now)
@@ -189,7 +187,6 @@ fn step_through(
           if signal == rest.signal and cutoff <= rest.highest_cutoff {
             now[job.out] = rest.output
           } else {
-            hint.cold_path()
             var unit = modules[job.module].filter()
             now[job.out] = unit.step(signal, cutoff)
             operation = :filter(job, unit)
@@ -202,7 +199,6 @@ fn step_through(
           (clock, reset) = (now[job.first], now[job.second])
           highs = i32(clock > 0) + 2 * i32(reset > 0)
           if highs != watch.highs {
-            hint.cold_path()
             watch = Watch { highs, output: modules[job.module].count(clock, reset) }
           }
 

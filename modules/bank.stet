@@ -5,7 +5,6 @@
 // arithmetic here may wrap, but only after a charge has left the quiet range. That's noticed, and
 // the lane's work is thrown away.
 
-import hint
 import cpu/simd512
 import ./block { Block, Span, row_count, row_size }
 import ./filter { Filter, extra_bits }
@@ -88,7 +87,6 @@ pub simd fn Bank.run(
   claim never panics
 
   simd512.enable()
-  hint.no_inline()
   var bank = self
   for row in 0..row_count(size) {
     start = row * row_size

@@ -1,11 +1,10 @@
 // A resonant two-pole filter. It's a state-variable filter with trapezoidal integrators, a form
 // that stays stable at any cutoff, however fast a cord moves it.
 
-import hint
 import cpu/simd512
 import ./block { Block, Span, capacity, highest, is_steady }
 import ./pitch { Hertz, SampleRate, Speed, speed_of }
-import ./signal { Sample, Signal, clip, clip_rarely }
+import ./signal { Sample, Signal, clip, clip_int }
 import ./tuning { Damping, Tuning, Tunings, coefficient_bits, one, tune }
 
 pub type Mode = low_pass | band_pass | high_pass
@@ -53,7 +52,7 @@ pub inline fn Filter.pass(edit self, signal: Sample, tuned: Tuning) -> Sample {
   input = Int(signal) * (1 << extra_bits)
   band = drop_fraction(tuned.keep * @band + tuned.feed() * (input - @low))
   low = @low + drop_fraction(tuned.gain * band)
-  (@band, @low) = (saturate(2 * band - @band), saturate(2 * low - @low))
+  (next_band, next_low) = (2 * band - @band, 2 * low - @low)
 
   output = match @mode {
     :low_pass => low
@@ -61,7 +60,16 @@ pub inline fn Filter.pass(edit self, signal: Sample, tuned: Tuning) -> Sample {
     :high_pass => input - drop_fraction(@damping * band) - low
   }
 
-  clip_rarely((output + (1 << (extra_bits - 1))) >> extra_bits)
+  // The usual case has a branch of its own, so that the next sample needn't wait for any clamps.
+  sample = (output + (1 << (extra_bits - 1))) >> extra_bits
+  if is_charge(next_band) and is_charge(next_low) and -32_768 <= sample <= 32_767 {
+    (@band, @low) = (next_band, next_low)
+    return i16(sample)
+  }
+
+  @band = next_band.clamp(-max_charge, max_charge)
+  @low = next_low.clamp(-max_charge, max_charge)
+  clip_int(sample)
 }
 
 // Does what `step` would for each sample of a block.
@@ -97,8 +105,7 @@ pub data Rest { signal: Sample, highest_cutoff: Sample, output: Sample }
 pub fn Filter.rest(self) -> Rest? {
   claim never panics
 
-  hint.no_inline()
-  signal = clip_rarely((@low + (1 << (extra_bits - 1))) >> extra_bits)
+  signal = clip_int((@low + (1 << (extra_bits - 1))) >> extra_bits)
   if not @rests_up_to(signal, 0) { return none }
 
   var cutoff: Sample = 32_767
@@ -140,7 +147,6 @@ pub fn Filter.pass_block(
 ) {
   claim never panics
 
-  hint.no_inline()
   var filter = self  // A local copy can stay in registers.
   for at in start..size { out[at] = filter.pass(signals[at], tunings.get(at)) }
   self = filter
@@ -156,11 +162,6 @@ pub inline fn Filter.tune_block(self, cutoffs: Block, size: Span, edit tunings: 
   }
 }
 
-// A branch that's hardly ever taken is quicker than a clamp, which the next sample has to wait for.
-inline fn saturate(charge: Int) -> Charge {
-  if -max_charge <= charge <= max_charge { return charge }
-  hint.cold_path()
-  charge.clamp(-max_charge, max_charge)
-}
+inline fn is_charge(charge: Int) -> Bool { -max_charge <= charge <= max_charge }
 
 inline fn drop_fraction(product: Int) -> Int { (product + one / 2) >> coefficient_bits }

@@ -1,6 +1,5 @@
 // Frequencies in fixed point, and how a signal transposes them.
 
-import hint
 import cpu/simd
 import cpu/simd512
 import ./block { Block, Span, capacity, each_in_rows }
@@ -52,7 +51,6 @@ pub type Speeds = [Speed; capacity]
 pub simd fn transpose_block(speed: Speed, pitches: Block, size: Span) -> Speeds {
   simd512.enable()
   simd.enable_gathers()
-  hint.no_inline()
 
   var speeds: Speeds = [0; capacity]
   if find_window(coarse_ratios.size, size, at => coarse_entry(pitches[at])) is some(start) {

@@ -1,8 +1,6 @@
 // The fixed-point numbers that travel along cords. Audio, pitches and clocks are all the same kind
 // of signal, which is why anything can be plugged into anything.
 
-import hint
-
 // Signed 16-bit audio, where 32,768 stands for 1.
 pub type Sample = i16
 
@@ -24,12 +22,7 @@ pub inline fn clip(signal: Signal) -> Sample {
   i16(signal.clamp(-32_768, 32_767))
 }
 
-// Clips by a branch, which is quicker for one sample at a time, but can't be made into vector code.
-pub inline fn clip_rarely(signal: Int) -> Sample {
-  if -32_768 <= signal <= 32_767 { return i16(signal) }
-  hint.cold_path()
-  if signal < 0 { -32_768 } else { 32_767 }
-}
+pub inline fn clip_int(signal: Int) -> Sample { i16(signal.clamp(-32_768, 32_767)) }
 
 // It takes more than 65,536 cords in one input to saturate the sum.
 pub inline fn add(first: Signal, second: Signal) -> Signal { first.saturating_add(second) }

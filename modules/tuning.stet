@@ -1,6 +1,5 @@
 // Works out a filter's coefficients from its cutoff.
 
-import hint
 import math { pi }
 import cpu/simd
 import cpu/simd512
@@ -49,7 +48,6 @@ pub inline fn Tunings.hold(edit self, tuning: Tuning) {
 pub simd fn Tunings.sweep(edit self, cutoff: Speed, damping: Damping, inputs: Block, size: Span) {
   simd512.enable()
   simd.enable_gathers()
-  hint.no_inline()
 
   // In one loop, a sample's chain of work would be too long for the processor to overlap many.
   speeds = transpose_block(cutoff, inputs, size)
