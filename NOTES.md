@@ -15,7 +15,7 @@
 2. Every feedback loop has a one-sample delay in it.
 3. A cord that isn't in a loop adds no delay.
 4. Moving a cord never resets a module or loses a sequencer's place.
-5. Playing allocates nothing, and a buffer is reused as soon as its signal has been read.
+5. Playing allocates nothing, and a buffer is free for reuse as soon as its signal has been read.
 6. I can plug anything into anything. It's never refused, and nothing crashes or overflows.
 
 ## Other rules that a user would notice

@@ -38,7 +38,7 @@ The demo repatches a tune for 16 seconds, and writes it as a WAV file:
 
 | Call | What it does |
 |-|-|
-| `Patch(sample_rate, block_size)` | Makes an empty patch. The block size is 128 if you leave it out. |
+| `Patch(sample_rate, block_size)` | Makes an empty patch. The block size is 128 if you leave it out, and a larger one works as 128 does. |
 | `plug(from, to)` | Adds a cord. A jack takes any number of cords, and an input adds them up and clips the sum. |
 | `unplug(from, to)`, `move_cord(cord, moved)` | Fail with `NotPluggedIn` if there's no such cord. |
 | `render(edit out)` | Fills a buffer of any size with what reaches `speaker`. |
@@ -75,9 +75,9 @@ Proved:
   sequencer's place. Adding a module leaves the others as they were.
 - `unplug` and `move_cord` fail exactly when the cord isn't there, and then change nothing.
 - The counter inside sequencers and dividers only changes its place when it's given a tick or a
-  reset. That it's given the right signals is only tested.
+  reset. That it's given the right signals, and every tick in a block, is only tested.
 - No signal or knob setting can make a module overflow or panic as it plays. The code that plans the
-  blocks and passes signals between the modules is only tested.
+  blocks, batches the filters and loops, and passes signals between the modules is only tested.
 
 Checked at every change to a patch: no feedback loop is without a delayed cord.
 
@@ -86,17 +86,35 @@ Only tested:
   add none. Random patches, with cords moving as they play, are compared sample for sample with a
   plain synthesizer that has no blocks or buffers (tests/model.tests).
 - The tuning, the waves, the filter's response, and what dividers and sequencers put out.
-- Buffers are reused. A chain or a ring of 100 modules takes three in all, and 100 oscillators on
-  one input take four. A signal keeps its buffer until its last reader has run, so many voices that
-  each go to two places can take one each.
+- The vector code and the shortcuts, such as skipping a filter that's at rest, give the same samples
+  as plain steps do.
+- Buffers are reused, and each is 320 bytes. A chain or a ring of 100 modules takes two in all, and
+  100 oscillators on one input take three and a running sum. Filters and loops run in batches of up
+  to 24, so 200 filtered voices take 25. A signal keeps its buffer until its last reader has run, so
+  many voices that each go to two places can take one each.
 
 ## Speed
-bench/main.stet times patches at 48 kHz. These are from one core of an x86-64 server.
+These are the best of several runs at 48 kHz, on one core of an x86-64 server with AVX-512. With
+only AVX2, patches with no loops take about twice as long, and the others a quarter longer.
+
+bench/toy.stet plays 64 modules and about 100 cords, 128 samples at a time, and changes a cord four
+times in each second of sound:
+
+    stet build bench/toy.stet -o tmp/toy && tmp/toy 300
+
+| Patch | Five minutes of sound | Times real time |
+|-|-:|-:|
+| 16 voices with no loops | 0.6 s | 500 |
+| A short loop in every other voice | 1.6 s | 190 |
+| Plugged at random | 1.05 s | 285 |
+
+That whole program takes about 480 KB of memory, of which more than half is its code.
+bench/main.stet times other sizes:
 
 | Patch | Modules | Block size | Times real time | Moving a cord |
 |-|-:|-:|-:|-:|
-| No loops | 32 | 1 | 65 | 3 µs |
-| No loops | 32 | 128 | 430 | 3 µs |
-| A loop in each voice | 32 | 128 | 150 | 5 µs |
-| Every input plugged at random | 32 | 128 | 115 | 6 µs |
-| Every input plugged at random | 1,024 | 128 | 3 | 820 µs |
+| No loops | 32 | 1 | 75 | 6 µs |
+| No loops | 32 | 128 | 1,470 | 6 µs |
+| A loop in each voice | 32 | 128 | 285 | 7 µs |
+| Every input plugged at random | 32 | 128 | 155 | 6 µs |
+| Every input plugged at random | 1,024 | 128 | 4 | 910 µs |

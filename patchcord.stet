@@ -65,7 +65,8 @@ pub type Patch {
   player: Player,
 }
 
-// The block size is the most samples that are worked on at once. It only affects speed and memory.
+// The block size is the most samples that are worked on at once. It only affects speed, and
+// anything over 128 works as 128 does.
 pub fn Patch.new(sample_rate: SampleRate, block_size: BlockSize = 128) -> Patch {
   var empty = Wiring()
   empty.add_module()
