@@ -163,3 +163,29 @@ test "a filter that's resting in a loop wakes on the sample that its signal chan
 
   expect sounds[0] == sounds[1]
 }
+
+// A filter stops just short of its signal, rests there at a lower cutoff, and creeps on at a higher
+// one. That's far below one step of the output, so the modules are compared as well as the sound.
+test "a resting filter wakes on the sample that its cutoff rises" {
+  is_looped = each(false, true)
+  has_neighbor = each(false, true)
+  runs = [1, 128].map(block_size => {
+    var patch = Patch(8_000, block_size)
+    beat = patch.add_oscillator(OscillatorKnobs { wave: :square, frequency: 2 })
+    cutoffs = patch.add_sequencer([24 * semitone, 0, 63 * semitone])
+    signal = patch.add_sequencer([100])
+    patch.plug(beat.out, cutoffs.clock)
+    for _ in 0..=Int(has_neighbor) {
+      tone = patch.add_filter(FilterKnobs { mode: :band_pass, cutoff: 20 })
+      patch.plug(signal.out, tone.input)
+      patch.plug(cutoffs.out, tone.cutoff)
+      patch.plug(tone.out, speaker)
+      if is_looped { patch.plug(tone.out, tone.cutoff) }
+    }
+
+    // The cutoff rises at sample 8,000, in the middle of a block.
+    (patch.next(8_064), patch.modules)
+  })
+
+  expect runs[0] == runs[1]
+}

@@ -70,6 +70,17 @@ test "a filter at rest stays as it is at every cutoff up to its highest" (
   }
 }
 
+// Past a quarter of the sample rate, a higher cutoff feeds less of the signal in.
+test "a filter that only holds still at a very high cutoff isn't at rest" {
+  start = Filter { mode: :low_pass, cutoff: 1 << 31, damping: most_damping, low: 3 }
+  var filter = copy start
+  _ = filter.step(0, 0)
+  expect filter == start
+
+  _ = filter.step(0, -6_144)
+  expect filter != start and start.rest() is none
+}
+
 test "a filter whose signal holds still comes to rest" {
   var filter = Filter(Knobs { cutoff: 1_000 }, 48_000)
   for at in 0..2_000 { _ = filter.step(1_234, i32(at % 50 * 100)) }
