@@ -5,7 +5,7 @@ pub module
 
 import ./engine/plan { Plan }
 import ./engine/player { Player }
-import ./engine/wiring { Wiring }
+import ./engine/wiring { Wiring, without_one }
 import ./jacks
 import ./modules/counter
 import ./modules/divider
@@ -100,6 +100,7 @@ pub fn Patch.add_sequencer(edit self, take steps: Steps) -> Sequencer {
 
 fn Patch.add(edit self, take circuit: Circuit) -> (Input, Input, Output) {
   claim identical(@modules, old @modules + [Module { circuit: old circuit }])
+  claim @wiring.wires == old @wiring.wires
 
   at = @modules.size
   @modules.push(Module { circuit })
@@ -111,6 +112,7 @@ fn Patch.add(edit self, take circuit: Circuit) -> (Input, Input, Output) {
 // Plugs any output into any input. A jack takes any number of cords, and an input adds them up.
 pub fn Patch.plug(edit self, from: Output, to: Input) {
   claim identical(@modules, old @modules)
+  claim @cords() == (old self).cords() + [Cord { from, to }]
 
   @wiring.plug(Cord { from, to })
   @replan()
@@ -120,6 +122,7 @@ pub fn Patch.unplug(edit self, from: Output, to: Input) fails NotPluggedIn {
   claim identical(@modules, old @modules)
   claim succeeds == (old self).is_plugged(from, to)
   claim if fails { identical(self, old self) }
+  claim @cords() == without_one((old self).cords(), Cord { from, to })
 
   @wiring.unplug(Cord { from, to })
   @replan()
@@ -130,6 +133,7 @@ pub fn Patch.move_cord(edit self, cord: Cord, moved: Cord) fails NotPluggedIn {
   claim identical(@modules, old @modules)
   claim succeeds == (old self).is_plugged(cord.from, cord.to)
   claim if succeeds { @is_plugged(moved.from, moved.to) } else { identical(self, old self) }
+  claim if succeeds { @cords() == without_one((old self).cords(), cord) + [moved] }
 
   @wiring.move_cord(cord, moved)
   @replan()
@@ -146,6 +150,7 @@ pub fn Patch.render(edit self, edit out: [Sample]) {
   claim never allocates
   claim never frees
   claim terminates
+  claim identical(@wiring, old @wiring)
 
   @player.play(edit @modules, edit out)
 }

@@ -22,6 +22,14 @@ pub fn Wiring.new() -> Wiring { Wiring {} }
 
 pub fn Wiring.add_module(edit self) { @module_count += 1 }
 
+pub spec fn Wiring.cords(self) -> [Cord] { @wires.map(wire => wire.cord) }
+
+// The other cords, in their order. If several join the same two jacks, only the newest is left out.
+pub spec fn without_one(cords: [Cord], cord: Cord) -> [Cord] {
+  at = cords.find_last_where(other => other == cord) else return cords
+  cords.without(at)
+}
+
 pub fn Wiring.has_jacks_of(self, cord: Cord) -> Bool {
   cord.from.module < @module_count and cord.to.module < @module_count
 }
@@ -32,6 +40,7 @@ pub fn Wiring.plug(edit self, cord: Cord) {
   // The cords that were already there keep their timing.
   claim @wires.size == old @wires.size + 1
   claim @wires[..old @wires.size] == old @wires and @wires[old @wires.size].cord == cord
+  claim @cords() == (old self).cords() + [cord]
 
   is_delayed = closes_loop(@instant_sources(), cord)
   @wires.push(Wire { cord, is_delayed })
@@ -41,6 +50,7 @@ pub fn Wiring.plug(edit self, cord: Cord) {
 pub fn Wiring.unplug(edit self, cord: Cord) fails NotPluggedIn {
   claim succeeds == (old @wires).any(wire => wire.cord == cord)
   claim if fails { identical(self, old self) }
+  claim @cords() == without_one((old self).cords(), cord)
 
   at = @wires.find_last_where(wire => wire.cord == cord) else fail NotPluggedIn {}
   removed = @wires.remove(at)
@@ -50,12 +60,16 @@ pub fn Wiring.unplug(edit self, cord: Cord) fails NotPluggedIn {
 pub fn Wiring.move_cord(edit self, cord: Cord, moved: Cord) fails NotPluggedIn {
   require @has_jacks_of(moved)
 
+  claim if succeeds { @cords() == without_one((old self).cords(), cord) + [moved] }
+
   @unplug(cord)
   @plug(moved)
 }
 
 // One pass is enough, since making a cord instant can only give the others more need of a delay.
 fn Wiring.drop_needless_delays(edit self) {
+  claim @cords() == (old self).cords()
+
   var instant = @instant_sources()
   for at in 0..@wires.size {
     if @wires[at].is_delayed and not closes_loop(instant, @wires[at].cord) {
