@@ -3,7 +3,8 @@
 // then the adders that combine cords that share an input.
 
 import graph { Graph }
-import ./wiring { Wire, Wiring }
+import ./routes { Wire }
+import ./wiring { Wiring }
 
 pub type Node = Size
 pub data Source { node: Node, is_delayed: Bool = false, is_looped: Bool = false }
@@ -28,7 +29,7 @@ pub fn Network.new(wiring: Wiring) -> Network {
   }
 
   // Cords from outside a loop are added up first, so that their adders stay outside it too.
-  labels = wiring.sources(_ => true).strongly_connected_components().labels
+  labels = wiring.sources().strongly_connected_components().labels
   for is_looped in [false, true] {
     for wire in wiring.wires {
       if (labels[wire.cord.from.module] == labels[wire.cord.to.module]) == is_looped {

@@ -6,11 +6,15 @@
 
 import graph { Graph }
 import ../jacks { Cord }
-
-pub data Wire { cord: Cord, is_delayed: Bool }
+import ./routes {
+  Route, Wire, are_within, closes_loop, finds_loop, gains_no_loop, has_no_instant_loop,
+  instant_sources, is_graph_of, is_instant, is_route, leads_by, loses_loops, too_large,
+}
 
 // The wires are in the order that they were plugged in.
 pub type Wiring { pub readonly module_count: Size = 0, pub readonly wires: List<Wire> = [] }
+  claim are_within(@wires, @module_count)
+  claim every wire in @wires { wire.is_delayed == closes_loop(@wires, wire.cord) }
 
 pub data NotPluggedIn {}
 
@@ -41,9 +45,13 @@ pub fn Wiring.plug(edit self, cord: Cord) {
   claim @wires.size == old @wires.size + 1
   claim @wires[..old @wires.size] == old @wires and @wires[old @wires.size].cord == cord
   claim @cords() == (old self).cords() + [cord]
+  claim never panics except [too_large]
 
-  is_delayed = closes_loop(@instant_sources(), cord)
+  spec before = @wires
+  is_delayed = finds_loop(instant_sources(@wires, @module_count), proof_only(@wires), cord)
   @wires.push(Wire { cord, is_delayed })
+  proof loses_loops(@wires, before)
+  proof if is_delayed { loses_loops(before, @wires) } else { gains_no_loop(before, @wires, cord) }
 }
 
 // If several cords join the same two jacks, this pulls out the newest.
@@ -51,47 +59,74 @@ pub fn Wiring.unplug(edit self, cord: Cord) fails NotPluggedIn {
   claim succeeds == (old @wires).any(wire => wire.cord == cord)
   claim if fails { identical(self, old self) }
   claim @cords() == without_one((old self).cords(), cord)
+  claim never panics except [too_large]
 
   at = @wires.find_last_where(wire => wire.cord == cord) else fail NotPluggedIn {}
+  spec before = @wires
   removed = @wires.remove(at)
-  if not removed.is_delayed { @drop_needless_delays() }
+  proof loses_loops(before, @wires)
+  proof if removed.is_delayed { loses_loops(@wires, before) }
+  if not removed.is_delayed { drop_needless_delays(edit @wires, @module_count) }
 }
 
 pub fn Wiring.move_cord(edit self, cord: Cord, moved: Cord) fails NotPluggedIn {
   require @has_jacks_of(moved)
 
   claim if succeeds { @cords() == without_one((old self).cords(), cord) + [moved] }
+  claim never panics except [too_large]
 
   @unplug(cord)
   @plug(moved)
 }
 
 // One pass is enough, since making a cord instant can only give the others more need of a delay.
-fn Wiring.drop_needless_delays(edit self) {
-  claim @cords() == (old self).cords()
+fn drop_needless_delays(edit wires: List<Wire>, module_count: Size) {
+  proved require are_within(wires, module_count) and has_no_instant_loop(wires)
+  claim wires.map(wire => wire.cord) == (old wires).map(wire => wire.cord)
+  claim are_within(wires, module_count)
+  claim every wire in wires { wire.is_delayed == closes_loop(wires, wire.cord) }
+  claim never panics except [too_large]
 
-  var instant = @instant_sources()
-  for at in 0..@wires.size {
-    if @wires[at].is_delayed and not closes_loop(instant, @wires[at].cord) {
-      @wires[at].is_delayed = false
-      instant = @instant_sources()
+  var instant = instant_sources(wires, module_count)
+  for at in 0..wires.size {
+    invariant wires.size == old wires.size
+    invariant every i in 0..wires.size { wires[i].cord == (old wires)[i].cord }
+    invariant instant.node_count == module_count and is_graph_of(instant, wires)
+    invariant has_no_instant_loop(wires)
+    invariant every i in 0..at { not wires[i].is_delayed or closes_loop(wires, wires[i].cord) }
+
+    if wires[at].is_delayed and not finds_loop(instant, proof_only(wires), wires[at].cord) {
+      spec before = wires
+      wires[at].is_delayed = false
+      proof loses_loops(wires, before)
+      proof gains_no_loop(before, wires, wires[at].cord)
+      instant = instant_sources(wires, module_count)
     }
   }
 }
 
-fn closes_loop(sources: Graph, cord: Cord) -> Bool {
-  // allow(slow-guard): the list that it checks has one item.
-  sources.reached([cord.from.module])[cord.to.module]
+// A graph that leads from each module to those that feed it.
+pub fn Wiring.sources(self) -> Graph {
+  edges = @wires.map(wire => (Int(wire.cord.to.module), Int(wire.cord.from.module)))
+  Graph.from_edges(@module_count, edges) else too_large()
 }
 
-fn Wiring.instant_sources(self) -> Graph { @sources(wire => not wire.is_delayed) }
+// Rule 2: every feedback loop has a delay.
+pub proof fn every_loop_has_a_delay(wiring: Wiring, route: [Wire], start: Int) {
+  require route.size > 0, is_route(wiring.wires, route, start, start)
+  claim any wire in route { wire.is_delayed }
 
-// A graph that leads from each module to those that feed it by one of the chosen wires.
-pub fn Wiring.sources(self, is_chosen: fn(Wire) -> Bool) -> Graph {
-  var edges = List<(Int, Int)>()
-  for wire in @wires {
-    if is_chosen(wire) { edges.push((wire.cord.to.module, wire.cord.from.module)) }
+  spec last = route[route.size - 1]
+  if is_instant(route) {
+    leads_by(wiring.wires, route[..route.size - 1], start, last.cord.from.module)
   }
+}
 
-  Graph.from_edges(@module_count, edges) else panic("cords only join modules of this patch")
+// Rule 3: a cord is only delayed if it's in a loop, and in one that has no other delay.
+pub proof fn every_delay_is_needed(wiring: Wiring, wire: Wire) {
+  require wiring.wires.has(wire), wire.is_delayed
+  claim any back: Route {
+    is_route(wiring.wires, back.wires, wire.cord.to.module, wire.cord.from.module)
+      and is_instant(back.wires)
+  }
 }

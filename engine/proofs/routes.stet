@@ -1,0 +1,185 @@
+// Lemmas about routes: how they change with the wires, and why the search finds them.
+
+part of routes
+
+pub proof fn leads_by(wires: [Wire], route: [Wire], from: Int, to: Int) {
+  require is_route(wires, route, from, to), is_instant(route)
+  claim leads(wires, from, to)
+
+  spec whole = Route { wires: route }
+  prove is_route(wires, whole.wires, from, to) and is_instant(whole.wires)
+}
+
+proof fn leads_to_itself(wires: [Wire], module: Int) {
+  claim leads(wires, module, module)
+
+  leads_by(wires, [], module, module)
+}
+
+proof fn leads_on(wires: [Wire], from: Int, wire: Wire) {
+  require leads(wires, from, wire.cord.from.module), wires.has(wire), not wire.is_delayed
+  claim leads(wires, from, wire.cord.to.module)
+
+  prove every route: Route {
+    if is_route(wires, route.wires, from, wire.cord.from.module) and is_instant(route.wires) {
+      leads(wires, from, wire.cord.to.module)
+    }
+  } by {
+    prove (route.wires + [wire])[..route.wires.size] == route.wires
+    leads_by(wires, route.wires + [wire], from, wire.cord.to.module)
+  }
+}
+
+proof fn leads_through(wires: [Wire], from: Int, via: Int, to: Int) {
+  require leads(wires, from, via), leads(wires, via, to)
+  claim leads(wires, from, to)
+
+  prove every route: Route {
+    if is_route(wires, route.wires, via, to) and is_instant(route.wires) { leads(wires, from, to) }
+  } by {
+    leads_along(wires, route.wires, from, via, to)
+  }
+}
+
+proof fn leads_along(wires: [Wire], route: [Wire], from: Int, via: Int, to: Int) {
+  require leads(wires, from, via), is_route(wires, route, via, to), is_instant(route)
+  claim leads(wires, from, to)
+
+  if route.last() is some(last) {
+    leads_along(wires, route[..route.size - 1], from, via, last.cord.from.module)
+    leads_on(wires, from, last)
+  }
+}
+
+// Taking wires away, or delaying them, makes no new loop.
+pub proof fn loses_loops(before: [Wire], after: [Wire]) {
+  require gains_at_most(before, after, none)
+  claim every cord: Cord {
+    if closes_loop(after, cord) { closes_loop(before, cord) }
+  } by {
+    leads_before(before, after, none, cord.to.module, cord.from.module)
+  }
+}
+
+// Nor does a new instant wire, unless it closes one itself.
+pub proof fn gains_no_loop(before: [Wire], after: [Wire], gained: Cord) {
+  require has_no_instant_loop(before), not closes_loop(before, gained)
+  require gains_at_most(before, after, gained)
+  claim has_no_instant_loop(after)
+
+  prove every wire in after {
+    if not wire.is_delayed { not closes_loop(after, wire.cord) }
+  } by {
+    spec from = wire.cord.from.module
+    spec to = wire.cord.to.module
+    if closes_loop(after, wire.cord) {
+      leads_before(before, after, gained, to, from)
+      if before.has(wire) {
+        leads_on(before, gained.to.module, wire)
+        leads_through(before, gained.to.module, to, gained.from.module)
+      }
+    }
+  }
+}
+
+// Whether `after` has no instant wire that `before` lacks, except perhaps for this cord.
+pub spec fn gains_at_most(before: [Wire], after: [Wire], cord: Cord?) -> Bool {
+  every wire in after { wire.is_delayed or before.has(wire) or wire.cord == cord }
+}
+
+// A route either was there before, or goes through the cord that was gained.
+proof fn leads_before(before: [Wire], after: [Wire], gained: Cord?, from: Int, to: Int) {
+  require gains_at_most(before, after, gained), leads(after, from, to)
+  claim led(before, gained, from, to)
+
+  prove every route: Route {
+    if is_route(after, route.wires, from, to) and is_instant(route.wires) {
+      led(before, gained, from, to)
+    }
+  } by {
+    led_along(before, after, gained, route.wires, from, to)
+  }
+}
+
+spec fn led(wires: [Wire], gained: Cord?, from: Int, to: Int) -> Bool {
+  leads(wires, from, to)
+    or (gained is some(cord)
+      and leads(wires, from, cord.from.module)
+      and leads(wires, cord.to.module, to))
+}
+
+proof fn led_along(
+  before: [Wire],
+  after: [Wire],
+  gained: Cord?,
+  route: [Wire],
+  from: Int,
+  to: Int,
+) {
+  require gains_at_most(before, after, gained), is_route(after, route, from, to), is_instant(route)
+  claim led(before, gained, from, to)
+
+  leads_to_itself(before, to)
+  if route.last() is some(last) {
+    led_along(before, after, gained, route[..route.size - 1], from, last.cord.from.module)
+    if before.has(last) {
+      if leads(before, from, last.cord.from.module) {
+        leads_on(before, from, last)
+      } else if gained is some(cord) {
+        leads_on(before, cord.to.module, last)
+      }
+    }
+  }
+}
+
+proof fn found_leads(sources: Graph, wires: [Wire], found: [u32], start: Int, at: Int) {
+  require is_graph_of(sources, wires), 0 <= at < found.size
+  require every i in 0..found.size {
+    Int(found[i]) == start or sources.has_predecessor_in(found[i], found, i)
+  }
+
+  claim leads(wires, Int(found[at]), start)
+  decreases at
+
+  leads_to_itself(wires, start)
+  prove every j in 0..at {
+    if sources.has_edge(Int(found[j]), found[at]) { leads(wires, Int(found[at]), start) }
+  } by {
+    found_leads(sources, wires, found, start, j)
+    one_wire_leads(wires, Int(found[at]), Int(found[j]))
+    leads_through(wires, Int(found[at]), Int(found[j]), start)
+  }
+}
+
+proof fn one_wire_leads(wires: [Wire], from: Int, to: Int) {
+  require has_instant(wires, from, to)
+  claim leads(wires, from, to)
+
+  leads_to_itself(wires, from)
+  prove every wire in wires {
+    if not wire.is_delayed and wire.cord.from.module == from {
+      leads(wires, from, wire.cord.to.module)
+    }
+  } by {
+    leads_on(wires, from, wire)
+  }
+}
+
+proof fn route_is_found(
+  sources: Graph,
+  wires: [Wire],
+  found: [u32],
+  route: [Wire],
+  from: Int,
+  to: Int,
+) {
+  require is_graph_of(sources, wires), are_within(wires, sources.node_count)
+  require every i in 0..found.size { sources.all_successors_in(Int(found[i]), found, found.size) }
+  require is_route(wires, route, from, to), is_instant(route), found.any(node => Int(node) == to)
+  claim found.any(node => Int(node) == from)
+
+  if route.last() is some(last) {
+    prove sources.has_edge(to, u32.wrap(last.cord.from.module))
+    route_is_found(sources, wires, found, route[..route.size - 1], from, last.cord.from.module)
+  }
+}
