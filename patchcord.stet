@@ -6,7 +6,7 @@ pub module
 import ./engine/plan { Plan }
 import ./engine/player { Player }
 import ./engine/wiring { Wiring, without_one }
-import ./jacks
+import ./jacks { Stamp, next_stamp }
 import ./modules/counter
 import ./modules/divider
 import ./modules/filter
@@ -39,7 +39,7 @@ pub type Steps = sequencer.Steps
 // The signal that raises a pitch or a cutoff by one semitone.
 pub const semitone = pitch.semitone
 
-// These four are a module's jacks. They only make sense in the patch that returned them, or a copy.
+// These four are a module's jacks. They belong to the patch that returned them, and to its copies.
 pub type Oscillator {
   pub readonly pitch: Input,
   pub readonly level: Input,
@@ -56,14 +56,21 @@ pub type Sequencer {
 }
 
 // What's plugged in here is what `render` returns. Every patch has a speaker as its first module.
-pub const speaker: Input = Input { module: 0, side: :first }
+pub const speaker: Input = Input { module: 0, stamp: 0, side: :first }
 
 pub type Patch {
   pub readonly sample_rate: SampleRate,
   modules: List<Module>,
+  stamps: List<Stamp>,
   wiring: Wiring,
   player: Player,
 }
+  claim @modules.size == @wiring.module_count and @stamps.size == @wiring.module_count
+  claim @stamps.first() == speaker.stamp
+  claim every wire in @wiring.wires {
+    @stamps[wire.cord.from.module] == wire.cord.from.stamp
+      and @stamps[wire.cord.to.module] == wire.cord.to.stamp
+  }
 
 // The block size is the most samples that are worked on at once. It only affects speed, and
 // anything over 128 works as 128 does.
@@ -73,44 +80,66 @@ pub fn Patch.new(sample_rate: SampleRate, block_size: BlockSize = 128) -> Patch 
   Patch {
     sample_rate,
     modules: [Module { circuit: :speaker }],
+    stamps: [speaker.stamp],
     player: Player(Plan(empty, speaker.module, is_filter: [false]), [], block_size),
     wiring: empty,
   }
 }
 
 pub fn Patch.add_oscillator(edit self, knobs: OscillatorKnobs) -> Oscillator {
-  (first, second, out) = @add(:oscillator(oscillator.Oscillator(knobs, @sample_rate)))
+  settings = [0, Int(knobs.wave), knobs.frequency.units, knobs.level]
+  (first, second, out) = @add(:oscillator(oscillator.Oscillator(knobs, @sample_rate)), settings)
   Oscillator { pitch: first, level: second, out }
 }
 
 pub fn Patch.add_filter(edit self, knobs: FilterKnobs) -> Filter {
-  (input, cutoff, out) = @add(:filter(filter.Filter(knobs, @sample_rate)))
+  settings = [1, Int(knobs.mode), knobs.cutoff.units, knobs.resonance]
+  (input, cutoff, out) = @add(:filter(filter.Filter(knobs, @sample_rate)), settings)
   Filter { input, cutoff, out }
 }
 
 pub fn Patch.add_divider(edit self, knobs: DividerKnobs) -> Divider {
-  (clock, reset, out) = @add(:divider(divider.Divider(knobs)))
+  (clock, reset, out) = @add(:divider(divider.Divider(knobs)), [2, knobs.divisor, knobs.level])
   Divider { clock, reset, out }
 }
 
 pub fn Patch.add_sequencer(edit self, take steps: Steps) -> Sequencer {
-  (clock, reset, out) = @add(:sequencer(sequencer.Sequencer(steps)))
+  settings = [3] + steps.map(step => Int(step))
+  (clock, reset, out) = @add(:sequencer(sequencer.Sequencer(steps)), settings)
   Sequencer { clock, reset, out }
 }
 
-fn Patch.add(edit self, take circuit: Circuit) -> (Input, Input, Output) {
+// The settings are a number for the kind of module, and then its knobs.
+fn Patch.add(edit self, take circuit: Circuit, settings: [Int]) -> (Input, Input, Output) {
   claim identical(@modules, old @modules + [Module { circuit: old circuit }])
   claim @wiring.wires == old @wiring.wires
 
-  at = @modules.size
+  // The new jacks are this patch's, and the earlier ones still are.
+  claim @has_input(result.0) and @has_input(result.1) and @has_output(result.2)
+  claim (old @stamps).is_prefix_of(@stamps)
+
+  module = @modules.size
+  stamp = next_stamp(@stamps[module - 1] ^ @sample_rate, settings)
   @modules.push(Module { circuit })
+  @stamps.push(stamp)
   @wiring.add_module()
   @replan()
-  (Input { module: at, side: :first }, Input { module: at, side: :second }, Output { module: at })
+  (
+    Input { module, stamp, side: :first },
+    Input { module, stamp, side: :second },
+    Output { module, stamp },
+  )
 }
+
+// Whether a jack is this patch's own. A patch that was given the same sample rate and the same
+// modules, as far as the jack's, can't be told from a copy, and has the jack too.
+pub fn Patch.has_output(self, jack: Output) -> Bool { @stamps.get(jack.module) == jack.stamp }
+pub fn Patch.has_input(self, jack: Input) -> Bool { @stamps.get(jack.module) == jack.stamp }
 
 // Plugs any output into any input. A jack takes any number of cords, and an input adds them up.
 pub fn Patch.plug(edit self, from: Output, to: Input) {
+  require @has_output(from) and @has_input(to)
+
   claim identical(@modules, old @modules)
   claim @cords() == (old self).cords() + [Cord { from, to }]
 
@@ -130,6 +159,8 @@ pub fn Patch.unplug(edit self, from: Output, to: Input) fails NotPluggedIn {
 
 // Moves either end of a cord, or both. It's the same as unplugging one and plugging in the other.
 pub fn Patch.move_cord(edit self, cord: Cord, moved: Cord) fails NotPluggedIn {
+  require @has_output(moved.from) and @has_input(moved.to)
+
   claim identical(@modules, old @modules)
   claim succeeds == (old self).is_plugged(cord.from, cord.to)
   claim if succeeds { @is_plugged(moved.from, moved.to) } else { identical(self, old self) }
@@ -150,13 +181,15 @@ pub fn Patch.render(edit self, edit out: [Sample]) {
   claim never allocates
   claim never frees
   claim terminates
-  claim identical(@wiring, old @wiring)
+  claim identical(@wiring, old @wiring) and @stamps == old @stamps
 
   @player.play(edit @modules, edit out)
 }
 
 // The step that a sequencer is on, counting from 0.
 pub fn Patch.position(self, steps: Sequencer) -> Int {
+  require @has_output(steps.out)
+
   :sequencer(unit) =
     @modules[steps.out.module].circuit else panic("the sequencer is from this patch")
   unit.counter.position
@@ -171,5 +204,7 @@ pub fn Patch.delayed_cords(self) -> List<Cord> {
 }
 
 pub fn Patch.is_plugged(self, from: Output, to: Input) -> Bool {
+  claim if result { @has_output(from) and @has_input(to) }
+
   @wiring.wires.any(wire => wire.cord == Cord { from, to })
 }

@@ -1,3 +1,6 @@
+import sim
+import tasks
+
 fn Patch.next(edit self, count: Size) -> List<Sample> {
   var out = List.filled(count, i16(-1))
   @render(edit out)
@@ -188,4 +191,51 @@ test "a resting filter wakes on the sample that its cutoff rises" {
   })
 
   expect runs[0] == runs[1]
+}
+
+test "a jack from another patch is never taken for one of this patch's" {
+  var patch = Patch(8), other = Patch(8), faster = Patch(9)
+  own = patch.add_offset(1)
+  patch.plug(own.out, speaker)
+  patch.plug(own.out, own.level)
+
+  // The first two are at the same position as this patch's module, and the last is past its end.
+  stranger = [other.add_offset(2), faster.add_offset(1), other.add_offset(1)][each(0..3)]
+  expect not patch.has_output(stranger.out) and not patch.has_input(stranger.level)
+  expect not patch.is_plugged(stranger.out, speaker)
+    and not patch.is_plugged(own.out, stranger.level)
+  expect patch.unplug(stranger.out, speaker) fails NotPluggedIn {}
+
+  cord = Cord { from: own.out, to: speaker }
+  expect patch.move_cord(Cord { ..cord, from: stranger.out }, cord) fails NotPluggedIn {}
+  expect patch.next(2) == [1, 2]
+}
+
+test "a copy of a patch has the jacks that the patch had then" {
+  var patch = Patch(8)
+  before = patch.add_offset(1)
+  var twin = copy patch
+  after = patch.add_sequencer([1, 2])
+  _ = twin.add_sequencer([2, 1])
+  expect twin.has_output(before.out) and twin.has_input(before.pitch) and twin.has_input(speaker)
+  expect not twin.has_output(after.out) and not twin.has_input(after.clock)
+}
+
+test "plugging in another patch's jack, or asking for its sequencer's place, always panics" {
+  sim.allow_panics(1)
+  var patch = Patch(8), other = Patch(8)
+  (own, stranger) = (patch.add_sequencer([1]), other.add_sequencer([2]))
+  cord = Cord { from: own.out, to: speaker }
+  patch.plug(cord.from, cord.to)
+
+  misuse = each(0..4)
+  expect tasks.isolated(() => {
+    var used = copy patch
+    match misuse {
+      0 => used.plug(stranger.out, speaker)
+      1 => used.plug(own.out, stranger.clock)
+      2 => used.move_cord(cord, Cord { ..cord, from: stranger.out })
+      else => _ = used.position(stranger)
+    }
+  }) fails tasks.StopReport { .. }
 }
