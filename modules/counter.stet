@@ -1,5 +1,7 @@
 // Counts a clock's ticks around a circle. Dividers and sequencers are both built on it.
 
+part proofs/counter
+
 import masks
 import ./block { Block, Span, capacity, row_count, row_size }
 import ./signal { Sample, Signal }
@@ -60,6 +62,20 @@ pub inline fn Counter.step(edit self, clock: Signal, reset: Signal) {
   @is_reset_high = is_high(reset)
 }
 
+pub spec fn Counter.stepped(self, clock: Sample, reset: Sample) -> Counter {
+  var next = self
+  next.step(clock, reset)
+  next
+}
+
+// The counter after it has stepped through the first `count` samples of a block.
+pub spec fn Counter.after(self, clocks: Block, resets: Block, count: Int) -> Counter {
+  claim result.length == @length
+
+  if not 0 < count <= capacity { return self }
+  @after(clocks, resets, count - 1).stepped(clocks[count - 1], resets[count - 1])
+}
+
 // Does what `step` would for each sample of a block, and returns the `output` after each. It only
 // steps where an input crosses zero, which at a musical tempo is in hardly any block.
 pub inline fn Counter.run(
@@ -69,20 +85,47 @@ pub inline fn Counter.run(
   size: Span,
   output: fn(Counter) -> Sample,
 ) -> Block {
+  spec first_state = old self
+
   claim @length == old @length
+  claim self == first_state.after(clocks, resets, size)
+  claim every at in 0..size {
+    result[at] == output(first_state.after(clocks, resets, at + 1))
+  }
 
   var out = [i16(0); capacity], latest = output(self)
   for row in 0..row_count(size) {
+    invariant self == first_state.after(clocks, resets, min(row * row_size, size))
+    invariant latest == output(self)
+    invariant every at in 0..min(row * row_size, size) {
+      out[at] == output(first_state.after(clocks, resets, at + 1))
+    }
+
     start = row * row_size
+    spec var done = 0
     var samples = [latest; row_size]
     var changes =
       u64(crossings(clocks, start, @is_clock_high) | crossings(resets, start, @is_reset_high))
     while changes != 0 {
+      invariant 0 <= done <= row_size and start + done <= size
+      invariant self == first_state.after(clocks, resets, start + done) and latest == output(self)
+      invariant every lane in 0..64 {
+        has_bit(changes, lane)
+          == (done <= lane < row_size and first_state.crosses(clocks, resets, start + lane))
+      }
+
+      invariant every lane in 0..done {
+        samples[lane] == output(first_state.after(clocks, resets, start + lane + 1))
+      }
+
+      invariant every lane in done..row_size { samples[lane] == latest }
       decreases changes
 
       first = masks.first_set_bit(changes)
       if start + first >= size { break }
+      proof holds_still(first_state, clocks, resets, start + done, start + first)
       @step(clocks[start + first], resets[start + first])
+      spec done = first + 1
       latest = output(self)
       for lane in 0..row_size {
         samples[lane] = if i16(lane) >= i16(first) { latest } else { samples[lane] }
@@ -91,6 +134,7 @@ pub inline fn Counter.run(
       changes = masks.clear_first_set_bit(changes)
     }
 
+    proof holds_still(first_state, clocks, resets, start + done, min(start + row_size, size))
     for lane in 0..row_size { out[start + lane] = samples[lane] }
   }
 
@@ -100,6 +144,12 @@ pub inline fn Counter.run(
 // Has a bit for each sample of a row that's on the other side of zero from the one before.
 inline fn crossings(samples: Block, start: Size, was_high: Bool) -> u32 {
   require start + row_size <= capacity
+
+  claim every lane in 0..row_size {
+    has_bit(result, lane)
+      == ((samples[start + lane] > 0)
+        != if lane == 0 { was_high } else { samples[start + lane - 1] > 0 })
+  }
 
   highs = masks.bitmask_x32(lane => samples[start + lane] > 0)
   highs ^ ((highs <<% 1) | u32(was_high))

@@ -20,8 +20,19 @@ pub inline fn Divider.step(edit self, clock: Signal, reset: Signal) -> Sample {
   output(@counter, @level)
 }
 
+pub spec fn Divider.after(self, clocks: Block, resets: Block, count: Int) -> Divider {
+  Divider { ..self, counter: @counter.after(clocks, resets, count) }
+}
+
+pub spec fn Divider.sample(self) -> Sample { output(@counter, @level) }
+
 // Does what `step` would for each sample of a block.
 pub simd fn Divider.run(edit self, clocks: Block, resets: Block, size: Span) -> Block {
+  claim self == (old self).after(clocks, resets, size)
+  claim every at in 0..size {
+    result[at] == (old self).after(clocks, resets, at + 1).sample()
+  }
+
   simd512.enable()
   @counter.run(clocks, resets, size, count => output(count, @level))
 }

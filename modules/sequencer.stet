@@ -21,8 +21,19 @@ pub inline fn Sequencer.step(edit self, clock: Signal, reset: Signal) -> Sample 
   @steps[@counter.position]
 }
 
+pub spec fn Sequencer.after(self, clocks: Block, resets: Block, count: Int) -> Sequencer {
+  Sequencer { ..self, counter: @counter.after(clocks, resets, count) }
+}
+
+pub spec fn Sequencer.sample(self) -> Sample { @steps[@counter.position] }
+
 // Does what `step` would for each sample of a block.
 pub simd fn Sequencer.run(edit self, clocks: Block, resets: Block, size: Span) -> Block {
+  claim self == (old self).after(clocks, resets, size)
+  claim every at in 0..size {
+    result[at] == (old self).after(clocks, resets, at + 1).sample()
+  }
+
   simd512.enable()
   @counter.run(clocks, resets, size, count => @steps[count.position])
 }
