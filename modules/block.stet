@@ -26,6 +26,8 @@ pub inline fn each_in_rows(size: Span, visit: fn(Int)) {
 
 // The highest sample in the rows that are in use.
 pub inline fn highest(samples: Block, size: Span) -> Sample {
+  claim every at in 0..size { samples[at] <= result }
+
   var found = samples[0]
   for at in 0..row_count(size) * row_size { found = max(found, samples[at]) }
   found
@@ -34,9 +36,21 @@ pub inline fn highest(samples: Block, size: Span) -> Sample {
 // Whether a signal holds still, as a sequencer's or an empty input's does. This may say no because
 // of a sample beyond the size, so it's only for choosing a quicker way to the same answer.
 pub inline fn is_steady(samples: Block, size: Span) -> Bool {
+  claim if result {
+    every at in 0..size { samples[at] == samples[0] }
+  }
+
   var differences = [i16(0); row_size]
   for row in 0..row_count(size) {
+    invariant every at in 0..row * row_size {
+      differences[at % row_size] != 0 or samples[at] == samples[0]
+    }
+
     for lane in 0..row_size {
+      invariant every at in 0..row * row_size + lane {
+        differences[at % row_size] != 0 or samples[at] == samples[0]
+      }
+
       differences[lane] |= samples[row * row_size + lane] ^ samples[0]
     }
   }

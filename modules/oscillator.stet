@@ -1,5 +1,7 @@
 // An oscillator. A slow one serves as a clock, an envelope or a vibrato.
 
+part proofs/oscillator
+
 import cpu/simd512
 import ./block { Block, Span, capacity, is_steady, row_count, row_size }
 import ./pitch { Hertz, SampleRate, Speed, speed_of, transpose, transpose_block }
@@ -37,8 +39,25 @@ pub inline fn Oscillator.step_as(edit self, wave: Wave, pitch: Signal, level: Si
   sample
 }
 
+// The oscillator after it has stepped through the first `count` samples of a block.
+pub spec fn Oscillator.after(self, pitches: Block, count: Int) -> Oscillator {
+  Oscillator { ..self, phase: @phase_after(pitches, count) }
+}
+
+spec fn Oscillator.phase_after(self, pitches: Block, count: Int) -> u32 {
+  if not 0 < count <= capacity { return @phase }
+  @phase_after(pitches, count - 1) +% transpose(@speed, pitches[count - 1])
+}
+
+pub spec fn Oscillator.height(self) -> Height { shape(@wave, @phase) }
+
 // Does what `step` would for each sample of a block.
 pub simd fn Oscillator.run(edit self, pitches: Block, levels: Block, size: Span) -> Block {
+  claim self == (old self).after(pitches, size)
+  claim every at in 0..size {
+    result[at] == amplify((old self).after(pitches, at).height(), @level, levels[at])
+  }
+
   simd512.enable()
 
   match @wave {
@@ -57,9 +76,19 @@ inline fn Oscillator.run_wave(
   levels: Block,
   size: Span,
 ) -> Block {
+  claim self == (old self).after(pitches, size)
+  claim every at in 0..size {
+    result[at] == amplify(shape(wave, (old self).phase_after(pitches, at)), @level, levels[at])
+  }
+
+  spec start = self
   var out = [i16(0); capacity]
   knob = i16(@level)
   @advance(pitches, size, (row, phases) => {
+    invariant every at in 0..min(row * row_size, size) {
+      out[at] == amplify(shape(wave, start.phase_after(pitches, at)), start.level, levels[at])
+    }
+
     var turns = [i16(0); row_size], half_turns = [i16(0); row_size]
     for lane in 0..row_size { turns[lane] = i16.wrap(phases[lane] >> 16) }
     for lane in 0..row_size { half_turns[lane] = i16.wrap(phases[lane] >> 15) }
@@ -77,11 +106,18 @@ pub type Heights = [Height; capacity]
 // Runs a block whose levels aren't known yet, and leaves it to the caller to `amplify` each height.
 pub simd fn Oscillator.run_heights(edit self, pitches: Block, size: Span, edit heights: Heights) {
   claim never panics
+  claim self == (old self).after(pitches, size)
+  claim every at in 0..size { heights[at] == (old self).after(pitches, at).height() }
 
   simd512.enable()
 
+  spec start = self
   wave = @wave
   @advance(pitches, size, (row, phases) => {
+    invariant every at in 0..min(row * row_size, size) {
+      heights[at] == shape(wave, start.phase_after(pitches, at))
+    }
+
     edit out = heights[row * row_size..(row + 1) * row_size]
     match wave {
       :sine => for lane in 0..row_size { out[lane] = shape(:sine, phases[lane]) }
@@ -96,11 +132,20 @@ type Phases = [u32; row_size]
 
 // Moves the phase on by a block, and passes each row of the phases on the way to `visit`.
 inline fn Oscillator.advance(edit self, pitches: Block, size: Span, visit: fn(Int, Phases)) {
+  spec before = old self
+
+  claim self == before.after(pitches, size)
+
   var phases = [u32(0); row_size]
   if is_steady(pitches, size) {
     speed = transpose(@speed, pitches[0])
+    proof steady_phases(before, pitches, size)
     for lane in 0..row_size { phases[lane] = @phase +% u32(lane) *% speed }
     for row in 0..row_count(size) {
+      invariant every lane in 0..row_size {
+        phases[lane] == @phase +% u32(row * row_size + lane) *% speed
+      }
+
       visit(row, phases)
       for lane in 0..row_size { phases[lane] +%= row_size *% speed }
     }
@@ -110,12 +155,27 @@ inline fn Oscillator.advance(edit self, pitches: Block, size: Span, visit: fn(In
     all_speeds = transpose_block(@speed, pitches, size)
     var speeds = [u32(0); row_size], ends = [@phase; row_size]
     for row in 0..row_count(size) {
+      invariant row * row_size > size
+        or ends[row_size - 1] == before.phase_after(pitches, row * row_size)
+      invariant row == 0 or every lane in 0..row_size {
+        (row - 1) * row_size + lane >= size
+          or ends[lane] == before.phase_after(pitches, (row - 1) * row_size + lane + 1)
+      }
+
       for lane in 0..row_size { speeds[lane] = all_speeds[row * row_size + lane] }
 
       totals = running_totals(speeds)
       start = ends[row_size - 1]
       for lane in 0..row_size { ends[lane] = start +% totals[lane] }
       for lane in 0..row_size { phases[lane] = ends[lane] -% speeds[lane] }
+      prove every lane in 0..min(row_size, size - row * row_size) {
+        ends[lane] == before.phase_after(pitches, row * row_size + lane + 1)
+      }
+
+      prove every lane in 0..min(row_size, size - row * row_size) {
+        phases[lane] == before.phase_after(pitches, row * row_size + lane)
+      }
+
       visit(row, phases)
     }
 
@@ -125,10 +185,17 @@ inline fn Oscillator.advance(edit self, pitches: Block, size: Span, visit: fn(In
 }
 
 inline fn running_totals(speeds: Phases) -> Phases {
+  claim result[0] == speeds[0]
+  claim every lane in 1..row_size { result[lane] == result[lane - 1] +% speeds[lane] }
+
   add_earlier(add_earlier(add_earlier(add_earlier(add_earlier(speeds, 1), 2), 4), 8), 16)
 }
 
 inline fn add_earlier(row: Phases, distance: Int) -> Phases {
+  claim every lane in 0..row_size {
+    result[lane] == row[lane] +% (if lane >= distance { row[lane - distance] } else { 0 })
+  }
+
   var sums = [u32(0); row_size]
   for lane in 0..row_size {
     sums[lane] = row[lane] +% (if lane >= distance { row[lane - distance] } else { 0 })
@@ -142,6 +209,12 @@ inline fn add_earlier(row: Phases, distance: Int) -> Phases {
 inline fn narrow_sample(wave: Wave, turn: i16, half_turn: i16, level: Sample) -> Sample {
   require level >= 0
 
+  claim every phase: u32 {
+    if turn == i16.wrap(phase >> 16) and half_turn == i16.wrap(phase >> 15) {
+      result == amplify(shape(wave, phase), level, 0)
+    }
+  }
+
   // A height of 32,768 doesn't fit, so above zero both the height and the level are negated.
   is_above_zero = turn >= 0
   depth = match wave {
@@ -152,6 +225,14 @@ inline fn narrow_sample(wave: Wave, turn: i16, half_turn: i16, level: Sample) ->
   }
 
   signed_level = if wave is :saw or is_above_zero { -level } else { level }
+  prove every phase: u32 {
+    if turn == i16.wrap(phase >> 16) and half_turn == i16.wrap(phase >> 15) {
+      shape(wave, phase) == if wave is :saw or is_above_zero { -Int(depth) } else { Int(depth) }
+    }
+  } by {
+    narrow_sine_is_exact(half_turn.abs())
+  }
+
   i16((i32(depth) * signed_level + (1 << 14)) >> 15)
 }
 

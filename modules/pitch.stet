@@ -49,6 +49,8 @@ pub type Speeds = [Speed; capacity]
 
 // Does what `transpose` would for each pitch of a block.
 pub simd fn transpose_block(speed: Speed, pitches: Block, size: Span) -> Speeds {
+  claim every at in 0..size { result[at] == transpose(speed, pitches[at]) }
+
   simd512.enable()
   simd.enable_gathers()
 

@@ -11,10 +11,23 @@ pub const window_size = 16
 pub inline fn find_window(table_size: Size, size: Span, entry_at: fn(Int) -> u32) -> u32? {
   require table_size >= window_size
 
+  claim if result is some(first) {
+    first + window_size <= table_size
+      and every at in 0..row_count(size) * row_size { entry_at(at) -% first < window_size }
+  }
+
   start = u32((Int(entry_at(0)) - window_size / 2).clamp(0, table_size - window_size))
   var offsets = [u32(0); row_size]
   for row in 0..row_count(size) {
-    for lane in 0..row_size { offsets[lane] |= entry_at(row * row_size + lane) -% start }
+    invariant every at in 0..row * row_size { entry_at(at) -% start <= offsets[at % row_size] }
+
+    for lane in 0..row_size {
+      invariant every at in 0..row * row_size + lane {
+        entry_at(at) -% start <= offsets[at % row_size]
+      }
+
+      offsets[lane] |= entry_at(row * row_size + lane) -% start
+    }
   }
 
   if masks.bitmask_x32(lane => offsets[lane] >= window_size) == 0 { start } else { none }
