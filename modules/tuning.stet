@@ -46,6 +46,8 @@ pub inline fn Tunings.hold(edit self, tuning: Tuning) {
 
 // Does what `tune` would for each sample of a block.
 pub simd fn Tunings.sweep(edit self, cutoff: Speed, damping: Damping, inputs: Block, size: Span) {
+  claim every at in 0..size { @get(at) == tune(cutoff, damping, inputs[at]) }
+
   simd512.enable()
   simd.enable_gathers()
 
@@ -61,23 +63,36 @@ pub simd fn Tunings.sweep(edit self, cutoff: Speed, damping: Damping, inputs: Bl
     each_in_rows(size, at => { @gains[at] = tangent(speeds[at]) })
   }
 
+  prove every at in 0..size { @gains[at] == tangent(speeds[at]) }
   each_in_rows(size, at => { @keeps[at] = reciprocal(divisor(@gains[at], damping)) })
 }
 
 // Returns `one * one / number`. Vectors can only divide floats, and an F32's quotient may be out by
 // up to 2, so this starts below it and counts up by what remains.
 inline fn reciprocal(number: Divisor) -> Fraction {
-  guess = i32((F32(one * one) / F32(number)).to_int_clamped(2, one)) - 2
+  claim result == one * one / Int(number)
+
+  guess = rough_reciprocal(number) - 2
 
   // The remainder is under 2^32, and `one * one` is a multiple of that.
   remainder = 0 -% u32(guess) *% u32(number)
+  prove remainder == one * one - guess * number
   min(
     guess
       + i32(remainder >= u32(number))
       + i32(remainder >= 2 * u32(number))
-      + i32(remainder >= 3 * u32(number)),
+      + i32(remainder >= 3 * u32(number))
+      + i32(remainder / 4 >= u32(number)),
     one,
   )
+}
+
+inline fn rough_reciprocal(number: Divisor) -> Fraction {
+  claim result >= 2
+  claim (result - 2) * number <= one * one < (result + 3) * number
+  claim number < 4 * one or one * one < (result + 2) * number
+
+  i32((F32(one * one) / F32(number)).to_int_clamped(2, one))
 }
 
 // The tangent grows without limit at half the sample rate, so the table levels off at 45% of it.
