@@ -1,11 +1,13 @@
 // A resonant two-pole filter. It's a state-variable filter with trapezoidal integrators, a form
 // that stays stable at any cutoff, however fast a cord moves it.
 
+part proofs/filter
+
 import cpu/simd512
 import ./block { Block, Span, capacity, highest, is_steady }
 import ./pitch { Hertz, SampleRate, Speed, speed_of }
 import ./signal { Sample, Signal, clip, clip_int }
-import ./tuning { Damping, Tuning, Tunings, coefficient_bits, one, tune }
+import ./tuning { Damping, Tuning, Tunings, coefficient_bits, lower_is_gentler, one, tune }
 
 pub type Mode = low_pass | band_pass | high_pass
 
@@ -72,6 +74,18 @@ pub inline fn Filter.pass(edit self, signal: Sample, tuned: Tuning) -> Sample {
   clip_int(sample)
 }
 
+pub spec fn Filter.passed(self, signal: Sample, tuned: Tuning) -> (Filter, Sample) {
+  opaque
+  var next = self
+  sample = next.pass(signal, tuned)
+  (next, sample)
+}
+
+// The filter after one step, and what it puts out.
+pub spec fn Filter.stepped(self, signal: Sample, cutoff: Sample) -> (Filter, Sample) {
+  @passed(signal, @tuning_for(cutoff))
+}
+
 // Does what `step` would for each sample of a block.
 pub simd fn Filter.run(edit self, signals: Block, cutoffs: Block, size: Span) -> Block {
   simd512.enable()
@@ -88,6 +102,9 @@ pub simd fn Filter.run(edit self, signals: Block, cutoffs: Block, size: Span) ->
 // signal, as an unplugged one soon does.
 pub inline fn Filter.resting_output(self, signals: Block, cutoffs: Block, size: Span) -> Sample? {
   claim never panics
+  claim if result is some(sample) {
+    every at in 0..size { @stepped(signals[at], cutoffs[at]) == (self, sample) }
+  }
 
   if not is_steady(signals, size) { return none }
   if not is_steady(cutoffs, size) and not @rests_up_to(signals[0], highest(cutoffs, size)) {
@@ -102,8 +119,15 @@ pub inline fn Filter.resting_output(self, signals: Block, cutoffs: Block, size: 
 // While a filter has this signal, and no higher a cutoff than this, its steps change nothing.
 pub data Rest { signal: Sample, highest_cutoff: Sample, output: Sample }
 
+pub spec fn Filter.is_resting(self, rest: Rest) -> Bool {
+  every cutoff: Sample {
+    if cutoff <= rest.highest_cutoff { @stepped(rest.signal, cutoff) == (self, rest.output) }
+  }
+}
+
 pub fn Filter.rest(self) -> Rest? {
   claim never panics
+  claim if result is some(rest) { @is_resting(rest) }
 
   signal = clip_int((@low + (1 << (extra_bits - 1))) >> extra_bits)
   if not @rests_up_to(signal, 0) { return none }
@@ -112,6 +136,8 @@ pub fn Filter.rest(self) -> Rest? {
   if not @rests_up_to(signal, cutoff) {
     cutoff = 0
     for bit in reverse 10..15 {
+      invariant @rests_up_to(signal, cutoff)
+
       if @rests_up_to(signal, cutoff | i16(1 << bit)) { cutoff |= i16(1 << bit) }
     }
   }
@@ -126,7 +152,19 @@ const rounding_margin = 8
 // Rounding leaves a filter a little short of settling. This says whether what's left is sure to be
 // rounded away, at this cutoff and at every lower one.
 inline fn Filter.rests_up_to(self, signal: Sample, cutoff: Sample) -> Bool {
+  claim if result {
+    @is_resting(Rest { signal, highest_cutoff: cutoff, output: @stepped(signal, cutoff).1 })
+  }
+
   (band, gap) = (@band.abs(), (Int(signal) * (1 << extra_bits) - @low).abs())
+  prove every lower: Sample {
+    if lower <= cutoff and @is_rounded_away(signal, cutoff) {
+      @stepped(signal, lower) == (self, @held_output(signal))
+    }
+  } by {
+    stays_put(self, signal, lower, cutoff)
+  }
+
   if band + gap == 0 { return true }
   if band + gap >= 1 << extra_bits { return false }
 

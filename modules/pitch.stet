@@ -1,5 +1,7 @@
 // Frequencies in fixed point, and how a signal transposes them.
 
+part proofs/pitch
+
 import cpu/simd
 import cpu/simd512
 import ./block { Block, Span, capacity, each_in_rows }

@@ -1,10 +1,12 @@
 // Works out a filter's coefficients from its cutoff.
 
+part proofs/tuning
+
 import math { pi }
 import cpu/simd
 import cpu/simd512
 import ./block { Block, Span, capacity, each_in_rows }
-import ./pitch { Speed, transpose, transpose_block }
+import ./pitch { Speed, higher_is_faster, transpose, transpose_block }
 import ./signal { Sample }
 import ./window { find_window, window_at, window_size }
 
