@@ -76,6 +76,9 @@ pub inline fn Filter.pass(edit self, signal: Sample, tuned: Tuning) -> Sample {
 
 pub spec fn Filter.passed(self, signal: Sample, tuned: Tuning) -> (Filter, Sample) {
   opaque
+
+  claim result.0.has_knobs_of(self)
+
   var next = self
   sample = next.pass(signal, tuned)
   (next, sample)
@@ -86,8 +89,40 @@ pub spec fn Filter.stepped(self, signal: Sample, cutoff: Sample) -> (Filter, Sam
   @passed(signal, @tuning_for(cutoff))
 }
 
+// The filter after it has stepped through the first `count` samples of a block, and the last
+// sample that it put out.
+pub spec fn Filter.after(self, signals: Block, cutoffs: Block, count: Int) -> (Filter, Sample) {
+  claim result.0.has_knobs_of(self)
+
+  if not 0 < count <= capacity { return (self, 0) }
+  @after(signals, cutoffs, count - 1).0.stepped(signals[count - 1], cutoffs[count - 1])
+}
+
+pub spec fn Filter.has_knobs_of(self, other: Filter) -> Bool {
+  @mode == other.mode and @cutoff == other.cutoff and @damping == other.damping
+}
+
+pub spec fn Filter.is_tuned_by(self, tunings: Tunings, cutoffs: Block, size: Int) -> Bool {
+  every at in 0..min(size, capacity) { tunings.get(at) == @tuning_for(cutoffs[at]) }
+}
+
+// Whether a block's first `count` steps put out these samples, and leave the filter as `end`.
+pub spec fn Filter.steps_to(
+  self,
+  end: Filter,
+  signals: Block,
+  cutoffs: Block,
+  out: Block,
+  count: Int,
+) -> Bool {
+  end == @after(signals, cutoffs, count).0
+    and every at in 0..min(count, capacity) { out[at] == @after(signals, cutoffs, at + 1).1 }
+}
+
 // Does what `step` would for each sample of a block.
 pub simd fn Filter.run(edit self, signals: Block, cutoffs: Block, size: Span) -> Block {
+  claim (old self).steps_to(self, signals, cutoffs, result, size)
+
   simd512.enable()
 
   if @resting_output(signals, cutoffs, size) is some(sample) { return [sample; capacity] }
@@ -102,9 +137,7 @@ pub simd fn Filter.run(edit self, signals: Block, cutoffs: Block, size: Span) ->
 // signal, as an unplugged one soon does.
 pub inline fn Filter.resting_output(self, signals: Block, cutoffs: Block, size: Span) -> Sample? {
   claim never panics
-  claim if result is some(sample) {
-    every at in 0..size { @stepped(signals[at], cutoffs[at]) == (self, sample) }
-  }
+  claim if result is some(sample) { @steps_to(self, signals, cutoffs, [sample; capacity], size) }
 
   if not is_steady(signals, size) { return none }
   if not is_steady(cutoffs, size) and not @rests_up_to(signals[0], highest(cutoffs, size)) {
@@ -113,6 +146,12 @@ pub inline fn Filter.resting_output(self, signals: Block, cutoffs: Block, size: 
 
   var next = self
   sample = next.step(signals[0], cutoffs[0])
+  prove if next == self {
+    every at in 0..size { @after(signals, cutoffs, at + 1) == (self, sample) }
+  } by {
+    prove every at in 0..size { @stepped(signals[at], cutoffs[at]) == (self, sample) }
+  }
+
   if next == self { sample } else { none }
 }
 
@@ -184,14 +223,36 @@ pub fn Filter.pass_block(
   edit out: Block,
 ) {
   claim never panics
+  claim every first: Filter {
+    every cutoffs: Block {
+      if start <= size
+          and first.is_tuned_by(tunings, cutoffs, size)
+          and first.steps_to(old self, signals, cutoffs, old out, start) {
+        first.steps_to(self, signals, cutoffs, out, size)
+      }
+    }
+  }
 
   var filter = self  // A local copy can stay in registers.
-  for at in start..size { out[at] = filter.pass(signals[at], tunings.get(at)) }
+  for at in start..size {
+    invariant every first: Filter {
+      every cutoffs: Block {
+        if first.is_tuned_by(tunings, cutoffs, size)
+            and first.steps_to(self, signals, cutoffs, old out, start) {
+          first.steps_to(filter, signals, cutoffs, out, at)
+        }
+      }
+    }
+
+    out[at] = filter.pass(signals[at], tunings.get(at))
+  }
+
   self = filter
 }
 
 pub inline fn Filter.tune_block(self, cutoffs: Block, size: Span, edit tunings: Tunings) {
   claim never panics
+  claim @is_tuned_by(tunings, cutoffs, size)
 
   if is_steady(cutoffs, size) {
     tunings.hold(@tuning_for(cutoffs[0]))

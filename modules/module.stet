@@ -1,9 +1,11 @@
 // Any kind of module. Everything that a patch remembers as it plays is in its modules.
 
-import ./block { Block, Span }
+part proofs/module
+
+import ./block { Block, Span, capacity }
 import ./divider { Divider }
 import ./filter { Filter }
-import ./oscillator { Oscillator }
+import ./oscillator { Oscillator, amplify }
 import ./sequencer { Sequencer }
 import ./signal { Sample, Signal, clip }
 
@@ -56,9 +58,41 @@ pub inline fn Module.filter(self) -> edit Filter {
   }
 }
 
+pub spec fn Module.stepped(self, first: Sample, second: Sample) -> Module {
+  opaque
+  var next = self
+  _ = next.step(first, second)
+  next
+}
+
+// The module after it has stepped through the first `count` samples of a block.
+pub spec fn Module.after(self, first: Block, second: Block, count: Int) -> Module {
+  if not 0 < count <= capacity { return self }
+  @after(first, second, count - 1).stepped(first[count - 1], second[count - 1])
+}
+
+// Whether a block's steps put out these samples, and leave the module as `end`.
+pub spec fn Module.steps_to(
+  self,
+  end: Module,
+  first: Block,
+  second: Block,
+  out: Block,
+  size: Span,
+) -> Bool {
+  end == @after(first, second, size)
+    and every at in 0..size { out[at] == @after(first, second, at + 1).latest }
+}
+
 pub inline fn Module.run(edit self, first: Block, second: Block, size: Span) -> Block {
   claim never panics
-  tested claim (old self).steps_to(self, first, second, result[..size])
+  claim (old self).steps_to(self, first, second, result, size)
+
+  prove every count in 1..size + 1 {
+    @after(first, second, count) == @circuit.after(first, second, count)
+  } by {
+    steps_as_its_circuit(self, first, second, count)
+  }
 
   out = match edit @circuit {
     :oscillator(unit) => unit.run(first, second, size)
@@ -70,14 +104,4 @@ pub inline fn Module.run(edit self, first: Block, second: Block, size: Span) -> 
 
   @latest = out[size - 1]
   out
-}
-
-// Whether stepping through the inputs puts out these samples, and leaves the module as `after`.
-fn Module.steps_to(self, after: Module, first: Block, second: Block, out: [Sample]) -> Bool {
-  var stepped = copy self
-  for at, sample in out {
-    if stepped.step(first[at], second[at]) != sample { return false }
-  }
-
-  stepped == after
 }
