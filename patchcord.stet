@@ -66,6 +66,7 @@ pub type Patch {
   player: Player,
 }
   claim @modules.size == @wiring.module_count and @stamps.size == @wiring.module_count
+  claim @player.plan.stepper.order.network.silence == @modules.size
   claim @stamps.first() == speaker.stamp
   claim every wire in @wiring.wires {
     @stamps[wire.cord.from.module] == wire.cord.from.stamp
@@ -123,7 +124,7 @@ fn Patch.add(edit self, take circuit: Circuit, settings: [Int]) -> (Input, Input
   @modules.push(Module { circuit })
   @stamps.push(stamp)
   @wiring.add_module()
-  @replan()
+  replan(edit @player, @wiring, @modules)
   (
     Input { module, stamp, side: :first },
     Input { module, stamp, side: :second },
@@ -144,7 +145,7 @@ pub fn Patch.plug(edit self, from: Output, to: Input) {
   claim @cords() == (old self).cords() + [Cord { from, to }]
 
   @wiring.plug(Cord { from, to })
-  @replan()
+  replan(edit @player, @wiring, @modules)
 }
 
 pub fn Patch.unplug(edit self, from: Output, to: Input) fails NotPluggedIn {
@@ -154,7 +155,7 @@ pub fn Patch.unplug(edit self, from: Output, to: Input) fails NotPluggedIn {
   claim @cords() == without_one((old self).cords(), Cord { from, to })
 
   @wiring.unplug(Cord { from, to })
-  @replan()
+  replan(edit @player, @wiring, @modules)
 }
 
 // Moves either end of a cord, or both. It's the same as unplugging one and plugging in the other.
@@ -167,13 +168,15 @@ pub fn Patch.move_cord(edit self, cord: Cord, moved: Cord) fails NotPluggedIn {
   claim if succeeds { @cords() == without_one((old self).cords(), cord) + [moved] }
 
   @wiring.move_cord(cord, moved)
-  @replan()
+  replan(edit @player, @wiring, @modules)
 }
 
-fn Patch.replan(edit self) {
-  @player.retire()
-  is_filter = @modules.map(unit => unit.circuit is :filter(_))
-  @player = Player(Plan(@wiring, speaker.module, is_filter), @modules, @player.block_size)
+fn replan(edit playing: Player, wires: Wiring, modules: [Module]) {
+  claim playing.plan.stepper.order.network.silence == wires.module_count
+
+  playing.retire()
+  is_filter = modules.map(unit => unit.circuit is :filter(_))
+  playing = Player(Plan(wires, speaker.module, is_filter), modules, playing.block_size)
 }
 
 // Fills `out`, which can have any size, with the next samples.

@@ -21,6 +21,8 @@ pub type Network {
 pub type Group = single(Node) | feedback(List<Node>)
 
 pub fn Network.new(wiring: Wiring) -> Network {
+  claim result.silence == wiring.module_count
+
   silence = wiring.module_count
   var network = Network {
     silence,
@@ -56,6 +58,28 @@ fn Network.connect(edit self, wire: Wire, is_looped: Bool) {
 }
 
 pub fn Network.is_adder(self, node: Node) -> Bool { node > @silence }
+
+// Whether the nodes can take these turns in each sample. A source has to have had its turn if it's
+// instant, and not have had it if it's delayed, and only a module remembers the sample before.
+pub fn Network.runs_in(self, turns: [Size]) -> Bool {
+  turns.size == @sources.size
+    and @silence < turns.size <= u32.max_value()
+    and every node, turn in turns {
+      turn < turns.size
+        and (node == @silence
+          or (@is_in_time(@sources[node][0], turn, turns)
+            and @is_in_time(@sources[node][1], turn, turns)))
+    }
+}
+
+fn Network.is_in_time(self, source: Source, turn: Size, turns: [Size]) -> Bool {
+  source.node < turns.size
+    and if source.is_delayed {
+      turns[source.node] >= turn and source.node < @silence
+    } else {
+      turns[source.node] < turn
+    }
+}
 
 // Returns every node but silence, in groups. Each group comes after those that feed it, and within
 // a group, each node comes after its instant sources.

@@ -4,6 +4,7 @@ import ../modules/block { capacity, row_size }
 import ./buffers { Adder, Buffer, Job }
 import ./loops { Looped, Member }
 import ./network { Network, Node, Source }
+import ./order { Order }
 import ./schedule { Batch, batches }
 import ./stepper { Stepper }
 import ./wiring { Wiring }
@@ -26,9 +27,10 @@ pub data Plan {
 pub fn Plan.new(wiring: Wiring, heard: Node, is_filter: [Bool]) -> Plan {
   require heard < wiring.module_count
 
+  claim result.stepper.order.network.silence == wiring.module_count
+
   network = Network(wiring)
-  groups = network.groups()
-  scheduled = batches(network, groups, is_filter)
+  scheduled = batches(network, network.groups(), is_filter)
   var pool = Pool(network, scheduled)
   pool.reads_left[heard] += 1
 
@@ -38,14 +40,31 @@ pub fn Plan.new(wiring: Wiring, heard: Node, is_filter: [Bool]) -> Plan {
     :loops(nodes) => Stage.loops(pool.loop_members(network, nodes))
   })
 
+  last_buffer = pool.read(network, heard)
+  nodes = nodes_in_turn(network, scheduled)
+  order = Order.check(network, nodes) else panic("each node has a turn at which it can be played")
   Plan {
     stages,
     sample_count: pool.buffers.next,
     buffer_count: pool.buffers.count,
     sum_count: pool.sums.count,
-    heard: pool.read(network, heard),
-    stepper: Stepper(network, groups, heard),
+    heard: last_buffer,
+    stepper: Stepper(order, heard),
   }
+}
+
+fn nodes_in_turn(network: Network, scheduled: [Batch]) -> List<Node> {
+  var nodes = List<Node>()
+  nodes.reserve(network.sources.size)
+  nodes.push(network.silence)
+  for batch in scheduled {
+    match batch {
+      :single(node) => nodes.push(node)
+      :filters(together) | :loops(together) => nodes.extend(together)
+    }
+  }
+
+  nodes
 }
 
 // Lends a buffer to each signal, from the stage that makes it to the last one that reads it.

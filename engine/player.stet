@@ -22,6 +22,8 @@ pub type Player { pub readonly plan: Plan, pub readonly block_size: BlockSize, s
 type Scratch { buffers: Buffers, tunings: List<Tunings>, looper: Looper }
 
 pub fn Player.new(take plan: Plan, modules: [Module], block_size: BlockSize) -> Player {
+  claim identical(result.plan, old plan)
+
   var needs = Needs {}
   for stage in plan.stages {
     match stage {
@@ -50,6 +52,9 @@ pub fn Player.retire(edit self) {
 }
 
 pub fn Player.play(edit self, edit modules: [Module], edit out: [Sample]) {
+  proved require modules.size == @plan.stepper.order.network.silence
+  claim identical(@plan.stepper.order, old @plan.stepper.order)
+
   block_size = min(@block_size, capacity)
   for start in 0..out.size by block_size {
     edit samples = out[start..min(start + block_size, out.size)]

@@ -1,25 +1,36 @@
 // Plays a whole patch one sample at a time, which is quicker than setting up blocks when only a few
 // samples are wanted.
 
-import ../modules/module { Module }
+import ../modules/module { Module, clips_its_inputs }
 import ../modules/signal { Sample, Signal, add, clip }
-import ./network { Group, Network, Node }
+import ./network { Network, Node }
+import ./order { Order }
+import ./sound { Rack, follows_its_inputs }
 
 data Member { node: u32, first: u32, second: u32 }
 
 // The cells hold each node's latest sample, but carry nothing from one call to the next.
-pub type Stepper { members: List<Member>, heard: Node, cells: List<Signal> }
+pub type Stepper {
+  members: List<Member>,
+  pub readonly heard: Node,
+  cells: List<Signal>,
+  pub readonly order: ProofOnly<Order>,
+}
+  claim @cells.size == @order.nodes.size and @heard < @order.network.silence
+  claim @members.size + 1 == @order.nodes.size
+  claim every at, member in @members { member.is_for(@order.network, @order.nodes[at + 1]) }
 
-pub fn Stepper.new(network: Network, groups: [Group], heard: Node) -> Stepper {
-  var members = List<Member>()
-  for group in groups {
-    match group {
-      :single(node) => members.push(member_of(network, node))
-      :feedback(nodes) => for node in nodes { members.push(member_of(network, node)) }
-    }
+pub fn Stepper.new(order: Order, heard: Node) -> Stepper {
+  proved require heard < order.network.silence
+  claim identical(result.order, order) and result.heard == heard
+  claim never panics
+
+  Stepper {
+    members: order.nodes[1..].map(node => member_of(order.network, node)),
+    heard,
+    cells: List.filled(order.nodes.size, i32(0)),
+    order: proof_only(order),
   }
-
-  Stepper { members, heard, cells: List.filled(network.sources.size, i32(0)) }
 }
 
 fn member_of(network: Network, node: Node) -> Member {
@@ -27,15 +38,52 @@ fn member_of(network: Network, node: Node) -> Member {
   Member { node: u32(node), first: u32(first.node), second: u32(second.node) }
 }
 
+spec fn Member.is_for(self, network: Network, node: Node) -> Bool {
+  @node == node
+    and network.sources.get(node) is some([first, second])
+    and @first == first.node
+    and @second == second.node
+}
+
 // A delayed cord needs no code of its own. Instant cords lead from its reader round to its source,
 // so the reader runs first, while the source's cell still has the sample before.
 pub fn Stepper.play(edit self, edit modules: [Module], edit out: [Sample]) {
+  proved require modules.size == @order.network.silence
+
+  spec start = Rack { network: old @order.network, modules: old modules }
+
+  claim modules == start.after(out.size).modules
+  claim every at, sample in out { sample == start.after(at + 1).latest(@heard) }
+  claim identical(@order, old @order) and @heard == old @heard
+  claim never panics
+
+  spec turns = @order.turns
   edit cells = @cells[..]
   for at, module in modules { cells[at] = module.latest }
+  cells[modules.size] = 0
 
-  for edit sample in out {
-    for member in @members {
+  for time, edit sample in out {
+    invariant modules == start.after(time).modules and cells[modules.size] == 0
+    invariant every node in 0..modules.size { cells[node] == modules[node].latest }
+    invariant every at in 0..time { out[at] == start.after(at + 1).latest(@heard) }
+
+    spec rack = start.after(time)
+    proof follows_its_inputs(rack, turns, modules.size)
+    for at, member in @members {
+      invariant every node in 0..cells.size {
+        if turns[node] <= at { cells[node] == rack.signal(node) }
+      }
+
+      invariant every node in 0..modules.size {
+        modules[node] == (if turns[node] <= at { rack.next() } else { rack }).modules[node]
+          and cells[node] == modules[node].latest
+      }
+
       (first, second) = (cells[member.first], cells[member.second])
+      prove turns[member.node] == at + 1 and member.node != modules.size
+      prove first == rack.input(member.node, 0) and second == rack.input(member.node, 1)
+      proof follows_its_inputs(rack, turns, member.node)
+      proof if member.node < modules.size { clips_its_inputs(modules[member.node], first, second) }
       cells[member.node] = if member.node < modules.size {
         modules[member.node].step(first, second)
       } else {

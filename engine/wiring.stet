@@ -8,7 +8,7 @@ import graph { Graph }
 import ../jacks { Cord }
 import ./routes {
   Route, Wire, are_within, closes_loop, finds_loop, gains_no_loop, has_no_instant_loop,
-  instant_sources, is_graph_of, is_instant, is_route, leads_by, loses_loops, too_large,
+  instant_sources, is_graph_of, is_instant, is_route, leads_by, leads_later, loses_loops, too_large,
 }
 
 // The wires are in the order that they were plugged in.
@@ -128,5 +128,20 @@ pub proof fn every_delay_is_needed(wiring: Wiring, wire: Wire) {
   claim any back: Route {
     is_route(wiring.wires, back.wires, wire.cord.to.module, wire.cord.from.module)
       and is_instant(back.wires)
+  }
+}
+
+// So in any order that has each module after its instant sources, a delayed cord's reader has its
+// turn before its source does, and gets the sample before. The stepper relies on that.
+pub proof fn delays_need_no_code(wiring: Wiring, turns: [Int]) {
+  require turns.size == wiring.module_count
+  require every wire in wiring.wires {
+    wire.is_delayed or turns[wire.cord.from.module] < turns[wire.cord.to.module]
+  }
+
+  claim every wire in wiring.wires {
+    if wire.is_delayed { turns[wire.cord.to.module] <= turns[wire.cord.from.module] }
+  } by {
+    leads_later(wiring.wires, turns, wire.cord.to.module, wire.cord.from.module)
   }
 }

@@ -22,6 +22,7 @@ pub data Module { circuit: Circuit, latest: Sample = 0 }
 
 pub inline fn Module.step(edit self, first: Signal, second: Signal) -> Sample {
   claim never panics
+  claim result == @latest
 
   sample = match edit @circuit {
     :oscillator(unit) => unit.step(first, second)

@@ -37,3 +37,16 @@ pub proof fn steps_as_its_circuit(module: Module, first: Block, second: Block, c
 
   if count > 1 { steps_as_its_circuit(module, first, second, count - 1) }
 }
+
+spec fn Module.stepped_by(self, first: Signal, second: Signal) -> Module {
+  var next = self
+  _ = next.step(first, second)
+  next
+}
+
+// A module can't tell a sum that's too loud from its clipped sample.
+pub proof fn clips_its_inputs(module: Module, first: Signal, second: Signal) {
+  claim module.stepped_by(first, second) == module.stepped(clip(first), clip(second)) by {
+    cases module.circuit
+  }
+}
