@@ -3,7 +3,7 @@
 
 pub module
 
-import ./engine/plan { Plan }
+import ./engine/network { Network }
 import ./engine/player { Player }
 import ./engine/wiring { Wiring, without_one }
 import ./jacks { Stamp, next_stamp }
@@ -66,7 +66,7 @@ pub type Patch {
   player: Player,
 }
   claim @modules.size == @wiring.module_count and @stamps.size == @wiring.module_count
-  claim @player.plan.stepper.order.network.silence == @modules.size
+  claim @player.stepper.order.network.silence == @modules.size
   claim @stamps.first() == speaker.stamp
   claim every wire in @wiring.wires {
     @stamps[wire.cord.from.module] == wire.cord.from.stamp
@@ -78,11 +78,12 @@ pub type Patch {
 pub fn Patch.new(sample_rate: SampleRate, block_size: BlockSize = 128) -> Patch {
   var empty = Wiring()
   empty.add_module()
+  modules: List<Module> = [Module { circuit: :speaker }]
   Patch {
     sample_rate,
-    modules: [Module { circuit: :speaker }],
+    player: Player(Network(empty), modules, block_size),
+    modules,
     stamps: [speaker.stamp],
-    player: Player(Plan(empty, speaker.module, is_filter: [false]), [], block_size),
     wiring: empty,
   }
 }
@@ -172,11 +173,10 @@ pub fn Patch.move_cord(edit self, cord: Cord, moved: Cord) fails NotPluggedIn {
 }
 
 fn replan(edit playing: Player, wires: Wiring, modules: [Module]) {
-  claim playing.plan.stepper.order.network.silence == wires.module_count
+  claim playing.stepper.order.network.silence == wires.module_count
 
   playing.retire()
-  is_filter = modules.map(unit => unit.circuit is :filter(_))
-  playing = Player(Plan(wires, speaker.module, is_filter), modules, playing.block_size)
+  playing = Player(Network(wires), modules, playing.block_size)
 }
 
 // Fills `out`, which can have any size, with the next samples.

@@ -1,38 +1,48 @@
 // Turns a patch's wiring into the stages that play one block, and shares buffers among them.
 
 import ../modules/block { capacity, row_size }
+import ../modules/module { Kind }
 import ./buffers { Adder, Buffer, Job }
+import ./ledger { Home, Layout, Ledger, buffer_spacing }
 import ./loops { Looped, Member }
 import ./network { Network, Node, Source }
 import ./order { Order }
 import ./schedule { Batch, batches }
 import ./stepper { Stepper }
-import ./wiring { Wiring }
 
 pub type Stage = block(Job) | add(Adder) | filters(List<Job>) | loops(List<Member>)
 
-// A delayed cord reads the sample before a buffer. A whole spare row keeps the buffers aligned.
-const buffer_spacing = capacity + row_size
-
-pub data Plan {
-  stages: List<Stage>,
-  sample_count: Size,
-  buffer_count: Size,
-  sum_count: Size,
-  heard: Buffer,
-  stepper: Stepper,
+// How many nodes it plays.
+pub fn Stage.size(self) -> Size {
+  match self {
+    :block(_) | :add(_) => 1
+    :filters(jobs) => jobs.size
+    :loops(members) => members.size
+  }
 }
 
-// After the plan's last stage, its `heard` buffer holds the output of the module that's given here.
-pub fn Plan.new(wiring: Wiring, heard: Node, is_filter: [Bool]) -> Plan {
-  require heard < wiring.module_count
+// A plan has passed its ledger's checks. After its last stage, `heard` has the speaker's output.
+pub type Plan {
+  pub readonly stages: List<Stage>,
+  pub readonly layout: Layout,
+  pub readonly heard: Buffer,
+  pub readonly ledger: ProofOnly<Ledger>,
+}
+  claim @ledger.allows_each(@stages) and @ledger.layout == @layout
+  claim speaker < @ledger.kinds.size
+  claim @ledger.homes[speaker] == Home { store: :buffer, place: @heard }
+  claim @ledger.ends[speaker] >= @ledger.homes.size
 
-  claim result.stepper.order.network.silence == wiring.module_count
+// The module that's heard.
+pub const speaker = 0
 
-  network = Network(wiring)
-  scheduled = batches(network, network.groups(), is_filter)
+// What the planner proposes. `nodes` is the order in which the stages play them.
+pub data Draft { nodes: List<Node>, stages: List<Stage>, layout: Layout, homes: List<Home> }
+
+pub fn Draft.new(network: Network, kinds: [Kind]) -> Draft {
+  scheduled = batches(network, network.groups(), kinds.map(kind => kind is :filter))
   var pool = Pool(network, scheduled)
-  pool.reads_left[heard] += 1
+  pool.reads_left[speaker] += 1
 
   stages = scheduled.map(batch => match batch {
     :single(node) => pool.single_stage(network, node)
@@ -40,17 +50,40 @@ pub fn Plan.new(wiring: Wiring, heard: Node, is_filter: [Bool]) -> Plan {
     :loops(nodes) => Stage.loops(pool.loop_members(network, nodes))
   })
 
-  last_buffer = pool.read(network, heard)
-  nodes = nodes_in_turn(network, scheduled)
-  order = Order.check(network, nodes) else panic("each node has a turn at which it can be played")
-  Plan {
-    stages,
+  layout = Layout {
+    silent: pool.homes[network.silence].place,
     sample_count: pool.buffers.next,
-    buffer_count: pool.buffers.count,
-    sum_count: pool.sums.count,
-    heard: last_buffer,
-    stepper: Stepper(order, heard),
+    sum_count: pool.sums.next,
   }
+
+  Draft { nodes: nodes_in_turn(network, scheduled), stages, layout, homes: take pool.homes }
+}
+
+// Returns none if the draft could play anything but the network's sound. The stepper that comes
+// with the plan follows the same order.
+pub fn Plan.check(
+  take network: Network,
+  take kinds: List<Kind>,
+  take draft: Draft,
+) -> (Plan, Stepper)? {
+  claim never panics
+  claim if result is some((plan, stepper)) {
+    identical(plan.ledger.order.network, old network)
+      and plan.ledger.kinds == old kinds
+      and identical(stepper.order, plan.ledger.order)
+      and stepper.heard == speaker
+  }
+
+  Draft { nodes, stages, layout, homes } = take draft
+  if kinds.is_empty() { return none }
+  ledger = try Ledger.check(try Order.check(network, nodes), kinds, layout, homes)
+  heard = ledger.homes[speaker]
+  if heard.store != :buffer or ledger.ends[speaker] < ledger.homes.size { return none }
+  if not ledger.allows(stages) { return none }
+  (
+    Plan { stages, layout, heard: heard.place, ledger: proof_only(ledger) },
+    Stepper(ledger.order, speaker),
+  )
 }
 
 fn nodes_in_turn(network: Network, scheduled: [Batch]) -> List<Node> {
@@ -73,6 +106,7 @@ type Pool {
   sums: Shelf = Shelf { next: 0, spacing: 1 },
 
   // These have an item for each node. Local reads don't count.
+  homes: List<Home>,
   lent: List<u32?>,
   reads_left: List<Int>,
 }
@@ -91,6 +125,7 @@ fn Pool.new(network: Network, scheduled: [Batch]) -> Pool {
 
   var pool = Pool {
     buffers: Shelf { next: cells_size, spacing: buffer_spacing },
+    homes: List.filled(network.sources.size, Home { store: :cell, place: 0 }),
     lent: List.filled(network.sources.size, none),
     reads_left: List.filled(network.sources.size, 0),
   }
@@ -153,6 +188,7 @@ fn Pool.loop_members(edit self, network: Network, nodes: [Node]) -> List<Member>
   for at, node in nodes {
     jobs.push(@job(network, node, if @reads_left[node] == 0 { cell(at) } else { none }))
     @lent[node] = jobs[at].out
+    @homes[node].place = jobs[at].out
   }
 
   // A delayed cord may come from a later member, so local inputs are filled in afterward.
@@ -173,6 +209,7 @@ fn Pool.place(self, node: Node) -> u32 {
 fn Pool.lend(edit self, network: Network, node: Node) -> u32 {
   place = if network.is_partial_sum[node] { @sums.lend() } else { @buffers.lend() }
   @lent[node] = place
+  @homes[node] = Home { store: if network.is_partial_sum[node] { :sum } else { :buffer }, place }
   place
 }
 
@@ -190,10 +227,9 @@ fn Pool.release_if_unread(edit self, network: Network, node: Node) {
 }
 
 // Buffers or sums. The one that was last given back is lent first.
-type Shelf { next: u32, spacing: u32, count: Size = 0, free: List<u32> = [] }
+type Shelf { next: u32, spacing: u32, free: List<u32> = [] }
 
 fn Shelf.lend(edit self) -> u32 {
   if @free.pop() is some(place) { return place }
-  @count += 1
   replace(edit @next, @next + @spacing)
 }

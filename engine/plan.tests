@@ -1,8 +1,10 @@
 import ./helpers { wired }
 
 // Each count includes the silent buffer.
-fn buffers_for(module_count: Size, cords: [(Int, Int)]) -> Size {
-  Plan(wired(module_count, cords), heard: 0, is_filter: []).buffer_count
+fn Draft.buffer_count(self) -> Int { (@layout.sample_count - @layout.silent) / buffer_spacing }
+
+fn buffers_for(module_count: Size, cords: [(Int, Int)]) -> Int {
+  Draft(Network(wired(module_count, cords)), kinds: []).buffer_count()
 }
 
 test "a chain passes one buffer along" {
@@ -32,6 +34,6 @@ test "a balanced tree needs a buffer for each level" {
 test "filtered voices only need buffers for one batch at a time" {
   voices =
     List.filled_by(200, i => (2 * i + 2, 2 * i + 1)) + List.filled_by(200, i => (2 * i + 1, 0))
-  is_filter = List.filled_by(401, at => at % 2 == 1)
-  expect Plan(wired(401, voices), heard: 0, is_filter).buffer_count == 25
+  kinds = List.filled_by(401, at => if at % 2 == 1 { Kind.filter } else { :oscillator })
+  expect Draft(Network(wired(401, voices)), kinds).buffer_count() == 25
 }

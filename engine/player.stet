@@ -10,19 +10,30 @@ import ../modules/tuning { Tunings }
 import ./buffers { Buffers }
 import ./filters { play_filters }
 import ./loops { Looper, Needs }
-import ./plan { Plan }
+import ./network { Network }
+import ./plan { Draft, Plan }
+import ./stepper { Stepper }
 
 pub type BlockSize = Size where it >= 1
 
 // Fewer samples than this don't repay the work of starting each stage.
 const smallest_block = 4
 
-pub type Player { pub readonly plan: Plan, pub readonly block_size: BlockSize, scratch: Scratch }
+pub type Player {
+  pub readonly plan: Plan,
+  pub readonly block_size: BlockSize,
+  pub readonly stepper: Stepper,
+  scratch: Scratch,
+}
 
 type Scratch { buffers: Buffers, tunings: List<Tunings>, looper: Looper }
 
-pub fn Player.new(take plan: Plan, modules: [Module], block_size: BlockSize) -> Player {
-  claim identical(result.plan, old plan)
+pub fn Player.new(take network: Network, modules: [Module], block_size: BlockSize) -> Player {
+  claim identical(result.stepper.order.network, old network)
+
+  kinds = modules.map(module => module.kind())
+  draft = Draft(network, kinds)
+  (plan, stepper) = Plan.check(network, kinds, draft) else panic("the planner's drafts are right")
 
   var needs = Needs {}
   for stage in plan.stages {
@@ -35,31 +46,30 @@ pub fn Player.new(take plan: Plan, modules: [Module], block_size: BlockSize) -> 
 
   scratch = Scratch {
     buffers: Buffers {
-      samples: List.filled(plan.sample_count, i16(0)),
-      sums: List.filled(plan.sum_count, [i32(0); capacity]),
+      samples: List.filled(plan.layout.sample_count, i16(0)),
+      sums: List.filled(plan.layout.sum_count, [i32(0); capacity]),
     },
     tunings: List.filled(needs.tunings, Tunings {}),
     looper: Looper(needs),
   }
 
-  Player { plan, block_size, scratch }
+  Player { plan, block_size, stepper, scratch }
 }
 
 // Frees the scratch space, so that the Player which replaces this one can have the same memory.
 pub fn Player.retire(edit self) {
-  @plan.stages = []
   @scratch = Scratch { buffers: Buffers {}, tunings: [], looper: Looper(Needs {}) }
 }
 
 pub fn Player.play(edit self, edit modules: [Module], edit out: [Sample]) {
-  proved require modules.size == @plan.stepper.order.network.silence
-  claim identical(@plan.stepper.order, old @plan.stepper.order)
+  proved require modules.size == @stepper.order.network.silence
+  claim identical(@stepper.order, old @stepper.order)
 
   block_size = min(@block_size, capacity)
   for start in 0..out.size by block_size {
     edit samples = out[start..min(start + block_size, out.size)]
     if samples.size < smallest_block {
-      @plan.stepper.play(edit modules, edit samples)
+      @stepper.play(edit modules, edit samples)
     } else {
       @play_block(edit modules, edit samples)
     }

@@ -20,6 +20,18 @@ pub type Circuit =
 // kept outside loops too, since a cord may close one at any time.
 pub data Module { circuit: Circuit, latest: Sample = 0 }
 
+// A divider and a sequencer are both counters.
+pub type Kind = oscillator | filter | counter | speaker
+
+pub fn Module.kind(self) -> Kind {
+  match @circuit {
+    :oscillator(_) => :oscillator
+    :filter(_) => :filter
+    :divider(_) | :sequencer(_) => :counter
+    :speaker => :speaker
+  }
+}
+
 pub inline fn Module.step(edit self, first: Signal, second: Signal) -> Sample {
   claim never panics
   claim result == @latest
@@ -61,6 +73,9 @@ pub inline fn Module.filter(self) -> edit Filter {
 
 pub spec fn Module.stepped(self, first: Sample, second: Sample) -> Module {
   opaque
+
+  claim result.kind() == @kind()
+
   var next = self
   _ = next.step(first, second)
   next
