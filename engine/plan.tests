@@ -1,3 +1,4 @@
+import random { Rng }
 import ./helpers { wired }
 
 // Each count includes the silent buffer.
@@ -36,4 +37,82 @@ test "filtered voices only need buffers for one batch at a time" {
     List.filled_by(200, i => (2 * i + 2, 2 * i + 1)) + List.filled_by(200, i => (2 * i + 1, 0))
   kinds = List.filled_by(401, at => if at % 2 == 1 { Kind.filter } else { :oscillator })
   expect Draft(Network(wired(401, voices)), kinds).buffer_count() == 25
+}
+
+// The most signals that are waiting to be read at any one turn. This only looks at the draft's
+// order, and not at its buffers. A signal lasts at least to the end of the stage that makes it.
+fn most_signals_waiting(network: Network, draft: Draft) -> Int {
+  var last_reads = List.filled(draft.nodes.size, 0), waiting = List.filled(draft.nodes.size, 0)
+  for turn, node in draft.nodes {
+    for source in network.sources[node] { last_reads[source.node] = turn }
+  }
+
+  last_reads[speaker] = draft.nodes.size
+  var end = 1
+  for stage in draft.stages {
+    end += stage.size()
+    for turn in end - stage.size()..end {
+      node = draft.nodes[turn]
+      if network.is_partial_sum[node] or (stage is :loops(_) and last_reads[node] < end) {
+        continue
+      }
+
+      for during in turn..max(last_reads[node], end) { waiting[during] += 1 }
+    }
+  }
+
+  waiting.max() else 0
+}
+
+fn any_kind(edit rng: Rng) -> Kind { [Kind.oscillator, :filter, :counter][rng.below(3)] }
+
+test "a plan has only as many buffers as it has signals waiting at once" (seed: Int) {
+  var rng = random.new(seed)
+  kinds = [Kind.speaker] + List.filled_by(rng.between(1, 80), _ => any_kind(edit rng))
+  cords = List.filled_by(
+    rng.below(2 * kinds.size),
+    _ => (rng.between(1, kinds.size - 1), rng.below(kinds.size)),
+  )
+  network = Network(wired(kinds.size, cords))
+  draft = Draft(network, kinds)
+  expect draft.buffer_count() == most_signals_waiting(network, draft) + 1
+}
+
+// Each voice is a chain of up to four modules of any kinds, and may feed back into itself. They're
+// all driven by module 1, and end in the speaker.
+fn buffers_for_voices(count: Size, edit rng: Rng) -> Int {
+  var kinds: List<Kind> = [:speaker, :oscillator], cords = List<(Int, Int)>()
+  for _ in 0..count {
+    first = kinds.size
+    for at in first..first + rng.between(1, 4) {
+      kinds.push(any_kind(edit rng))
+      cords.push((if at == first { 1 } else { at - 1 }, at))
+    }
+
+    last = kinds.size - 1
+    if rng.chance(0.4) { cords.push((last, rng.between(first, last))) }
+    cords.push((last, 0))
+  }
+
+  Draft(Network(wired(kinds.size, cords)), kinds).buffer_count()
+}
+
+// That's one batch's worth, and a few for silence, the driver and the mix.
+test "any number of voices with filters and loops share 28 buffers" {
+  var rng = random.new(each(0..8))
+  expect buffers_for_voices(each(30, 120), edit rng) <= 28
+}
+
+// There are 4,096 sets of cords among three modules and the speaker.
+test "every small patch gets a plan that passes its checks" {
+  kinds: List<Kind> = [:speaker, :filter, each(Kind.filter, :oscillator), :counter]
+  for chosen in 0..1 << 12 {
+    var cords = List<(Int, Int)>()
+    for at in 0..12 {
+      if (chosen >> at) & 1 == 1 { cords.push((1 + at % 3, at / 3)) }
+    }
+
+    network = Network(wired(kinds.size, cords))
+    expect Plan.check(network, kinds, Draft(network, kinds)) is not none
+  }
 }
