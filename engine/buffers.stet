@@ -15,7 +15,31 @@ pub data Job { module: u32, first: Buffer, second: Buffer, out: Buffer }
 
 pub data Buffers { samples: List<Sample> = [], sums: List<WideBlock> = [] }
 
+pub spec fn Buffers.has(self, buffer: Buffer) -> Bool { buffer + capacity <= @samples.size }
+
+pub spec fn Buffers.block(self, buffer: Buffer) -> Block {
+  opaque
+
+  claim if @has(buffer) {
+    every at in 0..capacity { result[at] == @samples[buffer + at] }
+  }
+
+  var samples = [i16(0); capacity]
+  for at in 0..capacity { samples[at] = @samples.get(buffer + at) else 0 }
+  samples
+}
+
+pub spec fn Buffers.differs_only_in(self, other: Buffers, buffer: Buffer) -> Bool {
+  other.samples.size == @samples.size and other.sums == @sums and every at in 0..@samples.size {
+    buffer <= at < buffer + capacity or other.samples[at] == @samples[at]
+  }
+}
+
+pub spec fn are_apart(one: Buffer, other: Buffer) -> Bool { (Int(one) - other).abs() >= capacity }
+
 pub inline fn Buffers.read(self, buffer: Buffer) -> Block {
+  claim identical(result, @block(buffer))
+
   var samples = [i16(0); capacity]
   stored = @samples[buffer..Int(buffer) + capacity]
   for at in 0..capacity { samples[at] = stored[at] }
@@ -23,6 +47,8 @@ pub inline fn Buffers.read(self, buffer: Buffer) -> Block {
 }
 
 pub inline fn Buffers.write(edit self, buffer: Buffer, samples: Block) {
+  claim @block(buffer) == samples and (old self).differs_only_in(self, buffer)
+
   edit stored = @samples[buffer..Int(buffer) + capacity]
   for at in 0..capacity { stored[at] = samples[at] }
 }
