@@ -2,8 +2,9 @@
 // playing rely only on what's checked here: every stage reads the signals that it should, and no
 // buffer, sum or cell is written again while its signal is still needed.
 
-import ../modules/block { capacity, row_size }
+import ../modules/block { WideBlock, capacity, row_size }
 import ../modules/module { Kind }
+import ../modules/signal { Sample }
 import ./buffers { Adder, Buffer, Job }
 import ./loops { Member }
 import ./network { Node, Source }
@@ -29,6 +30,10 @@ pub fn Layout.has(self, home: Home) -> Bool {
     :sum => place < @sum_count
     :cell => place + capacity < @silent
   }
+}
+
+pub spec fn Layout.fits(self, samples: [Sample], sums: [WideBlock]) -> Bool {
+  samples.size == @sample_count and sums.size == @sum_count
 }
 
 // A node's `end` is the turn at which another node takes over its home.

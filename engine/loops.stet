@@ -2,14 +2,20 @@
 // loop is worked out beforehand for the whole block, which leaves a short operation for each
 // sample.
 
+part proofs/loops
+
 import cpu/simd512
-import ../modules/block { Span, WideBlock, capacity }
+import ../modules/block { Block, Span, WideBlock, capacity }
 import ../modules/filter { Filter, Rest }
-import ../modules/module { Module }
+import ../modules/module { Kind, Module, counts_only_crossings, steps_as_its_circuit }
 import ../modules/oscillator { Heights, Oscillator, Wave, amplify }
-import ../modules/signal { Level, Sample, add, clip_int }
+import ../modules/signal { Level, Sample, add, clip, clip_int }
 import ../modules/tuning { Tunings }
 import ./buffers { Adder, Buffer, Buffers, Job, Sum }
+import ./ledger { Turns, buffer_spacing }
+import ./score {
+  Score, is_a_sample, keeps_its_kind, reads_a_block, steps_once, steps_through_a_block,
+}
 
 // Which of a module's inputs are fed from within its loop.
 pub data Looped { first: Bool, second: Bool }
@@ -42,15 +48,20 @@ data Watch { highs: i32 = -1, output: Sample = 0 }
 // How much scratch space a stage takes.
 pub data Needs { operations: Size = 0, heights: Size = 0, tunings: Size = 0 }
 
-pub fn Needs.of(members: [Member], modules: [Module]) -> Needs {
-  var needs = Needs { operations: members.size }
-  for member in members {
-    :module(job, looped) = member else continue
-    if modules[job.module].circuit is :oscillator(_) and not looped.first { needs.heights += 1 }
-    if modules[job.module].circuit is :filter(_) and not looped.second { needs.tunings += 1 }
+pub fn Needs.of(members: [Member], kinds: [Kind]) -> Needs {
+  Needs {
+    operations: members.size,
+    heights: members.count(member => member.takes_heights(kinds)),
+    tunings: members.count(member => member.takes_tunings(kinds)),
   }
+}
 
-  needs
+fn Member.takes_heights(self, kinds: [Kind]) -> Bool {
+  self is :module(job, looped) and kinds.get(job.module) == :oscillator and not looped.first
+}
+
+fn Member.takes_tunings(self, kinds: [Kind]) -> Bool {
+  self is :module(job, looped) and kinds.get(job.module) == :filter and not looped.second
 }
 
 pub fn Needs.include(edit self, other: Needs) {
@@ -61,7 +72,29 @@ pub fn Needs.include(edit self, other: Needs) {
 
 pub type Looper { operations: List<Operation>, heights: List<Heights> }
 
+pub spec fn Looper.has_room(self, needs: Needs) -> Bool {
+  needs.operations <= @operations.size and needs.heights <= @heights.size
+}
+
+// One block of one stage, whose first member has the turn `start`.
+pub spec data Lap { score: Score, members: List<Member>, start: Size }
+
+pub spec fn Lap.is_allowed(self) -> Bool {
+  @score.is_valid()
+    and 1 <= @start
+    and @start + @members.size <= @score.ledger.homes.size
+    and every at, member in @members { @score.ledger.allows_member(member, @start + at, @turns()) }
+}
+
+spec fn Lap.turns(self) -> Turns {
+  require @start + @members.size <= @score.ledger.homes.size
+
+  Turns { start: @start, end: @start + @members.size }
+}
+
 pub fn Looper.new(needs: Needs) -> Looper {
+  claim result.has_room(needs)
+
   Looper {
     operations: List.filled(needs.operations, :extend(0, 0)),
     heights: List.filled(needs.heights, [0; capacity]),
@@ -75,8 +108,17 @@ pub fn Looper.play(
   edit buffers: Buffers,
   edit tunings: [Tunings],
   size: Span,
+  lap: ProofOnly<Lap>,
 ) {
-  @prepare(members, edit modules, edit buffers, edit tunings, size)
+  proved require lap.is_allowed() and lap.members == members and lap.score.size == size
+  proved require lap.score.is_at(lap.start, modules, buffers)
+  proved require @has_room(Needs.of(members, lap.score.ledger.kinds))
+  proved require Needs.of(members, lap.score.ledger.kinds).tunings <= tunings.size
+  claim lap.score.is_at(lap.start + members.size, modules, buffers)
+  claim @operations.size == old @operations.size and @heights.size == old @heights.size
+  claim never panics
+
+  @prepare(members, edit modules, edit buffers, edit tunings, size, lap)
   step_through(
     edit @operations[..members.size],
     edit modules,
@@ -85,8 +127,9 @@ pub fn Looper.play(
     @heights,
     tunings,
     size,
+    lap,
   )
-  @write_back(members, edit modules, buffers, size)
+  @write_back(members, edit modules, buffers, size, lap)
 }
 
 // Chooses each member's operation for this block, and gives it a copy of the state that it changes.
@@ -97,17 +140,58 @@ simd fn Looper.prepare(
   edit buffers: Buffers,
   edit tunings: [Tunings],
   size: Span,
+  lap: ProofOnly<Lap>,
 ) {
+  spec kinds = lap.score.ledger.kinds
+
+  proved require lap.is_allowed() and lap.members == members and lap.score.size == size
+  proved require lap.score.is_at(lap.start, modules, buffers)
+  proved require @has_room(Needs.of(members, kinds))
+    and Needs.of(members, kinds).tunings <= tunings.size
+  claim @operations.size == old @operations.size and @heights.size == old @heights.size
+  claim lap.has_operations(@operations[..members.size], modules, @heights, tunings, 0, 0)
+  claim lap.has_signals(buffers.samples, buffers.sums, 0, 0)
+  claim never panics
+
   simd512.enable()
   var heights_used: u32 = 0, tunings_used: u32 = 0
   for at, member in members {
+    invariant @operations.size == old @operations.size and @heights.size == old @heights.size
+    invariant heights_used == members[..at].count(done => done.takes_heights(kinds))
+    invariant tunings_used <= members[..at].count(done => done.takes_tunings(kinds))
+    invariant lap.score.has_buffers(buffers, lap.start) and lap.remembers(buffers.samples, 0, at)
+    invariant modules.size == old modules.size
+    invariant every node in 0..modules.size {
+      lap.has_member(node, at) or modules[node] == (old modules)[node]
+    }
+
+    invariant every done in 0..at {
+      @operations[done].plays(lap, done, 0, modules.get(lap.node(done)))
+        and @operations[done].is_prepared(lap, done, @heights, tunings)
+        and @operations[done].uses_only(heights_used, tunings_used)
+    }
+
+    spec node = lap.node(at)
+    prove members[..at + 1].count(done => done.takes_heights(kinds)) <= @heights.size
+    prove members[..at + 1].count(done => done.takes_tunings(kinds)) <= tunings.size
     @operations[at] = match member {
       :add(:pair(first, second, out)) => :pair(first, second, out)
       :add(:start(first, second, sum)) => :start(first, second, sum)
       :add(:extend(sum, second)) => :extend(sum, second)
       :add(:finish(sum, second, out)) => :finish(sum, second, out)
       :module(job, looped) => {
+        prove job.module == node and modules[node] == lap.score.state(node, 0)
+        spec before = buffers
         buffers.samples[job.out - 1] = modules[job.module].latest
+        proof remembers_one_more(lap, before, buffers, at)
+        proof if not looped.first {
+          reads_a_block(lap.score, buffers, lap.turns(), node, 0, job.first)
+        }
+
+        proof if not looped.second {
+          reads_a_block(lap.score, buffers, lap.turns(), node, 1, job.second)
+        }
+
         match edit modules[job.module].circuit {
           :oscillator(unit) if looped.first => match unit.wave {
             :sine => :sine(job, unit)
@@ -116,6 +200,7 @@ simd fn Looper.prepare(
             :square => :square(job, unit)
           }
           :oscillator(unit) => {
+            proof runs_ahead(lap.score, node, unit, buffers.block(job.first))
             unit.run_heights(buffers.read(job.first), size, edit @heights[heights_used])
             heights_used += 1
             :amplify(job, unit.level, heights_used - 1)
@@ -140,8 +225,29 @@ inline fn Looper.write_back(
   edit modules: [Module],
   buffers: Buffers,
   size: Span,
+  lap: ProofOnly<Lap>,
 ) {
-  for operation in @operations[..members.size] {
+  proved require lap.is_allowed() and lap.members == members and lap.score.size == size
+  proved require members.size <= @operations.size and lap.has_others(modules)
+  proved require every at in 0..members.size {
+    @operations[at].plays(lap, at, size, modules.get(lap.node(at)))
+  }
+
+  proved require lap.has_signals(buffers.samples, buffers.sums, size, 0)
+  claim lap.score.is_at(lap.start + members.size, modules, buffers)
+  claim never panics
+
+  for at, operation in @operations[..members.size] {
+    invariant lap.has_others(modules)
+    invariant every node in 0..modules.size {
+      if lap.has_member(node, at) {
+        modules[node].circuit == lap.score.state(node, size).circuit
+      } else {
+        modules[node] == (old modules)[node]
+      }
+    }
+
+    prove operation.plays(lap, at, size, modules.get(lap.node(at)))
     match operation {
       :sine(job, unit) | :triangle(job, unit) | :saw(job, unit) | :square(job, unit) =>
         modules[job.module].oscillator() = unit
@@ -150,7 +256,18 @@ inline fn Looper.write_back(
     }
   }
 
-  for member in members {
+  for at, member in members {
+    invariant lap.has_others(modules)
+    invariant every node in 0..modules.size {
+      if lap.has_member(node, members.size) {
+        modules[node].circuit == lap.score.state(node, size).circuit
+      }
+    }
+
+    invariant every node in 0..modules.size {
+      if lap.has_member(node, at) { modules[node].latest == lap.score.state(node, size).latest }
+    }
+
     if member is :module(job, _) {
       modules[job.module].latest = buffers.samples[job.out + size - 1]
     }
@@ -165,49 +282,109 @@ fn step_through(
   heights: [Heights],
   tunings: [Tunings],
   size: Span,
+  lap: ProofOnly<Lap>,
 ) {
+  proved require lap.is_allowed() and lap.score.size == size
+  proved require lap.has_operations(operations, modules, heights, tunings, 0, 0)
+  proved require lap.has_signals(samples, sums, 0, 0)
+  claim lap.has_operations(operations, modules, heights, tunings, size, 0)
+  claim lap.has_signals(samples, sums, size, 0)
+  claim never panics
+
   for at in 0..size {
+    invariant lap.has_operations(operations, modules, heights, tunings, at, 0)
+    invariant lap.has_signals(samples, sums, at, 0)
+
     // Each buffer's sample for this moment is at the buffer's own position in this slice.
     edit now = samples[at..][..samples.size - (capacity - 1)]
-    for edit operation in operations {
-      match edit operation {
-        :pair(first, second, out) => now[out] = clip_int(Int(now[first]) + now[second])
-        :start(first, second, sum) => sums[sum][at] = i32(now[first]) + now[second]
-        :extend(sum, second) => sums[sum][at] = add(sums[sum][at], now[second])
-        :finish(sum, second, out) => now[out] = clip_int(Int(sums[sum][at]) + now[second])
-        :sine(job, unit) => oscillate(:sine, job, edit unit, edit now)
-        :triangle(job, unit) => oscillate(:triangle, job, edit unit, edit now)
-        :saw(job, unit) => oscillate(:saw, job, edit unit, edit now)
-        :square(job, unit) => oscillate(:square, job, edit unit, edit now)
-        :amplify(job, knob, wave) =>
-          now[job.out] = amplify(heights[wave][at], knob, now[job.second])
-        :filter(job, unit) => now[job.out] = unit.step(now[job.first], now[job.second])
-        :resting_filter(job, rest) => {
-          (signal, cutoff) = (now[job.first], now[job.second])
-          if signal == rest.signal and cutoff <= rest.highest_cutoff {
-            now[job.out] = rest.output
-          } else {
-            var unit = modules[job.module].filter()
-            now[job.out] = unit.step(signal, cutoff)
-            operation = :filter(job, unit)
-          }
-        }
-        :tuned_filter(job, unit, tuned) => {
-          now[job.out] = unit.pass(now[job.first], tunings[tuned].get(at))
-        }
-        :count(job, watch) => {
-          (clock, reset) = (now[job.first], now[job.second])
-          highs = i32(clock > 0) + 2 * i32(reset > 0)
-          if highs != watch.highs {
-            watch = Watch { highs, output: modules[job.module].count(clock, reset) }
-          }
+    for member, edit operation in operations {
+      invariant lap.has_operations(operations, modules, heights, tunings, at, member)
+      invariant lap.has_signals(samples, sums, at, member)
 
-          now[job.out] = watch.output
-        }
+      spec (samples_before, sums_before) = (samples, sums)
+      proof has_its_inputs(lap, samples, sums, at, member)
+      operation.perform(
+        edit modules,
+        edit now,
+        edit sums,
+        heights,
+        tunings,
+        at,
+        lap,
+        proof_only(member),
+      )
+      proof takes_a_turn(lap, samples_before, sums_before, samples, sums, at, member)
+    }
+
+    proof ends_a_sample(lap, samples, sums, at)
+  }
+}
+
+inline fn Operation.perform(
+  edit self,
+  edit modules: [Module],
+  edit now: [Sample],
+  edit sums: [WideBlock],
+  heights: [Heights],
+  tunings: [Tunings],
+  at: Size,
+  lap: ProofOnly<Lap>,
+  member: ProofOnly<Size>,
+) {
+  spec node = lap.node(member)
+
+  proved require lap.is_allowed() and member < lap.members.size and at < lap.score.size
+  proved require modules.size == lap.score.modules.size and lap.is_fed(member, at, now, sums)
+  proved require @plays(lap, member, at, modules.get(node))
+    and @is_prepared(lap, member, heights, tunings)
+  claim @plays(lap, member, at + 1, modules.get(node))
+    and @is_prepared(lap, member, heights, tunings)
+  claim every other in 0..modules.size { other == node or modules[other] == (old modules)[other] }
+  claim lap.has_written(member, at, old now, now, old sums, sums)
+  claim never panics
+
+  proof steps_once(lap.score, node, at)
+  proof if node < modules.size { keeps_its_kind(lap.score, node, at) }
+  proof if self is :count(_, watch) and watch.highs != -1 { counts_again(lap.score, node, at) }
+  match edit self {
+    :pair(first, second, out) => now[out] = clip_int(Int(now[first]) + now[second])
+    :start(first, second, sum) => sums[sum][at] = i32(now[first]) + now[second]
+    :extend(sum, second) => sums[sum][at] = add(sums[sum][at], now[second])
+    :finish(sum, second, out) => now[out] = clip_int(Int(sums[sum][at]) + now[second])
+    :sine(job, unit) => oscillate(:sine, job, edit unit, edit now)
+    :triangle(job, unit) => oscillate(:triangle, job, edit unit, edit now)
+    :saw(job, unit) => oscillate(:saw, job, edit unit, edit now)
+    :square(job, unit) => oscillate(:square, job, edit unit, edit now)
+    :amplify(job, knob, wave) => now[job.out] = amplify(heights[wave][at], knob, now[job.second])
+    :filter(job, unit) => now[job.out] = unit.step(now[job.first], now[job.second])
+    :resting_filter(job, rest) => {
+      (signal, cutoff) = (now[job.first], now[job.second])
+      if signal == rest.signal and cutoff <= rest.highest_cutoff {
+        prove modules[node].circuit is :filter(unit)
+          and unit.stepped(signal, cutoff) == (unit, rest.output)
+        now[job.out] = rest.output
+      } else {
+        var unit = modules[job.module].filter()
+        now[job.out] = unit.step(signal, cutoff)
+        self = :filter(job, unit)
       }
+    }
+    :tuned_filter(job, unit, tuned) => {
+      now[job.out] = unit.pass(now[job.first], tunings[tuned].get(at))
+    }
+    :count(job, watch) => {
+      (clock, reset) = (now[job.first], now[job.second])
+      highs = highs_of(clock, reset)
+      if highs != watch.highs {
+        watch = Watch { highs, output: modules[job.module].count(clock, reset) }
+      }
+
+      now[job.out] = watch.output
     }
   }
 }
+
+inline fn highs_of(clock: Sample, reset: Sample) -> i32 { i32(clock > 0) + 2 * i32(reset > 0) }
 
 inline fn oscillate(wave: Wave, job: Job, edit unit: Oscillator, edit now: [Sample]) {
   now[job.out] = unit.step_as(wave, now[job.first], now[job.second])

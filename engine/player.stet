@@ -9,9 +9,10 @@ import ../modules/signal { Sample }
 import ../modules/tuning { Tunings }
 import ./buffers { Buffers }
 import ./filters { play_filters }
-import ./loops { Looper, Needs }
+import ./loops { Lap, Looper, Needs }
 import ./network { Network }
 import ./plan { Draft, Plan }
+import ./score { Score }
 import ./stepper { Stepper }
 
 pub type BlockSize = Size where it >= 1
@@ -40,7 +41,7 @@ pub fn Player.new(take network: Network, modules: [Module], block_size: BlockSiz
     match stage {
       :block(_) | :add(_) => {}
       :filters(_) => needs.include(Needs { tunings: lane_count })
-      :loops(members) => needs.include(Needs.of(members, modules))
+      :loops(members) => needs.include(Needs.of(members, kinds))
     }
   }
 
@@ -79,6 +80,7 @@ pub fn Player.play(edit self, edit modules: [Module], edit out: [Sample]) {
 simd fn Player.play_block(edit self, edit modules: [Module], edit out: [Sample]) {
   require 1 <= out.size <= capacity
 
+  spec score = Score { ledger: @plan.ledger, modules, size: out.size }
   simd512.enable()
   for stage in @plan.stages {
     match stage {
@@ -100,6 +102,7 @@ simd fn Player.play_block(edit self, edit modules: [Module], edit out: [Sample])
         edit @scratch.buffers,
         edit @scratch.tunings,
         out.size,
+        proof_only(Lap { score, members, start: 1 }),
       )
     }
   }

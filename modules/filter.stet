@@ -46,7 +46,7 @@ pub inline fn Filter.step(edit self, signal: Signal, cutoff: Signal) -> Sample {
   @pass(clip(signal), @tuning_for(clip(cutoff)))
 }
 
-inline fn Filter.tuning_for(self, cutoff: Sample) -> Tuning { tune(@cutoff, @damping, cutoff) }
+pub inline fn Filter.tuning_for(self, cutoff: Sample) -> Tuning { tune(@cutoff, @damping, cutoff) }
 
 pub inline fn Filter.pass(edit self, signal: Sample, tuned: Tuning) -> Sample {
   claim never panics

@@ -50,3 +50,14 @@ pub proof fn clips_its_inputs(module: Module, first: Signal, second: Signal) {
     cases module.circuit
   }
 }
+
+// A counter's step changes nothing unless an input has crossed zero since the last one.
+pub proof fn counts_only_crossings(
+  module: Module,
+  before: (Sample, Sample),
+  now: (Sample, Sample),
+) {
+  require module.kind() == :counter, (before.0 > 0) == (now.0 > 0), (before.1 > 0) == (now.1 > 0)
+  claim module.stepped(before.0, before.1).stepped(now.0, now.1)
+    == module.stepped(before.0, before.1)
+}
