@@ -66,7 +66,7 @@ pub type Patch {
   player: Player,
 }
   claim @modules.size == @wiring.module_count and @stamps.size == @wiring.module_count
-  claim @player.stepper.order.network.silence == @modules.size
+  claim @player.is_ready(@modules)
   claim @stamps.first() == speaker.stamp
   claim every wire in @wiring.wires {
     @stamps[wire.cord.from.module] == wire.cord.from.stamp
@@ -173,7 +173,7 @@ pub fn Patch.move_cord(edit self, cord: Cord, moved: Cord) fails NotPluggedIn {
 }
 
 fn replan(edit playing: Player, wires: Wiring, modules: [Module]) {
-  claim playing.stepper.order.network.silence == wires.module_count
+  claim playing.is_ready(modules)
 
   playing.retire()
   playing = Player(Network(wires), modules, playing.block_size)
@@ -184,6 +184,7 @@ pub fn Patch.render(edit self, edit out: [Sample]) {
   claim never allocates
   claim never frees
   claim terminates
+  claim never panics
   claim identical(@wiring, old @wiring) and @stamps == old @stamps
 
   @player.play(edit @modules, edit out)

@@ -2,7 +2,7 @@
 // combine them.
 
 import ../modules/block { Block, WideBlock, capacity }
-import ../modules/signal { Sample, add, clip }
+import ../modules/signal { Sample, Signal, add, clip }
 
 // Where a block starts among the samples.
 pub type Buffer = u32
@@ -35,6 +35,22 @@ pub spec fn Buffers.differs_only_in(self, other: Buffers, buffer: Buffer) -> Boo
   }
 }
 
+pub spec fn Buffers.differs_only_in_sum(self, other: Buffers, sum: Sum) -> Bool {
+  other.samples == @samples
+    and other.sums.size == @sums.size
+    and every at in 0..@sums.size { at == sum or other.sums[at] == @sums[at] }
+}
+
+pub spec fn Buffers.total(self, adder: Adder, at: Size) -> Signal {
+  require at < capacity
+
+  match adder {
+    :pair(first, second, _) | :start(first, second, _) => add(@block(first)[at], @block(second)[at])
+    :extend(sum, second) | :finish(sum, second, _) =>
+      add(@sums.get(sum)?.get(at) else 0, @block(second)[at])
+  }
+}
+
 pub spec fn are_apart(one: Buffer, other: Buffer) -> Bool { (Int(one) - other).abs() >= capacity }
 
 pub inline fn Buffers.read(self, buffer: Buffer) -> Block {
@@ -60,7 +76,30 @@ pub type Adder =
   | extend(Sum, Buffer)
   | finish(Sum, Buffer, Buffer)
 
+pub spec fn Buffers.has_all_of(self, adder: Adder) -> Bool {
+  match adder {
+    :pair(first, second, out) => @has(first) and @has(second) and @has(out)
+    :start(first, second, sum) => @has(first) and @has(second) and sum < @sums.size
+    :extend(sum, second) => sum < @sums.size and @has(second)
+    :finish(sum, second, out) => sum < @sums.size and @has(second) and @has(out)
+  }
+}
+
+// Whether `after` has the adder's totals, and is otherwise the same.
+pub spec fn Buffers.adds_to(self, after: Buffers, adder: Adder) -> Bool {
+  @has_all_of(adder) and match adder {
+    :pair(_, _, out) | :finish(_, _, out) => @differs_only_in(after, out)
+      and every at in 0..capacity { after.samples[out + at] == clip(@total(adder, at)) }
+    :start(_, _, sum) | :extend(sum, _) => @differs_only_in_sum(after, sum)
+      and every at in 0..capacity { after.sums[sum][at] == @total(adder, at) }
+  }
+}
+
 pub inline fn Buffers.add_block(edit self, adder: Adder) {
+  proved require @has_all_of(adder)
+  claim (old self).adds_to(self, adder)
+  claim never panics
+
   match adder {
     :pair(first, second, out) => {
       var total = @read(first)

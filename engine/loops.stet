@@ -70,6 +70,10 @@ pub fn Needs.include(edit self, other: Needs) {
   @tunings = max(@tunings, other.tunings)
 }
 
+pub spec fn Needs.covers(self, other: Needs) -> Bool {
+  @operations >= other.operations and @heights >= other.heights and @tunings >= other.tunings
+}
+
 pub type Looper { operations: List<Operation>, heights: List<Heights> }
 
 pub spec fn Looper.has_room(self, needs: Needs) -> Bool {

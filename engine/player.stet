@@ -1,18 +1,22 @@
 // Plays a plan. A Player only has scratch space, and carries nothing from one block to the next,
 // so replacing it when a cord moves can't be heard.
 
+part proofs/player
+
 import cpu/simd512
 import ../modules/bank { lane_count }
-import ../modules/block { capacity }
-import ../modules/module { Module }
-import ../modules/signal { Sample }
+import ../modules/block { Span, capacity }
+import ../modules/module { Kind, Module }
+import ../modules/signal { Sample, clip }
 import ../modules/tuning { Tunings }
-import ./buffers { Buffers }
-import ./filters { play_filters }
+import ./buffers { Adder, Buffer, Buffers, Job, are_apart }
+import ./filters { Batch, can_batch, play_filters }
+import ./ledger { Turns, first_turn }
 import ./loops { Lap, Looper, Needs }
 import ./network { Network }
-import ./plan { Draft, Plan }
-import ./score { Score }
+import ./plan { Draft, Plan, Stage, speaker }
+import ./score { Score, is_a_sample, reads_a_block, steps_once, steps_through_a_block }
+import ./sound { Rack, keeps_its_kinds, waits_add_up }
 import ./stepper { Stepper }
 
 pub type BlockSize = Size where it >= 1
@@ -21,28 +25,54 @@ pub type BlockSize = Size where it >= 1
 const smallest_block = 4
 
 pub type Player {
-  pub readonly plan: Plan,
+  plan: Plan,
   pub readonly block_size: BlockSize,
-  pub readonly stepper: Stepper,
+  stepper: Stepper,
   scratch: Scratch,
 }
 
 type Scratch { buffers: Buffers, tunings: List<Tunings>, looper: Looper }
 
+pub spec fn Player.network(self) -> Network { @plan.ledger.order.network }
+
+// Whether it was made for modules of these kinds, and hasn't been retired.
+pub spec fn Player.is_ready(self, modules: [Module]) -> Bool {
+  modules.size == @plan.ledger.kinds.size
+    and (every at, module in modules { module.kind() == @plan.ledger.kinds[at] })
+    and identical(@stepper.order, @plan.ledger.order)
+    and @stepper.heard == speaker
+    and @scratch.has_room(@plan)
+}
+
+spec fn Scratch.has_room(self, plan: Plan) -> Bool {
+  plan.layout.fits(@buffers.samples, @buffers.sums)
+    and every stage in plan.stages { @has_room_for(stage, plan.ledger.kinds) }
+}
+
+spec fn Scratch.has_room_for(self, stage: Stage, kinds: [Kind]) -> Bool {
+  @looper.has_room(needs_of(stage, kinds)) and needs_of(stage, kinds).tunings <= @tunings.size
+}
+
+fn needs_of(stage: Stage, kinds: [Kind]) -> Needs {
+  match stage {
+    :block(_) | :add(_) => Needs {}
+    :filters(_) => Needs { tunings: lane_count }
+    :loops(members) => Needs.of(members, kinds)
+  }
+}
+
 pub fn Player.new(take network: Network, modules: [Module], block_size: BlockSize) -> Player {
-  claim identical(result.stepper.order.network, old network)
+  claim result.is_ready(modules) and identical(result.network(), old network)
 
   kinds = modules.map(module => module.kind())
   draft = Draft(network, kinds)
   (plan, stepper) = Plan.check(network, kinds, draft) else panic("the planner's drafts are right")
 
   var needs = Needs {}
-  for stage in plan.stages {
-    match stage {
-      :block(_) | :add(_) => {}
-      :filters(_) => needs.include(Needs { tunings: lane_count })
-      :loops(members) => needs.include(Needs.of(members, kinds))
-    }
+  for at, stage in plan.stages {
+    invariant every done in 0..at { needs.covers(needs_of(plan.stages[done], kinds)) }
+
+    needs.include(needs_of(stage, kinds))
   }
 
   scratch = Scratch {
@@ -62,12 +92,31 @@ pub fn Player.retire(edit self) {
   @scratch = Scratch { buffers: Buffers {}, tunings: [], looper: Looper(Needs {}) }
 }
 
+// Fills `out` with the rack's sound, which doesn't depend on the block size.
 pub fn Player.play(edit self, edit modules: [Module], edit out: [Sample]) {
-  proved require modules.size == @stepper.order.network.silence
-  claim identical(@stepper.order, old @stepper.order)
+  spec rack = Rack { network: old @network(), modules: old modules }
+
+  proved require @is_ready(modules)
+  claim @is_ready(modules) and identical(@network(), old @network())
+  claim modules == rack.after(out.size).modules
+  claim every at, sample in out { sample == rack.after(at + 1).latest(speaker) }
+  claim never panics
 
   block_size = min(@block_size, capacity)
   for start in 0..out.size by block_size {
+    invariant @is_ready(modules) and identical(@network(), rack.network)
+    invariant modules == rack.after(min(start, out.size)).modules
+    invariant every at in 0..min(start, out.size) { out[at] == rack.after(at + 1).latest(speaker) }
+
+    spec end = min(start + block_size, out.size)
+    prove identical(Rack { network: @network(), modules }, rack.after(start))
+    prove every time in start..end + 1 {
+      identical(rack.after(start).after(time - start), rack.after(time))
+    } by {
+      waits_add_up(rack, start, time - start)
+    }
+
+    proof keeps_its_kinds(rack.after(start), end - start)
     edit samples = out[start..min(start + block_size, out.size)]
     if samples.size < smallest_block {
       @stepper.play(edit modules, edit samples)
@@ -80,32 +129,74 @@ pub fn Player.play(edit self, edit modules: [Module], edit out: [Sample]) {
 simd fn Player.play_block(edit self, edit modules: [Module], edit out: [Sample]) {
   require 1 <= out.size <= capacity
 
-  spec score = Score { ledger: @plan.ledger, modules, size: out.size }
+  spec score = Score { ledger: old @plan.ledger, modules: old modules, size: out.size }
+
+  proved require @is_ready(modules)
+  claim identical(@plan, old @plan)
+    and identical(@stepper, old @stepper)
+    and @scratch.has_room(@plan)
+  claim modules == score.rack(out.size).modules
+  claim every at, sample in out { sample == score.rack(at + 1).latest(speaker) }
+  claim never panics
+
   simd512.enable()
-  for stage in @plan.stages {
-    match stage {
-      :block(run) => {
-        (first, second) = (@scratch.buffers.read(run.first), @scratch.buffers.read(run.second))
-        @scratch.buffers.write(run.out, modules[run.module].run(first, second, out.size))
-      }
-      :add(adder) => @scratch.buffers.add_block(adder)
-      :filters(jobs) => play_filters(
-        jobs,
-        edit modules,
-        edit @scratch.buffers,
-        edit @scratch.tunings[..lane_count],
-        out.size,
-      )
-      :loops(members) => @scratch.looper.play(
-        members,
-        edit modules,
-        edit @scratch.buffers,
-        edit @scratch.tunings,
-        out.size,
-        proof_only(Lap { score, members, start: 1 }),
-      )
-    }
+  @scratch.buffers.write(@plan.layout.silent, [0; capacity])
+  proof begins_in_silence(score, @scratch.buffers)
+  for at, stage in @plan.stages {
+    invariant score.is_at(first_turn(@plan.stages, at), modules, @scratch.buffers)
+    invariant @scratch.has_room(@plan)
+
+    prove score.ledger.allows_stage(stage, first_turn(@plan.stages, at))
+    @scratch.play(
+      stage,
+      edit modules,
+      out.size,
+      proof_only(score),
+      proof_only(first_turn(@plan.stages, at)),
+    )
   }
 
-  out.copy_from(@scratch.buffers.samples[@plan.heard..@plan.heard + out.size])
+  proof ends_at_the_speaker(score, modules, @scratch.buffers, @plan.heard)
+  out.copy_from(@scratch.buffers.samples[@plan.heard..Int(@plan.heard) + out.size])
+}
+
+// Plays one stage, whose first turn is `start`.
+inline fn Scratch.play(
+  edit self,
+  stage: Stage,
+  edit modules: [Module],
+  size: Span,
+  score: ProofOnly<Score>,
+  start: ProofOnly<Size>,
+) {
+  proved require score.size == size and score.ledger.allows_stage(stage, start)
+  proved require score.is_at(start, modules, @buffers) and @has_room_for(stage, score.ledger.kinds)
+  claim score.is_at(start + stage.size(), modules, @buffers)
+  claim @tunings.size == old @tunings.size
+  claim every needs: Needs { @looper.has_room(needs) == (old @looper).has_room(needs) }
+  claim never panics
+
+  spec (before, buffers) = (modules, @buffers)
+  match stage {
+    :block(run) => {
+      proof can_run(score, start, before, buffers, run)
+      (first, second) = (@buffers.read(run.first), @buffers.read(run.second))
+      @buffers.write(run.out, modules[run.module].run(first, second, size))
+      proof has_run(score, start, before, buffers, run, modules, @buffers)
+    }
+    :add(adder) => {
+      proof can_add(score, start, buffers, adder)
+      @buffers.add_block(adder)
+      proof has_added(score, start, before, buffers, adder, @buffers)
+    }
+    :filters(jobs) => {
+      proof can_filter(score, start, before, buffers, jobs)
+      play_filters(jobs, edit modules, edit @buffers, edit @tunings[..lane_count], size)
+      proof has_filtered(score, start, before, buffers, jobs, modules, @buffers)
+    }
+    :loops(members) => {
+      spec lap = Lap { score, members, start }
+      @looper.play(members, edit modules, edit @buffers, edit @tunings, size, proof_only(lap))
+    }
+  }
 }

@@ -37,3 +37,7 @@ proof fn settles(rack: Rack, turns: [Size], node: Int, depth: Int) {
     prove rack.carried(second, depth) == rack.carried(second, depth - 1)
   }
 }
+
+pub proof fn keeps_its_kinds(rack: Rack, samples: Int) {
+  claim every at, module in rack.after(samples).modules { module.kind() == rack.modules[at].kind() }
+}
