@@ -5,6 +5,7 @@ pub module
 
 import ./engine/network { Network }
 import ./engine/player { Player }
+import ./engine/sound { Rack, follows_its_wires, is_one_sample, most_exact_cords }
 import ./engine/wiring { Wiring, without_one }
 import ./jacks { Stamp, next_stamp }
 import ./modules/counter
@@ -67,6 +68,7 @@ pub type Patch {
 }
   claim @modules.size == @wiring.module_count and @stamps.size == @wiring.module_count
   claim @player.is_ready(@modules)
+  claim is_permutation(@player.network().wires, @wiring.wires)
   claim @stamps.first() == speaker.stamp
   claim every wire in @wiring.wires {
     @stamps[wire.cord.from.module] == wire.cord.from.stamp
@@ -174,6 +176,8 @@ pub fn Patch.move_cord(edit self, cord: Cord, moved: Cord) fails NotPluggedIn {
 
 fn replan(edit playing: Player, wires: Wiring, modules: [Module]) {
   claim playing.is_ready(modules)
+  claim identical(playing.network(), Network(wires))
+    and is_permutation(playing.network().wires, wires.wires)
 
   playing.retire()
   playing = Player(Network(wires), modules, playing.block_size)
@@ -181,13 +185,46 @@ fn replan(edit playing: Player, wires: Wiring, modules: [Module]) {
 
 // Fills `out`, which can have any size, with the next samples.
 pub fn Patch.render(edit self, edit out: [Sample]) {
+  spec start = (old self).rack()
+
   claim never allocates
   claim never frees
   claim terminates
   claim never panics
   claim identical(@wiring, old @wiring) and @stamps == old @stamps
 
+  // Neither the block size nor the size of `out` has any part in a rack.
+  claim identical(@rack(), start.after(out.size))
+  claim every at, sample in out { sample == start.after(at + 1).latest(speaker.module) }
+
+  // In each sample, every module steps once on what its cords carry. A delayed cord is exactly one
+  // sample late, and no other is late at all.
+  claim if @wiring.wires.size <= most_exact_cords {
+    every at in 0..out.size {
+      is_one_sample(@wiring.wires, start.after(at).modules, start.after(at + 1).modules)
+    }
+  }
+
+  prove every at in 0..out.size {
+    if @wiring.wires.size <= most_exact_cords {
+      is_one_sample(@wiring.wires, start.after(at).modules, start.after(at + 1).modules)
+    }
+  } by {
+    follows_its_wires(start.after(at), @player.turns(), @wiring.wires)
+  }
+
   @player.play(edit @modules, edit out)
+}
+
+// All that a patch's sound depends on: how its modules are joined, and the state that they're in.
+internal spec fn Patch.rack(self) -> Rack { Rack { network: @player.network(), modules: @modules } }
+
+// Whether two patches are the same in all but their block sizes.
+internal spec fn Patch.is_like(self, other: Patch) -> Bool {
+  @sample_rate == other.sample_rate
+    and @stamps == other.stamps
+    and identical(@wiring, other.wiring)
+    and identical(@rack(), other.rack())
 }
 
 // The step that a sequencer is on, counting from 0.

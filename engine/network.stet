@@ -3,7 +3,8 @@
 // then the adders that combine cords that share an input.
 
 import graph { Graph }
-import ./routes { Wire }
+import ../jacks { Side }
+import ./routes { Wire, are_within }
 import ./wiring { Wiring }
 
 pub type Node = Size
@@ -15,46 +16,104 @@ pub type Network {
 
   // Whether each node is an adder that another adder carries on from, as its first source.
   pub readonly is_partial_sum: List<Bool>,
+
+  // The wires that have been connected, and for each adder, those that it adds up.
+  pub readonly wires: ProofOnly<List<Wire>>,
+  pub readonly added: ProofOnly<List<List<Wire>>>,
+}
+  claim @silence < @sources.size
+    and @is_partial_sum.size == @sources.size
+    and @added.size == @sources.size
+  claim every module in 0..@silence {
+    @carries(@sources[module][0], wires_into(@wires, module, :first))
+      and @carries(@sources[module][1], wires_into(@wires, module, :second))
+  }
+  claim every adder in @silence + 1..@sources.size {
+    @added[adder].size >= 2
+      and @carries(@sources[adder][0], @added[adder][..@added[adder].size - 1])
+      and @carries(@sources[adder][1], @added[adder][@added[adder].size - 1..])
+  }
+
+pub spec fn wires_into(wires: [Wire], module: Int, side: Side) -> [Wire] {
+  wires.filter(wire => wire.cord.to.module == module and wire.cord.to.side == side)
+}
+
+// Whether a source stands for the sum of just these wires.
+pub spec fn Network.carries(self, source: Source, wires: [Wire]) -> Bool {
+  if source.node < @silence {
+    wires.size == 1
+      and wires[0].cord.from.module == source.node
+      and wires[0].is_delayed == source.is_delayed
+  } else if source.node == @silence {
+    wires.size == 0 and not source.is_delayed
+  } else {
+    source.node < @added.size and @added[source.node] == wires and not source.is_delayed
+  }
 }
 
 // A strongly connected group: one node that's in no loop, or nodes that all feed each other.
 pub type Group = single(Node) | feedback(List<Node>)
 
 pub fn Network.new(wiring: Wiring) -> Network {
-  claim result.silence == wiring.module_count
+  claim result.silence == wiring.module_count and is_permutation(result.wires, wiring.wires)
 
   silence = wiring.module_count
   var network = Network {
     silence,
     sources: List.filled(silence + 1, [Source { node: silence }; 2]),
     is_partial_sum: List.filled(silence + 1, false),
+    wires: proof_only([]),
+    added: proof_only(range_list(0, silence + 1).map(_ => [])),
   }
 
   // Cords from outside a loop are added up first, so that their adders stay outside it too.
   labels = wiring.sources().strongly_connected_components().labels
-  for is_looped in [false, true] {
-    for wire in wiring.wires {
-      if (labels[wire.cord.from.module] == labels[wire.cord.to.module]) == is_looped {
-        network.connect(wire, is_looped)
-      }
-    }
-  }
+  network.connect_all(wiring.wires, labels, is_looped: false)
+  network.connect_all(wiring.wires, labels, is_looped: true)
+  prove is_permutation(network.wires, wiring.wires) by { splits_in_two(wiring.wires, labels) }
 
   network
 }
 
+fn is_in_a_loop(wire: Wire, labels: [u32]) -> Bool {
+  labels.get(wire.cord.from.module) == labels.get(wire.cord.to.module)
+}
+
+proof fn splits_in_two(wires: [Wire], labels: [u32]) {
+  claim is_permutation(
+    wires.filter(wire => is_in_a_loop(wire, labels) == false)
+      + wires.filter(wire => is_in_a_loop(wire, labels) == true),
+    wires,
+  )
+}
+
+fn Network.connect_all(edit self, wires: [Wire], labels: [u32], is_looped: Bool) {
+  proved require are_within(wires, @silence)
+  claim @silence == old @silence
+  claim @wires == old @wires + wires.filter(wire => is_in_a_loop(wire, labels) == is_looped)
+
+  for wire in wires {
+    if is_in_a_loop(wire, labels) == is_looped { @connect(wire, is_looped) }
+  }
+}
+
 fn Network.connect(edit self, wire: Wire, is_looped: Bool) {
+  proved require wire.cord.from.module < @silence and wire.cord.to.module < @silence
+  claim @silence == old @silence and @wires == old @wires + [wire]
+
   input = wire.cord.to
   var source = Source { node: wire.cord.from.module, is_delayed: wire.is_delayed, is_looped }
   earlier = @sources[input.module][Int(input.side)]
   if earlier.node != @silence {
     @sources.push([earlier, source])
     @is_partial_sum.push(false)
-    @is_partial_sum[earlier.node] = @is_adder(earlier.node)
+    @is_partial_sum[earlier.node] = earlier.node > @silence
+    @added = proof_only(@added + [wires_into(@wires, input.module, input.side) + [wire]])
     source = Source { node: @sources.size - 1, is_looped }
   }
 
   @sources[input.module][Int(input.side)] = source
+  @wires = proof_only(@wires + [wire])
 }
 
 pub fn Network.is_adder(self, node: Node) -> Bool { node > @silence }

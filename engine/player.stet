@@ -35,6 +35,8 @@ type Scratch { buffers: Buffers, tunings: List<Tunings>, looper: Looper }
 
 pub spec fn Player.network(self) -> Network { @plan.ledger.order.network }
 
+pub spec fn Player.turns(self) -> [Size] { @plan.ledger.order.turns }
+
 // Whether it was made for modules of these kinds, and hasn't been retired.
 pub spec fn Player.is_ready(self, modules: [Module]) -> Bool {
   modules.size == @plan.ledger.kinds.size

@@ -3,9 +3,11 @@
 
 part proofs/sound
 
+import ../jacks { Side }
 import ../modules/module { Module }
-import ../modules/signal { Signal, add, clip }
-import ./network { Network, Source }
+import ../modules/signal { Sample, Signal, add, clip }
+import ./network { Network, Source, wires_into }
+import ./routes { Wire }
 
 // A patch between two samples.
 pub spec data Rack { network: Network, modules: List<Module> }
@@ -62,3 +64,29 @@ pub spec fn Rack.after(self, samples: Int) -> Rack {
 
   if samples <= 0 { self } else { @after(samples - 1).next() }
 }
+
+// What a cord carries while the modules step from `before` to `after`: the sample before if it's
+// delayed, and otherwise this very one.
+pub spec fn on_wire(wire: Wire, before: [Module], after: [Module]) -> Sample {
+  modules = if wire.is_delayed { before } else { after }
+  modules.get(wire.cord.from.module)?.latest else 0
+}
+
+// Whether each module has stepped once, on the clipped sums of the cords in its two inputs.
+pub spec fn is_one_sample(wires: [Wire], before: [Module], after: [Module]) -> Bool {
+  after.size == before.size and every at, module in before {
+    after[at] == module.stepped(
+      mix(wires, at, :first, before, after),
+      mix(wires, at, :second, before, after),
+    )
+  }
+}
+
+spec fn mix(wires: [Wire], module: Int, side: Side, before: [Module], after: [Module]) -> Sample {
+  i16(
+    wires_into(wires, module, side).sum(wire => on_wire(wire, before, after)).clamp(-32_768, 32_767)
+  )
+}
+
+// With more cords than this in one input, their sum could saturate along the way.
+pub const most_exact_cords = 65_536

@@ -41,3 +41,48 @@ proof fn settles(rack: Rack, turns: [Size], node: Int, depth: Int) {
 pub proof fn keeps_its_kinds(rack: Rack, samples: Int) {
   claim every at, module in rack.after(samples).modules { module.kind() == rack.modules[at].kind() }
 }
+
+// The network's adders and silence are only a way of adding up the cords.
+pub proof fn follows_its_wires(rack: Rack, turns: [Size], wires: [Wire]) {
+  require rack.network.runs_in(turns), rack.modules.size == rack.network.silence
+  require is_permutation(rack.network.wires, wires), wires.size <= most_exact_cords
+  claim is_one_sample(wires, rack.modules, rack.next().modules)
+
+  spec (before, after) = (rack.modules, rack.next().modules)
+  prove every at in 0..before.size {
+    clip(rack.input(at, 0)) == mix(wires, at, :first, before, after)
+      and clip(rack.input(at, 1)) == mix(wires, at, :second, before, after)
+  } by {
+    mixes(rack, turns, wires, at, :first)
+    mixes(rack, turns, wires, at, :second)
+  }
+}
+
+proof fn mixes(rack: Rack, turns: [Size], wires: [Wire], module: Int, side: Side) {
+  require rack.network.runs_in(turns), rack.modules.size == rack.network.silence
+  require is_permutation(rack.network.wires, wires), wires.size <= most_exact_cords
+  require 0 <= module < rack.modules.size
+  claim clip(rack.input(module, Int(side)))
+    == mix(wires, module, side, rack.modules, rack.next().modules)
+
+  spec own = wires_into(rack.network.wires, module, side)
+  prove is_permutation(own, wires_into(wires, module, side))
+  adds_up(rack, turns, module, Int(side), own)
+}
+
+proof fn adds_up(rack: Rack, turns: [Size], node: Int, side: Int, wires: [Wire]) {
+  require rack.network.runs_in(turns), rack.modules.size == rack.network.silence
+  require 0 <= node < turns.size, 0 <= side < 2, wires.size <= most_exact_cords
+  require rack.network.carries(rack.network.sources[node][side], wires)
+  claim rack.input(node, side)
+    == wires.sum(wire => on_wire(wire, rack.modules, rack.next().modules))
+  claim -32_768 * wires.size <= rack.input(node, side) <= 32_767 * wires.size
+  decreases wires.size
+
+  spec source = rack.network.sources[node][side].node
+  follows_its_inputs(rack, turns, source)
+  if source > rack.network.silence {
+    adds_up(rack, turns, source, 0, wires[..wires.size - 1])
+    adds_up(rack, turns, source, 1, wires[wires.size - 1..])
+  }
+}
