@@ -3,6 +3,9 @@
 
 pub module
 
+// No index, sum or conversion in the package can fail.
+must only panic explicitly
+
 import ./engine/network { Network }
 import ./engine/player { Player }
 import ./engine/sound { Rack, follows_its_wires, is_one_sample, most_exact_cords }
@@ -245,6 +248,7 @@ pub fn Patch.delayed_cords(self) -> List<Cord> {
 }
 
 pub fn Patch.is_plugged(self, from: Output, to: Input) -> Bool {
+  claim result == @cords().has(Cord { from, to })
   claim if result { @has_output(from) and @has_input(to) }
 
   @wiring.wires.any(wire => wire.cord == Cord { from, to })

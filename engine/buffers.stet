@@ -54,6 +54,7 @@ pub spec fn Buffers.total(self, adder: Adder, at: Size) -> Signal {
 pub spec fn are_apart(one: Buffer, other: Buffer) -> Bool { (Int(one) - other).abs() >= capacity }
 
 pub inline fn Buffers.read(self, buffer: Buffer) -> Block {
+  proved require @has(buffer)
   claim identical(result, @block(buffer))
 
   var samples = [i16(0); capacity]
@@ -63,6 +64,7 @@ pub inline fn Buffers.read(self, buffer: Buffer) -> Block {
 }
 
 pub inline fn Buffers.write(edit self, buffer: Buffer, samples: Block) {
+  proved require @has(buffer)
   claim @block(buffer) == samples and (old self).differs_only_in(self, buffer)
 
   edit stored = @samples[buffer..Int(buffer) + capacity]

@@ -24,6 +24,9 @@ pub type Network {
   claim @silence < @sources.size
     and @is_partial_sum.size == @sources.size
     and @added.size == @sources.size
+  claim every pair in @sources {
+    pair[0].node < @sources.size and pair[1].node < @sources.size
+  }
   claim every module in 0..@silence {
     @carries(@sources[module][0], wires_into(@wires, module, :first))
       and @carries(@sources[module][1], wires_into(@wires, module, :second))
@@ -53,6 +56,13 @@ pub spec fn Network.carries(self, source: Source, wires: [Wire]) -> Bool {
 
 // A strongly connected group: one node that's in no loop, or nodes that all feed each other.
 pub type Group = single(Node) | feedback(List<Node>)
+
+pub spec fn Group.is_within(self, count: Int) -> Bool {
+  match self {
+    :single(node) => node < count
+    :feedback(nodes) => every node in nodes { node < count }
+  }
+}
 
 pub fn Network.new(wiring: Wiring) -> Network {
   claim result.silence == wiring.module_count and is_permutation(result.wires, wiring.wires)
@@ -104,16 +114,21 @@ fn Network.connect(edit self, wire: Wire, is_looped: Bool) {
   input = wire.cord.to
   var source = Source { node: wire.cord.from.module, is_delayed: wire.is_delayed, is_looped }
   earlier = @sources[input.module][Int(input.side)]
+  prove @carries(earlier, wires_into(@wires, input.module, input.side)) by { cases input.side }
   if earlier.node != @silence {
-    @sources.push([earlier, source])
+    @is_partial_sum[earlier.node] = @is_adder(earlier.node)
     @is_partial_sum.push(false)
-    @is_partial_sum[earlier.node] = earlier.node > @silence
+    @sources.push([earlier, source])
     @added = proof_only(@added + [wires_into(@wires, input.module, input.side) + [wire]])
     source = Source { node: @sources.size - 1, is_looped }
   }
 
   @sources[input.module][Int(input.side)] = source
   @wires = proof_only(@wires + [wire])
+}
+
+pub spec fn Network.has_all(self, nodes: [Node]) -> Bool {
+  every node in nodes { node < @sources.size }
 }
 
 pub fn Network.is_adder(self, node: Node) -> Bool { node > @silence }
@@ -143,15 +158,23 @@ fn Network.is_in_time(self, source: Source, turn: Size, turns: [Size]) -> Bool {
 // Returns every node but silence, in groups. Each group comes after those that feed it, and within
 // a group, each node comes after its instant sources.
 pub fn Network.groups(self) -> List<Group> {
+  claim every group in result { group.is_within(@sources.size) }
+
   all = Graph.of(@sources, (edges, pair) => edges.add_all([pair[0].node, pair[1].node]))
   components = all.strongly_connected_components()
 
   var members = List.filled(components.count, List<Node>())
-  for node in @instant_order() { members[components.labels[node]].push(node) }
+  for node in @instant_order() {
+    invariant every nodes in members { @has_all(nodes) }
+
+    members[components.labels[node]].push(node)
+  }
 
   // When a depth-first search leaves a group's last node, it has left all the group's sources.
   var groups = List<Group>(), unvisited = members.map(nodes => Int(nodes.size))
   for node in @frugal_postorder(components.order) {
+    invariant every group in groups { group.is_within(@sources.size) }
+
     label = components.labels[node]
     unvisited[label] -= 1
     if unvisited[label] > 0 or node == @silence { continue }
@@ -177,6 +200,8 @@ fn Network.instant_order(self) -> List<u32> {
 // two sources, it starts with the one that takes more buffers to make, as Sethi and Ullman do for
 // registers. A tree of n nodes then needs about log2(n) buffers at most.
 fn Network.frugal_postorder(self, sources_first: [u32]) -> List<u32> {
+  require every node in sources_first { node < @sources.size }
+
   var needs = List.filled(@sources.size, 0)
   for node in sources_first {
     if node == @silence { continue }

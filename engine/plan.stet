@@ -4,6 +4,7 @@ import ../modules/block { capacity, row_size }
 import ../modules/module { Kind }
 import ./buffers { Adder, Buffer, Job }
 import ./ledger { Home, Layout, Ledger, buffer_spacing }
+import ./limits { to_u32 }
 import ./loops { Looped, Member }
 import ./network { Network, Node, Source }
 import ./order { Order }
@@ -109,9 +110,13 @@ type Pool {
   homes: List<Home>,
   lent: List<u32?>,
   reads_left: List<Int>,
-}
+} where homes.size == lent.size and reads_left.size == lent.size
+
+spec fn Pool.serves(self, network: Network) -> Bool { @lent.size == network.sources.size }
 
 fn Pool.new(network: Network, scheduled: [Batch]) -> Pool {
+  claim result.serves(network)
+
   var most_members: Size = 0
   for batch in scheduled {
     if batch is :loops(nodes) { most_members = max(most_members, nodes.size) }
@@ -120,7 +125,7 @@ fn Pool.new(network: Network, scheduled: [Batch]) -> Pool {
   cells_size = if most_members == 0 {
     0
   } else {
-    (cell(most_members) + capacity).round_up(row_size)
+    to_u32((Int(cell(most_members)) + capacity).round_up(row_size))
   }
 
   var pool = Pool {
@@ -144,14 +149,18 @@ fn Pool.new(network: Network, scheduled: [Batch]) -> Pool {
 
 // Whether a source only has to last until the next sample, and so needs no buffer for this reader.
 fn is_local(network: Network, source: Source) -> Bool {
+  require source.node < network.sources.size
+
   source.is_looped and not network.is_partial_sum[source.node]
 }
 
 // A signal that stays within its loop has a cell, which is a buffer that overlaps the other cells.
 // Each of its samples is overwritten two samples later, when even a delayed cord has read it.
-fn cell(member: Size) -> Buffer { u32(2 * member + 1) }
+fn cell(member: Size) -> Buffer { to_u32(2 * member + 1) }
 
 fn Pool.single_stage(edit self, network: Network, node: Node) -> Stage {
+  proved require @serves(network) and node < network.sources.size
+
   // A module that nobody listens to still has to run, to keep time.
   job = @job(network, node)
   @release_if_unread(network, node)
@@ -159,6 +168,8 @@ fn Pool.single_stage(edit self, network: Network, node: Node) -> Stage {
 }
 
 fn adder_of(network: Network, job: Job) -> Adder {
+  require job.module < network.sources.size
+
   Job { module: node, first, second, out } = job
   earlier = network.sources[node][0]
   match (network.is_partial_sum[earlier.node], network.is_partial_sum[node]) {
@@ -170,6 +181,8 @@ fn adder_of(network: Network, job: Job) -> Adder {
 }
 
 fn Pool.filter_jobs(edit self, network: Network, nodes: [Node]) -> List<Job> {
+  proved require @serves(network) and network.has_all(nodes)
+
   jobs = nodes.map(node => @job(network, node))
   for node in nodes { @release_if_unread(network, node) }
   jobs
@@ -177,13 +190,17 @@ fn Pool.filter_jobs(edit self, network: Network, nodes: [Node]) -> List<Job> {
 
 // An input whose source is local is left as 0.
 fn Pool.job(edit self, network: Network, node: Node, own_cell: Buffer? = none) -> Job {
+  proved require @serves(network) and node < network.sources.size
+
   [earlier, later] = network.sources[node]
   first = if is_local(network, earlier) { 0 } else { @read(network, earlier.node) }
   second = if is_local(network, later) { 0 } else { @read(network, later.node) }
-  Job { module: u32(node), first, second, out: own_cell else @lend(network, node) }
+  Job { module: to_u32(node), first, second, out: own_cell else @lend(network, node) }
 }
 
 fn Pool.loop_members(edit self, network: Network, nodes: [Node]) -> List<Member> {
+  proved require @serves(network) and network.has_all(nodes)
+
   var jobs = List<Job>()
   for at, node in nodes {
     jobs.push(@job(network, node, if @reads_left[node] == 0 { cell(at) } else { none }))
@@ -195,18 +212,30 @@ fn Pool.loop_members(edit self, network: Network, nodes: [Node]) -> List<Member>
   jobs.map(planned => {
     var job = planned
     [first, second] = network.sources[job.module]
-    if is_local(network, first) { job.first = @place(first.node) - u32(first.is_delayed) }
-    if is_local(network, second) { job.second = @place(second.node) - u32(second.is_delayed) }
+    if is_local(network, first) { job.first = @local_place(first) }
+    if is_local(network, second) { job.second = @local_place(second) }
     if network.is_adder(job.module) { return Member.add(adder_of(network, job)) }
     Member.module(job, Looped { first: first.is_looped, second: second.is_looped })
   })
 }
 
+// A delayed cord reads the sample before its source's place.
+fn Pool.local_place(self, source: Source) -> u32 {
+  require source.node < @lent.size
+
+  u32.of(Int(@place(source.node)) - Int(source.is_delayed))
+    else panic("a loop's places are above 0")
+}
+
 fn Pool.place(self, node: Node) -> u32 {
+  require node < @lent.size
+
   @lent[node] else panic("a signal is made before it's read")
 }
 
 fn Pool.lend(edit self, network: Network, node: Node) -> u32 {
+  proved require @serves(network) and node < network.sources.size
+
   place = if network.is_partial_sum[node] { @sums.lend() } else { @buffers.lend() }
   @lent[node] = place
   @homes[node] = Home { store: if network.is_partial_sum[node] { :sum } else { :buffer }, place }
@@ -214,6 +243,8 @@ fn Pool.lend(edit self, network: Network, node: Node) -> u32 {
 }
 
 fn Pool.read(edit self, network: Network, node: Node) -> u32 {
+  proved require @serves(network) and node < network.sources.size
+
   place = @place(node)
   @reads_left[node] -= 1
   @release_if_unread(network, node)
@@ -221,6 +252,8 @@ fn Pool.read(edit self, network: Network, node: Node) -> u32 {
 }
 
 fn Pool.release_if_unread(edit self, network: Network, node: Node) {
+  proved require @serves(network) and node < network.sources.size
+
   if @reads_left[node] > 0 { return }
   edit shelf = if network.is_partial_sum[node] { @sums } else { @buffers }
   shelf.free.push(@lent[node].take() else panic("a buffer is only released once"))
@@ -231,5 +264,5 @@ type Shelf { next: u32, spacing: u32, free: List<u32> = [] }
 
 fn Shelf.lend(edit self) -> u32 {
   if @free.pop() is some(place) { return place }
-  replace(edit @next, @next + @spacing)
+  replace(edit @next, to_u32(Int(@next) + @spacing))
 }

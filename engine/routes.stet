@@ -4,6 +4,7 @@ part proofs/routes
 
 import graph { Graph }
 import ../jacks { Cord }
+import ./limits { too_large }
 
 // A wire that isn't delayed is called instant.
 pub data Wire { cord: Cord, is_delayed: Bool }
@@ -65,9 +66,6 @@ pub fn instant_sources(wires: [Wire], module_count: Size) -> Graph {
 
   Graph.from_edges(module_count, edges) else too_large()
 }
-
-// The graphs number their nodes and edges in 30 bits.
-pub fn too_large() -> never { panic("a patch has at most 2^30 modules and cords") }
 
 pub spec fn has_instant(wires: [Wire], from: Int, to: Int) -> Bool {
   any wire in wires {

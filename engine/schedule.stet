@@ -1,9 +1,17 @@
 // Reorders a patch's groups so that filters which don't depend on each other run together, and
 // likewise loops. By itself, a filter or a loop mostly waits for its own last sample.
 
+import ./limits { to_u32 }
 import ./network { Group, Network, Node }
 
 pub type Batch = single(Node) | filters(List<Node>) | loops(List<Node>)
+
+pub spec fn Batch.is_within(self, count: Int) -> Bool {
+  match self {
+    :single(node) => node < count
+    :filters(nodes) | :loops(nodes) => every node in nodes { node < count }
+  }
+}
 
 // Everything in a batch needs its buffers at once. So a patch is reordered in stretches that have
 // no more than this many filters and loops, and a large one still needs few buffers.
@@ -11,6 +19,9 @@ const most_batched = 24
 
 // Each batch comes after those that feed it, as each of the groups must.
 pub fn batches(network: Network, groups: [Group], is_filter: [Bool]) -> List<Batch> {
+  proved require every group in groups { group.is_within(network.sources.size) }
+  claim every batch in result { batch.is_within(network.sources.size) }
+
   var schedule = Schedule {
     turns_needed: List.filled(network.sources.size, 0),
     depths: List.filled(network.sources.size, 0),
@@ -46,10 +57,20 @@ fn kind_of(group: Group, is_filter: [Bool]) -> Kind {
 }
 
 // `turns_needed` has how many turns must be left after each node, for the nodes that read it.
-type Schedule { batches: List<Batch> = [], turns_needed: List<Int>, depths: List<Int> }
+type Schedule { batches: List<Batch> = [], turns_needed: List<u32>, depths: List<u32> }
+
+spec fn Schedule.is_for(self, network: Network) -> Bool {
+  @turns_needed.size == network.sources.size
+    and @depths.size == network.sources.size
+    and every batch in @batches { batch.is_within(network.sources.size) }
+}
 
 // Runs each group as late as it can, so that a signal is still made just before it's needed.
 fn Schedule.add_stretch(edit self, network: Network, groups: [Group], is_filter: [Bool]) {
+  proved require @is_for(network)
+    and every group in groups { group.is_within(network.sources.size) }
+  claim @is_for(network)
+
   var turns = List.filled(groups.size, 0)
   for at, group in reverse groups {
     kind = kind_of(group, is_filter)
@@ -84,10 +105,13 @@ fn Schedule.add_stretch(edit self, network: Network, groups: [Group], is_filter:
 
 // Puts each node as far as it can from those that it waits for, so the processor can overlap them.
 fn Schedule.add_loops(edit self, network: Network, nodes: [Node]) {
+  proved require @is_for(network) and network.has_all(nodes)
+  claim @is_for(network)
+
   for node in nodes {
     for source in network.sources[node] {
       if source.is_looped and not source.is_delayed {
-        @depths[node] = max(@depths[node], @depths[source.node] + 1)
+        @depths[node] = max(@depths[node], to_u32(Int(@depths[source.node]) + 1))
       }
     }
   }
@@ -96,12 +120,15 @@ fn Schedule.add_loops(edit self, network: Network, nodes: [Node]) {
 }
 
 fn Schedule.take_turn(edit self, network: Network, nodes: [Node], kind: Kind) -> Int {
-  var turn = 0
-  for node in nodes { turn = max(turn, @turns_needed[node]) }
-  turn += (kind.first_turn - turn).floor_mod(kind.period)
+  proved require @is_for(network) and network.has_all(nodes)
+  claim @is_for(network)
+
+  var earliest: u32 = 0
+  for node in nodes { earliest = max(earliest, @turns_needed[node]) }
+  turn = Int(earliest) + (kind.first_turn - earliest).floor_mod(kind.period)
 
   // Plain nodes keep their order within a turn, so they can share one with their sources.
-  needed = if kind is :plain { turn } else { turn + 1 }
+  needed = to_u32(if kind is :plain { turn } else { turn + 1 })
   for node in nodes {
     for source in network.sources[node] {
       @turns_needed[source.node] = max(@turns_needed[source.node], needed)

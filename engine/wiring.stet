@@ -6,9 +6,10 @@
 
 import graph { Graph }
 import ../jacks { Cord }
+import ./limits { too_large }
 import ./routes {
   Route, Wire, are_within, closes_loop, finds_loop, gains_no_loop, has_no_instant_loop,
-  instant_sources, is_graph_of, is_instant, is_route, leads_by, leads_later, loses_loops, too_large,
+  instant_sources, is_graph_of, is_instant, is_route, leads_by, leads_later, loses_loops,
 }
 
 // The wires are in the order that they were plugged in.

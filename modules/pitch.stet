@@ -31,7 +31,7 @@ const fine_ratios: List<u32> =
 
 fn ratio(semitones: F64, fraction_bits: Int) -> u32 {
   scaled = F64(2).pow(semitones / 12.0 + F64(fraction_bits))
-  u32(scaled.round().to_int() else panic("the ratios are finite"))
+  u32(scaled.round().to_int(0, u32.max_value()) else panic("the ratios fit in 32 bits"))
 }
 
 // Rounds up, so that a cycle of a whole number of samples doesn't end one sample late.

@@ -39,7 +39,11 @@ pub data Tunings {
   keeps: [Fraction; capacity] = [0; capacity],
 }
 
-pub inline fn Tunings.get(self, at: Int) -> Tuning { Tuning { gain: @gains[at], keep: @keeps[at] } }
+pub inline fn Tunings.get(self, at: Int) -> Tuning {
+  require 0 <= at < capacity
+
+  Tuning { gain: @gains[at], keep: @keeps[at] }
+}
 
 pub inline fn Tunings.hold(edit self, tuning: Tuning) {
   for at in 0..capacity { @gains[at] = tuning.gain }

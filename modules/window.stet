@@ -34,6 +34,8 @@ pub inline fn find_window(table_size: Size, size: Span, entry_at: fn(Int) -> u32
 }
 
 pub inline fn window_at<T: Plain + Copy>(entries: [T], start: u32) -> [T; window_size] {
+  require Int(start) + window_size <= entries.size
+
   var nearby = [entries[start]; window_size]
   for at in 0..window_size { nearby[at] = entries[start + at] }
   nearby
