@@ -1,6 +1,6 @@
 // Laws about several calls. This file is only here for their proofs, and users can't import it.
 
-import ./engine/sound { waits_add_up }
+import ./engine/sound
 import ./patchcord {
   BlockSize, Cord, DividerKnobs, FilterKnobs, OscillatorKnobs, Patch, SampleRate, Sequencer, Steps,
 }
@@ -61,8 +61,6 @@ fn plays_alike(edit one: Patch, edit other: Patch, first: Size, more: Size) -> B
   spec start = one.rack()
   prove every time in 0..more + 1 {
     identical(start.after(first).after(time), start.after(first + time))
-  } by {
-    waits_add_up(start, first, time)
   }
 
   var whole = List.filled(first + more, i16(0)), pieces = List.filled(first + more, i16(1))

@@ -1,5 +1,5 @@
 // Nodes, edges, turns and places are numbered in 32 bits, which allows for millions of modules and
-// cords. Each change plans the whole patch again, so building one that large would take weeks.
+// cords. Each change plans the whole patch again, so building one that large would take months.
 
 pub fn too_large() -> never { panic("the patch has too many modules and cords") }
 

@@ -7,15 +7,13 @@ part proofs/loops
 import cpu/simd512
 import ../modules/block { Block, Span, WideBlock, capacity }
 import ../modules/filter { Filter, Rest }
-import ../modules/module { Kind, Module, counts_only_crossings, steps_as_its_circuit }
+import ../modules/module { Kind, Module }
 import ../modules/oscillator { Heights, Oscillator, Wave, amplify }
 import ../modules/signal { Level, Sample, add, clip, clip_int }
 import ../modules/tuning { Tunings }
 import ./buffers { Adder, Buffer, Buffers, Job, Sum }
-import ./ledger { Turns, buffer_spacing }
-import ./score {
-  Score, is_a_sample, keeps_its_kind, reads_a_block, steps_once, steps_through_a_block,
-}
+import ./ledger { Turns }
+import ./score { Score, is_a_sample, keeps_its_kind, reads_a_block, steps_once }
 
 // Which of a module's inputs are fed from within its loop.
 pub data Looped { first: Bool, second: Bool }

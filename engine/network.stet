@@ -80,21 +80,12 @@ pub fn Network.new(wiring: Wiring) -> Network {
   labels = wiring.sources().strongly_connected_components().labels
   network.connect_all(wiring.wires, labels, is_looped: false)
   network.connect_all(wiring.wires, labels, is_looped: true)
-  prove is_permutation(network.wires, wiring.wires) by { splits_in_two(wiring.wires, labels) }
 
   network
 }
 
 fn is_in_a_loop(wire: Wire, labels: [u32]) -> Bool {
   labels.get(wire.cord.from.module) == labels.get(wire.cord.to.module)
-}
-
-proof fn splits_in_two(wires: [Wire], labels: [u32]) {
-  claim is_permutation(
-    wires.filter(wire => is_in_a_loop(wire, labels) == false)
-      + wires.filter(wire => is_in_a_loop(wire, labels) == true),
-    wires,
-  )
 }
 
 fn Network.connect_all(edit self, wires: [Wire], labels: [u32], is_looped: Bool) {
@@ -173,8 +164,6 @@ pub fn Network.groups(self) -> List<Group> {
   // When a depth-first search leaves a group's last node, it has left all the group's sources.
   var groups = List<Group>(), unvisited = members.map(nodes => Int(nodes.size))
   for node in @frugal_postorder(components.order) {
-    invariant every group in groups { group.is_within(@sources.size) }
-
     label = components.labels[node]
     unvisited[label] -= 1
     if unvisited[label] > 0 or node == @silence { continue }

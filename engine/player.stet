@@ -7,16 +7,16 @@ import cpu/simd512
 import ../modules/bank { lane_count }
 import ../modules/block { Span, capacity }
 import ../modules/module { Kind, Module }
-import ../modules/signal { Sample, clip }
+import ../modules/signal { Sample }
 import ../modules/tuning { Tunings }
-import ./buffers { Adder, Buffer, Buffers, Job, are_apart }
+import ./buffers { Adder, Buffer, Buffers, Job }
 import ./filters { Batch, can_batch, play_filters }
 import ./ledger { Turns, first_turn }
 import ./loops { Lap, Looper, Needs }
 import ./network { Network }
 import ./plan { Draft, Plan, Stage, speaker }
 import ./score { Score, is_a_sample, reads_a_block, steps_once, steps_through_a_block }
-import ./sound { Rack, keeps_its_kinds, waits_add_up }
+import ./sound { Rack, keeps_its_kinds }
 import ./stepper { Stepper }
 
 pub type BlockSize = Size where it >= 1
@@ -106,16 +106,15 @@ pub fn Player.play(edit self, edit modules: [Module], edit out: [Sample]) {
 
   block_size = min(@block_size, capacity)
   for start in 0..out.size by block_size {
-    invariant @is_ready(modules) and identical(@network(), rack.network)
+    // Each block takes up the rack where the last one left it.
     invariant modules == rack.after(min(start, out.size)).modules
+    invariant @is_ready(modules) and identical(@network(), rack.network)
     invariant every at in 0..min(start, out.size) { out[at] == rack.after(at + 1).latest(speaker) }
 
     spec end = min(start + block_size, out.size)
     prove identical(Rack { network: @network(), modules }, rack.after(start))
     prove every time in start..end + 1 {
       identical(rack.after(start).after(time - start), rack.after(time))
-    } by {
-      waits_add_up(rack, start, time - start)
     }
 
     proof keeps_its_kinds(rack.after(start), end - start)
@@ -145,8 +144,8 @@ simd fn Player.play_block(edit self, edit modules: [Module], edit out: [Sample])
   @scratch.buffers.write(@plan.layout.silent, [0; capacity])
   proof begins_in_silence(score, @scratch.buffers)
   for at, stage in @plan.stages {
+    // Every signal that's been made, and is still needed, is in its buffer.
     invariant score.is_at(first_turn(@plan.stages, at), modules, @scratch.buffers)
-    invariant @scratch.has_room(@plan)
 
     prove score.ledger.allows_stage(stage, first_turn(@plan.stages, at))
     @scratch.play(
@@ -189,7 +188,6 @@ inline fn Scratch.play(
     :add(adder) => {
       proof can_add(score, start, buffers, adder)
       @buffers.add_block(adder)
-      proof has_added(score, start, before, buffers, adder, @buffers)
     }
     :filters(jobs) => {
       proof can_filter(score, start, before, buffers, jobs)

@@ -54,7 +54,6 @@ pub fn instant_sources(wires: [Wire], module_count: Size) -> Graph {
 
   var edges = List<(Int, Int)>()
   for at, wire in wires {
-    invariant edges.size <= at
     invariant every i in 0..at {
       wires[i].is_delayed or edges.has((wires[i].cord.to.module, wires[i].cord.from.module))
     }

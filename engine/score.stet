@@ -1,11 +1,11 @@
 // What one block should come to, and what the buffers should hold along the way. None of this is
 // built.
 
-import ../modules/block { Block, Span, capacity, WideBlock }
+import ../modules/block { Block, Span, WideBlock }
 import ../modules/module { Module }
 import ../modules/signal { Sample, Signal, add, clip }
 import ./buffers { Buffer, Buffers }
-import ./ledger { Home, Ledger, Turns }
+import ./ledger { Ledger, Turns }
 import ./sound { Rack, follows_its_inputs }
 
 // The modules are as they were at the start of the block.
@@ -105,9 +105,6 @@ pub proof fn steps_once(score: Score, node: Int, time: Int) {
   }
 
   follows_its_inputs(score.rack(time), score.ledger.order.turns, node)
-  if node != score.modules.size {
-    prove first == score.rack(time).input(node, 0) and second == score.rack(time).input(node, 1)
-  }
 }
 
 pub proof fn keeps_its_kind(score: Score, node: Int, time: Int) {
@@ -115,10 +112,7 @@ pub proof fn keeps_its_kind(score: Score, node: Int, time: Int) {
   claim score.state(node, time).kind() == score.ledger.kinds[node]
   decreases time
 
-  if time > 0 {
-    keeps_its_kind(score, node, time - 1)
-    steps_once(score, node, time - 1)
-  }
+  if time > 0 { keeps_its_kind(score, node, time - 1) }
 }
 
 pub proof fn steps_through_a_block(
@@ -154,12 +148,6 @@ pub proof fn reads_a_block(
   require turns.start <= score.ledger.order.turns[node],
     score.ledger.can_read(node, side, place, turns, false)
   claim buffers.has(place) and score.feeds(node, side, buffers.block(place))
-
-  spec source = score.ledger.source(node, side)
-  prove not source.is_delayed
-  prove every time in 0..score.size {
-    score.is_stored(buffers.samples, buffers.sums, source.node, time)
-  }
 }
 
 // Only an adder can put out more than a sample holds.
@@ -167,6 +155,4 @@ pub proof fn is_a_sample(score: Score, node: Size, side: Size, time: Int) {
   require score.is_valid(), side < 2, node < score.ledger.homes.size, time >= 0
   require score.ledger.source(node, side).node <= score.modules.size
   claim clip(score.input(node, side, time)) == score.input(node, side, time)
-
-  steps_once(score, score.ledger.source(node, side).node, time)
 }

@@ -9,7 +9,7 @@ import ../jacks { Cord }
 import ./limits { too_large }
 import ./routes {
   Route, Wire, are_within, closes_loop, finds_loop, gains_no_loop, has_no_instant_loop,
-  instant_sources, is_graph_of, is_instant, is_route, leads_by, leads_later, loses_loops,
+  instant_sources, is_instant, is_route, leads_later, loses_loops,
 }
 
 // The wires are in the order that they were plugged in.
@@ -90,9 +90,7 @@ fn drop_needless_delays(edit wires: List<Wire>, module_count: Size) {
 
   var instant = instant_sources(wires, module_count)
   for at in 0..wires.size {
-    invariant wires.size == old wires.size
-    invariant every i in 0..wires.size { wires[i].cord == (old wires)[i].cord }
-    invariant instant.node_count == module_count and is_graph_of(instant, wires)
+    // No loop loses its last delay, and each delay that's been passed over is still needed.
     invariant has_no_instant_loop(wires)
     invariant every i in 0..at { not wires[i].is_delayed or closes_loop(wires, wires[i].cord) }
 
@@ -116,11 +114,6 @@ pub fn Wiring.sources(self) -> Graph {
 pub proof fn every_loop_has_a_delay(wiring: Wiring, route: [Wire], start: Int) {
   require route.size > 0, is_route(wiring.wires, route, start, start)
   claim any wire in route { wire.is_delayed }
-
-  spec last = route[route.size - 1]
-  if is_instant(route) {
-    leads_by(wiring.wires, route[..route.size - 1], start, last.cord.from.module)
-  }
 }
 
 // Rule 3: a cord is only delayed if it's in a loop, and in one that has no other delay.

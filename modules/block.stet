@@ -47,10 +47,6 @@ pub inline fn is_steady(samples: Block, size: Span) -> Bool {
     }
 
     for lane in 0..row_size {
-      invariant every at in 0..row * row_size + lane {
-        differences[at % row_size] != 0 or samples[at] == samples[0]
-      }
-
       differences[lane] |= samples[row * row_size + lane] ^ samples[0]
     }
   }

@@ -111,13 +111,8 @@ pub simd fn Oscillator.run_heights(edit self, pitches: Block, size: Span, edit h
 
   simd512.enable()
 
-  spec start = self
   wave = @wave
   @advance(pitches, size, (row, phases) => {
-    invariant every at in 0..min(row * row_size, size) {
-      heights[at] == shape(wave, start.phase_after(pitches, at))
-    }
-
     edit out = heights[row * row_size..(row + 1) * row_size]
     match wave {
       :sine => for lane in 0..row_size { out[lane] = shape(:sine, phases[lane]) }

@@ -69,6 +69,7 @@ pub simd fn Tunings.sweep(edit self, cutoff: Speed, damping: Damping, inputs: Bl
     each_in_rows(size, at => { @gains[at] = tangent(speeds[at]) })
   }
 
+  // Either way, the gains are the table's. Saying so keeps the proof quick.
   prove every at in 0..size { @gains[at] == tangent(speeds[at]) }
   each_in_rows(size, at => { @keeps[at] = reciprocal(divisor(@gains[at], damping)) })
 }
@@ -82,7 +83,6 @@ inline fn reciprocal(number: Divisor) -> Fraction {
 
   // The remainder is under 2^32, and `one * one` is a multiple of that.
   remainder = 0 -% u32(guess) *% u32(number)
-  prove remainder == one * one - guess * number
   min(
     guess
       + i32(remainder >= u32(number))

@@ -21,13 +21,7 @@ pub inline fn find_window(table_size: Size, size: Span, entry_at: fn(Int) -> u32
   for row in 0..row_count(size) {
     invariant every at in 0..row * row_size { entry_at(at) -% start <= offsets[at % row_size] }
 
-    for lane in 0..row_size {
-      invariant every at in 0..row * row_size + lane {
-        entry_at(at) -% start <= offsets[at % row_size]
-      }
-
-      offsets[lane] |= entry_at(row * row_size + lane) -% start
-    }
+    for lane in 0..row_size { offsets[lane] |= entry_at(row * row_size + lane) -% start }
   }
 
   if masks.bitmask_x32(lane => offsets[lane] >= window_size) == 0 { start } else { none }

@@ -103,7 +103,4 @@ proof fn finishing(
   }
 
   prove module.steps_to(new_modules[job.module], signals, cutoffs, out, batch.size)
-  prove every other in 0..batch.jobs.size {
-    other == at or new_buffers.block(batch.jobs[other].out) == buffers.block(batch.jobs[other].out)
-  }
 }

@@ -243,10 +243,6 @@ proof fn members_are_apart(lap: Lap, node: Int, other: Int) {
   claim home.store == :sum
     or neighbor.store == :sum
     or (Int(home.place) - neighbor.place).abs() >= 2
-
-  has_its_own_place(lap, ledger.order.turns[node] - lap.start)
-  has_its_own_place(lap, ledger.order.turns[other] - lap.start)
-  prove ledger.layout.has(home) and ledger.layout.has(neighbor)
 }
 
 proof fn remembers_one_more(lap: Lap, before: Buffers, after: Buffers, member: Int) {
@@ -264,16 +260,11 @@ proof fn remembers_one_more(lap: Lap, before: Buffers, after: Buffers, member: I
 
   claim lap.score.has_buffers(after, lap.start) and lap.remembers(after.samples, 0, member + 1)
 
-  has_its_own_place(lap, member)
   prove ledger.layout.has(ledger.homes[node])
   prove every other in 0..ledger.kinds.size {
     if lap.has_member(other, member) { ledger.homes[other].place != ledger.homes[node].place }
   } by {
     members_are_apart(lap, node, other)
-  }
-
-  prove every home in ledger.homes {
-    home.store != :buffer or not home.place <= ledger.homes[node].place - 1 < home.place + capacity
   }
 }
 
@@ -324,7 +315,6 @@ proof fn counts_again(score: Score, node: Size, time: Int) {
     steps_once(score, node, time - 1)
     steps_once(score, node, time)
     keeps_its_kind(score, node, time - 1)
-    counts_only_crossings(score.state(node, time - 1), before, now)
   }
 }
 
@@ -342,11 +332,6 @@ proof fn reads_a_sample(
     lap.node(member) != lap.score.ledger.kinds.size
   require lap.score.ledger.can_read(lap.node(member), side, place, lap.turns(), true)
   claim place + capacity <= samples.size and samples[place + time] == lap.input(member, side, time)
-
-  spec source = lap.score.ledger.source(lap.node(member), side)
-  has_its_own_place(lap, member)
-  prove lap.score.ledger.layout.has(lap.score.ledger.homes[source.node])
-  prove lap.score.has_column(samples, sums, time, lap.start + member)
 }
 
 proof fn has_its_inputs(lap: Lap, samples: [Sample], sums: [WideBlock], time: Int, member: Int) {
@@ -406,7 +391,6 @@ proof fn takes_a_turn(
 
   claim lap.has_signals(samples, sums, time, member + 1)
 
-  has_its_own_place(lap, member)
   prove ledger.layout.has(home)
   prove every other, neighbor in ledger.homes {
     if lap.has_member(other, lap.members.size) and other != node {
@@ -425,13 +409,7 @@ proof fn takes_a_turn(
         lap.score.is_stored(samples, sums, other, at)
       }
     }
-  } by {
-    prove ledger.layout.has(neighbor)
   }
-
-  prove lap.score.has_column(before, old_sums, time, lap.start + member)
-  prove lap.score.is_stored(samples, sums, node, time)
-  prove lap.score.has_column(samples, sums, time, lap.start + member + 1)
 }
 
 proof fn ends_a_sample(lap: Lap, samples: [Sample], sums: [WideBlock], time: Int) {
@@ -446,7 +424,6 @@ proof fn ends_a_sample(lap: Lap, samples: [Sample], sums: [WideBlock], time: Int
         == lap.score.state(node, time + 1).latest
     }
   } by {
-    has_its_own_place(lap, lap.score.ledger.order.turns[node] - lap.start)
     steps_once(lap.score, node, time)
   }
 }

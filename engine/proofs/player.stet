@@ -6,15 +6,6 @@ proof fn begins_in_silence(score: Score, buffers: Buffers) {
   require score.is_valid(), score.ledger.layout.fits(buffers.samples, buffers.sums)
   require buffers.block(score.ledger.layout.silent) == [0; capacity]
   claim score.is_at(1, score.modules, buffers)
-
-  spec silence = score.modules.size
-  prove score.ledger.layout.has(score.ledger.homes[silence])
-  prove every time in 0..score.size {
-    score.is_stored(buffers.samples, buffers.sums, silence, time)
-  } by {
-    steps_once(score, silence, time)
-    prove buffers.block(score.ledger.layout.silent)[time] == 0
-  }
 }
 
 proof fn ends_at_the_speaker(score: Score, modules: [Module], buffers: Buffers, heard: Buffer) {
@@ -29,11 +20,7 @@ proof fn ends_at_the_speaker(score: Score, modules: [Module], buffers: Buffers, 
     buffers.samples[heard + time] == score.rack(time + 1).latest(speaker)
   } by {
     steps_once(score, speaker, time)
-    prove score.is_stored(buffers.samples, buffers.sums, speaker, time)
   }
-
-  prove ledger.layout.has(ledger.homes[speaker])
-  prove every node in 0..modules.size { modules[node] == score.rack(score.size).modules[node] }
 }
 
 // Whether nothing has changed but the homes of the nodes that have these turns.
@@ -80,17 +67,6 @@ proof fn spoils_nothing(score: Score, start: Int, end: Int, before: Buffers, aft
     }
   } by {
     prove ledger.layout.has(home)
-    prove every other, neighbor in ledger.homes {
-      if ledger.order.turns[node] < start <= ledger.order.turns[other] < end <= ledger.ends[node]
-          and home.store != :cell {
-        neighbor != home
-          and (home.store != :buffer
-            or neighbor.store != :buffer
-            or are_apart(home.place, neighbor.place))
-      }
-    } by {
-      prove ledger.layout.has(neighbor)
-    }
   }
 }
 
@@ -108,10 +84,6 @@ proof fn has_its_inputs(score: Score, turns: Turns, buffers: Buffers, job: Job, 
     turns.start <= turn,
     score.ledger.allows_job(job, turn, turns)
   claim is_fed(score, job, buffers)
-
-  reads_a_block(score, buffers, turns, job.module, 0, job.first)
-  reads_a_block(score, buffers, turns, job.module, 1, job.second)
-  prove score.ledger.layout.has(score.ledger.homes[job.module])
 }
 
 proof fn plays_its_part(score: Score, job: Job, before: Buffers, end: Module, after: Buffers) {
@@ -131,7 +103,6 @@ proof fn plays_its_part(score: Score, job: Job, before: Buffers, end: Module, af
     score.is_stored(after.samples, after.sums, job.module, time)
   } by {
     steps_through_a_block(score, job.module, first, second, time + 1)
-    prove after.block(job.out)[time] == score.signal(job.module, time)
   }
 
   steps_through_a_block(score, job.module, first, second, score.size)
@@ -171,8 +142,6 @@ proof fn has_run(
   claim score.is_at(start + 1, new_modules, new_buffers)
 
   plays_its_part(score, job, buffers, new_modules[job.module], new_buffers)
-  prove score.ledger.order.turns[job.module] == start
-  spoils_nothing(score, start, start + 1, buffers, new_buffers)
 }
 
 proof fn can_add(score: Score, start: Size, buffers: Buffers, adder: Adder) {
@@ -208,25 +177,6 @@ proof fn can_add(score: Score, start: Size, buffers: Buffers, adder: Adder) {
   }
 }
 
-proof fn has_added(
-  score: Score,
-  start: Size,
-  modules: [Module],
-  buffers: Buffers,
-  adder: Adder,
-  after: Buffers,
-) {
-  require score.is_at(start, modules, buffers), score.ledger.allows_stage(:add(adder), start)
-  require buffers.has_all_of(adder), buffers.adds_to(after, adder)
-  claim score.is_at(start + 1, modules, after)
-
-  spec node = score.ledger.order.nodes[start]
-  can_add(score, start, buffers, adder)
-  prove score.ledger.order.turns[node] == start
-  prove every time in 0..score.size { score.is_stored(after.samples, after.sums, node, time) }
-  spoils_nothing(score, start, start + 1, buffers, after)
-}
-
 spec fn allows_filters(score: Score, start: Size, jobs: [Job]) -> Bool {
   start + jobs.size <= score.ledger.homes.size and every at, job in jobs {
     score.ledger.allows_job(job, start + at, Turns { start, end: start + jobs.size })
@@ -247,41 +197,6 @@ proof fn can_filter(score: Score, start: Size, modules: [Module], buffers: Buffe
   } by {
     has_its_inputs(score, turns, buffers, job, start + at)
   }
-
-  prove every at, job in jobs {
-    every earlier in 0..at { spares(jobs[earlier], job) }
-  } by {
-    spares_a_later_job(score, turns, jobs[earlier], start + earlier, job, start + at)
-  }
-}
-
-spec fn spares(job: Job, later: Job) -> Bool {
-  job.module != later.module
-    and are_apart(job.out, later.first)
-    and are_apart(job.out, later.second)
-    and are_apart(job.out, later.out)
-}
-
-proof fn spares_a_later_job(
-  score: Score,
-  turns: Turns,
-  job: Job,
-  turn: Size,
-  later: Job,
-  later_turn: Size,
-) {
-  spec ledger = score.ledger
-
-  require turns.start <= turn < later_turn < turns.end
-  require ledger.allows_job(job, turn, turns), ledger.allows_job(later, later_turn, turns)
-
-  claim spares(job, later)
-
-  prove ledger.order.turns[job.module] == turn and ledger.order.turns[later.module] == later_turn
-  prove ledger.layout.has(ledger.homes[job.module])
-    and ledger.layout.has(ledger.homes[later.module])
-  prove ledger.layout.has(ledger.homes[ledger.source(later.module, 0).node])
-  prove ledger.layout.has(ledger.homes[ledger.source(later.module, 1).node])
 }
 
 proof fn has_filtered(
@@ -303,7 +218,6 @@ proof fn has_filtered(
 
   spec turns = score.ledger.order.turns
   can_filter(score, start, modules, buffers, jobs)
-  prove every at, job in jobs { turns[job.module] == start + at }
   prove every node in 0..turns.size {
     if start <= turns[node] < start + jobs.size {
       node < modules.size
@@ -313,7 +227,6 @@ proof fn has_filtered(
         }
     }
   } by {
-    prove jobs[turns[node] - start].module == node
     plays_its_part(score, jobs[turns[node] - start], buffers, new_modules[node], new_buffers)
   }
 

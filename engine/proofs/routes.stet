@@ -5,9 +5,6 @@ part of routes
 pub proof fn leads_by(wires: [Wire], route: [Wire], from: Int, to: Int) {
   require is_route(wires, route, from, to), is_instant(route)
   claim leads(wires, from, to)
-
-  spec whole = Route { wires: route }
-  prove is_route(wires, whole.wires, from, to) and is_instant(whole.wires)
 }
 
 proof fn leads_to_itself(wires: [Wire], module: Int) {
@@ -25,7 +22,6 @@ proof fn leads_on(wires: [Wire], from: Int, wire: Wire) {
       leads(wires, from, wire.cord.to.module)
     }
   } by {
-    prove (route.wires + [wire])[..route.wires.size] == route.wires
     leads_by(wires, route.wires + [wire], from, wire.cord.to.module)
   }
 }
@@ -122,12 +118,8 @@ proof fn led_along(
   leads_to_itself(before, to)
   if route.last() is some(last) {
     led_along(before, after, gained, route[..route.size - 1], from, last.cord.from.module)
-    if before.has(last) {
-      if leads(before, from, last.cord.from.module) {
-        leads_on(before, from, last)
-      } else if gained is some(cord) {
-        leads_on(before, cord.to.module, last)
-      }
+    if before.has(last) and leads(before, from, last.cord.from.module) {
+      leads_on(before, from, last)
     }
   }
 }
@@ -179,7 +171,6 @@ proof fn route_is_found(
   claim found.any(node => Int(node) == from)
 
   if route.last() is some(last) {
-    prove sources.has_edge(to, u32.wrap(last.cord.from.module))
     route_is_found(sources, wires, found, route[..route.size - 1], from, last.cord.from.module)
   }
 }

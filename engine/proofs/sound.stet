@@ -2,11 +2,6 @@
 
 part of sound
 
-pub proof fn waits_add_up(rack: Rack, first: Int, second: Int) {
-  require first >= 0, second >= 0
-  claim identical(rack.after(first).after(second), rack.after(first + second))
-}
-
 // Where nodes can take turns, going back further changes nothing, so each node's signal follows
 // from its inputs.
 pub proof fn follows_its_inputs(rack: Rack, turns: [Size], node: Int) {
@@ -33,8 +28,6 @@ proof fn settles(rack: Rack, turns: [Size], node: Int, depth: Int) {
     spec (first, second) = (rack.network.sources[node][0], rack.network.sources[node][1])
     if not first.is_delayed { settles(rack, turns, first.node, depth - 1) }
     if not second.is_delayed { settles(rack, turns, second.node, depth - 1) }
-    prove rack.carried(first, depth) == rack.carried(first, depth - 1)
-    prove rack.carried(second, depth) == rack.carried(second, depth - 1)
   }
 }
 
@@ -53,6 +46,7 @@ pub proof fn follows_its_wires(rack: Rack, turns: [Size], wires: [Wire]) {
     clip(rack.input(at, 0)) == mix(wires, at, :first, before, after)
       and clip(rack.input(at, 1)) == mix(wires, at, :second, before, after)
   } by {
+    // The same goes for both inputs.
     mixes(rack, turns, wires, at, :first)
     mixes(rack, turns, wires, at, :second)
   }
@@ -66,7 +60,6 @@ proof fn mixes(rack: Rack, turns: [Size], wires: [Wire], module: Int, side: Side
     == mix(wires, module, side, rack.modules, rack.next().modules)
 
   spec own = wires_into(rack.network.wires, module, side)
-  prove is_permutation(own, wires_into(wires, module, side))
   adds_up(rack, turns, module, Int(side), own)
 }
 

@@ -162,20 +162,12 @@ proof fn lane_step_is_a_pass(bank: Bank, lane: Size, unit: Filter, signal: Sampl
 
   spec band =
     (tuned.keep * unit.band + tuned.feed() * (input - unit.low) + one / 2) >> coefficient_bits
-  prove product(tuned.gain, tuned.keep) >> coefficient_bits == tuned.feed()
-  prove product(tuned.keep, unit.band) == tuned.keep * unit.band
-  prove product(tuned.feed(), input -% unit.low) == tuned.feed() * (input - unit.low)
-  prove (tuned.keep * unit.band).abs() <= 1 << 54
-  prove (tuned.feed() * (input - unit.low)).abs() <= 1 << 58
   prove step.0 == 2 * band - unit.band
 
   // It's halfway between two quiet charges, so it's quiet too.
   prove is_quiet(band)
   spec low = unit.low + ((tuned.gain * band + one / 2) >> coefficient_bits)
-  prove product(tuned.gain, band) == tuned.gain * band
-  prove (tuned.gain * band).abs() <= 1 << 57
   prove step.1 == 2 * low - unit.low
-  prove is_quiet(low)
   prove product(-Int(unit.damping), band) == -(unit.damping * band)
   prove (unit.damping * band).abs() <= 1 << 55
 }

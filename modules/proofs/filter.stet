@@ -25,9 +25,6 @@ proof fn stays_put(filter: Filter, signal: Sample, lower: Sample, cutoff: Sample
   spec (band, gap) = (filter.band.abs(), filter.gap(signal).abs())
   if band + gap > 0 {
     lower_is_gentler(filter.cutoff, filter.damping, lower, cutoff)
-    mul_monotonic(tuned.gain, top.gain, band)
-    mul_monotonic(one - tuned.keep, one - top.keep, band)
-    mul_monotonic(tuned.feed(), top.feed() + 2, gap)
   }
 
   small_changes_vanish(filter, signal, tuned)
@@ -39,5 +36,4 @@ proof fn small_changes_vanish(filter: Filter, signal: Sample, tuned: Tuning) {
   claim filter.passed(signal, tuned) == (filter, filter.held_output(signal))
 
   prove drop_fraction(tuned.keep * filter.band + tuned.feed() * filter.gap(signal)) == filter.band
-  prove drop_fraction(tuned.gain * filter.band) == 0
 }

@@ -29,9 +29,7 @@ pub spec fn Circuit.after(self, first: Block, second: Block, count: Int) -> Modu
 
 pub proof fn steps_as_its_circuit(module: Module, first: Block, second: Block, count: Int) {
   require 1 <= count <= capacity
-  claim module.after(first, second, count) == module.circuit.after(first, second, count) by {
-    cases module.circuit
-  }
+  claim module.after(first, second, count) == module.circuit.after(first, second, count)
 
   decreases count
 
@@ -46,18 +44,5 @@ spec fn Module.stepped_by(self, first: Signal, second: Signal) -> Module {
 
 // A module can't tell a sum that's too loud from its clipped sample.
 pub proof fn clips_its_inputs(module: Module, first: Signal, second: Signal) {
-  claim module.stepped_by(first, second) == module.stepped(clip(first), clip(second)) by {
-    cases module.circuit
-  }
-}
-
-// A counter's step changes nothing unless an input has crossed zero since the last one.
-pub proof fn counts_only_crossings(
-  module: Module,
-  before: (Sample, Sample),
-  now: (Sample, Sample),
-) {
-  require module.kind() == :counter, (before.0 > 0) == (now.0 > 0), (before.1 > 0) == (now.1 > 0)
-  claim module.stepped(before.0, before.1).stepped(now.0, now.1)
-    == module.stepped(before.0, before.1)
+  claim module.stepped_by(first, second) == module.stepped(clip(first), clip(second))
 }

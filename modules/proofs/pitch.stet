@@ -47,7 +47,6 @@ proof fn next_is_faster(speed: Speed, pitch: Sample) {
   if part < semitone - 1 {
     prove coarse_entry(pitch + 1) == whole and Int(pitch + 1).floor_mod(semitone) == part + 1
     mul_monotonic(fine_ratios[part], fine_ratios[part + 1], speed)
-    mul_monotonic(nudged, (Int(speed) * fine_ratios[part + 1]) >> fine_bits, coarse_ratios[whole])
   } else {
     prove coarse_entry(pitch + 1) == whole + 1 and Int(pitch + 1).floor_mod(semitone) == 0
     prove semitone_grows(whole)
@@ -57,6 +56,5 @@ proof fn next_is_faster(speed: Speed, pitch: Sample) {
       Int(coarse_ratios[whole + 1]) << fine_bits,
       speed,
     )
-    prove nudged * coarse_ratios[whole] <= Int(speed) * coarse_ratios[whole + 1]
   }
 }

@@ -17,7 +17,6 @@ pub proof fn lower_is_gentler(cutoff: Speed, damping: Damping, low: Sample, high
 
   higher_is_faster(cutoff, low, high)
   tangent_grows(transpose(cutoff, low), transpose(cutoff, high))
-  keep_shrinks(damping, lower.gain, higher.gain)
   if higher.gain <= one { feed_grows(damping, lower, higher) }
 }
 
@@ -28,12 +27,10 @@ proof fn tangent_grows(slow: Speed, fast: Speed) {
   prove tangents_grow
 
   spec (first, second) = (Int(tangent_entry(slow)), Int(tangent_entry(fast)))
-  prove tangents[first] <= tangents[first + 1] and tangents[second] <= tangents[second + 1]
   if first == second {
     mul_monotonic(slow % (1 << 21), fast % (1 << 21), tangents[first + 1] - tangents[first])
   } else {
     in_order(tangents, first + 1, second)
-    prove tangent(slow) <= tangents[first + 1] <= tangents[second] <= tangent(fast)
   }
 }
 
@@ -43,16 +40,6 @@ proof fn in_order(gains: [Gain], first: Int, second: Int) {
 }
 
 spec fn keep_of(gain: Gain, damping: Damping) -> Int { one * one / Int(divisor(gain, damping)) }
-
-proof fn keep_shrinks(damping: Damping, low: Gain, high: Gain) {
-  require low <= high
-  claim keep_of(low, damping) >= keep_of(high, damping)
-
-  prove Int(low) * (low + damping) <= Int(high) * (high + damping)
-
-  mul_monotonic(divisor(low, damping), divisor(high, damping), keep_of(high, damping))
-  quotient_bound(one * one, divisor(low, damping), keep_of(high, damping))
-}
 
 proof fn feed_grows(damping: Damping, lower: Tuning, higher: Tuning) {
   require lower.gain <= higher.gain <= one
@@ -65,12 +52,8 @@ proof fn feed_grows(damping: Damping, lower: Tuning, higher: Tuning) {
   // Without rounding, the feed is g / (1 + g * (g + damping)), which grows until g is 1.
   mul_monotonic(low * high, one * one, high - low)
   mul_monotonic(one * large, one * one + high * (high + damping), low)
-  mul_monotonic(one * one + low * (low + damping), one * small + one, high)
   prove low * large <= high * small + high
 
-  mul_monotonic(low * large, high * small + high, lower.keep)
   mul_monotonic(lower.keep * small, (higher.keep + 1) * large, high)
-  prove lower.keep * high <= one * large
-  prove low * lower.keep * large <= (high * higher.keep + high + one) * large
   prove low * lower.keep <= high * higher.keep + high + one
 }
