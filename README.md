@@ -44,10 +44,14 @@ The demo repatches a tune for 16 seconds, and writes it as a WAV file:
 | `render(edit out)` | Fills a buffer of any size with what reaches `speaker`. |
 | `position(sequencer)` | Returns the step that it's on, from 0. |
 | `is_plugged(from, to)`, `cords()`, `delayed_cords()` | Describe the cords. The last two allocate a list. |
+| `has_output(jack)`, `has_input(jack)` | Say whether a jack is this patch's own. |
 
 Adding a module or changing a cord allocates, and takes effect at the next sample. A module's knobs
-are set when it's added, and after that it's played through its cords. Only use jacks with the patch
-that they came from: in another, they name the wrong module or cause a panic.
+are set when it's added, and after that it's played through its cords.
+
+Jacks belong to the patch that returned them, and to its copies. Plugging in another patch's jack,
+or asking for its sequencer's position, panics before anything changes. A patch that was given the
+same sample rate and the same modules, as far as the jack's, counts as a copy.
 
 ## Modules
 Every module has one output, `out`, and two inputs. An empty input reads 0.
@@ -69,29 +73,47 @@ The cord that closes a loop is delayed by one sample, unless the loop already ha
 the delay as soon as no loop needs it. No other cord adds any.
 
 ## What's proved, and what isn't
-Proved:
-- `render` never allocates or frees memory, and never loops forever.
-- Plugging, unplugging or moving a cord leaves every module exactly as it was, including each
-  sequencer's place. Adding a module leaves the others as they were.
-- `unplug` and `move_cord` fail exactly when the cord isn't there, and then change nothing.
-- The counter inside sequencers and dividers only changes its place when it's given a tick or a
-  reset. That it's given the right signals, and every tick in a block, is only tested.
-- No signal or knob setting can make a module overflow or panic as it plays. The code that plans the
-  blocks, batches the filters and loops, and passes signals between the modules is only tested.
+The proofs take one module's step on one sample as given, and show that everything else adds up to
+those steps. They assume that memory doesn't run out, and that Stet's `graph` package works.
 
-Checked at every change to a patch: no feedback loop is without a delayed cord.
+Proved:
+- Two patches that are given the same modules and cords sound the same, whatever their block sizes,
+  and however their calls to `render` are cut up (proved.stet).
+- In each sample, every module steps once on the clipped sums of its cords. A delayed cord is
+  exactly one sample late, and no other is late at all (engine/sound.stet). That covers the vector
+  code, the filter bank, skipping a filter that's at rest, and the loops. It's proved for patches of
+  up to 65,536 cords, since with more in one input, their sum could saturate along the way.
+- Every feedback loop has a delayed cord. A cord is only delayed if it's in a loop that has no other
+  delay, so one that's outside every loop never is.
+- `render` never panics, allocates or frees memory, and never loops forever.
+- Plugging, unplugging or moving a cord leaves every module exactly as it was, including each
+  sequencer's place. Adding a module leaves the other modules and the cords as they were.
+- `plug` adds one cord, `unplug` takes out one, and `move_cord` does both. The others stay, in their
+  order. `unplug` and `move_cord` fail exactly when the cord isn't there, and then change nothing.
+- The counter inside sequencers and dividers only changes its place at a tick or a reset.
+- No index, sum or conversion can fail as a patch is changed. A change can still panic if it's given
+  another patch's jack, if the patch has outgrown 32-bit numbers (at millions of modules), or if the
+  planner fails one of the checks below.
+
+Checked at every change to a patch:
+- The planner, which orders the modules and lends them buffers, isn't proved. Each plan is checked
+  before it's used: every module has one turn and reads the right signals, and no buffer is reused
+  while its signal is still needed (engine/ledger.stet). The proofs above cover any plan that
+  passes. One that didn't would cause a panic, and never a wrong sound.
 
 Only tested:
-- The sound is identical at every block size, a loop's delay is one sample, and cords outside loops
-  add none. Random patches, with cords moving as they play, are compared sample for sample with a
-  plain synthesizer that has no blocks or buffers (tests/model.tests).
-- The tuning, the waves, the filter's response, and what dividers and sequencers put out.
-- The vector code and the shortcuts, such as skipping a filter that's at rest, give the same samples
-  as plain steps do.
-- Buffers are reused, and each is 320 bytes. A chain or a ring of 100 modules takes two in all, and
-  100 oscillators on one input take three and a running sum. Filters and loops run in batches of up
-  to 24, so 200 filtered voices take 25. A signal keeps its buffer until its last reader has run, so
-  many voices that each go to two places can take one each.
+- The planner's plans pass those checks, and its own. That's tried on every set of cords among three
+  modules and the speaker, and on random patches of up to 1,000 modules.
+- What one step does: the tuning, the waves, the filter's response, and what dividers and sequencers
+  put out.
+- Which of a loop's cords keeps the delay when another is unplugged. Random patches, with cords
+  moving as they play, are compared with a plain synthesizer (tests/model.tests).
+- Another patch's jacks are told from this one's. That's done by a 64-bit hash.
+- A plan has no more buffers than it has signals waiting at once, and one for silence. Each is 320
+  bytes. A chain or a ring of 100 modules takes two in all, and 100 oscillators on one input take
+  three and a running sum. Filters and loops run in batches of up to 24, so 200 filtered voices take
+  25, and random voices with filters and loops take up to 28. A signal keeps its buffer until its
+  last reader has run, so many voices that each go to two places can take one each.
 
 ## Speed
 These are the best of several runs at 48 kHz, on one core of an x86-64 server with AVX-512. With
