@@ -102,8 +102,8 @@ Checked at every change to a patch:
   passes. One that didn't would cause a panic, and never a wrong sound.
 
 Only tested:
-- The planner's plans pass those checks, and its own. That's tried on every set of cords among three
-  modules and the speaker, and on random patches of up to 1,000 modules.
+- The planner's plans pass those checks, and its own. That's tried on every set of cords from three
+  modules to their first inputs and the speaker, and on random patches of up to 1,000 modules.
 - What one step does: the tuning, the waves, the filter's response, and what dividers and sequencers
   put out.
 - Which of a loop's cords keeps the delay when another is unplugged. Random patches, with cords
