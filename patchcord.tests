@@ -80,6 +80,15 @@ test "an unplugged oscillator keeps time" {
   expect patch.next(2) == [-1, -2]
 }
 
+test "a high knob that's transposed down plays the same note at any sample rate" {
+  rate = each(u32(48_000), 8_000)
+  var patch = Patch(rate)
+  voice = patch.add_oscillator(OscillatorKnobs { wave: :square, frequency: 7_040 })
+  patch.plug(patch.add_sequencer([-48 * semitone]).out, voice.pitch)
+  patch.plug(voice.out, speaker)
+  expect patch.next(rate).chunks_by(sample => sample > 0).size == 2 * 440
+}
+
 test "a cord that closes a loop carries the sample from just before it was plugged in" {
   var patch = Patch(8)
   offset = patch.add_offset(1)
