@@ -1,5 +1,5 @@
-import math { tau }
-import ./helpers { blocks_of }
+import math { pi, tau }
+import ./helpers { any_note, blocks_of }
 
 // How loud a sine comes out of a filter at 1 kHz, as a percentage, once it has settled.
 fn percent_passed(mode: Mode, resonance: Resonance, cutoff_input: Signal, frequency: Int) -> Int {
@@ -26,6 +26,15 @@ test percent_passed {
   :low_pass, 100, 0, 1_000     => 1_000
   :low_pass, 0, 6_144, 2_000   => 71
   :low_pass, 0, 24_576, 16_000 => 71
+}
+
+test "any cutoff is transposed in tune, and only then held to 45% of the sample rate" {
+  for seed in 0..5_000 {
+    note = any_note(seed)
+    tuned = Filter(Knobs { cutoff: note.knob }, note.rate).tuning_for(note.input)
+    cutoff = (F64(tuned.gain) / F64(one)).atan() / pi
+    expect (cutoff / min(note.cycles_in_a_sample(), 0.45) - 1.0).abs() < 1.0e-3
+  }
 }
 
 test "a filter settles on a steady input, and then falls silent" {

@@ -1,5 +1,5 @@
 import math { tau }
-import ./helpers { blocks_of }
+import ./helpers { any_note, blocks_of }
 import ./pitch { semitone }
 
 fn one_second(
@@ -37,6 +37,16 @@ test cycles_in_a_second {
   12  => 880
   7   => 659
   -24 => 110
+}
+
+test "any knob is transposed in tune, and only then held to half the sample rate" {
+  for seed in 0..5_000 {
+    note = any_note(seed)
+    var oscillator = Oscillator(Knobs { wave: :saw, frequency: note.knob }, note.rate)
+    _ = oscillator.step(note.input, 0)
+    exact = min(note.cycles_in_a_sample(), 0.5) * F64(1 << 32)
+    expect (F64(oscillator.phase) / exact - 1.0).abs() < 1.0e-5
+  }
 }
 
 fn peak(input: Signal) -> Sample {
