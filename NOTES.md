@@ -37,5 +37,6 @@
 - A moved cord counts as newly plugged in, so it takes the delay if it closes a loop. When unplugging
   leaves more delays than the loops need, the oldest cords lose theirs first.
 - An oscillator goes no higher than half the sample rate, and a cutoff no higher than 45% of it.
+  Those limits apply after transposing, so a knob can be set above them.
 - The waves aren't band-limited, so high saws and squares alias, as on an old games console.
 - The speaker doesn't filter out a steady signal, such as a sequencer's.

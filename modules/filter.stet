@@ -5,7 +5,7 @@ part proofs/filter
 
 import cpu/simd512
 import ./block { Block, Span, capacity, highest, is_steady }
-import ./pitch { Hertz, SampleRate, Speed, speed_of }
+import ./pitch { Hertz, KnobSpeed, SampleRate, speed_of }
 import ./signal { Sample, Signal, clip, clip_int }
 import ./tuning { Damping, Tuning, Tunings, coefficient_bits, lower_is_gentler, one, tune }
 
@@ -25,7 +25,7 @@ type Charge = Int where -max_charge <= it <= max_charge
 
 pub type Filter {
   internal mode: Mode,
-  cutoff: Speed,
+  cutoff: KnobSpeed,
   internal damping: Damping,
   internal band: Charge = 0,
   internal low: Charge = 0,

@@ -1,5 +1,6 @@
 import math { pi, tau }
 import ./helpers { any_note, blocks_of }
+import ./pitch { Speed }
 
 // How loud a sine comes out of a filter at 1 kHz, as a percentage, once it has settled.
 fn percent_passed(mode: Mode, resonance: Resonance, cutoff_input: Signal, frequency: Int) -> Int {
@@ -70,7 +71,8 @@ test "a filter at rest stays as it is at every cutoff up to its highest" (
   low: i8,
 ) {
   damping = each(i32(least_damping), most_damping)
-  start = Filter { mode: :high_pass, cutoff: cutoff / 64, damping, band: band % 16, low: low % 16 }
+  knob = KnobSpeed { speed: cutoff / 64 }
+  start = Filter { mode: :high_pass, cutoff: knob, damping, band: band % 16, low: low % 16 }
   rest = start.rest() else return
   for below in 0..=Int(rest.highest_cutoff) + 32_768 by 511 {
     var filter = copy start
@@ -81,7 +83,13 @@ test "a filter at rest stays as it is at every cutoff up to its highest" (
 
 // Past a quarter of the sample rate, a higher cutoff feeds less of the signal in.
 test "a filter that only holds still at a very high cutoff isn't at rest" {
-  start = Filter { mode: :low_pass, cutoff: 1 << 31, damping: most_damping, low: 3 }
+  start = Filter {
+    mode: :low_pass,
+    cutoff: KnobSpeed { speed: 1 << 31 },
+    damping: most_damping,
+    low: 3,
+  }
+
   var filter = copy start
   _ = filter.step(0, 0)
   expect filter == start

@@ -4,7 +4,7 @@ part proofs/oscillator
 
 import cpu/simd512
 import ./block { Block, Span, capacity, is_steady, row_count, row_size }
-import ./pitch { Hertz, SampleRate, Speed, speed_of, transpose, transpose_block }
+import ./pitch { Hertz, KnobSpeed, SampleRate, speed_of, transpose, transpose_block }
 import ./signal { Level, Sample, Signal, clip, default_level, max_level }
 
 // Every wave is above zero for the first half of its cycle, so any of them can be a clock. The saw
@@ -15,7 +15,7 @@ pub data Knobs { wave: Wave, frequency: Hertz, level: Level = default_level }
 
 pub type Oscillator {
   pub readonly wave: Wave,
-  speed: Speed,
+  speed: KnobSpeed,
   pub readonly level: Level,
   phase: u32 = 0,
 }

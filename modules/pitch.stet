@@ -17,6 +17,13 @@ const cycle = 1 << 32
 // The part of a cycle that passes in one sample. Sampled sound can't go faster than half a cycle.
 pub type Speed = u32 where it <= 1 << 31
 
+// The speed that a knob is set to, which is `speed` raised by `octaves`. It may be too fast to
+// play, and still be in range once it's transposed. From six octaves up, no pitch brings it back.
+pub data KnobSpeed { speed: Speed, octaves: Octaves = 0 }
+pub type Octaves = u8 where it <= most_octaves
+
+const most_octaves = 6
+
 // The signal that raises a pitch by one semitone. Full scale is 64 semitones either way.
 pub const semitone = 512
 
@@ -35,23 +42,30 @@ fn ratio(semitones: F64, fraction_bits: Int) -> u32 {
 }
 
 // Rounds up, so that a cycle of a whole number of samples doesn't end one sample late.
-pub fn speed_of(frequency: Hertz, sample_rate: SampleRate) -> Speed {
+pub fn speed_of(frequency: Hertz, sample_rate: SampleRate) -> KnobSpeed {
   claim never panics
 
   rate_in_millihertz = i128(sample_rate) * 1000
   speed = (i128(frequency.units) * cycle + rate_in_millihertz - 1) / rate_in_millihertz
-  u32(min(speed, cycle / 2))
+  for octaves in 0..=most_octaves {
+    lowered = (speed + (1 << octaves) - 1) >> octaves
+    if lowered <= cycle / 2 {
+      return KnobSpeed { speed: u32(lowered), octaves: u8(octaves) }
+    }
+  }
+
+  KnobSpeed { speed: cycle / 2, octaves: most_octaves }
 }
 
-pub inline fn transpose(speed: Speed, pitch: Sample) -> Speed {
-  transpose_by(speed, pitch, coarse_ratios[coarse_entry(pitch)])
+pub inline fn transpose(knob: KnobSpeed, pitch: Sample) -> Speed {
+  transpose_by(knob, pitch, coarse_ratios[coarse_entry(pitch)])
 }
 
 pub type Speeds = [Speed; capacity]
 
 // Does what `transpose` would for each pitch of a block.
-pub simd fn transpose_block(speed: Speed, pitches: Block, size: Span) -> Speeds {
-  claim every at in 0..size { result[at] == transpose(speed, pitches[at]) }
+pub simd fn transpose_block(knob: KnobSpeed, pitches: Block, size: Span) -> Speeds {
+  claim every at in 0..size { result[at] == transpose(knob, pitches[at]) }
 
   simd512.enable()
   simd.enable_gathers()
@@ -61,10 +75,10 @@ pub simd fn transpose_block(speed: Speed, pitches: Block, size: Span) -> Speeds 
     nearby = window_at(coarse_ratios, start)
     each_in_rows(size, at => {
       coarse = nearby[(coarse_entry(pitches[at]) -% start) % window_size]
-      speeds[at] = transpose_by(speed, pitches[at], coarse)
+      speeds[at] = transpose_by(knob, pitches[at], coarse)
     })
   } else {
-    each_in_rows(size, at => { speeds[at] = transpose(speed, pitches[at]) })
+    each_in_rows(size, at => { speeds[at] = transpose(knob, pitches[at]) })
   }
 
   speeds
@@ -72,8 +86,8 @@ pub simd fn transpose_block(speed: Speed, pitches: Block, size: Span) -> Speeds 
 
 inline fn coarse_entry(pitch: Sample) -> u32 { u32(i32(pitch) + 64 * semitone) / semitone }
 
-inline fn transpose_by(speed: Speed, pitch: Sample, coarse: u32) -> Speed {
+inline fn transpose_by(knob: KnobSpeed, pitch: Sample, coarse: u32) -> Speed {
   fine = fine_ratios[Int(pitch).floor_mod(semitone)]
-  nudged = u32((u64(speed) * fine) >> fine_bits)
-  u32(min((u64(nudged) * coarse) >> coarse_bits, cycle / 2))
+  nudged = u32((u64(knob.speed) * fine) >> fine_bits)
+  u32(min((u64(nudged) * coarse) >> (coarse_bits - knob.octaves), cycle / 2))
 }

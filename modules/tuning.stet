@@ -6,7 +6,7 @@ import math { pi }
 import cpu/simd
 import cpu/simd512
 import ./block { Block, Span, capacity, each_in_rows }
-import ./pitch { Speed, higher_is_faster, transpose, transpose_block }
+import ./pitch { KnobSpeed, Speed, higher_is_faster, transpose, transpose_block }
 import ./signal { Sample }
 import ./window { find_window, window_at, window_size }
 
@@ -22,7 +22,7 @@ pub data Tuning { gain: Gain, keep: Fraction }
 
 pub inline fn Tuning.feed(self) -> Gain { i32((Int(@gain) * @keep) >> coefficient_bits) }
 
-pub inline fn tune(cutoff: Speed, damping: Damping, input: Sample) -> Tuning {
+pub inline fn tune(cutoff: KnobSpeed, damping: Damping, input: Sample) -> Tuning {
   gain = tangent(transpose(cutoff, input))
   Tuning { gain, keep: i32(u64(one * one) / u64(divisor(gain, damping))) }
 }
@@ -51,7 +51,13 @@ pub inline fn Tunings.hold(edit self, tuning: Tuning) {
 }
 
 // Does what `tune` would for each sample of a block.
-pub simd fn Tunings.sweep(edit self, cutoff: Speed, damping: Damping, inputs: Block, size: Span) {
+pub simd fn Tunings.sweep(
+  edit self,
+  cutoff: KnobSpeed,
+  damping: Damping,
+  inputs: Block,
+  size: Span,
+) {
   claim every at in 0..size { @get(at) == tune(cutoff, damping, inputs[at]) }
 
   simd512.enable()

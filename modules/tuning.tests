@@ -1,5 +1,5 @@
 // The coefficients as they're defined, in plain Ints.
-fn plain_tune(cutoff: Speed, damping: Int, input: Sample) -> (Int, Int) {
+fn plain_tune(cutoff: KnobSpeed, damping: Int, input: Sample) -> (Int, Int) {
   speed = Int(transpose(cutoff, input))
   (entry, between) = (speed / (1 << 21), speed % (1 << 21))
   gain = (Int(tangents[entry]) * ((1 << 21) - between) + Int(tangents[entry + 1]) * between) >> 21
@@ -7,7 +7,7 @@ fn plain_tune(cutoff: Speed, damping: Int, input: Sample) -> (Int, Int) {
 }
 
 test "a sweep gives the plain coefficients for every input" {
-  cutoff = each(u32(0), 1_000_001, 89_478_486, 1 << 31)
+  cutoff = KnobSpeed { speed: each(u32(0), 1_000_001, 89_478_486, 1 << 31) }
   damping = each(i32(one / 10), 23_726_566)
   var inputs = [i16(0); capacity], tunings = Tunings {}
   for start in -32_768..32_768 by capacity {
@@ -28,7 +28,7 @@ test "a reciprocal is exact" (start: Divisor) {
 }
 
 test "a sweep is right whether or not its inputs stay within a window" (
-  cutoff: Speed,
+  cutoff: KnobSpeed,
   first: Sample,
 ) {
   slope = each(-500, -33, -32, -3, 3, 28, 33, 500)

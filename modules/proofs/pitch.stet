@@ -24,37 +24,37 @@ fn semitone_grows(at: Size) -> Bool {
   u64(fine_ratios[semitone - 1]) * coarse_ratios[at] <= u64(coarse_ratios[at + 1]) << fine_bits
 }
 
-pub proof fn higher_is_faster(speed: Speed, low: Sample, high: Sample) {
+pub proof fn higher_is_faster(knob: KnobSpeed, low: Sample, high: Sample) {
   require low <= high
-  claim transpose(speed, low) <= transpose(speed, high)
+  claim transpose(knob, low) <= transpose(knob, high)
   decreases Int(high) - low
 
   if low < high {
-    next_is_faster(speed, low)
-    higher_is_faster(speed, low + 1, high)
+    next_is_faster(knob, low)
+    higher_is_faster(knob, low + 1, high)
   }
 }
 
-proof fn next_is_faster(speed: Speed, pitch: Sample) {
+proof fn next_is_faster(knob: KnobSpeed, pitch: Sample) {
   require pitch < 32_767
-  claim transpose(speed, pitch) <= transpose(speed, pitch + 1)
+  claim transpose(knob, pitch) <= transpose(knob, pitch + 1)
 
   prove ratios_grow
 
   spec part = Int(pitch).floor_mod(semitone)
   spec whole = Int(coarse_entry(pitch))
-  spec nudged = (Int(speed) * fine_ratios[part]) >> fine_bits
+  spec nudged = (Int(knob.speed) * fine_ratios[part]) >> fine_bits
   if part < semitone - 1 {
     prove coarse_entry(pitch + 1) == whole and Int(pitch + 1).floor_mod(semitone) == part + 1
-    mul_monotonic(fine_ratios[part], fine_ratios[part + 1], speed)
+    mul_monotonic(fine_ratios[part], fine_ratios[part + 1], knob.speed)
   } else {
     prove coarse_entry(pitch + 1) == whole + 1 and Int(pitch + 1).floor_mod(semitone) == 0
     prove semitone_grows(whole)
-    mul_monotonic(nudged << fine_bits, Int(speed) * fine_ratios[part], coarse_ratios[whole])
+    mul_monotonic(nudged << fine_bits, Int(knob.speed) * fine_ratios[part], coarse_ratios[whole])
     mul_monotonic(
       Int(fine_ratios[part]) * coarse_ratios[whole],
       Int(coarse_ratios[whole + 1]) << fine_bits,
-      speed,
+      knob.speed,
     )
   }
 }

@@ -6,7 +6,7 @@ const tangents_grow: Bool = tangents.is_sorted()
 
 // A lower cutoff has less gain and keeps more. Up to a gain of 1, it also feeds in less, give or
 // take some rounding.
-pub proof fn lower_is_gentler(cutoff: Speed, damping: Damping, low: Sample, high: Sample) {
+pub proof fn lower_is_gentler(cutoff: KnobSpeed, damping: Damping, low: Sample, high: Sample) {
   require low <= high
 
   spec lower = tune(cutoff, damping, low)
