@@ -72,7 +72,7 @@ pub spec fn Needs.covers(self, other: Needs) -> Bool {
   @operations >= other.operations and @heights >= other.heights and @tunings >= other.tunings
 }
 
-pub type Looper { operations: List<Operation>, heights: List<Heights> }
+pub type Looper { operations: List<Operation>, pub readonly heights: List<Heights> }
 
 pub spec fn Looper.has_room(self, needs: Needs) -> Bool {
   needs.operations <= @operations.size and needs.heights <= @heights.size

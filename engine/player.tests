@@ -1,0 +1,30 @@
+import ../jacks { Side }
+import ../modules/filter
+import ../modules/module { Circuit }
+import ../modules/oscillator
+import ./helpers { cord_between, wired }
+
+fn a_filter() -> Circuit { :filter(filter.Filter(filter.Knobs { cutoff: 100 }, 1_000)) }
+
+fn a_saw() -> Circuit {
+  :oscillator(oscillator.Oscillator(oscillator.Knobs { wave: :saw, frequency: 3 }, 1_000))
+}
+
+// Each module feeds this side of the next one, and the last is heard.
+fn ring(circuits: [Circuit], side: Side) -> (Player, List<Module>) {
+  var wiring = wired(1 + circuits.size, [(circuits.size, speaker)])
+  for at in 1..=circuits.size {
+    var cord = cord_between(at, at % circuits.size + 1)
+    cord.to.side = side
+    wiring.plug(cord)
+  }
+
+  modules = ([Circuit.speaker] + circuits).map(circuit => Module { circuit })
+  (Player(Network(wiring), modules, capacity), modules)
+}
+
+test "a long ring doesn't take a block of scratch space for each module" {
+  (filters, _) = ring(List.filled(100, a_filter()), :first)
+  (saws, _) = ring(List.filled(100, a_saw()), :second)
+  expect (filters.scratch.tunings.size, saws.scratch.looper.heights.size) == (24, 24)
+}
