@@ -46,6 +46,11 @@ pub spec fn Player.is_ready(self, modules: [Module]) -> Bool {
     and @scratch.has_room(@plan)
 }
 
+// However large a patch is, only a few blocks of tunings and heights are kept for it.
+pub spec fn Player.works_little_ahead(self) -> Bool {
+  @scratch.tunings.size <= 24 and @scratch.looper.heights.size <= 24
+}
+
 spec fn Scratch.has_room(self, plan: Plan) -> Bool {
   plan.layout.fits(@buffers.samples, @buffers.sums)
     and every stage in plan.stages { @has_room_for(stage, plan.ledger.kinds) }
@@ -65,6 +70,7 @@ fn needs_of(stage: Stage, kinds: [Kind]) -> Needs {
 
 pub fn Player.new(take network: Network, modules: [Module], block_size: BlockSize) -> Player {
   claim result.is_ready(modules) and identical(result.network(), old network)
+  claim result.works_little_ahead()
 
   kinds = modules.map(module => module.kind())
   draft = Draft(network, kinds)
