@@ -43,14 +43,18 @@ type Operation =
 // each input that's above zero, and is -1 before the first step.
 data Watch { highs: i32 = -1, output: Sample = 0 }
 
+// Working ahead takes a block of scratch space for each module. So it's only done for this many of
+// a stage's oscillators, and as many filters. Any others do all their work sample by sample.
+pub const most_ahead = 24
+
 // How much scratch space a stage takes.
 pub data Needs { operations: Size = 0, heights: Size = 0, tunings: Size = 0 }
 
 pub fn Needs.of(members: [Member], kinds: [Kind]) -> Needs {
   Needs {
     operations: members.size,
-    heights: members.count(member => member.takes_heights(kinds)),
-    tunings: members.count(member => member.takes_tunings(kinds)),
+    heights: min(members.count(member => member.takes_heights(kinds)), most_ahead),
+    tunings: min(members.count(member => member.takes_tunings(kinds)), most_ahead),
   }
 }
 
@@ -95,7 +99,7 @@ spec fn Lap.turns(self) -> Turns {
 }
 
 pub fn Looper.new(needs: Needs) -> Looper {
-  claim result.has_room(needs)
+  claim result.has_room(needs) and result.heights.size == needs.heights
 
   Looper {
     operations: List.filled(needs.operations, :extend(0, 0)),
@@ -159,8 +163,10 @@ simd fn Looper.prepare(
   var heights_used: u32 = 0, tunings_used: u32 = 0
   for at, member in members {
     invariant @operations.size == old @operations.size and @heights.size == old @heights.size
-    invariant heights_used == members[..at].count(done => done.takes_heights(kinds))
-    invariant tunings_used <= members[..at].count(done => done.takes_tunings(kinds))
+    invariant heights_used
+      <= min(members[..at].count(done => done.takes_heights(kinds)), most_ahead)
+    invariant tunings_used
+      <= min(members[..at].count(done => done.takes_tunings(kinds)), most_ahead)
     invariant lap.score.has_buffers(buffers, lap.start) and lap.remembers(buffers.samples, 0, at)
     invariant modules.size == old modules.size
     invariant every node in 0..modules.size {
@@ -174,8 +180,10 @@ simd fn Looper.prepare(
     }
 
     spec node = lap.node(at)
-    prove members[..at + 1].count(done => done.takes_heights(kinds)) <= @heights.size
-    prove members[..at + 1].count(done => done.takes_tunings(kinds)) <= tunings.size
+    prove min(members[..at + 1].count(done => done.takes_heights(kinds)), most_ahead)
+      <= @heights.size
+    prove min(members[..at + 1].count(done => done.takes_tunings(kinds)), most_ahead)
+      <= tunings.size
     @operations[at] = match member {
       :add(:pair(first, second, out)) => :pair(first, second, out)
       :add(:start(first, second, sum)) => :start(first, second, sum)
@@ -195,7 +203,7 @@ simd fn Looper.prepare(
         }
 
         match edit modules[job.module].circuit {
-          :oscillator(unit) if looped.first => match unit.wave {
+          :oscillator(unit) if looped.first or heights_used == most_ahead => match unit.wave {
             :sine => :sine(job, unit)
             :triangle => :triangle(job, unit)
             :saw => :saw(job, unit)
@@ -208,7 +216,7 @@ simd fn Looper.prepare(
             :amplify(job, unit.level, heights_used - 1)
           }
           :filter(unit) if unit.rest() is some(rest) => :resting_filter(job, rest)
-          :filter(unit) if looped.second => :filter(job, unit)
+          :filter(unit) if looped.second or tunings_used == most_ahead => :filter(job, unit)
           :filter(unit) => {
             unit.tune_block(buffers.read(job.second), size, edit tunings[tunings_used])
             tunings_used += 1

@@ -12,7 +12,7 @@ import ../modules/tuning { Tunings }
 import ./buffers { Adder, Buffer, Buffers, Job }
 import ./filters { Batch, can_batch, play_filters }
 import ./ledger { Turns, first_turn }
-import ./loops { Lap, Looper, Needs }
+import ./loops { Lap, Looper, Needs, most_ahead }
 import ./network { Network }
 import ./plan { Draft, Plan, Stage, speaker }
 import ./score { Score, is_a_sample, reads_a_block, steps_once, steps_through_a_block }
@@ -79,6 +79,7 @@ pub fn Player.new(take network: Network, modules: [Module], block_size: BlockSiz
   var needs = Needs {}
   for at, stage in plan.stages {
     invariant every done in 0..at { needs.covers(needs_of(plan.stages[done], kinds)) }
+    invariant needs.heights <= most_ahead and needs.tunings <= most_ahead
 
     needs.include(needs_of(stage, kinds))
   }

@@ -28,3 +28,13 @@ test "a long ring doesn't take a block of scratch space for each module" {
   (saws, _) = ring(List.filled(100, a_saw()), :second)
   expect (filters.scratch.tunings.size, saws.scratch.looper.heights.size) == (24, 24)
 }
+
+test "a ring that's too long to work ahead for sounds the same in blocks as in steps" {
+  circuits = List.filled_by(60, at => if at % 2 == 0 { a_filter() } else { a_saw() })
+  (built, start) = ring(circuits, each(Side.all))
+  var player = built, whole = [i16(0); 300], pieces = [i16(1); 300]
+  var in_blocks = copy start, in_steps = copy start
+  player.play(edit in_blocks, edit whole)
+  for at in 0..pieces.size { player.play(edit in_steps, edit pieces[at..at + 1]) }
+  expect whole == pieces and in_blocks == in_steps and whole.min() != whole.max()
+}
