@@ -2,6 +2,7 @@
 // out again shouldn't take much longer, however many loops the rest of the patch has.
 
 import patchcord { Cord, Oscillator, OscillatorKnobs, Patch, speaker }
+import random { Rng }
 
 data TooSlow { plugging: Duration, unplugging: Duration }
 
@@ -11,15 +12,44 @@ TooSlow is Shown {
   }
 }
 
+// Each has a thousand loops or more.
+table Shape  | module_count: Size {
+  chain      | 1_000
+  all_to_all | 64
+  tangle     | 300
+}
+
 fn main() {
-  var patch = Patch(48_000)
-  chain = List.filled_by(1_000, _ => add_saw(edit patch))
-  for at in 1..chain.size {
-    patch.plug(chain[at - 1].out, chain[at].pitch)
-    patch.plug(chain[at].out, chain[0].level)
+  var rng = random.new(1)
+  for shape in Shape.all {
+    var patch = Patch(48_000)
+    rack = add_loops(edit patch, shape, edit rng)
+    (before, beside) = (add_saw(edit patch), add_saw(edit patch))
+    member = rack[rng.below(rack.size)]
+    patch.plug(beside.out, member.level)
+    patch.plug(member.out, beside.level)
+
+    // These lead out of the loops, into them, and round a small loop beside them.
+    compare_times(edit patch, Cord { from: member.out, to: speaker })
+    compare_times(edit patch, Cord { from: before.out, to: member.pitch })
+    compare_times(edit patch, Cord { from: beside.out, to: member.pitch })
+  }
+}
+
+fn add_loops(edit patch: Patch, shape: Shape, edit rng: Rng) -> List<Oscillator> {
+  rack = List.filled_by(shape.module_count, _ => add_saw(edit patch))
+  for at, member in rack {
+    match shape {
+      :chain => {
+        if at > 0 { patch.plug(rack[at - 1].out, member.pitch) }
+        patch.plug(member.out, rack[0].level)
+      }
+      :all_to_all => for other in rack { patch.plug(member.out, other.pitch) }
+      :tangle => for _ in 0..12 { patch.plug(member.out, rack[rng.below(rack.size)].pitch) }
+    }
   }
 
-  compare_times(edit patch, Cord { from: chain[999].out, to: speaker })
+  rack
 }
 
 fn add_saw(edit patch: Patch) -> Oscillator {
