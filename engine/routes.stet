@@ -107,3 +107,41 @@ pub fn finds_loop(sources: Graph, wires: ProofOnly<List<Wire>>, cord: Cord) -> B
 
   found.has(u32(cord.to.module))
 }
+
+// Whether instant wires would join a wire and this cord into one loop.
+pub spec fn loops_through(wires: [Wire], wire: Wire, cord: Cord) -> Bool {
+  leads(wires, wire.cord.to.module, cord.from.module)
+    and leads(wires, cord.to.module, wire.cord.from.module)
+}
+
+// Flags each wire that loops through a cord. It takes two searches, however many wires there are.
+pub fn may_loop_through(wires: [Wire], module_count: Size, cord: Cord) -> List<Bool> {
+  proved require are_within(wires, module_count)
+  proved require cord.from.module < module_count and cord.to.module < module_count
+  claim result.size == wires.size
+  claim every at, wire in wires { result[at] or not loops_through(wires, wire, cord) }
+  claim never panics except [too_large]
+
+  instant = wires.filter(wire => not wire.is_delayed)
+  forward = instant.map(wire => (Int(wire.cord.from.module), Int(wire.cord.to.module)))
+  backward = instant.map(wire => (Int(wire.cord.to.module), Int(wire.cord.from.module)))
+  is_after = reached(forward, module_count, cord.to.module)
+  is_before = reached(backward, module_count, cord.from.module)
+  proof stays_flagged(wires, is_after, true)
+  proof stays_flagged(wires, is_before, false)
+  wires.map(wire => is_before[wire.cord.to.module] and is_after[wire.cord.from.module])
+}
+
+fn reached(edges: [(Int, Int)], module_count: Size, start: Size) -> List<Bool> {
+  proved require start < module_count
+  claim result.size == module_count and result[start]
+  claim every edge in edges { result[edge.1] or not result[edge.0] }
+  claim never panics except [too_large]
+
+  links = Graph.from_edges(module_count, edges) else too_large()
+  var is_reached = List.filled(module_count, false)
+
+  // allow(slow-guard): the list that it checks has one item.
+  _ = links.mark_reached(edit is_reached, [start], (_, _) => true)
+  is_reached
+}

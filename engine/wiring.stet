@@ -9,7 +9,8 @@ import ../jacks { Cord }
 import ./limits { too_large }
 import ./routes {
   Route, Wire, are_within, closes_loop, finds_loop, gains_no_loop, has_no_instant_loop,
-  instant_sources, is_instant, is_route, leads_later, loses_loops,
+  instant_sources, is_instant, is_route, keeps_other_loops, leads_later, loses_loops,
+  may_loop_through,
 }
 
 // The wires are in the order that they were plugged in.
@@ -67,7 +68,11 @@ pub fn Wiring.unplug(edit self, cord: Cord) fails NotPluggedIn {
   removed = @wires.remove(at)
   proof loses_loops(before, @wires)
   proof if removed.is_delayed { loses_loops(@wires, before) }
-  if not removed.is_delayed { drop_needless_delays(edit @wires, @module_count) }
+  if not removed.is_delayed {
+    is_in_doubt = may_loop_through(@wires, @module_count, cord)
+    proof keeps_other_loops(before, @wires, cord)
+    drop_needless_delays(edit @wires, @module_count, is_in_doubt)
+  }
 }
 
 pub fn Wiring.move_cord(edit self, cord: Cord, moved: Cord) fails NotPluggedIn {
@@ -80,9 +85,14 @@ pub fn Wiring.move_cord(edit self, cord: Cord, moved: Cord) fails NotPluggedIn {
   @plug(moved)
 }
 
-// One pass is enough, since making a cord instant can only give the others more need of a delay.
-fn drop_needless_delays(edit wires: List<Wire>, module_count: Size) {
+// Each delay that's in doubt takes a search. One pass is enough, since making a cord instant can
+// only give the others more need of a delay.
+fn drop_needless_delays(edit wires: List<Wire>, module_count: Size, is_in_doubt: [Bool]) {
   proved require are_within(wires, module_count) and has_no_instant_loop(wires)
+  proved require is_in_doubt.size == wires.size and every at, wire in wires {
+    is_in_doubt[at] or not wire.is_delayed or closes_loop(wires, wire.cord)
+  }
+
   claim wires.map(wire => wire.cord) == (old wires).map(wire => wire.cord)
   claim are_within(wires, module_count)
   claim every wire in wires { wire.is_delayed == closes_loop(wires, wire.cord) }
@@ -90,10 +100,14 @@ fn drop_needless_delays(edit wires: List<Wire>, module_count: Size) {
 
   var instant = instant_sources(wires, module_count)
   for at in 0..wires.size {
-    // No loop loses its last delay, and each delay that's been passed over is still needed.
+    // No loop loses its last delay, and each delay that's been passed over, or was never in doubt,
+    // is still needed.
     invariant has_no_instant_loop(wires)
-    invariant every i in 0..at { not wires[i].is_delayed or closes_loop(wires, wires[i].cord) }
+    invariant every i, wire in wires {
+      (i >= at and is_in_doubt[i]) or not wire.is_delayed or closes_loop(wires, wire.cord)
+    }
 
+    if not is_in_doubt[at] { continue }
     if wires[at].is_delayed and not finds_loop(instant, proof_only(wires), wires[at].cord) {
       spec before = wires
       wires[at].is_delayed = false

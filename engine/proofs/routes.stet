@@ -209,3 +209,56 @@ proof fn runs_later(wires: [Wire], turns: [Int], route: [Wire], from: Int, to: I
     runs_later(wires, turns, route[..route.size - 1], from, last.cord.from.module)
   }
 }
+
+// Taking out a cord only opens the loops that went through it.
+pub proof fn keeps_other_loops(before: [Wire], after: [Wire], lost: Cord) {
+  require gains_at_most(after, before, lost)
+  claim every wire in after {
+    if closes_loop(before, wire.cord) {
+      closes_loop(after, wire.cord) or loops_through(after, wire, lost)
+    }
+  } by {
+    leads_before(after, before, lost, wire.cord.to.module, wire.cord.from.module)
+  }
+}
+
+spec fn passes_on(wires: [Wire], flags: [Bool], flag: Bool) -> Bool {
+  every wire in wires {
+    if not wire.is_delayed and flags.get(wire.cord.from.module) == flag {
+      flags.get(wire.cord.to.module) == flag
+    }
+  }
+}
+
+// If no instant wire leaves the modules that have some flag, then no route does.
+proof fn stays_flagged(wires: [Wire], flags: [Bool], flag: Bool) {
+  require passes_on(wires, flags, flag)
+  claim every from in 0..flags.size {
+    every to in 0..flags.size {
+      if flags[from] == flag and leads(wires, from, to) { flags[to] == flag }
+    }
+  } by {
+    prove every route: Route {
+      if is_route(wires, route.wires, from, to) and is_instant(route.wires) { flags[to] == flag }
+    } by {
+      route_stays_flagged(wires, flags, flag, route.wires, from, to)
+    }
+  }
+}
+
+proof fn route_stays_flagged(
+  wires: [Wire],
+  flags: [Bool],
+  flag: Bool,
+  route: [Wire],
+  from: Int,
+  to: Int,
+) {
+  require passes_on(wires, flags, flag), flags.get(from) == flag
+  require is_route(wires, route, from, to), is_instant(route)
+  claim flags.get(to) == flag
+
+  if route.last() is some(last) {
+    route_stays_flagged(wires, flags, flag, route[..route.size - 1], from, last.cord.from.module)
+  }
+}
