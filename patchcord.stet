@@ -94,23 +94,35 @@ pub fn Patch.new(sample_rate: SampleRate, block_size: BlockSize = 128) -> Patch 
 }
 
 pub fn Patch.add_oscillator(edit self, knobs: OscillatorKnobs) -> Oscillator {
+  claim @adds_to(old self, :oscillator(oscillator.Oscillator(knobs, @sample_rate)))
+  claim @are_newest(result.pitch, result.level, result.out)
+
   settings = [0, Int(knobs.wave), knobs.frequency.units, knobs.level]
   (first, second, out) = @add(:oscillator(oscillator.Oscillator(knobs, @sample_rate)), settings)
   Oscillator { pitch: first, level: second, out }
 }
 
 pub fn Patch.add_filter(edit self, knobs: FilterKnobs) -> Filter {
+  claim @adds_to(old self, :filter(filter.Filter(knobs, @sample_rate)))
+  claim @are_newest(result.input, result.cutoff, result.out)
+
   settings = [1, Int(knobs.mode), knobs.cutoff.units, knobs.resonance]
   (input, cutoff, out) = @add(:filter(filter.Filter(knobs, @sample_rate)), settings)
   Filter { input, cutoff, out }
 }
 
 pub fn Patch.add_divider(edit self, knobs: DividerKnobs) -> Divider {
+  claim @adds_to(old self, :divider(divider.Divider(knobs)))
+  claim @are_newest(result.clock, result.reset, result.out)
+
   (clock, reset, out) = @add(:divider(divider.Divider(knobs)), [2, knobs.divisor, knobs.level])
   Divider { clock, reset, out }
 }
 
 pub fn Patch.add_sequencer(edit self, take steps: Steps) -> Sequencer {
+  claim @adds_to(old self, :sequencer(sequencer.Sequencer(old steps)))
+  claim @are_newest(result.clock, result.reset, result.out)
+
   settings = [3] + steps.map(step => Int(step))
   (clock, reset, out) = @add(:sequencer(sequencer.Sequencer(steps)), settings)
   Sequencer { clock, reset, out }
@@ -118,12 +130,8 @@ pub fn Patch.add_sequencer(edit self, take steps: Steps) -> Sequencer {
 
 // The settings are a number for the kind of module, and then its knobs.
 fn Patch.add(edit self, take circuit: Circuit, settings: [Int]) -> (Input, Input, Output) {
-  claim identical(@modules, old @modules + [Module { circuit: old circuit }])
-  claim @wiring.wires == old @wiring.wires
-
-  // The new jacks are this patch's, and the earlier ones still are.
-  claim @has_input(result.0) and @has_input(result.1) and @has_output(result.2)
-  claim (old @stamps).is_prefix_of(@stamps)
+  claim @adds_to(old self, old circuit)
+  claim @are_newest(result.0, result.1, result.2)
 
   module = @modules.size
   stamp = next_stamp(@stamps[module - 1] ^ @sample_rate, settings)
@@ -136,6 +144,21 @@ fn Patch.add(edit self, take circuit: Circuit, settings: [Int]) -> (Input, Input
     Input { module, stamp, side: :second },
     Output { module, stamp },
   )
+}
+
+// Whether this has one more module than `before`, whose modules, cords and jacks are as they were.
+spec fn Patch.adds_to(self, before: Patch, circuit: Circuit) -> Bool {
+  identical(@modules, before.modules + [Module { circuit }])
+    and @wiring.wires == before.wiring.wires
+    and before.stamps.is_prefix_of(@stamps)
+}
+
+// Whether these are the jacks of this patch's last module.
+spec fn Patch.are_newest(self, first: Input, second: Input, out: Output) -> Bool {
+  @has_output(out)
+    and out.module == @modules.size - 1
+    and first == (Input { module: out.module, stamp: out.stamp, side: :first })
+    and second == (Input { ..first, side: :second })
 }
 
 // Whether a jack is this patch's own. A patch that was given the same sample rate and the same
