@@ -8,6 +8,7 @@ must only panic explicitly
 
 import ./engine/network { Network }
 import ./engine/player { Player }
+import ./engine/routes { closes_loop }
 import ./engine/sound { Rack, follows_its_wires, is_one_sample, most_exact_cords }
 import ./engine/wiring { Wiring, without_one }
 import ./jacks { Stamp, next_stamp }
@@ -163,8 +164,17 @@ spec fn Patch.are_newest(self, first: Input, second: Input, out: Output) -> Bool
 
 // Whether a jack is this patch's own. A patch that was given the same sample rate and the same
 // modules, as far as the jack's, can't be told from a copy, and has the jack too.
-pub fn Patch.has_output(self, jack: Output) -> Bool { @stamps.get(jack.module) == jack.stamp }
-pub fn Patch.has_input(self, jack: Input) -> Bool { @stamps.get(jack.module) == jack.stamp }
+pub fn Patch.has_output(self, jack: Output) -> Bool {
+  claim never allocates
+
+  @stamps.get(jack.module) == jack.stamp
+}
+
+pub fn Patch.has_input(self, jack: Input) -> Bool {
+  claim never allocates
+
+  @stamps.get(jack.module) == jack.stamp
+}
 
 // Plugs any output into any input. A jack takes any number of cords, and an input adds them up.
 pub fn Patch.plug(edit self, from: Output, to: Input) {
@@ -257,6 +267,10 @@ internal spec fn Patch.is_like(self, other: Patch) -> Bool {
 pub fn Patch.position(self, steps: Sequencer) -> Int {
   require @has_output(steps.out)
 
+  claim @modules[steps.out.module].circuit is :sequencer(played)
+    and result == played.counter.position
+  claim never allocates
+
   :sequencer(unit) =
     @modules[steps.out.module].circuit else panic("the sequencer is from this patch")
   unit.counter.position
@@ -267,12 +281,17 @@ pub fn Patch.cords(self) -> List<Cord> { @wiring.wires.map(wire => wire.cord) }
 
 // The cords that have a one-sample delay, in the same order.
 pub fn Patch.delayed_cords(self) -> List<Cord> {
+  claim every cord: Cord {
+    result.has(cord) == (@cords().has(cord) and closes_loop(@wiring.wires, cord))
+  }
+
   @wiring.wires.filter(wire => wire.is_delayed).map(wire => wire.cord)
 }
 
 pub fn Patch.is_plugged(self, from: Output, to: Input) -> Bool {
   claim result == @cords().has(Cord { from, to })
   claim if result { @has_output(from) and @has_input(to) }
+  claim never allocates
 
   @wiring.wires.any(wire => wire.cord == Cord { from, to })
 }
