@@ -69,6 +69,27 @@ test "a sequencer goes on from its place when its cord moves to a faster clock" 
   expect patch.next(3) == [4, 4, 4] and patch.position(steps) == 3
 }
 
+test "any divider is at its level for half of its ticks" (extra: u8, level: Level) {
+  divisor = 1 + Int(extra)
+  var patch = Patch(8)
+  slow = patch.add_divider(DividerKnobs { divisor, level })
+  patch.plug(patch.add_oscillator(OscillatorKnobs { wave: :square, frequency: 4 }).out, slow.clock)
+  patch.plug(slow.out, speaker)
+  for at, sample in patch.next(5 * divisor) {
+    expect sample == if at % (2 * divisor) < divisor { level } else { 0 }
+  }
+}
+
+test "any sequencer plays all its steps in turn, and says which one it's on" (steps: Steps) {
+  var patch = Patch(8)
+  tune = patch.add_sequencer(steps)
+  patch.plug(patch.add_oscillator(OscillatorKnobs { wave: :square, frequency: 4 }).out, tune.clock)
+  patch.plug(tune.out, speaker)
+  for at, step in steps + steps {
+    expect patch.next(2) == [step, step] and patch.position(tune) == at % steps.size
+  }
+}
+
 test "an unplugged oscillator keeps time" {
   var patch = Patch(8)
   saw = patch.add_oscillator(OscillatorKnobs { wave: :saw, frequency: 1, level: 4 })
