@@ -20,6 +20,12 @@ test "a patch with nothing in its speaker is silent" {
   expect patch.next(2) == [0, 0]
 }
 
+test "a patch keeps its block size as it changes" {
+  var patch = Patch(8, block_size: 64)
+  patch.plug(patch.add_offset(5).out, speaker)
+  expect patch.player.block_size == 64 and Patch(8).player.block_size == 128
+}
+
 test "a tick reaches the speaker through a chain of modules in the same sample" {
   var patch = Patch(8, block_size: each(1, 3, 128))
   voice = patch.add_offset(0)

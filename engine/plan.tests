@@ -66,16 +66,46 @@ fn most_signals_waiting(network: Network, draft: Draft) -> Int {
 
 fn any_kind(edit rng: Rng) -> Kind { [Kind.oscillator, :filter, :counter][rng.below(3)] }
 
+fn any_cords(module_count: Size, edit rng: Rng) -> List<(Int, Int)> {
+  List.filled_by(
+    rng.below(2 * module_count),
+    _ => (rng.between(1, module_count - 1), rng.below(module_count)),
+  )
+}
+
 test "a plan has only as many buffers as it has signals waiting at once" (seed: Int) {
   var rng = random.new(seed)
   kinds = [Kind.speaker] + List.filled_by(rng.between(1, 80), _ => any_kind(edit rng))
-  cords = List.filled_by(
-    rng.below(2 * kinds.size),
-    _ => (rng.between(1, kinds.size - 1), rng.below(kinds.size)),
-  )
+  cords = any_cords(kinds.size, edit rng)
   network = Network(wired(kinds.size, cords))
   draft = Draft(network, kinds)
   expect draft.buffer_count() == most_signals_waiting(network, draft) + 1
+}
+
+fn hears_itself(module: Int, cords: [(Int, Int)]) -> Bool {
+  var hearers = Set<Int>()
+  for _ in cords {
+    for (from, to) in cords {
+      if from == module or hearers.has(from) { hearers.add(to) }
+    }
+  }
+
+  hearers.has(module)
+}
+
+test "just the modules that are in loops are stepped a sample at a time" (seed: Int) {
+  var rng = random.new(seed)
+  kinds = [Kind.speaker] + List.filled_by(rng.between(1, 30), _ => any_kind(edit rng))
+  cords = any_cords(kinds.size, edit rng)
+  var stepped = Set<Int>()
+  for stage in Draft(Network(wired(kinds.size, cords)), kinds).stages {
+    :loops(members) = stage else continue
+    for member in members {
+      if member is :module(job, _) { stepped.add(job.module) }
+    }
+  }
+
+  for module in 0..kinds.size { expect stepped.has(module) == hears_itself(module, cords) }
 }
 
 // Each voice is a chain of up to four modules of any kinds, and may feed back into itself. They're

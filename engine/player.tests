@@ -38,3 +38,12 @@ test "a ring that's too long to work ahead for sounds the same in blocks as in s
   for at in 0..pieces.size { player.play(edit in_steps, edit pieces[at..at + 1]) }
   expect whole == pieces and in_blocks == in_steps and whole.min() != whole.max()
 }
+
+// The stepper would sound the same, but it leaves nothing in the buffers.
+test "a whole block is played as one" {
+  (built, start) = ring([a_saw()], :first)
+  var player = built, modules = start, out = [i16(0); capacity]
+  player.play(edit modules, edit out)
+  expect player.scratch.buffers.samples[player.plan.heard..][..capacity] == out
+    and out.min() != out.max()
+}
