@@ -1,10 +1,24 @@
 # Notes
 
 ## Open questions
+- **May moving a cord set off a `reset` input?** The spec says that moving a cord never loses a
+  sequencer's place, and names no reset input. The move itself changes no module. But if it takes a
+  `reset` from a low signal to a high one, that's a rise, and the next sample goes to the first
+  step, as on hardware. Ignoring that rise would keep the place, but a toy could then no longer
+  restart a tune by plugging in a steady signal.
 - **Does "a one-sample delay" mean exactly one in every loop?** That can't always be done: if three
   modules all feed each other, no choice of cords gives each of their five loops exactly one. So
-  every loop has at least one, a loop that shares no cord with another has exactly one, and no
-  delay is kept that could be dropped.
+  every loop has at least one, a loop that shares no cord with another has exactly one, and no delay
+  is kept that could be dropped. A loop can also have two where another choice would give each loop
+  one: plug A to B, B to C, C to B, B to A and then A to C. Avoiding that would mean changing the
+  timing of cords that the child hasn't touched.
+- **How small is "a small set of buffers"?** It has no fixed limit. 100 voices that each go to two
+  places, such as the speaker and an effect, take about 100 buffers (32 KB), though mixing both
+  places as the voices are made would take a few. That needs a cleverer planner. A loop needs one
+  for each input that's fed from outside it, in any order.
+- **May listing the cords allocate?** The spec allows no allocation between changes. `cords` and
+  `delayed_cords` return new lists, so a toy should call them just after a change. The alternative
+  is to give out one cord at a time.
 - **Which cord of a loop has the delay?** The spec doesn't say. It's the one that closed the loop,
   so that plugging a cord in never changes the timing of those that are already there.
 - **What happens when two cords go into one input?** The spec doesn't say, and names no mixer. They
@@ -36,7 +50,11 @@
   `NotPluggedIn`.
 - A moved cord counts as newly plugged in, so it takes the delay if it closes a loop. When unplugging
   leaves more delays than the loops need, the oldest cords lose theirs first.
+- A cord that loses its delay skips one sample of its signal, and one that gains a delay repeats
+  one.
 - An oscillator goes no higher than half the sample rate, and a cutoff no higher than 45% of it.
   Those limits apply after transposing, so a knob can be set above them.
+- A filter whose cutoff is 1 Hz or less may settle a little off its signal: by about 1 at 1 Hz, and
+  5 at 0.1 Hz. At 0.001 Hz it may not move at all.
 - The waves aren't band-limited, so high saws and squares alias, as on an old games console.
 - The speaker doesn't filter out a steady signal, such as a sequencer's.

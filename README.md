@@ -85,12 +85,20 @@ Proved:
   up to 65,536 cords, since with more in one input, their sum could saturate along the way.
 - Every feedback loop has a delayed cord. A cord is only delayed if it's in a loop that has no other
   delay, so one that's outside every loop never is.
-- `render` never panics, allocates or frees memory, and never loops forever.
+- `render` never panics, allocates or frees memory, and never loops forever. Nor do `position`,
+  `is_plugged`, `has_input` and `has_output` allocate. A JavaScript build isn't checked for
+  allocation.
 - Plugging, unplugging or moving a cord leaves every module exactly as it was, including each
-  sequencer's place. Adding a module leaves the other modules and the cords as they were.
+  sequencer's place. From the next sample they follow their new signals, which may be a tick or a
+  reset.
+- Adding a module leaves the other modules and the cords as they were, and returns its own jacks.
+- `position` returns the place of its sequencer's counter, and `delayed_cords` has just the cords
+  whose loops would otherwise have no delay.
 - `plug` adds one cord, `unplug` takes out one, and `move_cord` does both. The others stay, in their
   order. `unplug` and `move_cord` fail exactly when the cord isn't there, and then change nothing.
 - The counter inside sequencers and dividers only changes its place at a tick or a reset.
+- Besides its buffers, a patch keeps at most 24 blocks of filter tunings and 24 of oscillator waves,
+  which is 36 KB.
 - No index, sum or conversion can fail as a patch is changed. A change can still panic if it's given
   another patch's jack, if the patch has outgrown 32-bit numbers (at millions of modules), or if the
   planner fails one of the checks below.
@@ -108,12 +116,16 @@ Only tested:
   put out.
 - Which of a loop's cords keeps the delay when another is unplugged. Random patches, with cords
   moving as they play, are compared with a plain synthesizer (tests/model.tests).
+- Just the modules in loops are stepped, and the rest run in blocks. With fewer than four samples in
+  a block, everything is stepped.
 - Another patch's jacks are told from this one's. That's done by a 64-bit hash.
 - A plan has no more buffers than it has signals waiting at once, and one for silence. Each is 320
   bytes. A chain or a ring of 100 modules takes two in all, and 100 oscillators on one input take
   three and a running sum. Filters and loops run in batches of up to 24, so 200 filtered voices take
   25, and random voices with filters and loops take up to 28. A signal keeps its buffer until its
-  last reader has run, so many voices that each go to two places can take one each.
+  last reader has run, so many voices that each go to two places can take one each, and so can each
+  input of a loop that's fed from outside it. An input with three or more cords uses a running sum
+  of 512 bytes, and no test counts those.
 
 ## Speed
 These are the best of several runs at 48 kHz, on one core of an x86-64 server with AVX-512. With
@@ -140,3 +152,7 @@ bench/main.stet times other sizes:
 | A loop in each voice | 32 | 128 | 285 | 7 µs |
 | Every input plugged at random | 32 | 128 | 155 | 6 µs |
 | Every input plugged at random | 1,024 | 128 | 4 | 910 µs |
+
+Each change plans the whole patch again. Unplugging or moving a cord also takes a search for each
+delayed cord whose loop went through it, so opening 1,000 loops of 1,000 modules at once takes about
+12 ms.
