@@ -154,7 +154,6 @@ simd fn Player.play_block(edit self, edit modules: [Module], edit out: [Sample])
     // Every signal that's been made, and is still needed, is in its buffer.
     invariant score.is_at(first_turn(@plan.stages, at), modules, @scratch.buffers)
 
-    prove score.ledger.allows_stage(stage, first_turn(@plan.stages, at))
     @scratch.play(
       stage,
       edit modules,

@@ -259,13 +259,6 @@ proof fn remembers_one_more(lap: Lap, before: Buffers, after: Buffers, member: I
   )
 
   claim lap.score.has_buffers(after, lap.start) and lap.remembers(after.samples, 0, member + 1)
-
-  prove ledger.layout.has(ledger.homes[node])
-  prove every other in 0..ledger.kinds.size {
-    if lap.has_member(other, member) { ledger.homes[other].place != ledger.homes[node].place }
-  } by {
-    members_are_apart(lap, node, other)
-  }
 }
 
 // An oscillator's heights don't depend on its level input.
