@@ -151,7 +151,7 @@ bench/main.stet times other sizes:
 | No loops | 32 | 128 | 1,470 | 6 µs |
 | A loop in each voice | 32 | 128 | 285 | 7 µs |
 | Every input plugged at random | 32 | 128 | 155 | 6 µs |
-| Every input plugged at random | 1,024 | 128 | 4 | 910 µs |
+| Every input plugged at random | 1,024 | 128 | 4 | 410 µs |
 
 Each change plans the whole patch again. Unplugging or moving a cord also takes a search for each
 delayed cord whose loop went through it, so opening 1,000 loops of 1,000 modules at once takes about
