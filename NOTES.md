@@ -22,7 +22,8 @@
 - **Which cord of a loop has the delay?** The spec doesn't say. It's the one that closed the loop,
   so that plugging a cord in never changes the timing of those that are already there.
 - **What happens when two cords go into one input?** The spec doesn't say, and names no mixer. They
-  add up, so that nothing a child plugs in is refused.
+  add up, so that nothing a child plugs in is refused. With more than 65,536 loud cords in one
+  input the sum can be wrong, which only 64-bit sums or refusing a cord would prevent.
 - **What should another patch's jack do?** The spec doesn't say. It's the programmer's mistake and
   not the child's, so plugging one in panics, and `has_input` and `has_output` can ask first. Making
   it a failure instead would mean that every caller's `plug` could fail.
