@@ -75,8 +75,7 @@ test "a sequencer goes on from its place when its cord moves to a faster clock" 
   expect patch.next(3) == [4, 4, 4] and patch.position(steps) == 3
 }
 
-// NOTES.md asks whether it should.
-test "a reset cord that's moved to a high signal resets its sequencer at the next sample" {
+test "a sequencer goes on from its place when its reset cord moves to a high signal" {
   var patch = Patch(8)
   tune = patch.add_sequencer([1, 2, 3, 4])
   (low, high) = (patch.add_offset(0), patch.add_offset(1))
@@ -87,7 +86,7 @@ test "a reset cord that's moved to a high signal resets its sequencer at the nex
 
   patch.move_cord(Cord { from: low.out, to: tune.reset }, Cord { from: high.out, to: tune.reset })
   expect patch.position(tune) == 2
-  expect patch.next(5) == [1, 1, 1, 2, 2]
+  expect patch.next(5) == [3, 4, 4, 1, 1]
 }
 
 test "any divider is at its level for half of its ticks" (extra: u8, level: Level) {

@@ -1,0 +1,124 @@
+// What a child hears after changing the cords at a reset.
+
+import ../patchcord {
+  Cord, DividerKnobs, Hertz, OscillatorKnobs, Output, Patch, Sample, Sequencer, speaker,
+}
+
+// The beat ticks every 100 samples. The bar is high for the first half of every 1,000.
+data Toy { patch: Patch, beat: Output, bar: Output, low: Output, high: Output }
+
+fn Toy.at_each_block_size() -> Toy {
+  var patch = Patch(1_000, block_size: each(1, 7, 128))
+  (beat, bar) = (add_square(edit patch, 10), add_square(edit patch, 1))
+  (low, high) = (patch.add_sequencer([0]).out, patch.add_sequencer([1_000]).out)
+  Toy { patch, beat, bar, low, high }
+}
+
+fn add_square(edit patch: Patch, frequency: Hertz) -> Output {
+  patch.add_oscillator(OscillatorKnobs { wave: :square, frequency }).out
+}
+
+fn Toy.add_unheard_tune(edit self) -> Sequencer {
+  tune = @patch.add_sequencer([100, 200, 300, 400, 500, 600, 700, 800])
+  @patch.plug(@beat, tune.clock)
+  tune
+}
+
+fn Toy.add_tune(edit self) -> Sequencer {
+  tune = @add_unheard_tune()
+  @patch.plug(tune.out, speaker)
+  tune
+}
+
+fn Toy.play(edit self, count: Size) -> List<Sample> {
+  var out = List.filled(count, i16(-1))
+  @patch.render(edit out)
+  out
+}
+
+fn held(sample: Sample, count: Size) -> List<Sample> { List.filled(count, sample) }
+
+test "a tune keeps its place when its reset cord moves from a low signal to a high one" {
+  var toy = Toy.at_each_block_size()
+  tune = toy.add_tune()
+  cord = Cord { from: toy.low, to: tune.reset }
+  toy.patch.plug(cord.from, cord.to)
+  _ = toy.play(350)
+  toy.patch.move_cord(cord, Cord { ..cord, from: toy.high })
+  expect toy.play(51) == held(400, 50) + [500]
+}
+
+test "a reset cord that's put back while it's high waits for its next rise" {
+  var toy = Toy.at_each_block_size()
+  tune = toy.add_tune()
+  toy.patch.plug(toy.bar, tune.reset)
+  _ = toy.play(250)
+  toy.patch.unplug(toy.bar, tune.reset)
+  _ = toy.play(100)
+  toy.patch.plug(toy.bar, tune.reset)
+  rest_of_bar = toy.play(650)
+  expect rest_of_bar.first() == 400 and rest_of_bar.last() == 200
+  expect toy.play(101) == held(100, 100) + [200]
+}
+
+test "a tune keeps its place when the cord that held its reset down is pulled out" {
+  var toy = Toy.at_each_block_size()
+  tune = toy.add_tune()
+  negative = toy.patch.add_sequencer([-1_000]).out
+  toy.patch.plug(toy.high, tune.reset)
+  toy.patch.plug(negative, tune.reset)
+  _ = toy.play(350)
+  toy.patch.unplug(negative, tune.reset)
+  expect toy.play(2) == [400, 400]
+}
+
+test "the clock ticks while a reset is skipped, and asking for no samples doesn't use the skip up" {
+  var toy = Toy.at_each_block_size()
+  tune = toy.add_tune()
+  _ = toy.play(400)
+  toy.patch.plug(toy.high, tune.reset)
+  _ = toy.play(0)
+  expect toy.play(2) == [500, 500]
+}
+
+test "a divider keeps its count when a high signal is plugged into its reset" {
+  var toy = Toy.at_each_block_size()
+  slow = toy.patch.add_divider(DividerKnobs { divisor: 4, level: 1_000 })
+  toy.patch.plug(toy.beat, slow.clock)
+  toy.patch.plug(slow.out, speaker)
+  _ = toy.play(250)
+  toy.patch.plug(toy.high, slow.reset)
+  expect toy.play(151) == held(0, 150) + [1_000]
+}
+
+test "a real rise is only skipped at a reset whose own cords have just changed" {
+  var toy = Toy.at_each_block_size()
+  (first, second) = (toy.add_tune(), toy.add_unheard_tune())
+  toy.patch.plug(toy.bar, first.reset)
+  toy.patch.plug(toy.bar, second.reset)
+  _ = toy.play(1_000)
+  toy.patch.plug(toy.low, first.reset)
+  toy.patch.plug(toy.low, second.clock)
+  expect toy.patch.unplug(toy.high, second.reset) fails patchcord.NotPluggedIn {}
+  _ = toy.play(1)
+  expect toy.patch.position(first) == 2 and toy.patch.position(second) == 0
+}
+
+test "a rise that's caused by a change elsewhere resets the tune" {
+  var toy = Toy.at_each_block_size()
+  tune = toy.add_tune()
+  gate = toy.patch.add_oscillator(OscillatorKnobs { wave: :square, frequency: 0, level: 0 })
+  toy.patch.plug(gate.out, tune.reset)
+  expect toy.play(350).last() == 400
+  toy.patch.plug(toy.high, gate.level)
+  expect toy.play(1) == [100]
+}
+
+test "moving a clock cord from a low signal to a high one is a tick" {
+  var toy = Toy.at_each_block_size()
+  tune = toy.add_tune()
+  expect toy.play(375).last() == 400
+  cord = Cord { from: toy.beat, to: tune.clock }
+  toy.patch.move_cord(cord, Cord { ..cord, from: toy.high })
+  expect toy.play(200) == held(500, 200)
+}
