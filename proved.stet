@@ -1,8 +1,11 @@
 // Laws about several calls. This file is only here for their proofs, and users can't import it.
 
 import ./engine/sound
+import ./modules/counter { Counter }
+import ./modules/module { steps_its_counter }
 import ./patchcord {
-  BlockSize, Cord, DividerKnobs, FilterKnobs, OscillatorKnobs, Patch, SampleRate, Sequencer, Steps,
+  BlockSize, Cord, DividerKnobs, FilterKnobs, Input, OscillatorKnobs, Patch, SampleRate, Sequencer,
+  Steps,
 }
 
 pub type Change = plug(Cord) | unplug(Cord) | move_cord(Cord, Cord)
@@ -12,8 +15,73 @@ pub fn keeps_its_place(edit patch: Patch, sequencer: Sequencer, changes: [Change
   claim result
 
   position = patch.position(sequencer)
-  for change in changes { apply(edit patch, change) }
+  for change in changes {
+    invariant patch.rack().modules.get(sequencer.out.module)?.counter()?.position == position
+
+    apply(edit patch, change)
+  }
+
   patch.position(sequencer) == position
+}
+
+// Makes any changes, asking for no samples after each, and then plays one sample. Returns whether a
+// cord was changed at `reset`. If so, its divider or sequencer just follows its clock in that
+// sample. If not, a rise there sends it back to its start.
+pub fn only_a_real_rise_resets(edit patch: Patch, reset: Input, changes: [Change]) -> Bool {
+  claim if counter_at(old patch, reset) is some(before) {
+    counter_at(patch, reset) is some(after)
+      and if not result and reset_rose(before, after) {
+        after.position == 0
+      } else {
+        follows_its_clock(before, after)
+      }
+  }
+
+  var is_changed = false, out = [i16(0)]
+  for change in changes {
+    invariant keeps_its_counter(old patch, patch, reset, is_changed)
+
+    if changes_a_cord_at(patch, change, reset) { is_changed = true }
+    apply(edit patch, change)
+    patch.render(edit out[..0])
+  }
+
+  proof if patch.rack().modules.get(reset.module) is some(unit) { steps_its_counter(unit) }
+  patch.render(edit out)
+  is_changed
+}
+
+// The counter whose reset this is, if it's one of the patch's resets at all.
+spec fn counter_at(patch: Patch, reset: Input) -> Counter? {
+  if not patch.has_input(reset) or reset.side != :second { return none }
+  patch.rack().modules.get(reset.module)?.counter()
+}
+
+// Whether the counter at `reset` is as it was, except that its reset can't fire if it's skipped.
+spec fn keeps_its_counter(before: Patch, after: Patch, reset: Input, is_skipped: Bool) -> Bool {
+  was = counter_at(before, reset) else return true
+  counter_at(after, reset) is some(now)
+    and now.is_same_but_for_reset(was)
+    and now.is_reset_high == (is_skipped or was.is_reset_high)
+}
+
+spec fn reset_rose(before: Counter, after: Counter) -> Bool {
+  after.is_reset_high and not before.is_reset_high
+}
+
+spec fn follows_its_clock(before: Counter, after: Counter) -> Bool {
+  is_tick = after.is_clock_high and not before.is_clock_high
+  after.is_started == (before.is_started or is_tick)
+    and after.position == (before.position + Int(before.is_started and is_tick)) % before.length
+}
+
+fn changes_a_cord_at(patch: Patch, change: Change, jack: Input) -> Bool {
+  match change {
+    :plug(cord) => cord.to == jack
+    :unplug(cord) => patch.is_plugged(cord.from, cord.to) and cord.to == jack
+    :move_cord(cord, moved) =>
+      patch.is_plugged(cord.from, cord.to) and (cord.to == jack or moved.to == jack)
+  }
 }
 
 // `play` is a number of samples, and then some more.
@@ -43,15 +111,20 @@ pub fn sounds_the_same(
       :add_filter(knobs) => _ = (one.add_filter(knobs), other.add_filter(knobs))
       :add_divider(knobs) => _ = (one.add_divider(knobs), other.add_divider(knobs))
       :add_sequencer(steps) => _ = (one.add_sequencer(steps), other.add_sequencer(steps))
-      :change(change) => {
-        apply(edit one, change)
-        apply(edit other, change)
-      }
+      :change(change) => change_both(edit one, edit other, change)
       :play(first, more) => if not plays_alike(edit one, edit other, first, more) { return false }
     }
   }
 
   true
+}
+
+fn change_both(edit one: Patch, edit other: Patch, change: Change) {
+  proved require one.is_like(other)
+  claim one.is_like(other)
+
+  apply(edit one, change)
+  apply(edit other, change)
 }
 
 fn plays_alike(edit one: Patch, edit other: Patch, first: Size, more: Size) -> Bool {
@@ -71,6 +144,10 @@ fn plays_alike(edit one: Patch, edit other: Patch, first: Size, more: Size) -> B
 }
 
 fn apply(edit patch: Patch, change: Change) {
+  claim every reset: Input {
+    keeps_its_counter(old patch, patch, reset, changes_a_cord_at(old patch, change, reset))
+  }
+
   match change {
     :plug(cord) => patch.plug(cord.from, cord.to)
     :unplug(cord) => patch.unplug(cord.from, cord.to) catch _ {}

@@ -15,7 +15,7 @@ pub type Counter {
   // The first tick starts position 0 instead of leaving it, so that no tune skips its first note.
   pub readonly is_started: Bool = false,
   pub readonly is_clock_high: Bool = false,
-  is_reset_high: Bool = false,
+  pub readonly is_reset_high: Bool = false,
 } where 0 <= position < length
 
 pub fn Counter.new(length: Length) -> Counter {
@@ -60,6 +60,10 @@ pub inline fn Counter.step(edit self, clock: Signal, reset: Signal) {
 
   @is_clock_high = is_high(clock)
   @is_reset_high = is_high(reset)
+}
+
+pub spec fn Counter.is_same_but_for_reset(self, other: Counter) -> Bool {
+  self == (Counter { ..other, is_reset_high: @is_reset_high })
 }
 
 pub spec fn Counter.stepped(self, clock: Sample, reset: Sample) -> Counter {

@@ -3,6 +3,7 @@
 part proofs/module
 
 import ./block { Block, Span, capacity }
+import ./counter { Counter }
 import ./divider { Divider }
 import ./filter { Filter }
 import ./oscillator { Oscillator, amplify }
@@ -68,6 +69,14 @@ pub inline fn Module.filter(self) -> edit Filter {
   match edit @circuit {
     :filter(unit) => unit
     else => panic("the module is a filter")
+  }
+}
+
+pub spec fn Module.counter(self) -> Counter? {
+  match @circuit {
+    :divider(unit) => unit.counter
+    :sequencer(unit) => unit.counter
+    :oscillator(_) | :filter(_) | :speaker => none
   }
 }
 

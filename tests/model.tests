@@ -11,7 +11,16 @@ import ../patchcord { Cord, Input, Output, Patch, Sample, speaker }
 
 // Input 0 is the speaker, and module n has inputs 2n + 1 and 2n + 2.
 data PlainCord { from: Int, input: Int, is_delayed: Bool = false }
-data Model { modules: List<Module> = [], previous: List<Int> = [], cords: List<PlainCord> = [] }
+
+data Model {
+  modules: List<Module> = [],
+  previous: List<Int> = [],
+  cords: List<PlainCord> = [],
+
+  // The resets that read above 0 in the last sample, and the inputs whose cords have changed since.
+  high_resets: Set<Int> = Set(),
+  changed_inputs: Set<Int> = Set(),
+}
 
 fn Model.closes_loop(self, cord: PlainCord) -> Bool {
   if cord.input == 0 { return false }
@@ -24,10 +33,12 @@ fn Model.closes_loop(self, cord: PlainCord) -> Bool {
 }
 
 fn Model.plug(edit self, cord: PlainCord) {
+  @changed_inputs.add(cord.input)
   @cords.push(PlainCord { ..cord, is_delayed: @closes_loop(cord) })
 }
 
 fn Model.unplug(edit self, cord: PlainCord) {
+  @changed_inputs.add(cord.input)
   _ = @cords.remove(@cords.find_last_where(other => other == cord) else panic("it's plugged in"))
   for at in 0..@cords.size { @cords[at].is_delayed = @closes_loop(@cords[at]) }
 }
@@ -41,10 +52,19 @@ fn Model.input(edit self, input: Int, edit outputs: List<Int?>) -> Sample {
   i16(sum.clamp(-32_768, 32_767))
 }
 
+// The model decides for itself when a reset fires, and gives the module a pulse in just that
+// sample.
+fn Model.reset_pulse(edit self, input: Int, signal: Sample) -> Sample {
+  fires = signal > 0 and not @high_resets.has(input) and not @changed_inputs.has(input)
+  if signal > 0 { @high_resets.add(input) } else { @high_resets.swap_remove(input) }
+  i16(fires)
+}
+
 fn Model.output(edit self, at: Int, edit outputs: List<Int?>) -> Int {
   if outputs[at] is some(known) { return known }
   first = @input(2 * at + 1, edit outputs)
-  second = @input(2 * at + 2, edit outputs)
+  var second = @input(2 * at + 2, edit outputs)
+  if @modules[at].kind() == :counter { second = @reset_pulse(2 * at + 2, second) }
   sample = Int(@modules[at].step(first, second))
   outputs[at] = sample
   sample
@@ -53,6 +73,7 @@ fn Model.output(edit self, at: Int, edit outputs: List<Int?>) -> Int {
 fn Model.next_sample(edit self) -> Sample {
   var outputs: List<Int?> = List.filled(@modules.size, none)
   @previous = List.filled_by(outputs.size, at => @output(at, edit outputs))
+  @changed_inputs.clear()
   @input(0, edit outputs)
 }
 
@@ -157,6 +178,63 @@ test "the same sessions agree at each block size, and most of them have loops an
   var lively = 0
   for seed in 0..40 { lively += Int(play_at_random(seed, block_size)) }
   expect lively > 20
+}
+
+// With so few jacks, changes keep landing on the same reset. Many of them fail, and many moves keep
+// one end or both where they were.
+fn Pair.fiddle(edit self, edit rng: Rng) {
+  var cord = @any_cord(edit rng)
+  if rng.chance(0.7) { cord = rng.choice(@model.cords) else cord }
+  other = @any_cord(edit rng)
+  moved = PlainCord {
+    from: if rng.chance(0.5) { cord.from } else { other.from },
+    input: if rng.chance(0.5) { cord.input } else { other.input },
+  }
+
+  match rng.below(3) {
+    0 => {
+      @patch.plug(@real(other).from, @real(other).to)
+      @model.plug(other)
+    }
+    1 => {
+      @patch.unplug(@real(cord).from, @real(cord).to) catch _ { return }
+      @model.unplug(cord)
+    }
+    else => {
+      @patch.move_cord(@real(cord), @real(moved)) catch _ { return }
+      @model.unplug(cord)
+      @model.plug(moved)
+    }
+  }
+}
+
+fn Pair.any_cord(self, edit rng: Rng) -> PlainCord {
+  cord = PlainCord { from: rng.below(@outputs.size), input: rng.below(@inputs.size) }
+  PlainCord { ..cord, is_delayed: @model.closes_loop(cord) }
+}
+
+fn play_while_fiddling(seed: Int, block_size: patchcord.BlockSize) {
+  var rng = random.new(seed)
+  var pair = Pair { patch: Patch(rate, block_size), model: Model {}, inputs: [speaker] }
+  for _ in 0..4 { pair.add_any_module(edit rng) }
+  for _ in 0..60 {
+    for _ in 0..rng.below(4) { pair.fiddle(edit rng) }
+
+    // Every module is heard, so that no lost place goes unnoticed.
+    for from, output in copy pair.outputs {
+      if pair.patch.is_plugged(output, speaker) { continue }
+      pair.patch.plug(output, speaker)
+      pair.model.plug(PlainCord { from, input: 0 })
+    }
+
+    var heard = List.filled(rng.below(10), i16(0))
+    pair.patch.render(edit heard)
+    expect heard == List.filled_by(heard.size, _ => pair.model.next_sample())
+  }
+}
+
+test "a small patch skips the same resets as the model, however it's fiddled with" (seed: Int) {
+  play_while_fiddling(seed, each(1, 128))
 }
 
 // A large rack has many filters and loops at once, and its slow modules hold still for whole

@@ -36,6 +36,12 @@ pub proof fn steps_as_its_circuit(module: Module, first: Block, second: Block, c
   if count > 1 { steps_as_its_circuit(module, first, second, count - 1) }
 }
 
+pub proof fn steps_its_counter(module: Module) {
+  claim every clock: Sample, reset: Sample {
+    module.stepped(clock, reset).counter() == module.counter()?.stepped(clock, reset)
+  }
+}
+
 spec fn Module.stepped_by(self, first: Signal, second: Signal) -> Module {
   var next = self
   _ = next.step(first, second)
