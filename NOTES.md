@@ -1,11 +1,6 @@
 # Notes
 
 ## Open questions
-- **May moving a cord set off a `reset` input?** The spec says that moving a cord never loses a
-  sequencer's place, and names no reset input. The move itself changes no module. But if it takes a
-  `reset` from a low signal to a high one, that's a rise, and the next sample goes to the first
-  step, as on hardware. Ignoring that rise would keep the place, but a toy could then no longer
-  restart a tune by plugging in a steady signal.
 - **Does "a one-sample delay" mean exactly one in every loop?** That can't always be done: if three
   modules all feed each other, no choice of cords gives each of their five loops exactly one. So
   every loop has at least one, a loop that shares no cord with another has exactly one, and no delay
@@ -32,12 +27,16 @@
 1. My patch sounds the same whatever the block size, and however I cut up my calls for sound.
 2. Every feedback loop has a one-sample delay in it.
 3. A cord that isn't in a loop adds no delay.
-4. Moving a cord never resets a module or loses a sequencer's place.
+4. Moving a cord never resets a module or loses a sequencer's place, and that goes for what I hear:
+   plugging, unplugging or moving a cord at a module's reset never itself sends it back to its
+   start. A change may affect whether that reset is ready to fire, and nothing else in any module.
 5. Playing allocates nothing, and a patch reuses a small set of buffers. One is free for reuse as
    soon as its signal has been read, and no sooner.
 6. I can plug anything in my patch into anything. It's never refused, and nothing crashes or
    overflows.
 7. Changing one cord leaves the others plugged in where they were.
+8. Every rise at a reset sends its module back to its start, except in the first sample that's played
+   after one of that reset's own cords has changed.
 
 ## Other rules that a user would notice
 - Modules keep running while they're unplugged. They can't be removed, and their knobs can't be turned.
@@ -45,6 +44,8 @@
 - A sequencer puts out its first step until its second tick, so the first tick plays the first note.
   A divider is silent until its first tick.
 - A reset goes to the first step at once. If the clock is high, that tick counts as the first.
+- A delayed cord brings a rise to a reset one sample late. So if its source rises in the sample
+  that the reset skips, the reset fires in the one after.
 - Moving a clock cord from a low signal to a high one is a tick, as it would be on hardware.
 - Two cords between the same jacks double the signal, and come out one at a time.
 - A cord with another patch's jack is never plugged in, so unplugging or moving it fails with

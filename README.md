@@ -68,6 +68,15 @@ Every module has one output, `out`, and two inputs. An empty input reads 0.
 - The `level` input is added to the knob. The saw falls, so a slow one there plucks a note.
 - `clock` and `reset` tick when their signal rises above 0.
 
+## Changing a reset's cords
+When a cord is plugged into a `reset`, pulled out of it, or moved to or from it, that reset doesn't
+fire in the next sample that's played, so its sequencer or divider keeps its place. Changing only the
+cord's source counts, and so does moving it to where it was. The clock works as usual. If the reset
+reads above 0 in that sample, it has to fall to 0 or less and rise again before it fires.
+
+That has one limit: a real rise that lands on just that sample is skipped too. Every other rise
+fires, even one that's caused by a change elsewhere. A failed unplug or move skips nothing.
+
 ## Feedback
 The cord that closes a loop is delayed by one sample, unless the loop already has a delay. It loses
 the delay as soon as no loop needs it. No other cord adds any.
@@ -89,14 +98,18 @@ Proved:
   `is_plugged`, `has_input` and `has_output` allocate. A JavaScript build isn't checked for
   allocation.
 - Plugging, unplugging or moving a cord leaves every module exactly as it was, including each
-  sequencer's place. From the next sample they follow their new signals, which may be a tick or a
-  reset.
+  sequencer's place, except for whether a reset that the cord went into or came out of is ready to
+  fire.
+- After any changes at its reset, and any calls for no samples, a sequencer's or divider's place just
+  follows its clock in the next sample. If that reset's cords weren't changed, a rise there sends it
+  back to its start (proved.stet).
 - Adding a module leaves the other modules and the cords as they were, and returns its own jacks.
 - `position` returns the place of its sequencer's counter, and `delayed_cords` has just the cords
   whose loops would otherwise have no delay.
 - `plug` adds one cord, `unplug` takes out one, and `move_cord` does both. The others stay, in their
   order. `unplug` and `move_cord` fail exactly when the cord isn't there, and then change nothing.
-- The counter inside sequencers and dividers only changes its place at a tick or a reset.
+- The counter inside sequencers and dividers only changes its place at a tick or a reset. A reset
+  that was high in one sample doesn't fire in the next.
 - Besides its buffers, a patch keeps at most 24 blocks of filter tunings and 24 of oscillator waves,
   which is 36 KB.
 - No index, sum or conversion can fail as a patch is changed. A change can still panic if it's given

@@ -177,23 +177,26 @@ pub fn Patch.has_input(self, jack: Input) -> Bool {
 }
 
 // Plugs any output into any input. A jack takes any number of cords, and an input adds them up.
+// A reset doesn't fire in the next sample after one of its cords is plugged, unplugged or moved.
 pub fn Patch.plug(edit self, from: Output, to: Input) {
   require @has_output(from) and @has_input(to)
 
-  claim identical(@modules, old @modules)
+  claim @keeps_modules(old self, [to])
   claim @cords() == (old self).cords() + [Cord { from, to }]
 
   @wiring.plug(Cord { from, to })
+  skip_reset_at(edit @modules, to)
   replan(edit @player, @wiring, @modules)
 }
 
 pub fn Patch.unplug(edit self, from: Output, to: Input) fails NotPluggedIn {
-  claim identical(@modules, old @modules)
+  claim @keeps_modules(old self, [to])
   claim succeeds == (old self).is_plugged(from, to)
   claim if fails { identical(self, old self) }
   claim @cords() == without_one((old self).cords(), Cord { from, to })
 
   @wiring.unplug(Cord { from, to })
+  skip_reset_at(edit @modules, to)
   replan(edit @player, @wiring, @modules)
 }
 
@@ -201,13 +204,35 @@ pub fn Patch.unplug(edit self, from: Output, to: Input) fails NotPluggedIn {
 pub fn Patch.move_cord(edit self, cord: Cord, moved: Cord) fails NotPluggedIn {
   require @has_output(moved.from) and @has_input(moved.to)
 
-  claim identical(@modules, old @modules)
+  claim @keeps_modules(old self, [cord.to, moved.to])
   claim succeeds == (old self).is_plugged(cord.from, cord.to)
   claim if succeeds { @is_plugged(moved.from, moved.to) } else { identical(self, old self) }
   claim if succeeds { @cords() == without_one((old self).cords(), cord) + [moved] }
 
   @wiring.move_cord(cord, moved)
+  skip_reset_at(edit @modules, cord.to)
+  skip_reset_at(edit @modules, moved.to)
   replan(edit @player, @wiring, @modules)
+}
+
+// Changing an input's cords can make its signal jump, which a reset mustn't take for a rise. A
+// reset is always its module's second input.
+fn skip_reset_at(edit modules: [Module], changed: Input) {
+  proved require changed.module < modules.size
+
+  if changed.side == :second { modules[changed.module].skip_reset() }
+}
+
+// Whether every module is exactly as it was, but for whether a reset among the changed inputs is
+// ready to fire.
+spec fn Patch.keeps_modules(self, before: Patch, changed: [Input]) -> Bool {
+  @modules.size == before.modules.size and every at, module in @modules {
+    if changed.any(jack => jack.module == at and jack.side == :second) {
+      module.is_same_but_for_reset(before.modules[at])
+    } else {
+      identical(module, before.modules[at])
+    }
+  }
 }
 
 fn replan(edit playing: Player, wires: Wiring, modules: [Module]) {

@@ -15,6 +15,8 @@ pub type Counter {
   // The first tick starts position 0 instead of leaving it, so that no tune skips its first note.
   pub readonly is_started: Bool = false,
   pub readonly is_clock_high: Bool = false,
+
+  // A reset that's being skipped counts as high, whatever it last read.
   pub readonly is_reset_high: Bool = false,
 } where 0 <= position < length
 
@@ -61,6 +63,9 @@ pub inline fn Counter.step(edit self, clock: Signal, reset: Signal) {
   @is_clock_high = is_high(clock)
   @is_reset_high = is_high(reset)
 }
+
+// Keeps the reset from firing in the next step. If it's high then, it has to fall and rise again.
+pub fn Counter.skip_reset(edit self) { @is_reset_high = true }
 
 pub spec fn Counter.is_same_but_for_reset(self, other: Counter) -> Bool {
   self == (Counter { ..other, is_reset_high: @is_reset_high })

@@ -20,6 +20,12 @@ pub inline fn Divider.step(edit self, clock: Signal, reset: Signal) -> Sample {
   output(@counter, @level)
 }
 
+pub fn Divider.skip_reset(edit self) { @counter.skip_reset() }
+
+pub spec fn Divider.is_same_but_for_reset(self, other: Divider) -> Bool {
+  @counter.is_same_but_for_reset(other.counter) and self == (Divider { ..other, counter: @counter })
+}
+
 pub spec fn Divider.after(self, clocks: Block, resets: Block, count: Int) -> Divider {
   Divider { ..self, counter: @counter.after(clocks, resets, count) }
 }

@@ -58,6 +58,24 @@ pub inline fn Module.count(edit self, clock: Sample, reset: Sample) -> Sample {
   }
 }
 
+// Keeps its reset, if it has one, from firing in the next step.
+pub fn Module.skip_reset(edit self) {
+  match edit @circuit {
+    :divider(unit) => unit.skip_reset()
+    :sequencer(unit) => unit.skip_reset()
+    :oscillator(_) | :filter(_) | :speaker => {}
+  }
+}
+
+// Whether the two can only differ in whether a reset is ready to fire.
+pub spec fn Module.is_same_but_for_reset(self, other: Module) -> Bool {
+  identical(self, Module { ..other, circuit: @circuit }) and match (@circuit, other.circuit) {
+    (:divider(unit), :divider(twin)) => unit.is_same_but_for_reset(twin)
+    (:sequencer(unit), :sequencer(twin)) => unit.is_same_but_for_reset(twin)
+    else => identical(@circuit, other.circuit)
+  }
+}
+
 pub inline fn Module.oscillator(self) -> edit Oscillator {
   match edit @circuit {
     :oscillator(unit) => unit

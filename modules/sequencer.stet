@@ -21,6 +21,13 @@ pub inline fn Sequencer.step(edit self, clock: Signal, reset: Signal) -> Sample 
   @steps[@counter.position]
 }
 
+pub fn Sequencer.skip_reset(edit self) { @counter.skip_reset() }
+
+pub spec fn Sequencer.is_same_but_for_reset(self, other: Sequencer) -> Bool {
+  @counter.is_same_but_for_reset(other.counter)
+    and self == (Sequencer { ..other, counter: @counter })
+}
+
 pub spec fn Sequencer.after(self, clocks: Block, resets: Block, count: Int) -> Sequencer {
   Sequencer { ..self, counter: @counter.after(clocks, resets, count) }
 }

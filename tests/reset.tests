@@ -122,3 +122,13 @@ test "moving a clock cord from a low signal to a high one is a tick" {
   toy.patch.move_cord(cord, Cord { ..cord, from: toy.high })
   expect toy.play(200) == held(500, 200)
 }
+
+test "a rise that a delayed cord brings just after the skipped sample resets the tune" {
+  var toy = Toy.at_each_block_size()
+  tune = toy.add_tune()
+  bar = toy.patch.add_oscillator(OscillatorKnobs { wave: :square, frequency: 1 })
+  toy.patch.plug(tune.out, bar.level)
+  _ = toy.play(1_000)
+  toy.patch.plug(bar.out, tune.reset)
+  expect toy.play(10) == [300] + held(100, 9)
+}
