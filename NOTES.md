@@ -1,42 +1,28 @@
 # Notes
 
 ## Open questions
-- **Does "a one-sample delay" mean exactly one in every loop?** That can't always be done: if three
-  modules all feed each other, no choice of cords gives each of their five loops exactly one. So
-  every loop has at least one, a loop that shares no cord with another has exactly one, and no delay
-  is kept that could be dropped. A loop can also have two where another choice would give each loop
-  one: plug A to B, B to C, C to B, B to A and then A to C. Avoiding that would mean changing the
-  timing of cords that the child hasn't touched.
-- **How small is "a small set of buffers"?** It has no fixed limit. 100 voices that each go to two
-  places, such as the speaker and an effect, take about 100 buffers (32 KB), though mixing both
-  places as the voices are made would take a few. That needs a cleverer planner. A loop needs one
-  for each input that's fed from outside it, in any order.
-- **May listing the cords allocate?** The spec allows no allocation between changes. `cords` and
-  `delayed_cords` return new lists, so a toy should call them just after a change. The alternative
-  is to give out one cord at a time.
-- **Which cord of a loop has the delay?** The spec doesn't say. It's the one that closed the loop,
-  so that plugging a cord in never changes the timing of those that are already there.
-- **What happens when two cords go into one input?** The spec doesn't say, and names no mixer. They
-  add up, so that nothing a child plugs in is refused. With more than 65,536 loud cords in one
-  input the sum can be wrong, which only 64-bit sums or refusing a cord would prevent.
-- **What should another patch's jack do?** The spec doesn't say. It's the programmer's mistake and
-  not the child's, so plugging one in panics, and `has_input` and `has_output` can ask first. Making
-  it a failure instead would mean that every caller's `plug` could fail.
+None.
 
 ## Rules that always hold
 1. My patch sounds the same whatever the block size, and however I cut up my calls for sound.
-2. Every feedback loop has a one-sample delay in it.
+2. Every feedback loop has at least one one-sample delay in it, and no delay is kept that could be
+   dropped. A loop that shares no cord with another has exactly one. Overlapping loops may have two.
 3. A cord that isn't in a loop adds no delay.
 4. Moving a cord never resets a module or loses a sequencer's place, and that goes for what I hear:
    plugging, unplugging or moving a cord at a module's reset never itself sends it back to its
    start. A change may affect whether that reset is ready to fire, and nothing else in any module.
-5. Playing allocates nothing, and a patch reuses a small set of buffers. One is free for reuse as
-   soon as its signal has been read, and no sooner.
+5. Playing allocates nothing, and a patch reuses a small set of buffers. There's no fixed limit on
+   them, but one is free for reuse as soon as its signal has been read, and no sooner. Listing the
+   cords may allocate the list that it returns.
 6. I can plug anything in my patch into anything. It's never refused, and nothing crashes or
    overflows.
 7. Changing one cord leaves the others plugged in where they were.
 8. Every rise at a reset sends its module back to its start, except in the first sample that's played
    after one of that reset's own cords has changed.
+9. The cord that closes a loop takes the delay, so plugging one in never changes the timing of those
+   that are already there.
+10. Cords in one input add up, to the limit of 65,536 that README.md gives.
+11. Plugging in another patch's jack panics, and I can ask first with `has_input` and `has_output`.
 
 ## Other rules that a user would notice
 - Modules keep running while they're unplugged. They can't be removed, and their knobs can't be turned.
