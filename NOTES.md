@@ -13,7 +13,8 @@ None.
    start. A change may affect whether that reset is ready to fire, and nothing else in any module.
 5. Playing allocates nothing, and a patch reuses a small set of buffers. There's no fixed limit on
    them, but one is free for reuse as soon as its signal has been read, and no sooner. Listing the
-   cords may allocate the list that it returns.
+   cords may allocate the list that it returns. Setting or reading a knob or a single step allocates
+   nothing, and takes no longer in a large patch.
 6. I can plug anything in my patch into anything. It's never refused, and nothing crashes or
    overflows.
 7. Changing one cord leaves the others plugged in where they were.
@@ -23,13 +24,29 @@ None.
    that are already there.
 10. Cords in one input add up, to the limit of 65,536 that README.md gives.
 11. Plugging in another patch's jack panics, and I can ask first with `has_input` and `has_output`.
+    A removed module's jacks count as another patch's, for good.
+12. Turning a knob or editing a tune never restarts a module, and is never itself a tick or a reset,
+    nor skips one. Setting something to the value that it already has changes no sample.
+13. A jack never comes to mean a different module, and no cord is left in a removed one.
+14. Turning, editing or removing a module that isn't in my patch, or reading its knobs or steps, fails
+    without a panic. A call that fails changes nothing.
+15. A removed module costs no time to play. My patch's memory, and the time to change it, depend on
+    the most modules that it has held at once, and not on how many have come and gone.
+16. Changing a patch leaves its copies alone.
 
 ## Other rules that a user would notice
-- Modules keep running while they're unplugged. They can't be removed, and their knobs can't be turned.
+- Modules keep running while they're unplugged. Only removing one stops it.
+- Whether another patch counts as a copy goes by the modules as they were added, including any that
+  have since been removed. Turning their knobs or editing their tunes makes no difference to it.
+- If a call has several faults, a missing module is reported first, and then a missing step. So
+  deleting step 1 of a tune with one step fails as a step that isn't there.
+- A knob jumps to its new value, with no smoothing, so a large turn may click.
+- A divider that's waiting for its first tick stays silent when it's turned.
 - An oscillator starts at the beginning of its cycle when it's added.
 - A sequencer puts out its first step until its second tick, so the first tick plays the first note.
   A divider is silent until its first tick.
-- A reset goes to the first step at once. If the clock is high, that tick counts as the first.
+- A reset goes to the first step at once. If the clock is high, that tick counts as the first,
+  so the tune isn't waiting, and stays on that note if a step is inserted before it.
 - A delayed cord brings a rise to a reset one sample late. So if its source rises in the sample
   that the reset skips, the reset fires in the one after.
 - Moving a clock cord from a low signal to a high one is a tick, as it would be on hardware.
