@@ -1,5 +1,5 @@
 // A miniature modular synthesizer. Add modules to a Patch, plug cords between them, and ask it for
-// audio. Cords can be plugged in, pulled out and moved between any two samples.
+// audio. Its cords and its modules can be changed between any two samples.
 
 pub module
 
@@ -40,6 +40,13 @@ pub type FilterKnobs = filter.Knobs
 pub type Divisor = counter.Length
 pub type DividerKnobs = divider.Knobs
 pub type Steps = sequencer.Steps
+
+// The module has been removed, or is another patch's.
+pub data NotInPatch {}
+
+NotInPatch is Shown {
+  fn text(self) -> Text { "that module isn't in this patch" }
+}
 
 // The signal that raises a pitch or a cutoff by one semitone.
 pub const semitone = pitch.semitone
@@ -174,6 +181,61 @@ pub fn Patch.has_input(self, jack: Input) -> Bool {
   claim never allocates
 
   @stamps.get(jack.module) == jack.stamp
+}
+
+// The position of the module that has this output.
+fn Patch.find(self, out: Output) -> Size {
+  if not @has_output(out) { fail NotInPatch {} }
+  out.module
+}
+
+pub fn Patch.oscillator_knobs(self, which: Oscillator) -> OscillatorKnobs fails NotInPatch {
+  claim never allocates
+
+  :oscillator(unit) = @modules[@find(which.out)].circuit else fail NotInPatch {}
+  unit.knobs()
+}
+
+// It goes on from the same point in its cycle.
+pub fn Patch.turn_oscillator(edit self, which: Oscillator, knobs: OscillatorKnobs)
+    fails NotInPatch {
+  claim never allocates
+
+  at = @find(which.out)
+  :oscillator(unit) = edit @modules[at].circuit else fail NotInPatch {}
+  unit.turn(knobs, @sample_rate)
+}
+
+pub fn Patch.filter_knobs(self, which: Filter) -> FilterKnobs fails NotInPatch {
+  claim never allocates
+
+  :filter(unit) = @modules[@find(which.out)].circuit else fail NotInPatch {}
+  unit.knobs()
+}
+
+// It keeps the sound that's ringing in it.
+pub fn Patch.turn_filter(edit self, which: Filter, knobs: FilterKnobs) fails NotInPatch {
+  claim never allocates
+
+  at = @find(which.out)
+  :filter(unit) = edit @modules[at].circuit else fail NotInPatch {}
+  unit.turn(knobs, @sample_rate)
+}
+
+pub fn Patch.divider_knobs(self, which: Divider) -> DividerKnobs fails NotInPatch {
+  claim never allocates
+
+  :divider(unit) = @modules[@find(which.out)].circuit else fail NotInPatch {}
+  unit.knobs()
+}
+
+// It keeps its count, or the remainder if that doesn't fit the new divisor.
+pub fn Patch.turn_divider(edit self, which: Divider, knobs: DividerKnobs) fails NotInPatch {
+  claim never allocates
+
+  at = @find(which.out)
+  :divider(unit) = edit @modules[at].circuit else fail NotInPatch {}
+  unit.turn(knobs)
 }
 
 // Plugs any output into any input. A jack takes any number of cords, and an input adds them up.

@@ -64,6 +64,14 @@ pub inline fn Counter.step(edit self, clock: Signal, reset: Signal) {
   @is_reset_high = is_high(reset)
 }
 
+// The same counter on another circle. It remembers its inputs, so it neither gains nor loses a
+// rise.
+pub fn Counter.resized(self, length: Length, position: Int) -> Counter {
+  require 0 <= position < length
+
+  Counter { ..self, length, position }
+}
+
 // Keeps the reset from firing in the next step. If it's high then, it has to fall and rise again.
 pub fn Counter.skip_reset(edit self) { @is_reset_high = true }
 

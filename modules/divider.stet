@@ -13,6 +13,13 @@ pub fn Divider.new(knobs: Knobs) -> Divider {
   Divider { counter: Counter(knobs.divisor), level: knobs.level }
 }
 
+pub fn Divider.knobs(self) -> Knobs { Knobs { divisor: @counter.length, level: @level } }
+
+pub fn Divider.turn(edit self, knobs: Knobs) {
+  @counter = @counter.resized(knobs.divisor, @counter.position % knobs.divisor)
+  @level = knobs.level
+}
+
 pub inline fn Divider.step(edit self, clock: Signal, reset: Signal) -> Sample {
   claim never panics
 

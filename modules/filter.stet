@@ -29,6 +29,10 @@ pub type Filter {
   internal damping: Damping,
   internal band: Charge = 0,
   internal low: Charge = 0,
+
+  // These are only kept to be read back, since the cutoff and the damping are rounded.
+  frequency: Hertz,
+  resonance: Resonance,
 }
 
 const most_damping = 23_726_566  // The square root of 2.
@@ -37,7 +41,15 @@ const least_damping = one / 10
 pub fn Filter.new(knobs: Knobs, sample_rate: SampleRate) -> Filter {
   cutoff = speed_of(knobs.cutoff, sample_rate)
   damping = i32(most_damping - (most_damping - least_damping) * knobs.resonance / 100)
-  Filter { mode: knobs.mode, cutoff, damping }
+  Filter { mode: knobs.mode, cutoff, damping, frequency: knobs.cutoff, resonance: knobs.resonance }
+}
+
+pub fn Filter.knobs(self) -> Knobs {
+  Knobs { mode: @mode, cutoff: @frequency, resonance: @resonance }
+}
+
+pub fn Filter.turn(edit self, knobs: Knobs, sample_rate: SampleRate) {
+  self = Filter { ..Filter(knobs, sample_rate), band: @band, low: @low }
 }
 
 pub inline fn Filter.step(edit self, signal: Signal, cutoff: Signal) -> Sample {

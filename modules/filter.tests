@@ -72,7 +72,16 @@ test "a filter at rest stays as it is at every cutoff up to its highest" (
 ) {
   damping = each(i32(least_damping), most_damping)
   knob = KnobSpeed { speed: cutoff / 64 }
-  start = Filter { mode: :high_pass, cutoff: knob, damping, band: band % 16, low: low % 16 }
+  start = Filter {
+    mode: :high_pass,
+    cutoff: knob,
+    damping,
+    band: band % 16,
+    low: low % 16,
+    frequency: 0,
+    resonance: 0,
+  }
+
   rest = start.rest() else return
   for below in 0..=Int(rest.highest_cutoff) + 32_768 by 511 {
     var filter = copy start
@@ -88,6 +97,8 @@ test "a filter that only holds still at a very high cutoff isn't at rest" {
     cutoff: KnobSpeed { speed: 1 << 31 },
     damping: most_damping,
     low: 3,
+    frequency: 0,
+    resonance: 0,
   }
 
   var filter = copy start

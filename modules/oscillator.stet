@@ -18,10 +18,22 @@ pub type Oscillator {
   speed: KnobSpeed,
   pub readonly level: Level,
   phase: u32 = 0,
+
+  // This is only kept to be read back, since the speed is rounded.
+  frequency: Hertz,
 }
 
 pub fn Oscillator.new(knobs: Knobs, sample_rate: SampleRate) -> Oscillator {
-  Oscillator { wave: knobs.wave, speed: speed_of(knobs.frequency, sample_rate), level: knobs.level }
+  Knobs { wave, frequency, level } = knobs
+  Oscillator { wave, speed: speed_of(frequency, sample_rate), level, frequency }
+}
+
+pub fn Oscillator.knobs(self) -> Knobs {
+  Knobs { wave: @wave, frequency: @frequency, level: @level }
+}
+
+pub fn Oscillator.turn(edit self, knobs: Knobs, sample_rate: SampleRate) {
+  self = Oscillator { ..Oscillator(knobs, sample_rate), phase: @phase }
 }
 
 pub inline fn Oscillator.step(edit self, pitch: Signal, level: Signal) -> Sample {

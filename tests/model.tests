@@ -1,5 +1,5 @@
 // Compares Patch with a plain synthesizer that has no blocks, groups or buffers. The two only share
-// each module's one-sample step, which has tests of its own.
+// what one module does in a sample and when it's adjusted, which have tests of their own.
 
 import random { Rng }
 import ../modules/divider
@@ -7,7 +7,9 @@ import ../modules/filter
 import ../modules/module { Circuit, Module }
 import ../modules/oscillator
 import ../modules/sequencer
-import ../patchcord { Cord, Input, Output, Patch, Sample, speaker }
+import ../patchcord {
+  Cord, Divider, Filter, Input, Oscillator, Output, Patch, Sample, Sequencer, speaker,
+}
 
 // Input 0 is the speaker, and module n has inputs 2n + 1 and 2n + 2.
 data PlainCord { from: Int, input: Int, is_delayed: Bool = false }
@@ -77,8 +79,16 @@ fn Model.next_sample(edit self) -> Sample {
   @input(0, edit outputs)
 }
 
+type Handle = oscillator(Oscillator) | filter(Filter) | divider(Divider) | sequencer(Sequencer)
+
 // A real patch and a model, which are given the same changes.
-data Pair { patch: Patch, model: Model, inputs: List<Input>, outputs: List<Output> = [] }
+data Pair {
+  patch: Patch,
+  model: Model,
+  inputs: List<Input>,
+  outputs: List<Output> = [],
+  handles: List<Handle> = [],
+}
 
 const rate = 1_000
 
@@ -94,21 +104,25 @@ fn Pair.add_any_module(edit self, edit rng: Rng, top_millihertz: Int = 300_000) 
       }
 
       added = @patch.add_filter(knobs)
+      @handles.push(:filter(added))
       @record(:filter(filter.Filter(knobs, rate)), [added.input, added.cutoff], added.out)
     }
     1 => {
       knobs = divider.Knobs { divisor: 1 + rng.below(4), level }
       added = @patch.add_divider(knobs)
+      @handles.push(:divider(added))
       @record(:divider(divider.Divider(knobs)), [added.clock, added.reset], added.out)
     }
     2 => {
       steps = List.filled_by(1 + rng.below(5), _ => i16(rng.between(-level, level)))
       added = @patch.add_sequencer(steps)
+      @handles.push(:sequencer(added))
       @record(:sequencer(sequencer.Sequencer(steps)), [added.clock, added.reset], added.out)
     }
     else => {
       knobs = oscillator.Knobs { wave: oscillator.Wave.all[rng.below(4)], frequency, level }
       added = @patch.add_oscillator(knobs)
+      @handles.push(:oscillator(added))
       @record(
         :oscillator(oscillator.Oscillator(knobs, rate)),
         [added.pitch, added.level],
@@ -256,3 +270,63 @@ fn play_a_rack(seed: Int) {
 }
 
 test "a large rack sounds like the model" { play_a_rack(each(0..12)) }
+
+// Turns a module's knobs.
+fn Pair.adjust(edit self, at: Int, edit rng: Rng) {
+  frequency = patchcord.Hertz.units(rng.below(300_000))
+  level = i32(rng.below(8_000))
+  edit circuit = @model.modules[at].circuit
+  match @handles[at] {
+    :oscillator(voice) => {
+      knobs = oscillator.Knobs { wave: oscillator.Wave.all[rng.below(4)], frequency, level }
+      @patch.turn_oscillator(voice, knobs)
+      if edit circuit is :oscillator(unit) { unit.turn(knobs, rate) }
+    }
+    :filter(tone) => {
+      knobs = filter.Knobs {
+        mode: filter.Mode.all[rng.below(3)],
+        cutoff: frequency,
+        resonance: rng.below(101),
+      }
+
+      @patch.turn_filter(tone, knobs)
+      if edit circuit is :filter(unit) { unit.turn(knobs, rate) }
+    }
+    :divider(slow) => {
+      knobs = divider.Knobs { divisor: 1 + rng.below(6), level }
+      @patch.turn_divider(slow, knobs)
+      if edit circuit is :divider(unit) { unit.turn(knobs) }
+    }
+    :sequencer(_) => {}
+  }
+}
+
+// Sets everything on a module to the value that it has, and doesn't tell the model.
+fn Pair.touch(edit self, at: Int) {
+  match @handles[at] {
+    :oscillator(voice) => @patch.turn_oscillator(voice, @patch.oscillator_knobs(voice))
+    :filter(tone) => @patch.turn_filter(tone, @patch.filter_knobs(tone))
+    :divider(slow) => @patch.turn_divider(slow, @patch.divider_knobs(slow))
+    :sequencer(_) => {}
+  }
+}
+
+fn play_while_adjusting(seed: Int, block_size: patchcord.BlockSize) {
+  var rng = random.new(seed)
+  var pair = Pair { patch: Patch(rate, block_size), model: Model {}, inputs: [speaker] }
+  for _ in 0..6 { pair.add_any_module(edit rng) }
+  for _ in 0..20 {
+    for _ in 0..rng.below(6) { pair.change_any_cord(edit rng) }
+    for at in 0..pair.handles.size {
+      if rng.chance(0.3) { pair.adjust(at, edit rng) } else { pair.touch(at) }
+    }
+
+    var heard = List.filled(rng.below(20), i16(0))
+    pair.patch.render(edit heard)
+    expect heard == List.filled_by(heard.size, _ => pair.model.next_sample())
+  }
+}
+
+test "a patch sounds like the model while its modules are changed" (seed: Int) {
+  play_while_adjusting(seed, each(1, 7, 128))
+}

@@ -1,42 +1,7 @@
 // What a child hears after changing the cords at a reset.
 
-import ../patchcord {
-  Cord, DividerKnobs, Hertz, OscillatorKnobs, Output, Patch, Sample, Sequencer, speaker,
-}
-
-// The beat ticks every 100 samples. The bar is high for the first half of every 1,000.
-data Toy { patch: Patch, beat: Output, bar: Output, low: Output, high: Output }
-
-fn Toy.at_each_block_size() -> Toy {
-  var patch = Patch(1_000, block_size: each(1, 7, 128))
-  (beat, bar) = (add_square(edit patch, 10), add_square(edit patch, 1))
-  (low, high) = (patch.add_sequencer([0]).out, patch.add_sequencer([1_000]).out)
-  Toy { patch, beat, bar, low, high }
-}
-
-fn add_square(edit patch: Patch, frequency: Hertz) -> Output {
-  patch.add_oscillator(OscillatorKnobs { wave: :square, frequency }).out
-}
-
-fn Toy.add_unheard_tune(edit self) -> Sequencer {
-  tune = @patch.add_sequencer([100, 200, 300, 400, 500, 600, 700, 800])
-  @patch.plug(@beat, tune.clock)
-  tune
-}
-
-fn Toy.add_tune(edit self) -> Sequencer {
-  tune = @add_unheard_tune()
-  @patch.plug(tune.out, speaker)
-  tune
-}
-
-fn Toy.play(edit self, count: Size) -> List<Sample> {
-  var out = List.filled(count, i16(-1))
-  @patch.render(edit out)
-  out
-}
-
-fn held(sample: Sample, count: Size) -> List<Sample> { List.filled(count, sample) }
+import ../patchcord { Cord, DividerKnobs, OscillatorKnobs, speaker }
+import ./helpers { Toy, held }
 
 test "a tune keeps its place when its reset cord moves from a low signal to a high one" {
   var toy = Toy.at_each_block_size()
