@@ -40,6 +40,7 @@ pub type FilterKnobs = filter.Knobs
 pub type Divisor = counter.Length
 pub type DividerKnobs = divider.Knobs
 pub type Steps = sequencer.Steps
+pub type StepError = sequencer.StepError
 
 // The module has been removed, or is another patch's.
 pub data NotInPatch {}
@@ -236,6 +237,44 @@ pub fn Patch.turn_divider(edit self, which: Divider, knobs: DividerKnobs) fails 
   at = @find(which.out)
   :divider(unit) = edit @modules[at].circuit else fail NotInPatch {}
   unit.turn(knobs)
+}
+
+pub fn Patch.steps(self, which: Sequencer) -> Steps fails NotInPatch {
+  :sequencer(unit) = @modules[@find(which.out)].circuit else fail NotInPatch {}
+  unit.steps
+}
+
+// Steps count from 0.
+pub fn Patch.step(self, which: Sequencer, at: Int) -> Sample fails NotInPatch | StepError {
+  claim never allocates
+
+  :sequencer(unit) = @modules[@find(which.out)].circuit else fail NotInPatch {}
+  unit.get(at)
+}
+
+pub fn Patch.set_step(edit self, which: Sequencer, at: Int, value: Sample)
+    fails NotInPatch | StepError {
+  claim never allocates
+
+  module = @find(which.out)
+  :sequencer(unit) = edit @modules[module].circuit else fail NotInPatch {}
+  unit.set(at, value)
+}
+
+// Inserts before step `at`, or at the end if that's the number of steps. The tune stays on the note
+// that it's playing, or at position 0 if it's waiting for its first tick.
+pub fn Patch.insert_step(edit self, which: Sequencer, at: Int, value: Sample)
+    fails NotInPatch | StepError {
+  module = @find(which.out)
+  :sequencer(unit) = edit @modules[module].circuit else fail NotInPatch {}
+  unit.insert(at, value)
+}
+
+// The tune stays on the note that it's playing. If that's deleted, it moves at once to the next.
+pub fn Patch.delete_step(edit self, which: Sequencer, at: Int) fails NotInPatch | StepError {
+  module = @find(which.out)
+  :sequencer(unit) = edit @modules[module].circuit else fail NotInPatch {}
+  unit.delete(at)
 }
 
 // Plugs any output into any input. A jack takes any number of cords, and an input adds them up.

@@ -7,11 +7,45 @@ import ./signal { Sample, Signal }
 
 pub type Steps = List<Sample> where it.size >= 1
 
-pub type Sequencer { pub readonly counter: Counter, steps: Steps }
+pub type Sequencer { pub readonly counter: Counter, pub readonly steps: Steps }
   where counter.length == steps.size
+
+pub type StepError = no_such_step | only_step
+
+StepError is Shown {
+  fn text(self) -> Text {
+    match self {
+      :no_such_step => "the tune has no such step"
+      :only_step => "a tune's only step can't be deleted"
+    }
+  }
+}
 
 pub fn Sequencer.new(take steps: Steps) -> Sequencer {
   Sequencer { counter: Counter(steps.size), steps }
+}
+
+pub fn Sequencer.get(self, at: Int) -> Sample { @steps.get(at) else fail StepError.no_such_step }
+
+pub fn Sequencer.set(edit self, at: Int, value: Sample) {
+  if not 0 <= at < @steps.size { fail StepError.no_such_step }
+  @steps[at] = value
+}
+
+// A tune that hasn't started isn't playing a note yet, so it has none to stay on.
+pub fn Sequencer.insert(edit self, at: Int, value: Sample) {
+  if not 0 <= at <= @steps.size { fail StepError.no_such_step }
+  position = @counter.position + Int(@counter.is_started and at <= @counter.position)
+  @steps.insert(at, value)
+  @counter = @counter.resized(@steps.size, position)
+}
+
+pub fn Sequencer.delete(edit self, at: Int) {
+  if not 0 <= at < @steps.size { fail StepError.no_such_step }
+  if @steps.size == 1 { fail StepError.only_step }
+  position = @counter.position - Int(at < @counter.position)
+  _ = @steps.remove(at)
+  @counter = @counter.resized(@steps.size, if position < @steps.size { position } else { 0 })
 }
 
 pub inline fn Sequencer.step(edit self, clock: Signal, reset: Signal) -> Sample {

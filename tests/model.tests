@@ -271,7 +271,7 @@ fn play_a_rack(seed: Int) {
 
 test "a large rack sounds like the model" { play_a_rack(each(0..12)) }
 
-// Turns a module's knobs.
+// Turns a module's knobs, or edits its tune.
 fn Pair.adjust(edit self, at: Int, edit rng: Rng) {
   frequency = patchcord.Hertz.units(rng.below(300_000))
   level = i32(rng.below(8_000))
@@ -297,7 +297,19 @@ fn Pair.adjust(edit self, at: Int, edit rng: Rng) {
       @patch.turn_divider(slow, knobs)
       if edit circuit is :divider(unit) { unit.turn(knobs) }
     }
-    :sequencer(_) => {}
+    :sequencer(tune) => if edit circuit is :sequencer(unit) {
+      (step, value) = (rng.below(unit.steps.size + 1), i16(rng.between(-level, level)))
+      if step == unit.steps.size or rng.chance(0.2) {
+        @patch.insert_step(tune, step, value)
+        unit.insert(step, value)
+      } else if unit.steps.size > 1 and rng.chance(0.5) {
+        @patch.delete_step(tune, step)
+        unit.delete(step)
+      } else {
+        @patch.set_step(tune, step, value)
+        unit.set(step, value)
+      }
+    }
   }
 }
 
@@ -307,7 +319,7 @@ fn Pair.touch(edit self, at: Int) {
     :oscillator(voice) => @patch.turn_oscillator(voice, @patch.oscillator_knobs(voice))
     :filter(tone) => @patch.turn_filter(tone, @patch.filter_knobs(tone))
     :divider(slow) => @patch.turn_divider(slow, @patch.divider_knobs(slow))
-    :sequencer(_) => {}
+    :sequencer(tune) => for step, value in @patch.steps(tune) { @patch.set_step(tune, step, value) }
   }
 }
 
