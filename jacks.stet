@@ -1,27 +1,30 @@
-// Cords, and the jacks that they join. A module is known by its position in its patch.
+// Cords, and the jacks that they join.
 
 import splitmix
 
-// A hash of how a patch was built, as far as one of its modules. It tells that module's jacks from
-// those at the same position in another patch.
-pub type Stamp = u64
+// `number` counts the modules that its patch was given before it, so a patch never repeats an id.
+// `stamp` is a hash of how they and it were set when they were added, which tells it from the
+// module with the same number in another patch.
+pub data ModuleId { number: Int, stamp: u64 }
 
-pub type Output { internal module: Size, internal stamp: Stamp }
+pub const speaker_id = ModuleId { number: 0, stamp: 0 }
+
+pub type Output { internal module: ModuleId }
 
 // Every module has two inputs.
 pub type Side = first | second
-pub type Input { internal module: Size, internal stamp: Stamp, internal side: Side }
+pub type Input { internal module: ModuleId, internal side: Side }
 
 Output is Equal
 Input is Equal
 
 pub data Cord { from: Output, to: Input }
 
-pub fn next_stamp(previous: Stamp, settings: [Int]) -> Stamp {
-  var stamp = previous
+pub fn ModuleId.next(self, settings: [Int]) -> ModuleId {
+  var stamp = @stamp
   for setting in settings {
     stamp = splitmix.mix(stamp +% splitmix.increment) ^ u64.wrap(setting)
   }
 
-  splitmix.mix(stamp)
+  ModuleId { number: @number + 1, stamp: splitmix.mix(stamp) }
 }

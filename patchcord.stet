@@ -7,11 +7,13 @@ pub module
 must only panic explicitly
 
 import ./engine/network { Network }
+import ./engine/placed
+import ./engine/plan
 import ./engine/player { Player }
 import ./engine/routes { closes_loop }
 import ./engine/sound { Rack, follows_its_wires, is_one_sample, most_exact_cords }
 import ./engine/wiring { Wiring, without_one }
-import ./jacks { Stamp, next_stamp }
+import ./jacks { ModuleId, speaker_id }
 import ./modules/counter
 import ./modules/divider
 import ./modules/filter
@@ -20,6 +22,7 @@ import ./modules/oscillator
 import ./modules/pitch
 import ./modules/sequencer
 import ./modules/signal
+import ./roster { Roster }
 
 pub type Sample = signal.Sample
 pub type Level = signal.Level
@@ -69,23 +72,18 @@ pub type Sequencer {
 }
 
 // What's plugged in here is what `render` returns. Every patch has a speaker as its first module.
-pub const speaker: Input = Input { module: 0, stamp: 0, side: :first }
+pub const speaker: Input = Input { module: speaker_id, side: :first }
 
 pub type Patch {
   pub readonly sample_rate: SampleRate,
   modules: List<Module>,
-  stamps: List<Stamp>,
+  roster: Roster,
   wiring: Wiring,
   player: Player,
 }
-  claim @modules.size == @wiring.module_count and @stamps.size == @wiring.module_count
+  claim @modules.size == @wiring.module_count and @roster.size() == @wiring.module_count
   claim @player.is_ready(@modules)
   claim is_permutation(@player.network().wires, @wiring.wires)
-  claim @stamps.first() == speaker.stamp
-  claim every wire in @wiring.wires {
-    @stamps[wire.cord.from.module] == wire.cord.from.stamp
-      and @stamps[wire.cord.to.module] == wire.cord.to.stamp
-  }
 
 // The block size is the most samples that are worked on at once. It only affects speed, and
 // anything over 128 works as 128 does.
@@ -97,7 +95,7 @@ pub fn Patch.new(sample_rate: SampleRate, block_size: BlockSize = 128) -> Patch 
     sample_rate,
     player: Player(Network(empty), modules, block_size),
     modules,
-    stamps: [speaker.stamp],
+    roster: Roster(),
     wiring: empty,
   }
 }
@@ -142,31 +140,27 @@ fn Patch.add(edit self, take circuit: Circuit, settings: [Int]) -> (Input, Input
   claim @adds_to(old self, old circuit)
   claim @are_newest(result.0, result.1, result.2)
 
-  module = @modules.size
-  stamp = next_stamp(@stamps[module - 1] ^ @sample_rate, settings)
+  module = @roster.add([Int(@sample_rate)] + settings)
   @modules.push(Module { circuit })
-  @stamps.push(stamp)
   @wiring.add_module()
   replan(edit @player, @wiring, @modules)
-  (
-    Input { module, stamp, side: :first },
-    Input { module, stamp, side: :second },
-    Output { module, stamp },
-  )
+  (Input { module, side: :first }, Input { module, side: :second }, Output { module })
 }
 
 // Whether this has one more module than `before`, whose modules, cords and jacks are as they were.
 spec fn Patch.adds_to(self, before: Patch, circuit: Circuit) -> Bool {
   identical(@modules, before.modules + [Module { circuit }])
     and @wiring.wires == before.wiring.wires
-    and before.stamps.is_prefix_of(@stamps)
+    and every id: ModuleId {
+      if before.roster.has(id) { @roster.position(id) == before.roster.position(id) }
+    }
 }
 
 // Whether these are the jacks of this patch's last module.
 spec fn Patch.are_newest(self, first: Input, second: Input, out: Output) -> Bool {
   @has_output(out)
-    and out.module == @modules.size - 1
-    and first == (Input { module: out.module, stamp: out.stamp, side: :first })
+    and @roster.position(out.module) == @modules.size - 1
+    and first == (Input { module: out.module, side: :first })
     and second == (Input { ..first, side: :second })
 }
 
@@ -175,20 +169,17 @@ spec fn Patch.are_newest(self, first: Input, second: Input, out: Output) -> Bool
 pub fn Patch.has_output(self, jack: Output) -> Bool {
   claim never allocates
 
-  @stamps.get(jack.module) == jack.stamp
+  @roster.has(jack.module)
 }
 
 pub fn Patch.has_input(self, jack: Input) -> Bool {
   claim never allocates
 
-  @stamps.get(jack.module) == jack.stamp
+  @roster.has(jack.module)
 }
 
 // The position of the module that has this output.
-fn Patch.find(self, out: Output) -> Size {
-  if not @has_output(out) { fail NotInPatch {} }
-  out.module
-}
+fn Patch.find(self, out: Output) -> Size { @roster.position(out.module) else fail NotInPatch {} }
 
 pub fn Patch.oscillator_knobs(self, which: Oscillator) -> OscillatorKnobs fails NotInPatch {
   claim never allocates
@@ -285,8 +276,9 @@ pub fn Patch.plug(edit self, from: Output, to: Input) {
   claim @keeps_modules(old self, [to])
   claim @cords() == (old self).cords() + [Cord { from, to }]
 
-  @wiring.plug(Cord { from, to })
-  skip_reset_at(edit @modules, to)
+  cord = @roster.place(Cord { from, to }) else panic("the jacks are this patch's")
+  @wiring.plug(cord)
+  skip_reset_at(edit @modules, cord.to)
   replan(edit @player, @wiring, @modules)
 }
 
@@ -296,8 +288,9 @@ pub fn Patch.unplug(edit self, from: Output, to: Input) fails NotPluggedIn {
   claim if fails { identical(self, old self) }
   claim @cords() == without_one((old self).cords(), Cord { from, to })
 
-  @wiring.unplug(Cord { from, to })
-  skip_reset_at(edit @modules, to)
+  cord = @roster.place(Cord { from, to }) else fail NotPluggedIn {}
+  @wiring.unplug(cord)
+  skip_reset_at(edit @modules, cord.to)
   replan(edit @player, @wiring, @modules)
 }
 
@@ -310,15 +303,17 @@ pub fn Patch.move_cord(edit self, cord: Cord, moved: Cord) fails NotPluggedIn {
   claim if succeeds { @is_plugged(moved.from, moved.to) } else { identical(self, old self) }
   claim if succeeds { @cords() == without_one((old self).cords(), cord) + [moved] }
 
-  @wiring.move_cord(cord, moved)
-  skip_reset_at(edit @modules, cord.to)
-  skip_reset_at(edit @modules, moved.to)
+  pulled = @roster.place(cord) else fail NotPluggedIn {}
+  plugged = @roster.place(moved) else panic("the jacks are this patch's")
+  @wiring.move_cord(pulled, plugged)
+  skip_reset_at(edit @modules, pulled.to)
+  skip_reset_at(edit @modules, plugged.to)
   replan(edit @player, @wiring, @modules)
 }
 
 // Changing an input's cords can make its signal jump, which a reset mustn't take for a rise. A
 // reset is always its module's second input.
-fn skip_reset_at(edit modules: [Module], changed: Input) {
+fn skip_reset_at(edit modules: [Module], changed: placed.Input) {
   proved require changed.module < modules.size
 
   if changed.side == :second { modules[changed.module].skip_reset() }
@@ -327,8 +322,8 @@ fn skip_reset_at(edit modules: [Module], changed: Input) {
 // Whether every module is exactly as it was, but for whether a reset among the changed inputs is
 // ready to fire.
 spec fn Patch.keeps_modules(self, before: Patch, changed: [Input]) -> Bool {
-  @modules.size == before.modules.size and every at, module in @modules {
-    if changed.any(jack => jack.module == at and jack.side == :second) {
+  identical(@roster, before.roster) and every at, module in @modules {
+    if changed.any(jack => @roster.position(jack.module) == at and jack.side == :second) {
       module.is_same_but_for_reset(before.modules[at])
     } else {
       identical(module, before.modules[at])
@@ -353,11 +348,11 @@ pub fn Patch.render(edit self, edit out: [Sample]) {
   claim never frees
   claim terminates
   claim never panics
-  claim identical(@wiring, old @wiring) and @stamps == old @stamps
+  claim identical(@wiring, old @wiring) and identical(@roster, old @roster)
 
   // Neither the block size nor the size of `out` has any part in a rack.
   claim identical(@rack(), start.after(out.size))
-  claim every at, sample in out { sample == start.after(at + 1).latest(speaker.module) }
+  claim every at, sample in out { sample == start.after(at + 1).latest(plan.speaker) }
 
   // In each sample, every module steps once on what its cords carry. A delayed cord is exactly one
   // sample late, and no other is late at all.
@@ -381,10 +376,14 @@ pub fn Patch.render(edit self, edit out: [Sample]) {
 // All that a patch's sound depends on: how its modules are joined, and the state that they're in.
 internal spec fn Patch.rack(self) -> Rack { Rack { network: @player.network(), modules: @modules } }
 
+internal spec fn Patch.module_of(self, id: ModuleId) -> Module? {
+  @modules.get(try @roster.position(id))
+}
+
 // Whether two patches are the same in all but their block sizes.
 internal spec fn Patch.is_like(self, other: Patch) -> Bool {
   @sample_rate == other.sample_rate
-    and @stamps == other.stamps
+    and identical(@roster, other.roster)
     and identical(@wiring, other.wiring)
     and identical(@rack(), other.rack())
 }
@@ -393,25 +392,28 @@ internal spec fn Patch.is_like(self, other: Patch) -> Bool {
 pub fn Patch.position(self, steps: Sequencer) -> Int {
   require @has_output(steps.out)
 
-  claim @modules[steps.out.module].circuit is :sequencer(played)
+  claim @module_of(steps.out.module)?.circuit is some(:sequencer(played))
     and result == played.counter.position
   claim never allocates
 
-  :sequencer(unit) =
-    @modules[steps.out.module].circuit else panic("the sequencer is from this patch")
+  at = @roster.position(steps.out.module) else panic("the sequencer is from this patch")
+  :sequencer(unit) = @modules[at].circuit else panic("the sequencer is from this patch")
   unit.counter.position
 }
 
 // Every cord, from the oldest to the one that was last plugged in or moved.
-pub fn Patch.cords(self) -> List<Cord> { @wiring.wires.map(wire => wire.cord) }
+pub fn Patch.cords(self) -> List<Cord> { @wiring.wires.map(wire => @roster.jacks_of(wire.cord)) }
 
 // The cords that have a one-sample delay, in the same order.
 pub fn Patch.delayed_cords(self) -> List<Cord> {
   claim every cord: Cord {
-    result.has(cord) == (@cords().has(cord) and closes_loop(@wiring.wires, cord))
+    result.has(cord)
+      == (@cords().has(cord)
+        and @roster.place(cord) is some(own)
+        and closes_loop(@wiring.wires, own))
   }
 
-  @wiring.wires.filter(wire => wire.is_delayed).map(wire => wire.cord)
+  @wiring.wires.filter(wire => wire.is_delayed).map(wire => @roster.jacks_of(wire.cord))
 }
 
 pub fn Patch.is_plugged(self, from: Output, to: Input) -> Bool {
@@ -419,5 +421,6 @@ pub fn Patch.is_plugged(self, from: Output, to: Input) -> Bool {
   claim if result { @has_output(from) and @has_input(to) }
   claim never allocates
 
-  @wiring.wires.any(wire => wire.cord == Cord { from, to })
+  cord = @roster.place(Cord { from, to }) else return false
+  @wiring.wires.any(wire => wire.cord == cord)
 }

@@ -16,7 +16,7 @@ pub fn keeps_its_place(edit patch: Patch, sequencer: Sequencer, changes: [Change
 
   position = patch.position(sequencer)
   for change in changes {
-    invariant patch.rack().modules.get(sequencer.out.module)?.counter()?.position == position
+    invariant patch.module_of(sequencer.out.module)?.counter()?.position == position
 
     apply(edit patch, change)
   }
@@ -46,7 +46,7 @@ pub fn only_a_real_rise_resets(edit patch: Patch, reset: Input, changes: [Change
     patch.render(edit out[..0])
   }
 
-  proof if patch.rack().modules.get(reset.module) is some(unit) { steps_its_counter(unit) }
+  proof if patch.module_of(reset.module) is some(unit) { steps_its_counter(unit) }
   patch.render(edit out)
   is_changed
 }
@@ -54,7 +54,7 @@ pub fn only_a_real_rise_resets(edit patch: Patch, reset: Input, changes: [Change
 // The counter whose reset this is, if it's one of the patch's resets at all.
 spec fn counter_at(patch: Patch, reset: Input) -> Counter? {
   if not patch.has_input(reset) or reset.side != :second { return none }
-  patch.rack().modules.get(reset.module)?.counter()
+  patch.module_of(reset.module)?.counter()
 }
 
 // Whether the counter at `reset` is as it was, except that its reset can't fire if it's skipped.

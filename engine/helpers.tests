@@ -1,8 +1,8 @@
-import ../jacks { Cord, Input, Output }
+import ./placed { Cord, Input, Output }
 import ./wiring { Wiring }
 
 pub fn cord_between(from: Size, to: Size) -> Cord {
-  Cord { from: Output { module: from, stamp: 0 }, to: Input { module: to, stamp: 0, side: :first } }
+  Cord { from: Output { module: from }, to: Input { module: to, side: :first } }
 }
 
 // Plugs in a cord for each pair, from the first module of the pair to the second.

@@ -3,8 +3,8 @@
 part proofs/routes
 
 import graph { Graph }
-import ../jacks { Cord }
 import ./limits { too_large }
+import ./placed { Cord }
 
 // A wire that isn't delayed is called instant.
 pub data Wire { cord: Cord, is_delayed: Bool }

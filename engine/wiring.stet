@@ -5,8 +5,8 @@
 // cords never form a loop, and a cord that's outside every loop is never delayed.
 
 import graph { Graph }
-import ../jacks { Cord }
 import ./limits { too_large }
+import ./placed { Cord }
 import ./routes {
   Route, Wire, are_within, closes_loop, finds_loop, gains_no_loop, has_no_instant_loop,
   instant_sources, is_instant, is_route, keeps_other_loops, leads_later, loses_loops,
@@ -31,7 +31,7 @@ pub fn Wiring.add_module(edit self) { @module_count += 1 }
 pub spec fn Wiring.cords(self) -> [Cord] { @wires.map(wire => wire.cord) }
 
 // The other cords, in their order. If several join the same two jacks, only the newest is left out.
-pub spec fn without_one(cords: [Cord], cord: Cord) -> [Cord] {
+pub spec fn without_one<T: Exact + Equal>(cords: [T], cord: T) -> [T] {
   at = cords.find_last_where(other => other == cord) else return cords
   cords.without(at)
 }

@@ -1,0 +1,50 @@
+// Knows which modules a patch has, and the position of each. Jacks have ids, which never change,
+// and the engine works with positions, which have no gaps.
+
+import ./engine/placed
+import ./jacks { Cord, Input, ModuleId, Output, speaker_id }
+
+// The ids are in the order of the modules. `newest` is the last one that was given out.
+pub type Roster { ids: Set<ModuleId>, newest: ModuleId }
+  claim @ids.position(speaker_id) == 0
+  claim every id in @ids { id.number <= @newest.number }
+
+pub fn Roster.new() -> Roster {
+  claim result.size() == 1
+
+  Roster { ids: Set.of([speaker_id]), newest: speaker_id }
+}
+
+pub fn Roster.size(self) -> Size { @ids.size }
+
+pub fn Roster.position(self, id: ModuleId) -> Size? { @ids.position(id) }
+
+pub fn Roster.has(self, id: ModuleId) -> Bool { @position(id) is not none }
+
+// Gives an id to a module that comes after all the others.
+pub fn Roster.add(edit self, settings: [Int]) -> ModuleId {
+  claim @size() == (old self).size() + 1 and @position(result) == (old self).size()
+  claim not (old self).has(result)
+  claim every id: ModuleId { id == result or @position(id) == (old self).position(id) }
+
+  @newest = @newest.next(settings)
+  @ids.add(@newest)
+  @newest
+}
+
+// Returns none unless both of the cord's modules are here.
+pub fn Roster.place(self, cord: Cord) -> placed.Cord? {
+  placed.Cord {
+    from: placed.Output { module: try @position(cord.from.module) },
+    to: placed.Input { module: try @position(cord.to.module), side: cord.to.side },
+  }
+}
+
+pub fn Roster.jacks_of(self, cord: placed.Cord) -> Cord {
+  require cord.from.module < @size() and cord.to.module < @size()
+
+  Cord {
+    from: Output { module: @ids.key_at(cord.from.module) },
+    to: Input { module: @ids.key_at(cord.to.module), side: cord.to.side },
+  }
+}
