@@ -164,6 +164,22 @@ spec fn Patch.are_newest(self, first: Input, second: Input, out: Output) -> Bool
     and second == (Input { ..first, side: :second })
 }
 
+// Removes the module that has this output, after unplugging its cords from the newest to the
+// oldest. From then on, its jacks count as another patch's.
+pub fn Patch.remove(edit self, out: Output) fails NotInPatch {
+  at = @find(out)
+  if out.module == speaker_id { panic("the speaker has no output") }
+  while @wiring.newest_cord_at(at) is some(cord) {
+    @wiring.unplug(cord) catch _ { panic("the cord was just found") }
+    skip_reset_at(edit @modules, cord.to)
+  }
+
+  @wiring.remove_module(at)
+  @roster.remove(out.module)
+  @modules.swap_remove(at)
+  replan(edit @player, @wiring, @modules)
+}
+
 // Whether a jack is this patch's own. A patch that was given the same sample rate and the same
 // modules, as far as the jack's, can't be told from a copy, and has the jack too.
 pub fn Patch.has_output(self, jack: Output) -> Bool {

@@ -271,10 +271,13 @@ test "a copy of a patch has the jacks that the patch had then" {
   expect not twin.has_output(after.out) and not twin.has_input(after.clock)
 }
 
-test "plugging in another patch's jack, or asking for its sequencer's place, always panics" {
+test "plugging in a foreign or removed jack, or asking for its sequencer's place, always panics" {
   sim.allow_panics(1)
   var patch = Patch(8), other = Patch(8)
-  (own, stranger) = (patch.add_sequencer([1]), other.add_sequencer([2]))
+  (own, removed) = (patch.add_sequencer([1]), patch.add_sequencer([1]))
+  patch.remove(removed.out)
+  _ = patch.add_sequencer([1])
+  stranger = [other.add_sequencer([2]), removed][each(0..2)]
   cord = Cord { from: own.out, to: speaker }
   patch.plug(cord.from, cord.to)
 

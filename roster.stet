@@ -32,6 +32,13 @@ pub fn Roster.add(edit self, settings: [Int]) -> ModuleId {
   @newest
 }
 
+// The last module takes the position of the one that's removed.
+pub fn Roster.remove(edit self, id: ModuleId) {
+  proved require @has(id) and id != speaker_id
+
+  @ids.swap_remove(id)
+}
+
 // Returns none unless both of the cord's modules are here.
 pub fn Roster.place(self, cord: Cord) -> placed.Cord? {
   placed.Cord {

@@ -9,6 +9,10 @@ import ./placed { Cord }
 // A wire that isn't delayed is called instant.
 pub data Wire { cord: Cord, is_delayed: Bool }
 
+pub fn Wire.swapped(self, one: Size, other: Size) -> Wire {
+  Wire { ..self, cord: @cord.swapped(one, other) }
+}
+
 pub spec data Route { wires: List<Wire> }
 
 // Whether `route` is some of the wires, each of which starts at the module where the last one ends.

@@ -28,6 +28,20 @@ pub fn Wiring.new() -> Wiring { Wiring {} }
 
 pub fn Wiring.add_module(edit self) { @module_count += 1 }
 
+// Removes a module that has no cords. The last module takes its position.
+pub fn Wiring.remove_module(edit self, module: Size) {
+  proved require module < @module_count
+  proved require every wire in @wires { not wire.cord.touches(module) }
+
+  last = @module_count - 1
+  @wires = @wires.map(wire => wire.swapped(module, last))
+  @module_count = last
+}
+
+pub fn Wiring.newest_cord_at(self, module: Size) -> Cord? {
+  @wires.last_where(wire => wire.cord.touches(module))?.cord
+}
+
 pub spec fn Wiring.cords(self) -> [Cord] { @wires.map(wire => wire.cord) }
 
 // The other cords, in their order. If several join the same two jacks, only the newest is left out.

@@ -45,6 +45,28 @@ fn Model.unplug(edit self, cord: PlainCord) {
   for at in 0..@cords.size { @cords[at].is_delayed = @closes_loop(@cords[at]) }
 }
 
+// Every later module moves down by one, unlike in the real patch.
+fn Model.remove(edit self, module: Int) {
+  for at in reverse 0..@cords.size {
+    cord = @cords[at]
+    if cord.from == module or input_without(module, cord.input) is none { @unplug(cord) }
+  }
+
+  _ = (@modules.remove(module), @previous.remove(module))
+  for edit cord in @cords {
+    if cord.from > module { cord.from -= 1 }
+    cord.input = input_without(module, cord.input) else panic("its cords are out")
+  }
+
+  @high_resets = Set.of(@high_resets.filter_map(input => input_without(module, input)))
+  @changed_inputs = Set.of(@changed_inputs.filter_map(input => input_without(module, input)))
+}
+
+// An input's number once a module has gone, or none if it was that module's.
+fn input_without(module: Int, input: Int) -> Int? {
+  if input <= 2 * module { input } else if input > 2 * module + 2 { input - 2 } else { none }
+}
+
 fn Model.input(edit self, input: Int, edit outputs: List<Int?>) -> Sample {
   var sum = 0
   for cord in @cords.filter(cord => cord.input == input) {
@@ -161,6 +183,12 @@ fn Pair.change_any_cord(edit self, edit rng: Rng) {
   @model.plug(added)
 }
 
+fn Pair.expect_same_cords(self) {
+  cords = @model.cords
+  expect @patch.cords() == cords.map(cord => @real(cord))
+  expect @patch.delayed_cords() == cords.filter(cord => cord.is_delayed).map(cord => @real(cord))
+}
+
 // Returns whether the session ended with a loop in the patch and a changing sound.
 fn play_at_random(seed: Int, block_size: patchcord.BlockSize) -> Bool {
   var rng = random.new(seed), heard = List<Sample>()
@@ -170,10 +198,7 @@ fn play_at_random(seed: Int, block_size: patchcord.BlockSize) -> Bool {
     if rng.chance(0.3) { pair.add_any_module(edit rng) }
     for _ in 0..rng.below(7) { pair.change_any_cord(edit rng) }
 
-    cords = pair.model.cords
-    expect pair.patch.cords() == cords.map(cord => pair.real(cord))
-    expect pair.patch.delayed_cords()
-      == cords.filter(cord => cord.is_delayed).map(cord => pair.real(cord))
+    pair.expect_same_cords()
 
     heard = List.filled(rng.below(50), i16(0))
     pair.patch.render(edit heard)
@@ -323,12 +348,27 @@ fn Pair.touch(edit self, at: Int) {
   }
 }
 
+// Returns the output that the module had.
+fn Pair.remove(edit self, at: Int) -> Output {
+  @patch.remove(@outputs[at])
+  @model.remove(at)
+  _ = @handles.remove(at)
+  @inputs.remove_range(2 * at + 1, 2 * at + 3)
+  @outputs.remove(at)
+}
+
 fn play_while_adjusting(seed: Int, block_size: patchcord.BlockSize) {
   var rng = random.new(seed)
   var pair = Pair { patch: Patch(rate, block_size), model: Model {}, inputs: [speaker] }
   for _ in 0..6 { pair.add_any_module(edit rng) }
+  var removed = List<Output>()
   for _ in 0..20 {
-    for _ in 0..rng.below(6) { pair.change_any_cord(edit rng) }
+    if pair.outputs.is_empty() or rng.chance(0.3) { pair.add_any_module(edit rng) }
+    for _ in 0..rng.below(8) { pair.change_any_cord(edit rng) }
+    if rng.chance(0.3) { removed.push(pair.remove(rng.below(pair.outputs.size))) }
+    expect not removed.any(out => pair.patch.has_output(out))
+    pair.expect_same_cords()
+
     for at in 0..pair.handles.size {
       if rng.chance(0.3) { pair.adjust(at, edit rng) } else { pair.touch(at) }
     }
