@@ -12,6 +12,7 @@ fn main() {
 }
 
 // Plugs and unplugs at random, which goes from no loops, through many small ones, to one large one.
+// Then it removes every module.
 fn repatch(seed: Int, module_count: Size) {
   var rng = random.new(seed), patch = Patch(48_000)
   var inputs: List<Input> = [speaker], outputs = List<Output>()
@@ -34,6 +35,12 @@ fn repatch(seed: Int, module_count: Size) {
       )
     }
 
+    patch.render(edit samples)
+  }
+
+  rng.shuffle(edit outputs)
+  for out in outputs {
+    patch.remove(out)
     patch.render(edit samples)
   }
 }
