@@ -20,11 +20,12 @@ Input is Equal
 
 pub data Cord { from: Output, to: Input }
 
-pub fn ModuleId.next(self, settings: [Int]) -> ModuleId {
-  var stamp = @stamp
+// Becomes the id of the next module, which is added with these settings.
+pub fn ModuleId.advance(edit self, settings: [Int]) {
   for setting in settings {
-    stamp = splitmix.mix(stamp +% splitmix.increment) ^ u64.wrap(setting)
+    @stamp = splitmix.mix(@stamp +% splitmix.increment) ^ u64.wrap(setting)
   }
 
-  ModuleId { number: @number + 1, stamp: splitmix.mix(stamp) }
+  @stamp = splitmix.mix(@stamp)
+  @number += 1
 }

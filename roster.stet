@@ -27,7 +27,7 @@ pub fn Roster.add(edit self, settings: [Int]) -> ModuleId {
   claim not (old self).has(result)
   claim every id: ModuleId { id == result or @position(id) == (old self).position(id) }
 
-  @newest = @newest.next(settings)
+  @newest.advance(settings)
   @ids.add(@newest)
   @newest
 }
@@ -35,6 +35,13 @@ pub fn Roster.add(edit self, settings: [Int]) -> ModuleId {
 // The last module takes the position of the one that's removed.
 pub fn Roster.remove(edit self, id: ModuleId) {
   proved require @has(id) and id != speaker_id
+  claim @size() == (old self).size() - 1 and not @has(id)
+  claim every other: ModuleId {
+    if other != id {
+      @position(other)
+        == (old self).position(if (old self).position(other) == @size() { id } else { other })
+    }
+  }
 
   @ids.swap_remove(id)
 }

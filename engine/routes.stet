@@ -4,7 +4,7 @@ part proofs/routes
 
 import graph { Graph }
 import ./limits { too_large }
-import ./placed { Cord }
+import ./placed { Cord, swapped }
 
 // A wire that isn't delayed is called instant.
 pub data Wire { cord: Cord, is_delayed: Bool }

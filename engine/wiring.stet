@@ -10,7 +10,7 @@ import ./placed { Cord }
 import ./routes {
   Route, Wire, are_within, closes_loop, finds_loop, gains_no_loop, has_no_instant_loop,
   instant_sources, is_instant, is_route, keeps_other_loops, leads_later, loses_loops,
-  may_loop_through,
+  may_loop_through, swaps_loops,
 }
 
 // The wires are in the order that they were plugged in.
@@ -34,6 +34,7 @@ pub fn Wiring.remove_module(edit self, module: Size) {
   proved require every wire in @wires { not wire.cord.touches(module) }
 
   last = @module_count - 1
+  proof swaps_loops(@wires, module, last)
   @wires = @wires.map(wire => wire.swapped(module, last))
   @module_count = last
 }

@@ -111,7 +111,7 @@ pub spec fn Filter.after(self, signals: Block, cutoffs: Block, count: Int) -> (F
 }
 
 pub spec fn Filter.has_knobs_of(self, other: Filter) -> Bool {
-  @mode == other.mode and @cutoff == other.cutoff and @damping == other.damping
+  @knobs() == other.knobs() and @cutoff == other.cutoff and @damping == other.damping
 }
 
 pub spec fn Filter.is_tuned_by(self, tunings: Tunings, cutoffs: Block, size: Int) -> Bool {

@@ -262,3 +262,46 @@ proof fn route_stays_flagged(
     route_stays_flagged(wires, flags, flag, route[..route.size - 1], from, last.cord.from.module)
   }
 }
+
+// Loops don't depend on how the modules are numbered.
+pub proof fn swaps_loops(wires: [Wire], one: Size, other: Size) {
+  spec after = wires.map(wire => wire.swapped(one, other))
+
+  claim every cord: Cord {
+    closes_loop(after, cord.swapped(one, other)) == closes_loop(wires, cord)
+  } by {
+    // A second swap undoes the first.
+    prove after.map(wire => wire.swapped(one, other)) == wires
+    keeps_loop(wires, one, other, cord)
+    keeps_loop(after, one, other, cord.swapped(one, other))
+  }
+}
+
+proof fn keeps_loop(wires: [Wire], one: Size, other: Size, cord: Cord) {
+  spec after = wires.map(wire => wire.swapped(one, other))
+  spec twin = cord.swapped(one, other)
+
+  claim if closes_loop(wires, cord) { closes_loop(after, twin) }
+
+  prove every route: Route {
+    if is_route(wires, route.wires, cord.to.module, cord.from.module) and is_instant(route.wires) {
+      closes_loop(after, twin)
+    }
+  } by {
+    swaps_route(wires, one, other, route.wires, cord.to.module, cord.from.module)
+  }
+}
+
+proof fn swaps_route(wires: [Wire], one: Size, other: Size, route: [Wire], from: Size, to: Size) {
+  require is_route(wires, route, from, to), is_instant(route)
+
+  spec after = wires.map(wire => wire.swapped(one, other))
+
+  claim leads(after, swapped(from, one, other), swapped(to, one, other))
+
+  leads_to_itself(after, swapped(from, one, other))
+  if route.last() is some(last) {
+    swaps_route(wires, one, other, route[..route.size - 1], from, last.cord.from.module)
+    leads_on(after, swapped(from, one, other), last.swapped(one, other))
+  }
+}
