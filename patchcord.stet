@@ -11,7 +11,9 @@ import ./engine/placed
 import ./engine/plan
 import ./engine/player { Player }
 import ./engine/routes { closes_loop }
-import ./engine/sound { Rack, follows_its_wires, is_one_sample, most_exact_cords }
+import ./engine/sound {
+  Rack, follows_its_wires, is_one_sample, keeps_its_settings, most_exact_cords,
+}
 import ./engine/wiring { Wiring, without_one }
 import ./jacks { ModuleId, speaker_id }
 import ./modules/counter
@@ -22,7 +24,7 @@ import ./modules/oscillator
 import ./modules/pitch
 import ./modules/sequencer
 import ./modules/signal
-import ./roster { Roster }
+import ./roster { Roster, leaves_out_the_same }
 
 pub type Sample = signal.Sample
 pub type Level = signal.Level
@@ -84,6 +86,7 @@ pub type Patch {
   claim @modules.size == @wiring.module_count and @roster.size() == @wiring.module_count
   claim @player.is_ready(@modules)
   claim is_permutation(@player.network().wires, @wiring.wires)
+  claim every module in @modules { module.obeys_its_knobs(@sample_rate) }
 
 // The block size is the most samples that are worked on at once. It only affects speed, and
 // anything over 128 works as 128 does.
@@ -137,6 +140,7 @@ pub fn Patch.add_sequencer(edit self, take steps: Steps) -> Sequencer {
 
 // The settings are a number for the kind of module, and then its knobs.
 fn Patch.add(edit self, take circuit: Circuit, settings: [Int]) -> (Input, Input, Output) {
+  proved require (Module { circuit }).obeys_its_knobs(@sample_rate)
   claim @adds_to(old self, old circuit)
   claim @are_newest(result.0, result.1, result.2)
 
@@ -197,8 +201,32 @@ pub fn Patch.has_input(self, jack: Input) -> Bool {
 // The position of the module that has this output.
 fn Patch.find(self, out: Output) -> Size { @roster.position(out.module) else fail NotInPatch {} }
 
+spec fn Patch.circuit_of(self, out: Output) -> Circuit? { @module_of(out.module)?.circuit }
+
+// Whether nothing has changed but one module's circuit. That leaves the sample that it last played.
+spec fn Patch.only_adjusts(self, before: Patch, out: Output) -> Bool {
+  @sample_rate == before.sample_rate
+    and identical(@roster, before.roster)
+    and identical(@wiring, before.wiring)
+    and identical(@player, before.player)
+    and every at, module in @modules {
+      if @roster.position(out.module) == at {
+        module.latest == before.modules[at].latest
+      } else {
+        identical(module, before.modules[at])
+      }
+    }
+}
+
 pub fn Patch.oscillator_knobs(self, which: Oscillator) -> OscillatorKnobs fails NotInPatch {
+  claim if @circuit_of(which.out) is some(:oscillator(own)) {
+    succeeds and result == own.knobs()
+  } else {
+    fails
+  }
+
   claim never allocates
+  claim never panics
 
   :oscillator(unit) = @modules[@find(which.out)].circuit else fail NotInPatch {}
   unit.knobs()
@@ -207,7 +235,15 @@ pub fn Patch.oscillator_knobs(self, which: Oscillator) -> OscillatorKnobs fails 
 // It goes on from the same point in its cycle.
 pub fn Patch.turn_oscillator(edit self, which: Oscillator, knobs: OscillatorKnobs)
     fails NotInPatch {
+  claim if succeeds { @only_adjusts(old self, which.out) } else { identical(self, old self) }
+  claim if (old self).circuit_of(which.out) is some(:oscillator(was)) {
+    succeeds and @circuit_of(which.out) is some(:oscillator(now)) and now.is_turned_from(was, knobs)
+  } else {
+    fails
+  }
+
   claim never allocates
+  claim never panics
 
   at = @find(which.out)
   :oscillator(unit) = edit @modules[at].circuit else fail NotInPatch {}
@@ -215,7 +251,14 @@ pub fn Patch.turn_oscillator(edit self, which: Oscillator, knobs: OscillatorKnob
 }
 
 pub fn Patch.filter_knobs(self, which: Filter) -> FilterKnobs fails NotInPatch {
+  claim if @circuit_of(which.out) is some(:filter(own)) {
+    succeeds and result == own.knobs()
+  } else {
+    fails
+  }
+
   claim never allocates
+  claim never panics
 
   :filter(unit) = @modules[@find(which.out)].circuit else fail NotInPatch {}
   unit.knobs()
@@ -223,7 +266,15 @@ pub fn Patch.filter_knobs(self, which: Filter) -> FilterKnobs fails NotInPatch {
 
 // It keeps the sound that's ringing in it.
 pub fn Patch.turn_filter(edit self, which: Filter, knobs: FilterKnobs) fails NotInPatch {
+  claim if succeeds { @only_adjusts(old self, which.out) } else { identical(self, old self) }
+  claim if (old self).circuit_of(which.out) is some(:filter(was)) {
+    succeeds and @circuit_of(which.out) is some(:filter(now)) and now.is_turned_from(was, knobs)
+  } else {
+    fails
+  }
+
   claim never allocates
+  claim never panics
 
   at = @find(which.out)
   :filter(unit) = edit @modules[at].circuit else fail NotInPatch {}
@@ -231,7 +282,14 @@ pub fn Patch.turn_filter(edit self, which: Filter, knobs: FilterKnobs) fails Not
 }
 
 pub fn Patch.divider_knobs(self, which: Divider) -> DividerKnobs fails NotInPatch {
+  claim if @circuit_of(which.out) is some(:divider(own)) {
+    succeeds and result == own.knobs()
+  } else {
+    fails
+  }
+
   claim never allocates
+  claim never panics
 
   :divider(unit) = @modules[@find(which.out)].circuit else fail NotInPatch {}
   unit.knobs()
@@ -239,7 +297,15 @@ pub fn Patch.divider_knobs(self, which: Divider) -> DividerKnobs fails NotInPatc
 
 // It keeps its count, or the remainder if that doesn't fit the new divisor.
 pub fn Patch.turn_divider(edit self, which: Divider, knobs: DividerKnobs) fails NotInPatch {
+  claim if succeeds { @only_adjusts(old self, which.out) } else { identical(self, old self) }
+  claim if (old self).circuit_of(which.out) is some(:divider(was)) {
+    succeeds and @circuit_of(which.out) is some(:divider(now)) and now.is_turned_from(was, knobs)
+  } else {
+    fails
+  }
+
   claim never allocates
+  claim never panics
 
   at = @find(which.out)
   :divider(unit) = edit @modules[at].circuit else fail NotInPatch {}
@@ -247,13 +313,26 @@ pub fn Patch.turn_divider(edit self, which: Divider, knobs: DividerKnobs) fails 
 }
 
 pub fn Patch.steps(self, which: Sequencer) -> Steps fails NotInPatch {
+  claim if @circuit_of(which.out) is some(:sequencer(own)) {
+    succeeds and result == own.steps
+  } else {
+    fails
+  }
+
   :sequencer(unit) = @modules[@find(which.out)].circuit else fail NotInPatch {}
   unit.steps
 }
 
 // Steps count from 0.
 pub fn Patch.step(self, which: Sequencer, at: Int) -> Sample fails NotInPatch | StepError {
+  claim if @circuit_of(which.out) is some(:sequencer(own)) {
+    if 0 <= at < own.steps.size { succeeds and result == own.steps[at] } else { fails StepError }
+  } else {
+    fails NotInPatch
+  }
+
   claim never allocates
+  claim never panics
 
   :sequencer(unit) = @modules[@find(which.out)].circuit else fail NotInPatch {}
   unit.get(at)
@@ -261,7 +340,19 @@ pub fn Patch.step(self, which: Sequencer, at: Int) -> Sample fails NotInPatch | 
 
 pub fn Patch.set_step(edit self, which: Sequencer, at: Int, value: Sample)
     fails NotInPatch | StepError {
+  claim if succeeds { @only_adjusts(old self, which.out) } else { identical(self, old self) }
+  claim if (old self).circuit_of(which.out) is some(:sequencer(was)) {
+    if 0 <= at < was.steps.size {
+      succeeds and @circuit_of(which.out) is some(:sequencer(now)) and now.has_set(was, at, value)
+    } else {
+      fails StepError
+    }
+  } else {
+    fails NotInPatch
+  }
+
   claim never allocates
+  claim never panics
 
   module = @find(which.out)
   :sequencer(unit) = edit @modules[module].circuit else fail NotInPatch {}
@@ -272,6 +363,19 @@ pub fn Patch.set_step(edit self, which: Sequencer, at: Int, value: Sample)
 // that it's playing, or at position 0 if it's waiting for its first tick.
 pub fn Patch.insert_step(edit self, which: Sequencer, at: Int, value: Sample)
     fails NotInPatch | StepError {
+  claim if succeeds { @only_adjusts(old self, which.out) } else { identical(self, old self) }
+  claim if (old self).circuit_of(which.out) is some(:sequencer(was)) {
+    if 0 <= at <= was.steps.size {
+      succeeds
+        and @circuit_of(which.out) is some(:sequencer(now))
+        and now.has_inserted(was, at, value)
+    } else {
+      fails StepError
+    }
+  } else {
+    fails NotInPatch
+  }
+
   module = @find(which.out)
   :sequencer(unit) = edit @modules[module].circuit else fail NotInPatch {}
   unit.insert(at, value)
@@ -279,6 +383,17 @@ pub fn Patch.insert_step(edit self, which: Sequencer, at: Int, value: Sample)
 
 // The tune stays on the note that it's playing. If that's deleted, it moves at once to the next.
 pub fn Patch.delete_step(edit self, which: Sequencer, at: Int) fails NotInPatch | StepError {
+  claim if succeeds { @only_adjusts(old self, which.out) } else { identical(self, old self) }
+  claim if (old self).circuit_of(which.out) is some(:sequencer(was)) {
+    if 0 <= at < was.steps.size and was.steps.size > 1 {
+      succeeds and @circuit_of(which.out) is some(:sequencer(now)) and now.has_deleted(was, at)
+    } else {
+      fails StepError
+    }
+  } else {
+    fails NotInPatch
+  }
+
   module = @find(which.out)
   :sequencer(unit) = edit @modules[module].circuit else fail NotInPatch {}
   unit.delete(at)
@@ -306,6 +421,7 @@ pub fn Patch.unplug(edit self, from: Output, to: Input) fails NotPluggedIn {
 
   cord = @roster.place(Cord { from, to }) else fail NotPluggedIn {}
   @wiring.unplug(cord)
+  proof leaves_out_the_same(@roster, (old @wiring).cords(), cord)
   skip_reset_at(edit @modules, cord.to)
   replan(edit @player, @wiring, @modules)
 }
@@ -322,6 +438,7 @@ pub fn Patch.move_cord(edit self, cord: Cord, moved: Cord) fails NotPluggedIn {
   pulled = @roster.place(cord) else fail NotPluggedIn {}
   plugged = @roster.place(moved) else panic("the jacks are this patch's")
   @wiring.move_cord(pulled, plugged)
+  proof leaves_out_the_same(@roster, (old @wiring).cords(), pulled)
   skip_reset_at(edit @modules, pulled.to)
   skip_reset_at(edit @modules, plugged.to)
   replan(edit @player, @wiring, @modules)
@@ -365,6 +482,7 @@ pub fn Patch.render(edit self, edit out: [Sample]) {
   claim terminates
   claim never panics
   claim identical(@wiring, old @wiring) and identical(@roster, old @roster)
+  claim every at, module in @modules { module.is_set_like((old @modules)[at]) }
 
   // Neither the block size nor the size of `out` has any part in a rack.
   claim identical(@rack(), start.after(out.size))
@@ -384,6 +502,12 @@ pub fn Patch.render(edit self, edit out: [Sample]) {
     }
   } by {
     follows_its_wires(start.after(at), @player.turns(), @wiring.wires)
+  }
+
+  prove every at, module in start.after(out.size).modules {
+    module.is_set_like(@modules[at]) and module.obeys_its_knobs(@sample_rate)
+  } by {
+    keeps_its_settings(start, out.size, at, @sample_rate)
   }
 
   @player.play(edit @modules, edit out)

@@ -2,6 +2,7 @@
 // and the engine works with positions, which have no gaps.
 
 import ./engine/placed
+import ./engine/wiring { without_one }
 import ./jacks { Cord, Input, ModuleId, Output, speaker_id }
 
 // The ids are in the order of the modules. `newest` is the last one that was given out.
@@ -61,4 +62,15 @@ pub fn Roster.jacks_of(self, cord: placed.Cord) -> Cord {
     from: Output { module: @ids.key_at(cord.from.module) },
     to: Input { module: @ids.key_at(cord.to.module), side: cord.to.side },
   }
+}
+
+// A cord can be left out of a list by its jacks or by its positions.
+pub proof fn leaves_out_the_same(roster: Roster, cords: [placed.Cord], cord: placed.Cord) {
+  require cords.has(cord)
+  require every other in cords {
+    other.from.module < roster.size() and other.to.module < roster.size()
+  }
+
+  claim without_one(cords, cord).map(other => roster.jacks_of(other))
+    == without_one(cords.map(other => roster.jacks_of(other)), roster.jacks_of(cord))
 }

@@ -4,7 +4,8 @@
 part proofs/sound
 
 import ../jacks { Side }
-import ../modules/module { Module }
+import ../modules/module { Module, steps_keep_settings }
+import ../modules/pitch { SampleRate }
 import ../modules/signal { Sample, Signal, add, clip }
 import ./network { Network, Source, wires_into }
 import ./routes { Wire }

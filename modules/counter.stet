@@ -72,6 +72,13 @@ pub fn Counter.resized(self, length: Length, position: Int) -> Counter {
   Counter { ..self, length, position }
 }
 
+// Whether the same inputs would start, tick and reset them both.
+pub spec fn Counter.is_in_step_with(self, other: Counter) -> Bool {
+  @is_started == other.is_started
+    and @is_clock_high == other.is_clock_high
+    and @is_reset_high == other.is_reset_high
+}
+
 // Keeps the reset from firing in the next step. If it's high then, it has to fall and rise again.
 pub fn Counter.skip_reset(edit self) { @is_reset_high = true }
 

@@ -20,6 +20,13 @@ pub fn Divider.turn(edit self, knobs: Knobs) {
   @level = knobs.level
 }
 
+pub spec fn Divider.is_turned_from(self, before: Divider, knobs: Knobs) -> Bool {
+  @knobs() == knobs
+    and @counter.is_in_step_with(before.counter)
+    and @counter.position == before.counter.position % knobs.divisor
+    and (knobs != before.knobs() or self == before)
+}
+
 pub inline fn Divider.step(edit self, clock: Signal, reset: Signal) -> Sample {
   claim never panics
 

@@ -52,6 +52,17 @@ pub fn Filter.turn(edit self, knobs: Knobs, sample_rate: SampleRate) {
   self = Filter { ..Filter(knobs, sample_rate), band: @band, low: @low }
 }
 
+// Whether it plays as a new one with its knobs would, given these charges.
+pub spec fn Filter.obeys_its_knobs(self, sample_rate: SampleRate) -> Bool {
+  @has_knobs_of(Filter(@knobs(), sample_rate))
+}
+
+pub spec fn Filter.is_turned_from(self, before: Filter, knobs: Knobs) -> Bool {
+  @knobs() == knobs
+    and (@band, @low) == (before.band, before.low)
+    and (knobs != before.knobs() or self == before)
+}
+
 pub inline fn Filter.step(edit self, signal: Signal, cutoff: Signal) -> Sample {
   claim never panics
 

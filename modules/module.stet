@@ -7,6 +7,7 @@ import ./counter { Counter }
 import ./divider { Divider }
 import ./filter { Filter }
 import ./oscillator { Oscillator, amplify }
+import ./pitch { SampleRate }
 import ./sequencer { Sequencer }
 import ./signal { Sample, Signal, clip }
 
@@ -87,6 +88,28 @@ pub inline fn Module.filter(self) -> edit Filter {
   match edit @circuit {
     :filter(unit) => unit
     else => panic("the module is a filter")
+  }
+}
+
+// Oscillators and filters keep their knobs in two forms, which have to agree.
+pub spec fn Module.obeys_its_knobs(self, sample_rate: SampleRate) -> Bool {
+  opaque
+  match @circuit {
+    :oscillator(unit) => unit.obeys_its_knobs(sample_rate)
+    :filter(unit) => unit.obeys_its_knobs(sample_rate)
+    :divider(_) | :sequencer(_) | :speaker => true
+  }
+}
+
+// Whether the two have the same knobs, or the same tune.
+pub spec fn Module.is_set_like(self, other: Module) -> Bool {
+  match (@circuit, other.circuit) {
+    (:oscillator(unit), :oscillator(twin)) => unit.knobs() == twin.knobs()
+    (:filter(unit), :filter(twin)) => unit.knobs() == twin.knobs()
+    (:divider(unit), :divider(twin)) => unit.knobs() == twin.knobs()
+    (:sequencer(unit), :sequencer(twin)) => unit.steps == twin.steps
+    (:speaker, :speaker) => true
+    else => false
   }
 }
 

@@ -36,6 +36,15 @@ pub fn Oscillator.turn(edit self, knobs: Knobs, sample_rate: SampleRate) {
   self = Oscillator { ..Oscillator(knobs, sample_rate), phase: @phase }
 }
 
+// Whether it plays as a new one with its knobs would, from this point in its cycle.
+pub spec fn Oscillator.obeys_its_knobs(self, sample_rate: SampleRate) -> Bool {
+  self == (Oscillator { ..Oscillator(@knobs(), sample_rate), phase: @phase })
+}
+
+pub spec fn Oscillator.is_turned_from(self, before: Oscillator, knobs: Knobs) -> Bool {
+  @knobs() == knobs and @phase == before.phase and (knobs != before.knobs() or self == before)
+}
+
 pub inline fn Oscillator.step(edit self, pitch: Signal, level: Signal) -> Sample {
   claim never panics
 

@@ -48,6 +48,31 @@ pub fn Sequencer.delete(edit self, at: Int) {
   @counter = @counter.resized(@steps.size, if position < @steps.size { position } else { 0 })
 }
 
+pub spec fn Sequencer.has_set(self, before: Sequencer, at: Int, value: Sample) -> Bool {
+  0 <= at < before.steps.size
+    and @steps == before.steps.with_item_at(at, value)
+    and @counter == before.counter
+}
+
+pub spec fn Sequencer.has_inserted(self, before: Sequencer, at: Int, value: Sample) -> Bool {
+  was = before.counter.position
+  @steps.get(at) == value
+    and @steps.without(at) == before.steps
+    and @counter.is_in_step_with(before.counter)
+    and @counter.position == (if @counter.is_started and at <= was { was + 1 } else { was })
+    and (@sample() == before.sample() or not @counter.is_started)
+}
+
+pub spec fn Sequencer.has_deleted(self, before: Sequencer, at: Int) -> Bool {
+  was = before.counter.position
+  note = if at == was { (was + 1) % before.steps.size } else { was }
+  0 <= at < before.steps.size
+    and @steps == before.steps.without(at)
+    and @counter.is_in_step_with(before.counter)
+    and @counter.position == (if at < note { note - 1 } else { note })
+    and @sample() == before.steps[note]
+}
+
 pub inline fn Sequencer.step(edit self, clock: Signal, reset: Signal) -> Sample {
   claim never panics
 

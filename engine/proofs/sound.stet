@@ -35,6 +35,19 @@ pub proof fn keeps_its_kinds(rack: Rack, samples: Int) {
   claim every at, module in rack.after(samples).modules { module.kind() == rack.modules[at].kind() }
 }
 
+pub proof fn keeps_its_settings(rack: Rack, samples: Int, at: Int, sample_rate: SampleRate) {
+  require 0 <= at < rack.modules.size, rack.modules[at].obeys_its_knobs(sample_rate)
+
+  spec module = rack.after(samples).modules[at]
+
+  claim module.is_set_like(rack.modules[at]) and module.obeys_its_knobs(sample_rate)
+
+  if samples > 0 {
+    keeps_its_settings(rack, samples - 1, at, sample_rate)
+    steps_keep_settings(rack.after(samples - 1).modules[at], sample_rate)
+  }
+}
+
 // The network's adders and silence are only a way of adding up the cords.
 pub proof fn follows_its_wires(rack: Rack, turns: [Size], wires: [Wire]) {
   require rack.network.runs_in(turns), rack.modules.size == rack.network.silence

@@ -52,3 +52,11 @@ spec fn Module.stepped_by(self, first: Signal, second: Signal) -> Module {
 pub proof fn clips_its_inputs(module: Module, first: Signal, second: Signal) {
   claim module.stepped_by(first, second) == module.stepped(clip(first), clip(second))
 }
+
+pub proof fn steps_keep_settings(module: Module, sample_rate: SampleRate) {
+  require module.obeys_its_knobs(sample_rate)
+  claim every first: Sample, second: Sample {
+    module.stepped(first, second).is_set_like(module)
+      and module.stepped(first, second).obeys_its_knobs(sample_rate)
+  }
+}
