@@ -24,7 +24,7 @@ import ./modules/oscillator
 import ./modules/pitch
 import ./modules/sequencer
 import ./modules/signal
-import ./roster { Roster, leaves_out_the_same }
+import ./roster { Roster, filters_the_same, leaves_out_the_same }
 
 pub type Sample = signal.Sample
 pub type Level = signal.Level
@@ -88,6 +88,13 @@ pub type Patch {
   claim is_permutation(@player.network().wires, @wiring.wires)
   claim every module in @modules { module.obeys_its_knobs(@sample_rate) }
 
+  // A removed module's jacks are never this patch's again.
+  claim every pub method {
+    every id: ModuleId {
+      if (old @roster).has_retired(id) { @roster.has_retired(id) }
+    }
+  }
+
 // The block size is the most samples that are worked on at once. It only affects speed, and
 // anything over 128 works as 128 does.
 pub fn Patch.new(sample_rate: SampleRate, block_size: BlockSize = 128) -> Patch {
@@ -143,6 +150,9 @@ fn Patch.add(edit self, take circuit: Circuit, settings: [Int]) -> (Input, Input
   proved require (Module { circuit }).obeys_its_knobs(@sample_rate)
   claim @adds_to(old self, old circuit)
   claim @are_newest(result.0, result.1, result.2)
+  claim every id: ModuleId {
+    if (old @roster).has_retired(id) { @roster.has_retired(id) }
+  }
 
   module = @roster.add([Int(@sample_rate)] + settings)
   @modules.push(Module { circuit })
@@ -171,17 +181,89 @@ spec fn Patch.are_newest(self, first: Input, second: Input, out: Output) -> Bool
 // Removes the module that has this output, after unplugging its cords from the newest to the
 // oldest. From then on, its jacks count as another patch's.
 pub fn Patch.remove(edit self, out: Output) fails NotInPatch {
-  at = @find(out)
-  if out.module == speaker_id { panic("the speaker has no output") }
-  while @wiring.newest_cord_at(at) is some(cord) {
-    @wiring.unplug(cord) catch _ { panic("the cord was just found") }
-    skip_reset_at(edit @modules, cord.to)
+  claim succeeds == (old self).has_output(out)
+  claim if succeeds {
+    @roster.has_retired(out.module) and @modules.size == old @modules.size - 1
+  } else {
+    identical(self, old self)
   }
 
+  claim if succeeds {
+    @cords() == (old self).cords().filter(cord => cord.from != out and cord.to.module != out.module)
+  }
+
+  // Every other jack means the module that it did.
+  claim every id: ModuleId {
+    if succeeds and id != out.module {
+      @keeps_module(old self, id, (old self).is_plugged(out, Input { module: id, side: :second }))
+    }
+  }
+
+  at = @find(out)
+  if out.module == speaker_id { panic("the speaker has no output") }
+  proof filters_the_same(@roster, @wiring.cords(), out, at)
+  prove @cords() == @wiring.cords().map(cord => @roster.jacks_of(cord))
+  prove every id: ModuleId {
+    if @roster.position(id) is some(other) {
+      @is_plugged(out, Input { module: id, side: :second })
+        == @wiring.cords().has(into_reset(at, other))
+    }
+  }
+
+  unplug_all(edit @wiring, edit @modules, at)
+  spec (named, kept) = (@roster, @wiring.cords())
   @wiring.remove_module(at)
   @roster.remove(out.module)
   @modules.swap_remove(at)
+  prove @wiring.cords().map(cord => @roster.jacks_of(cord))
+    == kept.map(cord => named.jacks_of(cord))
   replan(edit @player, @wiring, @modules)
+}
+
+fn unplug_all(edit wires: Wiring, edit modules: [Module], module: Size) {
+  proved require modules.size == wires.module_count
+
+  spec cords = (old wires).cords()
+
+  claim wires.module_count == old wires.module_count
+  claim every wire in wires.wires { not wire.cord.touches(module) }
+  claim wires.cords() == cords.filter(cord => not cord.touches(module))
+  claim every at, unit in modules {
+    at == module or unit == (old modules)[at].skipping_reset_if(cords.has(into_reset(module, at)))
+  }
+
+  spec var pulled = cords[..0]
+  while wires.newest_cord_at(module) is some(newest) {
+    invariant wires.module_count == modules.size
+    invariant wires.cords().filter(cord => not cord.touches(module))
+      == cords.filter(cord => not cord.touches(module))
+    invariant every cord: placed.Cord {
+      cords.has(cord) == (pulled.has(cord) or wires.cords().has(cord))
+    }
+
+    invariant every at, unit in modules {
+      at == module
+        or unit == (old modules)[at].skipping_reset_if(pulled.has(into_reset(module, at)))
+    }
+
+    decreases wires.wires.size
+
+    wires.unplug(newest) catch _ { panic("the cord was just found") }
+    skip_reset_at(edit modules, newest.to)
+    spec pulled = pulled + [newest]
+  }
+}
+
+spec fn into_reset(from: Size, to: Size) -> placed.Cord {
+  placed.Cord {
+    from: placed.Output { module: from },
+    to: placed.Input { module: to, side: :second },
+  }
+}
+
+// Whether an id means just what it did, except that its module may now skip its reset.
+spec fn Patch.keeps_module(self, before: Patch, id: ModuleId, skips_reset: Bool) -> Bool {
+  @module_of(id) == before.module_of(id)?.skipping_reset_if(skips_reset)
 }
 
 // Whether a jack is this patch's own. A patch that was given the same sample rate and the same

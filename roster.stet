@@ -22,6 +22,11 @@ pub fn Roster.position(self, id: ModuleId) -> Size? { @ids.position(id) }
 
 pub fn Roster.has(self, id: ModuleId) -> Bool { @position(id) is not none }
 
+// Whether an id isn't here, and its turn to be given out has passed.
+pub spec fn Roster.has_retired(self, id: ModuleId) -> Bool {
+  not @has(id) and id.number <= @newest.number
+}
+
 // Gives an id to a module that comes after all the others.
 pub fn Roster.add(edit self, settings: [Int]) -> ModuleId {
   claim @size() == (old self).size() + 1 and @position(result) == (old self).size()
@@ -36,7 +41,7 @@ pub fn Roster.add(edit self, settings: [Int]) -> ModuleId {
 // The last module takes the position of the one that's removed.
 pub fn Roster.remove(edit self, id: ModuleId) {
   proved require @has(id) and id != speaker_id
-  claim @size() == (old self).size() - 1 and not @has(id)
+  claim @size() == (old self).size() - 1 and @has_retired(id)
   claim every other: ModuleId {
     if other != id {
       @position(other)
@@ -73,4 +78,21 @@ pub proof fn leaves_out_the_same(roster: Roster, cords: [placed.Cord], cord: pla
 
   claim without_one(cords, cord).map(other => roster.jacks_of(other))
     == without_one(cords.map(other => roster.jacks_of(other)), roster.jacks_of(cord))
+}
+
+// So can all of a module's cords.
+pub proof fn filters_the_same(roster: Roster, cords: [placed.Cord], out: Output, module: Size) {
+  require roster.position(out.module) == module
+  require every cord in cords {
+    cord.from.module < roster.size() and cord.to.module < roster.size()
+  }
+
+  claim cords.filter(cord => not cord.touches(module)).map(cord => roster.jacks_of(cord))
+    == cords
+      .map(cord => roster.jacks_of(cord))
+      .filter(cord => cord.from != out and cord.to.module != out.module)
+
+  if cords.size > 0 {
+    filters_the_same(roster, cords[..cords.size - 1], out, module)
+  }
 }

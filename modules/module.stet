@@ -68,6 +68,16 @@ pub fn Module.skip_reset(edit self) {
   }
 }
 
+pub spec fn Module.skipping_reset_if(self, is_skipped: Bool) -> Module {
+  opaque
+
+  claim every rate: SampleRate { result.obeys_its_knobs(rate) == @obeys_its_knobs(rate) }
+
+  var next = self
+  if is_skipped { next.skip_reset() }
+  next
+}
+
 // Whether the two can only differ in whether a reset is ready to fire.
 pub spec fn Module.is_same_but_for_reset(self, other: Module) -> Bool {
   identical(self, Module { ..other, circuit: @circuit }) and match (@circuit, other.circuit) {
