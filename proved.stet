@@ -4,8 +4,8 @@ import ./engine/sound
 import ./modules/counter { Counter }
 import ./modules/module { steps_its_counter }
 import ./patchcord {
-  BlockSize, Cord, DividerKnobs, FilterKnobs, Input, OscillatorKnobs, Patch, SampleRate, Sequencer,
-  Steps,
+  BlockSize, Cord, Divider, DividerKnobs, Filter, FilterKnobs, Input, Oscillator, OscillatorKnobs,
+  Output, Patch, Sample, SampleRate, Sequencer, Steps,
 }
 
 pub type Change = plug(Cord) | unplug(Cord) | move_cord(Cord, Cord)
@@ -84,6 +84,14 @@ fn changes_a_cord_at(patch: Patch, change: Change, jack: Input) -> Bool {
   }
 }
 
+pub type Adjustment =
+  | turn_oscillator(Oscillator, OscillatorKnobs)
+  | turn_filter(Filter, FilterKnobs)
+  | turn_divider(Divider, DividerKnobs)
+  | set_step(Sequencer, Int, Sample)
+  | insert_step(Sequencer, Int, Sample)
+  | delete_step(Sequencer, Int)
+
 // `play` is a number of samples, and then some more.
 pub type Event =
   | add_oscillator(OscillatorKnobs)
@@ -91,10 +99,12 @@ pub type Event =
   | add_divider(DividerKnobs)
   | add_sequencer(Steps)
   | change(Change)
+  | adjust(Adjustment)
+  | remove(Output)
   | play(Size, Size)
 
-// Two patches that are given the same modules and cords sound the same, whatever their block sizes,
-// and even if one is asked for its sound in two calls wherever the other is asked in one.
+// Two patches that are given the same modules and changes sound the same, whatever their block
+// sizes, and even if one is asked for its sound in two calls wherever the other is asked in one.
 pub fn sounds_the_same(
   rate: SampleRate,
   block_sizes: (BlockSize, BlockSize),
@@ -112,6 +122,8 @@ pub fn sounds_the_same(
       :add_divider(knobs) => _ = (one.add_divider(knobs), other.add_divider(knobs))
       :add_sequencer(steps) => _ = (one.add_sequencer(steps), other.add_sequencer(steps))
       :change(change) => change_both(edit one, edit other, change)
+      :adjust(adjustment) => adjust_both(edit one, edit other, adjustment)
+      :remove(out) => remove_from_both(edit one, edit other, out)
       :play(first, more) => if not plays_alike(edit one, edit other, first, more) { return false }
     }
   }
@@ -125,6 +137,46 @@ fn change_both(edit one: Patch, edit other: Patch, change: Change) {
 
   apply(edit one, change)
   apply(edit other, change)
+}
+
+fn adjust_both(edit one: Patch, edit other: Patch, adjustment: Adjustment) {
+  proved require one.is_like(other)
+  claim one.is_like(other)
+
+  match adjustment {
+    :turn_oscillator(which, knobs) => {
+      one.turn_oscillator(which, knobs) catch _ {}
+      other.turn_oscillator(which, knobs) catch _ {}
+    }
+    :turn_filter(which, knobs) => {
+      one.turn_filter(which, knobs) catch _ {}
+      other.turn_filter(which, knobs) catch _ {}
+    }
+    :turn_divider(which, knobs) => {
+      one.turn_divider(which, knobs) catch _ {}
+      other.turn_divider(which, knobs) catch _ {}
+    }
+    :set_step(which, at, value) => {
+      one.set_step(which, at, value) catch _ {}
+      other.set_step(which, at, value) catch _ {}
+    }
+    :insert_step(which, at, value) => {
+      one.insert_step(which, at, value) catch _ {}
+      other.insert_step(which, at, value) catch _ {}
+    }
+    :delete_step(which, at) => {
+      one.delete_step(which, at) catch _ {}
+      other.delete_step(which, at) catch _ {}
+    }
+  }
+}
+
+fn remove_from_both(edit one: Patch, edit other: Patch, out: Output) {
+  proved require one.is_like(other)
+  claim one.is_like(other)
+
+  one.remove(out) catch _ {}
+  other.remove(out) catch _ {}
 }
 
 fn plays_alike(edit one: Patch, edit other: Patch, first: Size, more: Size) -> Bool {
