@@ -234,7 +234,6 @@ fn unplug_all(edit wires: Wiring, edit modules: [Module], module: Size) {
 
   spec var pulled = cords[..0]
   while wires.newest_cord_at(module) is some(newest) {
-    invariant wires.module_count == modules.size
     invariant wires.cords().filter(cord => not cord.touches(module))
       == cords.filter(cord => not cord.touches(module))
     invariant every cord: placed.Cord {
@@ -503,7 +502,6 @@ pub fn Patch.unplug(edit self, from: Output, to: Input) fails NotPluggedIn {
 
   cord = @roster.place(Cord { from, to }) else fail NotPluggedIn {}
   @wiring.unplug(cord)
-  proof leaves_out_the_same(@roster, (old @wiring).cords(), cord)
   skip_reset_at(edit @modules, cord.to)
   replan(edit @player, @wiring, @modules)
 }

@@ -273,6 +273,8 @@ pub proof fn swaps_loops(wires: [Wire], one: Size, other: Size) {
     // A second swap undoes the first.
     prove after.map(wire => wire.swapped(one, other)) == wires
     keeps_loop(wires, one, other, cord)
+
+    // So the same lemma gives the other direction.
     keeps_loop(after, one, other, cord.swapped(one, other))
   }
 }
@@ -299,7 +301,6 @@ proof fn swaps_route(wires: [Wire], one: Size, other: Size, route: [Wire], from:
 
   claim leads(after, swapped(from, one, other), swapped(to, one, other))
 
-  leads_to_itself(after, swapped(from, one, other))
   if route.last() is some(last) {
     swaps_route(wires, one, other, route[..route.size - 1], from, last.cord.from.module)
     leads_on(after, swapped(from, one, other), last.swapped(one, other))
