@@ -45,6 +45,25 @@ test "a module that's removed from a ring takes its cords with it, and never com
   expect twin.has_output(b.out) and twin.cords().size == 4
 }
 
+// Each delay is needed by a loop through the hub, and the ring that's left needs only one of them.
+test "a removed module's cords come out newest first, which decides the delay that's left" {
+  var patch = Patch(1_000)
+  hub = patch.add_oscillator(hum)
+  ring = List.filled_by(4, _ => patch.add_oscillator(hum))
+  sides = List.filled_by(4, at => Cord { from: ring[at].out, to: ring[(at + 1) % 4].pitch })
+  (older, newer) = each((0, 2), (2, 0))
+  for at in [older, newer] {
+    patch.plug(ring[at + 1].out, hub.pitch)
+    patch.plug(hub.out, ring[at].pitch)
+  }
+
+  for side in sides { patch.plug(side.from, side.to) }
+  expect patch.delayed_cords() == [sides[0], sides[2]]
+
+  patch.remove(hub.out)
+  expect patch.cords() == sides and patch.delayed_cords() == [sides[older]]
+}
+
 test "every kind of module can be removed, and then each call on it fails" {
   var patch = Patch(1_000)
   (mellow, half) = (FilterKnobs { cutoff: 5 }, DividerKnobs { divisor: 2 })
