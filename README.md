@@ -1,15 +1,16 @@
 # patchcord
 
 A miniature modular synthesizer for sound toys, as a Stet package. Plug any output of an oscillator,
-filter, clock divider or step sequencer into any input, move the cords while it plays, and get
-16-bit mono audio. Modules that feed back into each other are stepped one sample at a time, and the
-rest run in blocks. The sound is the same at every block size.
+filter, clock divider or step sequencer into any input, and get 16-bit mono audio. While it plays,
+you can move cords, turn knobs, edit tunes and remove modules. Modules that feed back into each other
+are stepped one sample at a time, and the rest run in blocks. The sound is the same at every block
+size.
 
 ## Using it
 Add this folder to your project with `stet add DIR toys/patchcord`.
 
 ```stet
-import toys/patchcord { Cord, OscillatorKnobs, Patch, semitone, speaker }
+import toys/patchcord { Cord, NotInPatch, OscillatorKnobs, Patch, semitone, speaker }
 
 fn main() {
   var patch = Patch(sample_rate: 48_000)
@@ -29,6 +30,20 @@ fn main() {
   patch.plug(voice.out, voice.pitch)  // A feedback loop.
   patch.render(edit second)
   Console.print("step {patch.position(tune)}")  // step 2, which is five ticks later
+
+  knobs = patch.oscillator_knobs(voice)
+  patch.turn_oscillator(voice, OscillatorKnobs { ..knobs, frequency: 440 })
+  patch.set_step(tune, 1, 3 * semitone)
+  patch.insert_step(tune, 0, -5 * semitone)
+  patch.delete_step(tune, 4)
+  Console.print("{patch.steps(tune)}")  // [-2560, 0, 1536, 3584]
+  Console.print("step {patch.position(tune)}")  // step 3, which is still the same note
+
+  patch.remove(tune.out)  // Its cords come out too.
+  patch.render(edit second)
+
+  // A finger may still be on the slider of a module that's gone.
+  patch.set_step(tune, 0, semitone) catch NotInPatch(_) { Console.print("the tune is gone") }
 }
 ```
 
@@ -45,12 +60,23 @@ The demo repatches a tune for 16 seconds, and writes it as a WAV file:
 | `position(sequencer)` | Returns the step that it's on, from 0. |
 | `is_plugged(from, to)`, `cords()`, `delayed_cords()` | Describe the cords. The last two allocate a list. |
 | `has_output(jack)`, `has_input(jack)` | Say whether a jack is this patch's own. |
+| `oscillator_knobs(oscillator)`, `filter_knobs(filter)`, `divider_knobs(divider)` | Return the knobs exactly as they were set. |
+| `turn_oscillator(oscillator, knobs)`, `turn_filter(filter, knobs)`, `turn_divider(divider, knobs)` | Set all of a module's knobs. To turn just one, read the others first, as above. |
+| `steps(sequencer)`, `step(sequencer, at)` | Return a copy of the tune, or one step of it, counting from 0. |
+| `set_step(sequencer, at, value)`, `insert_step(sequencer, at, value)`, `delete_step(sequencer, at)` | Edit a tune. A step is inserted before `at`, or at the end if that's the number of steps. |
+| `remove(out)` | Removes the module that has this output, and its cords. |
 
-Adding a module or changing a cord allocates, and takes effect at the next sample. A module's knobs
-are set when it's added, and after that it's played through its cords.
+Every change takes effect at the next sample, and leaves the patch's copies alone. Setting or reading
+a knob or a single step allocates nothing, and takes no longer in a large patch. Other changes may
+allocate.
+
+The calls for knobs, steps and removal fail with `NotInPatch` if the module has been removed or is
+another patch's. A `StepError` is `:no_such_step`, or `:only_step` for deleting a tune's only one. A
+call that fails changes nothing.
 
 Jacks belong to the patch that returned them, and to its copies. Plugging in another patch's jack,
-or asking for its sequencer's position, panics before anything changes. A patch that was given the
+or asking for its sequencer's position, panics before anything changes. A removed module's jacks
+count as another patch's, so ask `has_output` first if it may have gone. A patch that was given the
 same sample rate and the same modules, as far as the jack's, counts as a copy.
 
 ## Modules
@@ -67,6 +93,15 @@ Every module has one output, `out`, and two inputs. An empty input reads 0.
 - `pitch` and `cutoff` transpose by one semitone for each 512, which is the constant `semitone`.
 - The `level` input is added to the knob. The saw falls, so a slow one there plucks a note.
 - `clock` and `reset` tick when their signal rises above 0.
+
+## Changing a module as it plays
+- An oscillator goes on from the same point in its cycle, and a filter keeps the sound that's ringing
+  in it. A divider keeps its count, or the remainder if that doesn't fit the new divisor.
+- A tune stays on the note that it's playing. If that's deleted, it moves at once to the one that
+  followed. A tune that's waiting for its first tick stays at position 0.
+- A turn or an edit is never itself a tick or a reset, and skips neither. A rise that it causes counts
+  as usual.
+- A removed module's cords come out as if they'd been unplugged one at a time, newest first.
 
 ## Changing a reset's cords
 When a cord is plugged into a `reset`, pulled out of it, or moved to or from it, that reset doesn't
@@ -86,8 +121,8 @@ The proofs take one module's step on one sample as given, and show that everythi
 those steps. They assume that memory doesn't run out, and that Stet's `graph` package works.
 
 Proved:
-- Two patches that are given the same modules and cords sound the same, whatever their block sizes,
-  and however their calls to `render` are cut up (proved.stet).
+- Two patches that are given the same modules, cords, turns, edits and removals sound the same,
+  whatever their block sizes, and however their calls to `render` are cut up (proved.stet).
 - In each sample, every module steps once on the clipped sums of its cords. A delayed cord is
   exactly one sample late, and no other is late at all (engine/sound.stet). That covers the vector
   code, the filter bank, skipping a filter that's at rest, and the loops. It's proved for patches of
@@ -104,6 +139,19 @@ Proved:
   follows its clock in the next sample. If that reset's cords weren't changed, a rise there sends it
   back to its start (proved.stet).
 - Adding a module leaves the other modules and the cords as they were, and returns its own jacks.
+- Knobs and steps read back as they were set, and playing never changes them. A turned module is just
+  what a new one with those knobs would be, apart from its point in its cycle, its ringing or its
+  counter, which go on as described above.
+- An edit changes just the step that's named, and moves the tune's position as described above.
+- A turn or an edit leaves alone every other module, the cords, the sample that a delayed cord
+  carries, and whether a clock or a reset is ready to fire. Setting a value that's already there
+  changes nothing at all.
+- The calls for knobs, steps and removal fail exactly when the module or step isn't there, or a tune's
+  only step would go, and then change nothing. Setting or reading a knob or a single step never
+  panics or allocates.
+- `remove` takes out one module and just its cords. Every other jack means the module that it did,
+  which is as it was, except that a reset that lost a cord is skipped once. No later call gives the
+  patch the removed module's jacks again.
 - `position` returns the place of its sequencer's counter, and `delayed_cords` has just the cords
   whose loops would otherwise have no delay.
 - `plug` adds one cord, `unplug` takes out one, and `move_cord` does both. The others stay, in their
@@ -112,11 +160,11 @@ Proved:
   that was high in one sample doesn't fire in the next.
 - Besides its buffers, a patch keeps at most 24 blocks of filter tunings and 24 of oscillator waves,
   which is 36 KB.
-- No index, sum or conversion can fail as a patch is changed. A change can still panic if it's given
-  another patch's jack, if the patch has outgrown 32-bit numbers (at millions of modules), or if the
-  planner fails one of the checks below.
+- No index, sum or conversion can fail as a patch is changed. A change can still panic if it plugs
+  in another patch's jack, if the patch has outgrown 32-bit numbers (at millions of modules at once),
+  or if the planner fails one of the checks below. That `remove` has no other panic is only tested.
 
-Checked at every change to a patch:
+Checked whenever a patch is planned:
 - The planner, which orders the modules and lends them buffers, isn't proved. Each plan is checked
   before it's used: every module has one turn and reads the right signals, and no buffer is reused
   while its signal is still needed (engine/ledger.stet). The proofs above cover any plan that
@@ -127,8 +175,12 @@ Only tested:
   modules to their first inputs and the speaker, and on random patches of up to 1,000 modules.
 - What one step does: the tuning, the waves, the filter's response, and what dividers and sequencers
   put out.
-- Which of a loop's cords keeps the delay when another is unplugged. Random patches, with cords
-  moving as they play, are compared with a plain synthesizer (tests/model.tests).
+- Which of a loop's cords keeps the delay when another is unplugged, or a module is removed. Random
+  patches, whose cords and modules change as they play, are compared with a plain synthesizer
+  (tests/model.tests).
+- Which of the two `StepError`s a call fails with.
+- A slider is as quick with 2,000 modules as with five (test/slider_time.stet). A patch is no slower
+  after 100,000 modules have come and gone, and stays within 96 KB (test/all_day.stet).
 - Just the modules in loops are stepped, and the rest run in blocks. With fewer than four samples in
   a block, everything is stepped.
 - Another patch's jacks are told from this one's. That's done by a 64-bit hash.
@@ -166,6 +218,7 @@ bench/main.stet times other sizes:
 | Every input plugged at random | 32 | 128 | 155 | 6 µs |
 | Every input plugged at random | 1,024 | 128 | 4 | 410 µs |
 
-Each change plans the whole patch again. Unplugging or moving a cord also takes a search for each
-delayed cord whose loop went through it, so opening 1,000 loops of 1,000 modules at once takes about
-12 ms.
+Adding or removing a module, or changing a cord, plans the whole patch again. Unplugging or moving a
+cord also takes a search for each delayed cord whose loop went through it, so opening 1,000 loops of
+1,000 modules at once takes about 12 ms. Removing a module plans once, but searches for each of its
+cords. Among 1,000 modules, that takes 0.5 ms with three cords, and 28 ms with a thousand.
