@@ -1,7 +1,13 @@
 # Notes
 
 ## Open questions
-None.
+- **Is it right that rule 2 outranks a splice's timing?** They only clash if the module is already
+  joined to the cord's ends, so that a new cord closes another loop. Rule 2 is kept then, and the
+  splice isn't refused (rule 6). Keeping the timing would take a loop with no delay, or a delay that
+  no loop needs. With a filter F, and the ring A to B, B to C and C to A, whose last cord is delayed:
+  - If F already feeds A, splicing it into A to B delays A to F, so C to A loses its delay.
+  - If B already feeds F, the same splice delays F to B, and again C to A loses its delay.
+  - If F already feeds C, splicing it into C to A delays C to F, so F to A isn't delayed.
 
 ## Rules that always hold
 1. My patch sounds the same whatever the block size, and however I cut up my calls for sound.
@@ -9,8 +15,9 @@ None.
    dropped. A loop that shares no cord with another has exactly one. Overlapping loops may have two.
 3. A cord that isn't in a loop adds no delay.
 4. Moving a cord never resets a module or loses a sequencer's place, and that goes for what I hear:
-   plugging, unplugging or moving a cord at a module's reset never itself sends it back to its
-   start. A change may affect whether that reset is ready to fire, and nothing else in any module.
+   plugging, unplugging, moving or splicing a cord at a module's reset never itself sends it back to
+   its start. A change may affect whether that reset is ready to fire, and nothing else in any
+   module.
 5. Playing allocates nothing, and a patch reuses a small set of buffers. There's no fixed limit on
    them, but one is free for reuse as soon as its signal has been read, and no sooner. Listing the
    cords may allocate the list that it returns. Setting or reading a knob or a single step allocates
@@ -28,18 +35,21 @@ None.
 12. Turning a knob or editing a tune never restarts a module, and is never itself a tick or a reset,
     nor skips one. Setting something to the value that it already has changes no sample.
 13. A jack never comes to mean a different module, and no cord is left in a removed one.
-14. Turning, editing or removing a module that isn't in my patch, or reading its knobs or steps, fails
-    without a panic. A call that fails changes nothing.
+14. Turning, editing, splicing in or removing a module that isn't in my patch, or reading its knobs or
+    steps, fails without a panic. A call that fails changes nothing.
 15. A removed module costs no time to play. My patch's memory, and the time to change it, depend on
     the most modules that it has held at once, and not on how many have come and gone.
 16. Changing a patch leaves its copies alone.
+17. A splice replaces one cord with two, and every other cord stays plugged in where it was.
+18. A splice keeps my patch's timing wherever rule 2 allows: the second new cord takes over the old
+    one's delay, if it had one, and the other cords stay delayed or not, as they were.
 
 ## Other rules that a user would notice
 - Modules keep running while they're unplugged. Only removing one stops it.
 - Whether another patch counts as a copy goes by the modules as they were added, including any that
   have since been removed. Turning their knobs or editing their tunes makes no difference to it.
-- If a call has several faults, a missing module is reported first, and then a missing step. So
-  deleting step 1 of a tune with one step fails as a step that isn't there.
+- If a call has several faults, a missing module is reported first, and then a missing cord or step.
+  So deleting step 1 of a tune with one step fails as a step that isn't there.
 - A knob jumps to its new value, with no smoothing, so a large turn may click.
 - A divider that's waiting for its first tick stays silent when it's turned.
 - An oscillator starts at the beginning of its cycle when it's added.
@@ -51,10 +61,15 @@ None.
   that the reset skips, the reset fires in the one after.
 - Moving a clock cord from a low signal to a high one is a tick, as it would be on hardware.
 - Two cords between the same jacks double the signal, and come out one at a time.
-- A cord with another patch's jack is never plugged in, so unplugging or moving it fails with
-  `NotPluggedIn`.
-- A moved cord counts as newly plugged in, so it takes the delay if it closes a loop. When unplugging
-  leaves more delays than the loops need, the oldest cords lose theirs first.
+- A cord with another patch's jack is never plugged in, so unplugging, moving or splicing it fails
+  with `NotPluggedIn`.
+- A moved cord counts as newly plugged in, so it takes the delay if it closes a loop. When unplugging or
+  splicing leaves more delays than the loops need, the oldest cords lose theirs first.
+- A module can be spliced into one of its own cords, and then it feeds itself.
+- After a splice into a delayed cord, the second new cord starts with the module's own last sample.
+  The sample that was on its way along the old cord is dropped.
+- A splice into a clock's cord can be a tick, as a move can: for the module if the source is high,
+  and for the old cord's reader if the module's output is.
 - A cord that loses its delay skips one sample of its signal, and one that gains a delay repeats
   one.
 - An oscillator goes no higher than half the sample rate, and a cutoff no higher than 45% of it.
