@@ -6,7 +6,7 @@
 
 import graph { Graph }
 import ./limits { too_large }
-import ./placed { Cord }
+import ./placed { Cord, Input, Output }
 import ./routes {
   Route, Wire, are_within, closes_loop, finds_loop, gains_no_loop, has_no_instant_loop,
   instant_sources, is_instant, is_route, keeps_other_loops, leads_later, loses_loops,
@@ -78,14 +78,26 @@ pub fn Wiring.unplug(edit self, cord: Cord) fails NotPluggedIn {
   claim @cords() == without_one((old self).cords(), cord)
   claim never panics except [too_large]
 
-  at = @wires.find_last_where(wire => wire.cord == cord) else fail NotPluggedIn {}
+  @pull_out(@find(cord))
+}
+
+// The position of the newest cord between these two jacks.
+fn Wiring.find(self, cord: Cord) -> Size {
+  @wires.find_last_where(wire => wire.cord == cord) else fail NotPluggedIn {}
+}
+
+fn Wiring.pull_out(edit self, at: Size) {
+  proved require at < @wires.size
+  claim @cords() == (old self).cords().without(at)
+  claim never panics except [too_large]
+
   spec before = @wires
   removed = @wires.remove(at)
   proof loses_loops(before, @wires)
   proof if removed.is_delayed { loses_loops(@wires, before) }
   if not removed.is_delayed {
-    is_in_doubt = may_loop_through(@wires, @module_count, cord)
-    proof keeps_other_loops(before, @wires, cord)
+    is_in_doubt = may_loop_through(@wires, @module_count, removed.cord)
+    proof keeps_other_loops(before, @wires, removed.cord)
     drop_needless_delays(edit @wires, @module_count, is_in_doubt)
   }
 }
@@ -98,6 +110,17 @@ pub fn Wiring.move_cord(edit self, cord: Cord, moved: Cord) fails NotPluggedIn {
 
   @unplug(cord)
   @plug(moved)
+}
+
+// Replaces a cord with one into a module's first input, and one from its output. The old cord comes
+// out last, so that no loop is open in between, to lose its delay.
+pub fn Wiring.splice(edit self, cord: Cord, module: Size) fails NotPluggedIn {
+  proved require module < @module_count
+
+  at = @find(cord)
+  @plug(Cord { ..cord, to: Input { module, side: :first } })
+  @plug(Cord { ..cord, from: Output { module } })
+  @pull_out(at)
 }
 
 // Each delay that's in doubt takes a search. One pass is enough, since making a cord instant can
