@@ -481,7 +481,7 @@ pub fn Patch.delete_step(edit self, which: Sequencer, at: Int) fails NotInPatch 
 }
 
 // Plugs any output into any input. A jack takes any number of cords, and an input adds them up.
-// A reset doesn't fire in the next sample after one of its cords is plugged, unplugged or moved.
+// A reset doesn't fire in the next sample after one of its cords is changed.
 pub fn Patch.plug(edit self, from: Output, to: Input) {
   require @has_output(from) and @has_input(to)
 
@@ -521,6 +521,17 @@ pub fn Patch.move_cord(edit self, cord: Cord, moved: Cord) fails NotPluggedIn {
   proof leaves_out_the_same(@roster, (old @wiring).cords(), pulled)
   skip_reset_at(edit @modules, pulled.to)
   skip_reset_at(edit @modules, plugged.to)
+  replan(edit @player, @wiring, @modules)
+}
+
+// Replaces a cord with two, which run through the first input of the module that has this output.
+// The second takes over any delay, and the other cords keep their timing, unless the module's own
+// cords make a new one close another loop.
+pub fn Patch.splice(edit self, cord: Cord, out: Output) fails NotInPatch | NotPluggedIn {
+  module = @find(out)
+  pulled = @roster.place(cord) else fail NotPluggedIn {}
+  @wiring.splice(pulled, module)
+  skip_reset_at(edit @modules, pulled.to)
   replan(edit @player, @wiring, @modules)
 }
 
