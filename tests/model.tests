@@ -45,6 +45,17 @@ fn Model.unplug(edit self, cord: PlainCord) {
   for at in 0..@cords.size { @cords[at].is_delayed = @closes_loop(@cords[at]) }
 }
 
+// The second new cord takes over any delay. Then every loop has to have one, and none can be
+// needless.
+fn Model.splice(edit self, cord: PlainCord, module: Int) {
+  _ = @cords.remove(@cords.find_last_where(other => other == cord) else panic("it's plugged in"))
+  @plug(PlainCord { from: cord.from, input: 2 * module + 1 })
+  @changed_inputs.add(cord.input)
+  second = PlainCord { ..cord, from: module }
+  @cords.push(PlainCord { ..second, is_delayed: cord.is_delayed or @closes_loop(second) })
+  for at in 0..@cords.size { @cords[at].is_delayed = @closes_loop(@cords[at]) }
+}
+
 // Every later module moves down by one, unlike in the real patch.
 fn Model.remove(edit self, module: Int) {
   for at in reverse 0..@cords.size {
@@ -381,4 +392,41 @@ fn play_while_adjusting(seed: Int, block_size: patchcord.BlockSize) {
 
 test "a patch sounds like the model while its modules are changed" (seed: Int) {
   play_while_adjusting(seed, each(1, 7, 128))
+}
+
+// A new module is spliced in about as often as one that's already there, with cords of its own.
+fn Pair.splice_any_cord(edit self, edit rng: Rng) {
+  var module = rng.below(@outputs.size), cord = @any_cord(edit rng)
+  if rng.chance(0.8) { cord = rng.choice(@model.cords) else cord }
+  if rng.chance(0.5) {
+    module = @outputs.size
+    @add_any_module(edit rng)
+  }
+
+  if @model.cords.has(cord) {
+    @patch.splice(@real(cord), @outputs[module])
+    @model.splice(cord, module)
+  } else {
+    expect @patch.splice(@real(cord), @outputs[module]) fails patchcord.NotPluggedIn {}
+  }
+}
+
+fn play_while_splicing(seed: Int, block_size: patchcord.BlockSize) {
+  var rng = random.new(seed)
+  var pair = Pair { patch: Patch(rate, block_size), model: Model {}, inputs: [speaker] }
+  for _ in 0..4 { pair.add_any_module(edit rng) }
+  for _ in 0..20 {
+    for _ in 0..rng.below(4) { pair.change_any_cord(edit rng) }
+    if pair.outputs.size > 6 { _ = pair.remove(rng.below(pair.outputs.size)) }
+    pair.splice_any_cord(edit rng)
+    pair.expect_same_cords()
+
+    var heard = List.filled(rng.below(20), i16(0))
+    pair.patch.render(edit heard)
+    expect heard == List.filled_by(heard.size, _ => pair.model.next_sample())
+  }
+}
+
+test "a patch sounds like the model while modules are spliced into its cords" (seed: Int) {
+  play_while_splicing(seed, each(1, 7, 128))
 }
