@@ -120,7 +120,12 @@ pub fn Wiring.splice(edit self, cord: Cord, module: Size) fails NotPluggedIn {
   at = @find(cord)
   @plug(Cord { ..cord, to: Input { module, side: :first } })
   @plug(Cord { ..cord, from: Output { module } })
-  @pull_out(at)
+  if @wires.last_items(2).any(wire => wire.is_delayed) {
+    @pull_out(at)
+  } else {
+    // Every loop through the old cord now goes through the new ones, so no delay is in doubt.
+    _ = @wires.remove(at)
+  }
 }
 
 // Each delay that's in doubt takes a search. One pass is enough, since making a cord instant can
