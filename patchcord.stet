@@ -528,9 +528,27 @@ pub fn Patch.move_cord(edit self, cord: Cord, moved: Cord) fails NotPluggedIn {
 // The second takes over any delay, and the other cords keep their timing, unless the module's own
 // cords make a new one close another loop.
 pub fn Patch.splice(edit self, cord: Cord, out: Output) fails NotInPatch | NotPluggedIn {
+  claim if not (old self).has_output(out) {
+    fails NotInPatch
+  } else if (old self).is_plugged(cord.from, cord.to) {
+    succeeds
+  } else {
+    fails NotPluggedIn
+  }
+
+  claim if succeeds { @keeps_modules(old self, [cord.to]) } else { identical(self, old self) }
+  claim if succeeds {
+    @cords()
+      == without_one((old self).cords(), cord) + [
+        Cord { from: cord.from, to: Input { module: out.module, side: :first } },
+        Cord { from: out, to: cord.to },
+      ]
+  }
+
   module = @find(out)
   pulled = @roster.place(cord) else fail NotPluggedIn {}
   @wiring.splice(pulled, module)
+  proof leaves_out_the_same(@roster, (old @wiring).cords(), pulled)
   skip_reset_at(edit @modules, pulled.to)
   replan(edit @player, @wiring, @modules)
 }

@@ -8,7 +8,7 @@ import ./patchcord {
   Output, Patch, Sample, SampleRate, Sequencer, Steps,
 }
 
-pub type Change = plug(Cord) | unplug(Cord) | move_cord(Cord, Cord)
+pub type Change = plug(Cord) | unplug(Cord) | move_cord(Cord, Cord) | splice(Cord, Output)
 
 // Whatever is done to the cords, a sequencer is on the same step afterward.
 pub fn keeps_its_place(edit patch: Patch, sequencer: Sequencer, changes: [Change]) -> Bool {
@@ -81,6 +81,8 @@ fn changes_a_cord_at(patch: Patch, change: Change, jack: Input) -> Bool {
     :unplug(cord) => patch.is_plugged(cord.from, cord.to) and cord.to == jack
     :move_cord(cord, moved) =>
       patch.is_plugged(cord.from, cord.to) and (cord.to == jack or moved.to == jack)
+    :splice(cord, out) =>
+      patch.has_output(out) and patch.is_plugged(cord.from, cord.to) and cord.to == jack
   }
 }
 
@@ -204,5 +206,6 @@ fn apply(edit patch: Patch, change: Change) {
     :plug(cord) => patch.plug(cord.from, cord.to)
     :unplug(cord) => patch.unplug(cord.from, cord.to) catch _ {}
     :move_cord(cord, moved) => patch.move_cord(cord, moved) catch _ {}
+    :splice(cord, out) => patch.splice(cord, out) catch _ {}
   }
 }

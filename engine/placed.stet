@@ -8,6 +8,10 @@ pub data Cord { from: Output, to: Input }
 
 pub fn Cord.touches(self, module: Size) -> Bool { @from.module == module or @to.module == module }
 
+// The two cords that replace this one when a module is spliced in.
+pub fn Cord.into(self, module: Size) -> Cord { Cord { ..self, to: Input { module, side: :first } } }
+pub fn Cord.out_of(self, module: Size) -> Cord { Cord { ..self, from: Output { module } } }
+
 // The same cord, once two modules have traded positions.
 pub fn Cord.swapped(self, one: Size, other: Size) -> Cord {
   Cord {

@@ -6,11 +6,11 @@
 
 import graph { Graph }
 import ./limits { too_large }
-import ./placed { Cord, Input, Output }
+import ./placed { Cord }
 import ./routes {
   Route, Wire, are_within, closes_loop, finds_loop, gains_no_loop, has_no_instant_loop,
-  instant_sources, is_instant, is_route, keeps_other_loops, leads_later, loses_loops,
-  may_loop_through, swaps_loops,
+  instant_sources, is_instant, is_route, keeps_loops_by_detour, keeps_other_loops, leads_later,
+  loses_loops, may_loop_through, swaps_loops,
 }
 
 // The wires are in the order that they were plugged in.
@@ -116,15 +116,25 @@ pub fn Wiring.move_cord(edit self, cord: Cord, moved: Cord) fails NotPluggedIn {
 // out last, so that no loop is open in between, to lose its delay.
 pub fn Wiring.splice(edit self, cord: Cord, module: Size) fails NotPluggedIn {
   proved require module < @module_count
+  claim succeeds == (old @wires).any(wire => wire.cord == cord)
+  claim if fails { identical(self, old self) }
+  claim if succeeds {
+    @cords() == without_one((old self).cords(), cord) + [cord.into(module), cord.out_of(module)]
+  }
+
+  claim never panics except [too_large]
 
   at = @find(cord)
-  @plug(Cord { ..cord, to: Input { module, side: :first } })
-  @plug(Cord { ..cord, from: Output { module } })
+  @plug(cord.into(module))
+  @plug(cord.out_of(module))
+  spec before = @wires
   if @wires.last_items(2).any(wire => wire.is_delayed) {
     @pull_out(at)
   } else {
     // Every loop through the old cord now goes through the new ones, so no delay is in doubt.
     _ = @wires.remove(at)
+    proof loses_loops(before, @wires)
+    proof keeps_loops_by_detour(before, @wires, cord, module)
   }
 }
 

@@ -222,6 +222,24 @@ pub proof fn keeps_other_loops(before: [Wire], after: [Wire], lost: Cord) {
   }
 }
 
+// And it opens none, if two instant wires join its ends by way of another module.
+pub proof fn keeps_loops_by_detour(before: [Wire], after: [Wire], lost: Cord, via: Size) {
+  require gains_at_most(after, before, lost)
+  require has_instant(after, lost.from.module, via), has_instant(after, via, lost.to.module)
+  claim every wire in after {
+    if closes_loop(before, wire.cord) { closes_loop(after, wire.cord) }
+  } by {
+    keeps_other_loops(before, after, lost)
+    one_wire_leads(after, lost.from.module, via)
+    one_wire_leads(after, via, lost.to.module)
+    if loops_through(after, wire, lost) {
+      leads_through(after, wire.cord.to.module, lost.from.module, via)
+      leads_through(after, wire.cord.to.module, via, lost.to.module)
+      leads_through(after, wire.cord.to.module, lost.to.module, wire.cord.from.module)
+    }
+  }
+}
+
 spec fn passes_on(wires: [Wire], flags: [Bool], flag: Bool) -> Bool {
   every wire in wires {
     if not wire.is_delayed and flags.get(wire.cord.from.module) == flag {
