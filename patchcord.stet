@@ -14,7 +14,7 @@ import ./engine/routes { closes_loop }
 import ./engine/sound {
   Rack, follows_its_wires, is_one_sample, keeps_its_settings, most_exact_cords,
 }
-import ./engine/wiring { Wiring, without_one }
+import ./engine/wiring { Wiring, keeps_timing, without_one }
 import ./jacks { ModuleId, speaker_id }
 import ./modules/counter
 import ./modules/divider
@@ -543,6 +543,12 @@ pub fn Patch.splice(edit self, cord: Cord, out: Output) fails NotInPatch | NotPl
         Cord { from: cord.from, to: Input { module: out.module, side: :first } },
         Cord { from: out, to: cord.to },
       ]
+  }
+
+  claim if succeeds {
+    @roster.place(cord) is some(own)
+      and @roster.position(out.module) is some(at)
+      and keeps_timing(old @wiring.wires, @wiring.wires, own, at)
   }
 
   module = @find(out)

@@ -44,6 +44,18 @@ pub spec fn has_no_instant_loop(wires: [Wire]) -> Bool {
   every wire in wires { wire.is_delayed or not closes_loop(wires, wire.cord) }
 }
 
+// Rule 2: every loop has a delay, and none could be dropped.
+pub spec fn has_right_delays(wires: [Wire]) -> Bool {
+  every wire in wires { wire.is_delayed == closes_loop(wires, wire.cord) }
+}
+
+// The wires with a module spliced into one, whose delay goes to the second that replaces it.
+pub spec fn spliced(wires: [Wire], at: Int, module: Size, is_first_delayed: Bool) -> [Wire] {
+  wire = wires.get(at) else return wires
+  first = Wire { cord: wire.cord.into(module), is_delayed: is_first_delayed }
+  wires.without(at) + [first, Wire { ..wire, cord: wire.cord.out_of(module) }]
+}
+
 pub spec fn are_within(wires: [Wire], module_count: Int) -> Bool {
   every wire in wires {
     wire.cord.from.module < module_count and wire.cord.to.module < module_count

@@ -9,8 +9,8 @@ import ./limits { too_large }
 import ./placed { Cord }
 import ./routes {
   Route, Wire, are_within, closes_loop, finds_loop, gains_no_loop, has_no_instant_loop,
-  instant_sources, is_instant, is_route, keeps_loops_by_detour, keeps_other_loops, leads_later,
-  loses_loops, may_loop_through, swaps_loops,
+  has_right_delays, plugs_in_time, spliced, instant_sources, is_instant, is_route,
+  keeps_loops_by_detour, keeps_other_loops, leads_later, loses_loops, may_loop_through, swaps_loops,
 }
 
 // The wires are in the order that they were plugged in.
@@ -62,6 +62,7 @@ pub fn Wiring.plug(edit self, cord: Cord) {
   claim @wires.size == old @wires.size + 1
   claim @wires[..old @wires.size] == old @wires and @wires[old @wires.size].cord == cord
   claim @cords() == (old self).cords() + [cord]
+  claim @wires[old @wires.size].is_delayed == closes_loop(old @wires, cord)
   claim never panics except [too_large]
 
   spec before = @wires
@@ -88,7 +89,11 @@ fn Wiring.find(self, cord: Cord) -> Size {
 
 fn Wiring.pull_out(edit self, at: Size) {
   proved require at < @wires.size
+
+  spec others = (old @wires).without(at)
+
   claim @cords() == (old self).cords().without(at)
+  claim if has_right_delays(others) { @wires == others }
   claim never panics except [too_large]
 
   spec before = @wires
@@ -122,12 +127,25 @@ pub fn Wiring.splice(edit self, cord: Cord, module: Size) fails NotPluggedIn {
     @cords() == without_one((old self).cords(), cord) + [cord.into(module), cord.out_of(module)]
   }
 
+  claim if succeeds { keeps_timing(old @wires, @wires, cord, module) }
   claim never panics except [too_large]
 
   at = @find(cord)
   @plug(cord.into(module))
+  spec first = @wires[@wires.size - 1]
   @plug(cord.out_of(module))
+  spec second = @wires[@wires.size - 1]
   spec before = @wires
+  prove before == old @wires + [first, second]
+  prove before.without(at) == (old @wires).without(at) + [first, second]
+  prove every is_delayed: Bool {
+    if has_right_delays(spliced(old @wires, at, module, is_delayed)) {
+      before.without(at) == spliced(old @wires, at, module, is_delayed)
+    }
+  } by {
+    plugs_in_time(old @wires, at, module, is_delayed)
+  }
+
   if @wires.last_items(2).any(wire => wire.is_delayed) {
     @pull_out(at)
   } else {
@@ -135,6 +153,17 @@ pub fn Wiring.splice(edit self, cord: Cord, module: Size) fails NotPluggedIn {
     _ = @wires.remove(at)
     proof loses_loops(before, @wires)
     proof keeps_loops_by_detour(before, @wires, cord, module)
+  }
+}
+
+// Whether the second new cord has taken over the old one's delay, and the others are as they were,
+// if rule 2 allows that at all.
+pub spec fn keeps_timing(before: [Wire], after: [Wire], cord: Cord, module: Size) -> Bool {
+  at = before.find_last_where(wire => wire.cord == cord) else return false
+  every is_first_delayed: Bool {
+    if has_right_delays(spliced(before, at, module, is_first_delayed)) {
+      after == spliced(before, at, module, is_first_delayed)
+    }
   }
 }
 
@@ -149,6 +178,7 @@ fn drop_needless_delays(edit wires: List<Wire>, module_count: Size, is_in_doubt:
   claim wires.map(wire => wire.cord) == (old wires).map(wire => wire.cord)
   claim are_within(wires, module_count)
   claim every wire in wires { wire.is_delayed == closes_loop(wires, wire.cord) }
+  claim if has_right_delays(old wires) { wires == old wires }
   claim never panics except [too_large]
 
   var instant = instant_sources(wires, module_count)
@@ -156,6 +186,7 @@ fn drop_needless_delays(edit wires: List<Wire>, module_count: Size, is_in_doubt:
     // No loop loses its last delay, and each delay that's been passed over, or was never in doubt,
     // is still needed.
     invariant has_no_instant_loop(wires)
+    invariant if has_right_delays(old wires) { wires == old wires }
     invariant every i, wire in wires {
       (i >= at and is_in_doubt[i]) or not wire.is_delayed or closes_loop(wires, wire.cord)
     }

@@ -81,7 +81,7 @@ test "every loop has a delay, and every delay is needed by a loop" (toggles: [(M
 }
 
 // Whether just the cords that would close an instant loop are delayed.
-fn has_right_delays(wires: [Wire]) -> Bool {
+fn delays_just_its_loops(wires: [Wire]) -> Bool {
   leads = instant_paths(wires)
   wires.all(wire => {
     (from, to) = (wire.cord.from.module, wire.cord.to.module)
@@ -95,12 +95,12 @@ fn expect_timing_is_kept(before: Wiring, from: Size, to: Size, module: Size) {
   replaced = kept.remove(kept.find_last_where(wire => wire.cord == cord) else panic("it's there"))
 
   after.splice(cord, module)
-  expect has_right_delays(after.wires)
+  expect delays_just_its_loops(after.wires)
   for is_delayed in [false, true] {
     first = Wire { cord: cord_between(from, module), is_delayed }
     wanted = kept + [first, Wire { ..replaced, cord: cord_between(module, to) }]
     expect after.wires.map(wire => wire.cord) == wanted.map(wire => wire.cord)
-    if has_right_delays(wanted) { expect after.wires == wanted }
+    if delays_just_its_loops(wanted) { expect after.wires == wanted }
   }
 }
 

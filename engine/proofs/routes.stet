@@ -240,6 +240,63 @@ pub proof fn keeps_loops_by_detour(before: [Wire], after: [Wire], lost: Cord, vi
   }
 }
 
+// If a splice can keep the timing, then plugging in its two cords gives them just those delays.
+pub proof fn plugs_in_time(wires: [Wire], at: Int, module: Size, is_first_delayed: Bool) {
+  require 0 <= at < wires.size, has_right_delays(wires)
+  require has_right_delays(spliced(wires, at, module, is_first_delayed))
+
+  spec cord = wires[at].cord
+  spec first = Wire { cord: cord.into(module), is_delayed: is_first_delayed }
+  spec second = Wire { ..wires[at], cord: cord.out_of(module) }
+
+  claim closes_loop(wires, first.cord) == first.is_delayed
+  claim closes_loop(wires + [first], second.cord) == second.is_delayed
+
+  spec after = spliced(wires, at, module, is_first_delayed)
+  prove first.is_delayed == closes_loop(after, first.cord)
+  prove second.is_delayed == closes_loop(after, second.cord)
+  if closes_loop(wires, first.cord) { leads_before(after, wires, cord, module, cord.from.module) }
+  if first.is_delayed {
+    leads_before(wires, after, second.cord, module, cord.from.module)
+    if second.is_delayed { loses_loops(wires, after) }
+  }
+
+  if closes_loop(wires + [first], second.cord) {
+    leads_before(after, wires + [first], cord, cord.to.module, module)
+  }
+
+  if second.is_delayed { loses_loops(wires + [first], after) }
+}
+
+// It can if neither of them would close a loop by itself, as when the module has no cords.
+pub proof fn can_keep_timing(wires: [Wire], at: Int, module: Size) {
+  require 0 <= at < wires.size, has_right_delays(wires)
+
+  spec cord = wires[at].cord
+
+  require not closes_loop(wires, cord.into(module)), not closes_loop(wires, cord.out_of(module))
+
+  claim has_right_delays(spliced(wires, at, module, false))
+
+  spec first = Wire { cord: cord.into(module), is_delayed: false }
+  spec second = Wire { ..wires[at], cord: cord.out_of(module) }
+  spec (half, after) = (wires + [first], spliced(wires, at, module, false))
+  gains_no_loop(wires, half, first.cord)
+  loses_loops(half, wires)
+  if second.is_delayed {
+    loses_loops(half, after)
+    loses_loops(after, half)
+    leads_on(half, cord.to.module, first)
+  } else {
+    if closes_loop(half, second.cord) {
+      leads_before(wires, half, first.cord, cord.to.module, module)
+    }
+
+    gains_no_loop(half, after, second.cord)
+    keeps_loops_by_detour(wires, after, cord, module)
+  }
+}
+
 spec fn passes_on(wires: [Wire], flags: [Bool], flag: Bool) -> Bool {
   every wire in wires {
     if not wire.is_delayed and flags.get(wire.cord.from.module) == flag {
