@@ -186,7 +186,6 @@ fn drop_needless_delays(edit wires: List<Wire>, module_count: Size, is_in_doubt:
     // No loop loses its last delay, and each delay that's been passed over, or was never in doubt,
     // is still needed.
     invariant has_no_instant_loop(wires)
-    invariant if has_right_delays(old wires) { wires == old wires }
     invariant every i, wire in wires {
       (i >= at and is_in_doubt[i]) or not wire.is_delayed or closes_loop(wires, wire.cord)
     }

@@ -230,11 +230,16 @@ pub proof fn keeps_loops_by_detour(before: [Wire], after: [Wire], lost: Cord, vi
     if closes_loop(before, wire.cord) { closes_loop(after, wire.cord) }
   } by {
     keeps_other_loops(before, after, lost)
-    one_wire_leads(after, lost.from.module, via)
-    one_wire_leads(after, via, lost.to.module)
     if loops_through(after, wire, lost) {
+      // The loop takes the first wire to the module,
+      one_wire_leads(after, lost.from.module, via)
       leads_through(after, wire.cord.to.module, lost.from.module, via)
+
+      // then the second,
+      one_wire_leads(after, via, lost.to.module)
       leads_through(after, wire.cord.to.module, via, lost.to.module)
+
+      // and goes on as it did.
       leads_through(after, wire.cord.to.module, lost.to.module, wire.cord.from.module)
     }
   }
@@ -253,8 +258,6 @@ pub proof fn plugs_in_time(wires: [Wire], at: Int, module: Size, is_first_delaye
   claim closes_loop(wires + [first], second.cord) == second.is_delayed
 
   spec after = spliced(wires, at, module, is_first_delayed)
-  prove first.is_delayed == closes_loop(after, first.cord)
-  prove second.is_delayed == closes_loop(after, second.cord)
   if closes_loop(wires, first.cord) { leads_before(after, wires, cord, module, cord.from.module) }
   if first.is_delayed {
     leads_before(wires, after, second.cord, module, cord.from.module)
@@ -288,10 +291,6 @@ pub proof fn can_keep_timing(wires: [Wire], at: Int, module: Size) {
     loses_loops(after, half)
     leads_on(half, cord.to.module, first)
   } else {
-    if closes_loop(half, second.cord) {
-      leads_before(wires, half, first.cord, cord.to.module, module)
-    }
-
     gains_no_loop(half, after, second.cord)
     keeps_loops_by_detour(wires, after, cord, module)
   }
