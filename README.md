@@ -2,15 +2,15 @@
 
 A miniature modular synthesizer for sound toys, as a Stet package. Plug any output of an oscillator,
 filter, clock divider or step sequencer into any input, and get 16-bit mono audio. While it plays,
-you can move cords, turn knobs, edit tunes and remove modules. Modules that feed back into each other
-are stepped one sample at a time, and the rest run in blocks. The sound is the same at every block
-size.
+you can move cords, splice modules into them, turn knobs, edit tunes and remove modules. Modules that
+feed back into each other are stepped one sample at a time, and the rest run in blocks. The sound is
+the same at every block size.
 
 ## Using it
 Add this folder to your project with `stet add DIR toys/patchcord`.
 
 ```stet
-import toys/patchcord { Cord, NotInPatch, OscillatorKnobs, Patch, semitone, speaker }
+import toys/patchcord { Cord, FilterKnobs, NotInPatch, OscillatorKnobs, Patch, semitone, speaker }
 
 fn main() {
   var patch = Patch(sample_rate: 48_000)
@@ -30,6 +30,10 @@ fn main() {
   patch.plug(voice.out, voice.pitch)  // A feedback loop.
   patch.render(edit second)
   Console.print("step {patch.position(tune)}")  // step 2, which is five ticks later
+
+  tone = patch.add_filter(FilterKnobs { cutoff: 900 })
+  patch.splice(Cord { from: voice.out, to: speaker }, tone.out)  // The voice goes through it.
+  Console.print("{patch.is_plugged(tone.out, speaker)}")  // true
 
   knobs = patch.oscillator_knobs(voice)
   patch.turn_oscillator(voice, OscillatorKnobs { ..knobs, frequency: 440 })
@@ -56,6 +60,7 @@ The demo repatches a tune for 16 seconds, and writes it as a WAV file:
 | `Patch(sample_rate, block_size)` | Makes an empty patch. The block size is 128 if you leave it out, and a larger one works as 128 does. |
 | `plug(from, to)` | Adds a cord. A jack takes any number of cords, and an input adds them up and clips the sum. |
 | `unplug(from, to)`, `move_cord(cord, moved)` | Fail with `NotPluggedIn` if there's no such cord. |
+| `splice(cord, out)` | Runs a cord through the module that has this output. Fails with `NotInPatch` if there's no such module, or else `NotPluggedIn` if there's no such cord. |
 | `render(edit out)` | Fills a buffer of any size with what reaches `speaker`. |
 | `position(sequencer)` | Returns the step that it's on, from 0. |
 | `is_plugged(from, to)`, `cords()`, `delayed_cords()` | Describe the cords. The last two allocate a list. |
@@ -103,14 +108,26 @@ Every module has one output, `out`, and two inputs. An empty input reads 0.
   as usual.
 - A removed module's cords come out as if they'd been unplugged one at a time, newest first.
 
+## Splicing a module into a cord
+The cord comes out, or the newest if several join the same two jacks. Two ordinary cords go in, and
+are listed last: one from its source to the module's first input (`pitch`, `input` or `clock`), and
+then one from the module's output to where it went. The module goes on from where it was, and keeps
+any cords that it has.
+
+The patch keeps its timing. The second new cord takes over the old one's delay, if it had one, and the
+other cords stay delayed or not, as they were. But if the module is already joined to the cord's ends,
+a new cord may close another loop. Then it's delayed, as under Feedback below, and any delay that this
+makes needless is dropped, whether it's an older cord's or the one that was to be taken over.
+
 ## Changing a reset's cords
 When a cord is plugged into a `reset`, pulled out of it, or moved to or from it, that reset doesn't
 fire in the next sample that's played, so its sequencer or divider keeps its place. Changing only the
-cord's source counts, and so does moving it to where it was. The clock works as usual. If the reset
-reads above 0 in that sample, it has to fall to 0 or less and rise again before it fires.
+cord's source counts, as a splice does, and so does moving it to where it was. The clock works as
+usual. If the reset reads above 0 in that sample, it has to fall to 0 or less and rise again before it
+fires.
 
 That has one limit: a real rise that lands on just that sample is skipped too. Every other rise
-fires, even one that's caused by a change elsewhere. A failed unplug or move skips nothing.
+fires, even one that's caused by a change elsewhere. A failed unplug, move or splice skips nothing.
 
 ## Feedback
 The cord that closes a loop is delayed by one sample, unless the loop already has a delay. It loses
@@ -121,8 +138,8 @@ The proofs take one module's step on one sample as given, and show that everythi
 those steps. They assume that memory doesn't run out, and that Stet's `graph` package works.
 
 Proved:
-- Two patches that are given the same modules, cords, turns, edits and removals sound the same,
-  whatever their block sizes, and however their calls to `render` are cut up (proved.stet).
+- Two patches that are given the same modules, cords, splices, turns, edits and removals sound the
+  same, whatever their block sizes, and however their calls to `render` are cut up (proved.stet).
 - In each sample, every module steps once on the clipped sums of its cords. A delayed cord is
   exactly one sample late, and no other is late at all (engine/sound.stet). That covers the vector
   code, the filter bank, skipping a filter that's at rest, and the loops. It's proved for patches of
@@ -132,9 +149,9 @@ Proved:
 - `render` never panics, allocates or frees memory, and never loops forever. Nor do `position`,
   `is_plugged`, `has_input` and `has_output` allocate. A JavaScript build isn't checked for
   allocation.
-- Plugging, unplugging or moving a cord leaves every module exactly as it was, including each
-  sequencer's place, except for whether a reset that the cord went into or came out of is ready to
-  fire.
+- Plugging, unplugging, moving or splicing a cord leaves every module exactly as it was, including
+  each sequencer's place, except for whether a reset that the cord went into or came out of is ready
+  to fire.
 - After any changes at its reset, and any calls for no samples, a sequencer's or divider's place just
   follows its clock in the next sample. If that reset's cords weren't changed, a rise there sends it
   back to its start (proved.stet).
@@ -156,13 +173,19 @@ Proved:
   whose loops would otherwise have no delay.
 - `plug` adds one cord, `unplug` takes out one, and `move_cord` does both. The others stay, in their
   order. `unplug` and `move_cord` fail exactly when the cord isn't there, and then change nothing.
+- `splice` replaces one cord with the two that are described above, and the others stay, in their
+  order. It fails exactly when the module or the cord isn't there, with the failure that's given
+  above, and then changes nothing.
+- A splice keeps the patch's timing, unless that would leave a loop with no delay, or a delay that no
+  loop needs. It always keeps it if neither new cord, plugged in alone, would have closed a loop.
 - The counter inside sequencers and dividers only changes its place at a tick or a reset. A reset
   that was high in one sample doesn't fire in the next.
 - Besides its buffers, a patch keeps at most 24 blocks of filter tunings and 24 of oscillator waves,
   which is 36 KB.
 - No index, sum or conversion can fail as a patch is changed. A change can still panic if it plugs
   in another patch's jack, if the patch has outgrown 32-bit numbers (at millions of modules at once),
-  or if the planner fails one of the checks below. That `remove` has no other panic is only tested.
+  or if the planner fails one of the checks below. That `remove` and `splice` have no other panic is
+  only tested.
 
 Checked whenever a patch is planned:
 - The planner, which orders the modules and lends them buffers, isn't proved. Each plan is checked
@@ -175,12 +198,13 @@ Only tested:
   modules to their first inputs and the speaker, and on random patches of up to 1,000 modules.
 - What one step does: the tuning, the waves, the filter's response, and what dividers and sequencers
   put out.
-- Which of a loop's cords keeps the delay when another is unplugged, or a module is removed. Random
-  patches, whose cords and modules change as they play, are compared with a plain synthesizer
-  (tests/model.tests).
+- Which of a loop's cords keeps the delay when another is unplugged, a module is removed, or a splice
+  can't keep the timing. Random patches, whose cords and modules change as they play, are compared
+  with a plain synthesizer (tests/model.tests).
 - Which of the two `StepError`s a call fails with.
 - A slider is as quick with 2,000 modules as with five (test/slider_time.stet). A patch is no slower
-  after 100,000 modules have come and gone, and stays within 96 KB (test/all_day.stet).
+  after 100,000 modules have come and gone, and stays within 96 KB (test/all_day.stet). A splice
+  that closes no other loop is about as quick as a plug (test/splice_time.stet).
 - Just the modules in loops are stepped, and the rest run in blocks. With fewer than four samples in
   a block, everything is stepped.
 - Another patch's jacks are told from this one's. That's done by a 64-bit hash.
@@ -221,4 +245,5 @@ bench/main.stet times other sizes:
 Adding or removing a module, or changing a cord, plans the whole patch again. Unplugging or moving a
 cord also takes a search for each delayed cord whose loop went through it, so opening 1,000 loops of
 1,000 modules at once takes about 12 ms. Removing a module plans once, but searches for each of its
-cords. Among 1,000 modules, that takes 0.5 ms with three cords, and 28 ms with a thousand.
+cords. Among 1,000 modules, that takes 0.5 ms with three cords, and 28 ms with a thousand. A splice
+plans once, and only searches as unplugging does if one of its new cords closes another loop.
