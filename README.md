@@ -134,58 +134,60 @@ The cord that closes a loop is delayed by one sample, unless the loop already ha
 the delay as soon as no loop needs it. No other cord adds any.
 
 ## What's proved, and what isn't
-The proofs take one module's step on one sample as given, and show that everything else adds up to
-those steps. They assume that memory doesn't run out, and that Stet's `graph` package works.
+The proofs show that a patch plays just what its modules would, one sample at a time. What each module
+puts out is only tested. They assume that memory doesn't run out, and that Stet's `graph` package
+works. Unless a rule says that a call never panics, it only covers calls that don't.
 
-Proved:
+Proved of the sound:
 - Two patches that are given the same modules, cords, splices, turns, edits and removals sound the
   same, whatever their block sizes, and however their calls to `render` are cut up (proved.stet).
-- In each sample, every module steps once on the clipped sums of its cords. A delayed cord is
-  exactly one sample late, and no other is late at all (engine/sound.stet). That covers the vector
-  code, the filter bank, skipping a filter that's at rest, and the loops. It's proved for patches of
-  up to 65,536 cords, since with more in one input, their sum could saturate along the way.
+- In each sample, every module runs once, on the clipped sum of the cords in each input. A delayed
+  cord is exactly one sample late, and no other is late at all (engine/sound.stet). That's proved for
+  patches of up to 65,536 cords. With more than that in one input, their sum can be wrong.
 - Every feedback loop has a delayed cord. A cord is only delayed if it's in a loop that has no other
   delay, so one that's outside every loop never is.
-- `render` never panics, allocates or frees memory, and never loops forever. Nor do `position`,
-  `is_plugged`, `has_input` and `has_output` allocate. A JavaScript build isn't checked for
-  allocation.
+- `render` never panics, allocates or frees memory, and never loops forever. Setting or reading a
+  knob or a single step never panics or allocates. `position`, `is_plugged`, `has_input` and
+  `has_output` never allocate. A JavaScript build isn't checked for allocation.
+- The space for working out filter tunings and oscillator waves ahead of time is at most 36 KB,
+  however large the patch. Its modules, cords, plan and buffers take more, with no fixed limit.
+
+Proved of cords:
+- `plug` adds one cord, `unplug` takes out one, `move_cord` does both, and `splice` replaces one with
+  the two that are described above. The others stay, in their order.
+- `unplug` and `move_cord` fail exactly when the cord isn't there, and `splice` when the module or
+  the cord isn't, with the failures that are given above. They then change nothing. But `move_cord`
+  panics if either jack of the moved cord isn't this patch's, even if there was no cord to move.
+- A splice leaves the other cords delayed or not, as they were, and gives the old cord's delay to the
+  second new one. The exception is where that would leave a loop with no delay, or a delay that no
+  loop needs. That can only happen if one of the new cords, plugged in alone, would close a loop.
+- `delayed_cords` names every delayed cord, and no other.
 - Plugging, unplugging, moving or splicing a cord leaves every module exactly as it was, including
-  each sequencer's place, except for whether a reset that the cord went into or came out of is ready
-  to fire.
-- After any changes at its reset, and any calls for no samples, a sequencer's or divider's place just
-  follows its clock in the next sample. If that reset's cords weren't changed, a rise there sends it
-  back to its start (proved.stet).
+  each sequencer's place, except that a reset whose cords changed is skipped once.
+
+Proved of clocks and resets:
+- As it plays, a sequencer or a divider only changes its place at a tick or a reset. A reset that was
+  high in one sample doesn't fire in the next. `position` returns a sequencer's place.
+- A reset doesn't fire in the first sample that's played after its cords are changed, and every other
+  rise there sends its module back to its start (proved.stet). So the place is only proved safe for
+  that one sample. A spliced filter can make the reset rise just after it, and restart the tune
+  (REVIEWS.md).
+
+Proved of modules:
 - Adding a module leaves the other modules and the cords as they were, and returns its own jacks.
-- Knobs and steps read back as they were set, and playing never changes them. A turned module is just
-  what a new one with those knobs would be, apart from its point in its cycle, its ringing or its
-  counter, which go on as described above.
+- Knobs that have been turned, and steps that have been set, read back as they were given. Playing
+  never changes a knob or a step.
+- A turned module is just what a new one with those knobs would be, apart from its point in its cycle,
+  its ringing or its count, which go on as described above.
 - An edit changes just the step that's named, and moves the tune's position as described above.
 - A turn or an edit leaves alone every other module, the cords, the sample that a delayed cord
   carries, and whether a clock or a reset is ready to fire. Setting a value that's already there
   changes nothing at all.
+- `remove` takes out one module and just its cords. Every other module keeps its jacks and is as it
+  was, except that a reset that lost a cord is skipped once. No later call gives the patch the removed
+  module's jacks again.
 - The calls for knobs, steps and removal fail exactly when the module or step isn't there, or a tune's
-  only step would go, and then change nothing. Setting or reading a knob or a single step never
-  panics or allocates.
-- `remove` takes out one module and just its cords. Every other jack means the module that it did,
-  which is as it was, except that a reset that lost a cord is skipped once. No later call gives the
-  patch the removed module's jacks again.
-- `position` returns the place of its sequencer's counter, and `delayed_cords` has just the cords
-  whose loops would otherwise have no delay.
-- `plug` adds one cord, `unplug` takes out one, and `move_cord` does both. The others stay, in their
-  order. `unplug` and `move_cord` fail exactly when the cord isn't there, and then change nothing.
-- `splice` replaces one cord with the two that are described above, and the others stay, in their
-  order. It fails exactly when the module or the cord isn't there, with the failure that's given
-  above, and then changes nothing.
-- A splice keeps the patch's timing, unless that would leave a loop with no delay, or a delay that no
-  loop needs. It always keeps it if neither new cord, plugged in alone, would have closed a loop.
-- The counter inside sequencers and dividers only changes its place at a tick or a reset. A reset
-  that was high in one sample doesn't fire in the next.
-- Besides its buffers, a patch keeps at most 24 blocks of filter tunings and 24 of oscillator waves,
-  which is 36 KB.
-- No index, sum or conversion can fail as a patch is changed. A change can still panic if it plugs
-  in another patch's jack, if the patch has outgrown 32-bit numbers (at millions of modules at once),
-  or if the planner fails one of the checks below. That `remove` and `splice` have no other panic is
-  only tested.
+  only step would go, and then change nothing.
 
 Checked whenever a patch is planned:
 - The planner, which orders the modules and lends them buffers, isn't proved. Each plan is checked
@@ -194,14 +196,18 @@ Checked whenever a patch is planned:
   passes. One that didn't would cause a panic, and never a wrong sound.
 
 Only tested:
+- Changing a patch only panics if it's given a jack to plug in that isn't its own, or has outgrown
+  32-bit numbers (at millions of modules at once). The part of that which is proved is that no index,
+  sum or conversion can fail.
 - The planner's plans pass those checks, and its own. That's tried on every set of cords from three
   modules to their first inputs and the speaker, and on random patches of up to 1,000 modules.
-- What one step does: the tuning, the waves, the filter's response, and what dividers and sequencers
-  put out.
-- Which of a loop's cords keeps the delay when another is unplugged, a module is removed, or a splice
-  can't keep the timing. Random patches, whose cords and modules change as they play, are compared
-  with a plain synthesizer (tests/model.tests).
-- Which of the two `StepError`s a call fails with.
+- What each module puts out: the tuning, the waves, the filter's response, and a divider's or a
+  sequencer's signal.
+- A new module starts with the knobs or the steps that it was added with.
+- Which of a loop's cords keeps the delay when another is unplugged or moved, a module is removed, or
+  a splice can't keep the timing. Random patches, whose cords and modules change as they play, are
+  compared with a plain synthesizer (tests/model.tests).
+- Which of the two `StepError`s a call fails with, and the order of `delayed_cords`.
 - A slider is as quick with 2,000 modules as with five (test/slider_time.stet). A patch is no slower
   after 100,000 modules have come and gone, and stays within 96 KB (test/all_day.stet). A splice
   that closes no other loop is about as quick as a plug (test/splice_time.stet).
