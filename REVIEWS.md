@@ -61,3 +61,61 @@ speaker, and its clock is a 10 Hz square unless another is given. Other knobs ar
 
 Not tried: more than 65,536 cords in one input, which is a limit that the owner has accepted, and
 builds for JavaScript or for other processors.
+
+## 2027-01-08, second review, at 6dd7dd0
+The code hasn't changed, and both bugs above still happen. "The tune" is as above. A "steady" signal
+is a sequencer with that one step.
+
+### Bugs
+I found none of a new kind. This is the first bug above, by a route that a cure in `splice` would miss.
+
+1. **A plain `plug` or `move_cord` at a reset can restart the tune too, with no filter or splice.**
+   - Input: at a sample rate of 1,000, play 350 samples of the tune. Add a steady 1,000, plug the tune
+     into its clock, and plug it into the tune's reset, so that this cord is delayed. Play five more.
+   - Right answer: all five are 400. Rule 4 says that plugging or moving a cord at a reset "never
+     itself sends it back to its start". The source never rises: NOTES.md says that a sequencer puts
+     out its first step from the outset, and this one has no other.
+   - What it did: 400, 100, 100, 100, 100, at block sizes of 1 and 128. So does moving the reset's
+     cord from an older steady 1,000 to the new one. The tune keeps its place if the new module was
+     added one sample earlier, or if the cord isn't delayed.
+   - NOTES.md's line on delayed cords at a reset only allows this if being added counts as a rise.
+
+### For the owner to decide
+- **Should a filter on a divider's cord keep adding ticks and resets?** Its ringing crosses 0 each
+  time the divider falls, so this goes on long after the splice. At 48 kHz, clock the tune with an
+  8 Hz square, and reset it with that square divided by 8. Splice a 900 Hz low-pass with no resonance
+  into the reset's cord. The tune restarts twice a second, 500 lasts 66 samples, and 600 to 800 are
+  never heard. In a cord from a divider to the tune's clock, that filter doubles the tempo. It follows
+  from rule 8 and "rises above 0", but neither README.md nor NOTES.md warns of it.
+- **Should a jack from before an undo reach a module that's added after it?** Copy a patch, add
+  oscillator A, go back to the copy, and add B with the same knobs. `has_output(a.out)` goes from
+  false to true, and `remove(a.out)` removes B. README.md's rule on copies allows this, though rule 13
+  says that a jack never comes to mean a different module. A toy's new modules often start alike.
+- **Should a cutoff of 0 leave a loud offset for good?** At 48 kHz, play 4,825 samples of a 440 Hz sine
+  through a 440 Hz band-pass with a resonance of 50. Turn the cutoff to 0, as at the end of a slider,
+  and unplug the sine. Ten seconds later the speaker still gets a steady 10,686. NOTES.md only says
+  that so slow a filter "may not move at all".
+- **Is "overlapping loops may have two" delays, in rule 2, meant as a limit?** They can have more.
+  Plug A to B, B to C, C to D, A to D, B to A, C to B and D to C. The loop A, D, C, B has three.
+- **Does a JavaScript build have to keep up?** Ten seconds of 16 filtered voices at 48 kHz took 6.4 s
+  in node with `--lib js`, 0.28 s with `--lib wasm`, and 0.03 s natively. README.md mentions
+  JavaScript builds, but only gives native speeds.
+
+### What else was tried, with no bug found
+- 3,000 random sessions of 250 steps matched a separate model of README.md and NOTES.md, which shares
+  no code with the package. They had dividers, tunes and squares, with plugs, moves, splices, turns,
+  edits, removals, and going back to saved copies. Sound, positions, cords and delays all agreed.
+- 400 sessions with every kind of module gave the same samples at block sizes of 1 and 128: natively,
+  under valgrind (which has no AVX-512), in JavaScript and in WebAssembly.
+- Chains, rings, stars, grids, many small loops, repeated cords, and every module plugged into every
+  other. There were 756 patches of 4 to 64 modules, and ten of up to 10,000 modules or cords. None
+  panicked, and each sounded the same at both block sizes as modules were removed.
+- With its cutoff swept at 2 Hz to 24 kHz, each filter mode was within 1 of a floating-point filter,
+  at resonances of 0 and 100. Each fell silent once its input was unplugged.
+- Every wave ticks once a cycle, at levels from 1 to 32,767, and at 0.05, 1 and 440 Hz.
+- With a copy saved, setting a step, playing and moving a cord are as quick in a tune of a million
+  steps as in one of eight.
+- The demo writes a valid WAV file that doesn't clip, and a project that uses the package passes
+  `stet release`.
+
+Not tried: more than 65,536 cords in one input, and running on ARM, though it builds.
