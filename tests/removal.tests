@@ -45,6 +45,20 @@ test "a module that's removed from a ring takes its cords with it, and never com
   expect twin.has_output(b.out) and twin.cords().size == 4
 }
 
+test "moving a cord that isn't there fails, even to a removed module or another patch's" {
+  var patch = Patch(1_000), other = Patch(8)
+  (a, b) = (patch.add_oscillator(hum), patch.add_oscillator(hum))
+  dragged = Cord { from: a.out, to: speaker }
+  patch.plug(dragged.from, dragged.to)
+  patch.remove(a.out)
+  expect patch.move_cord(dragged, Cord { ..dragged, to: b.pitch }) fails NotPluggedIn {}
+
+  absent = Cord { from: b.out, to: speaker }
+  stranger = other.add_oscillator(hum)
+  expect patch.move_cord(absent, Cord { ..absent, from: stranger.out }) fails NotPluggedIn {}
+  expect patch.cords().is_empty()
+}
+
 // Each delay is needed by a loop through the hub, and the ring that's left needs only one of them.
 test "a removed module's cords come out newest first, which decides the delay that's left" {
   var patch = Patch(1_000)
