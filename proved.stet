@@ -24,6 +24,17 @@ pub fn keeps_its_place(edit patch: Patch, sequencer: Sequencer, changes: [Change
   patch.position(sequencer) == position
 }
 
+// A cord may be gone by the time that a finger lets go of it. The move then fails and changes
+// nothing, whichever jacks it names.
+pub fn refuses_a_missing_cord(edit patch: Patch, cord: Cord, moved: Cord) {
+  require not patch.is_plugged(cord.from, cord.to)
+
+  claim never panics
+  claim fails and identical(patch, old patch)
+
+  patch.move_cord(cord, moved)
+}
+
 // Makes any changes, asking for no samples after each, and then plays one sample. Returns whether a
 // cord was changed at `reset`. If so, its divider or sequencer just follows its clock in that
 // sample. If not, a rise there sends it back to its start.

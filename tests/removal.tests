@@ -59,6 +59,20 @@ test "moving a cord that isn't there fails, even to a removed module or another 
   expect patch.cords().is_empty()
 }
 
+test "nothing can be done to a missing cord, with any mix of own, removed and foreign jacks" {
+  var patch = Patch(1_000), other = Patch(8)
+  modules = [patch.add_oscillator(hum), patch.add_oscillator(hum), other.add_oscillator(hum)]
+  for module in modules[..2] { patch.plug(module.out, speaker) }
+  patch.remove(modules[1].out)
+
+  cord = Cord { from: modules[each(0..3)].out, to: modules[each(0..3)].level }
+  moved = Cord { from: modules[each(0..3)].out, to: modules[each(0..3)].level }
+  expect patch.unplug(cord.from, cord.to) fails NotPluggedIn {}
+  expect patch.move_cord(cord, moved) fails NotPluggedIn {}
+  expect patch.splice(cord, moved.from) fails
+  expect patch.cords() == [Cord { from: modules[0].out, to: speaker }]
+}
+
 // Each delay is needed by a loop through the hub, and the ring that's left needs only one of them.
 test "a removed module's cords come out newest first, which decides the delay that's left" {
   var patch = Patch(1_000)
