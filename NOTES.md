@@ -30,8 +30,9 @@
 9. The cord that closes a loop takes the delay, so plugging one in never changes the timing of those
    that are already there.
 10. Cords in one input add up, to the limit of 65,536 that README.md gives.
-11. Plugging in another patch's jack panics, and I can ask first with `has_input` and `has_output`.
-    A removed module's jacks count as another patch's, for good.
+11. Plugging in another patch's jack panics, as does moving a cord that's there to one, and I can ask
+    first with `has_input` and `has_output`. A removed module's jacks count as another patch's, for
+    good.
 12. Turning a knob or editing a tune never restarts a module, and is never itself a tick or a reset,
     nor skips one. Setting something to the value that it already has changes no sample.
 13. A jack never comes to mean a different module, and no cord is left in a removed one.
@@ -43,6 +44,7 @@
 17. A splice replaces one cord with two, and every other cord stays plugged in where it was.
 18. A splice keeps my patch's timing wherever rule 2 allows: the second new cord takes over the old
     one's delay, if it had one, and the other cords stay delayed or not, as they were.
+19. Moving a cord that isn't there never panics, and changes nothing, whatever jacks it names.
 
 ## Other rules that a user would notice
 - Modules keep running while they're unplugged. Only removing one stops it.

@@ -59,7 +59,7 @@ The demo repatches a tune for 16 seconds, and writes it as a WAV file:
 |-|-|
 | `Patch(sample_rate, block_size)` | Makes an empty patch. The block size is 128 if you leave it out, and a larger one works as 128 does. |
 | `plug(from, to)` | Adds a cord. A jack takes any number of cords, and an input adds them up and clips the sum. |
-| `unplug(from, to)`, `move_cord(cord, moved)` | Fail with `NotPluggedIn` if there's no such cord. |
+| `unplug(from, to)`, `move_cord(cord, moved)` | Fail with `NotPluggedIn` if there's no such cord, whatever jacks they name. |
 | `splice(cord, out)` | Runs a cord through the module that has this output. Fails with `NotInPatch` if there's no such module, or else `NotPluggedIn` if there's no such cord. |
 | `render(edit out)` | Fills a buffer of any size with what reaches `speaker`. |
 | `position(sequencer)` | Returns the step that it's on, from 0. |
@@ -80,9 +80,10 @@ another patch's. A `StepError` is `:no_such_step`, or `:only_step` for deleting 
 call that fails changes nothing.
 
 Jacks belong to the patch that returned them, and to its copies. Plugging in another patch's jack,
-or asking for its sequencer's position, panics before anything changes. A removed module's jacks
-count as another patch's, so ask `has_output` first if it may have gone. A patch that was given the
-same sample rate and the same modules, as far as the jack's, counts as a copy.
+moving a cord that's there to one, or asking for its sequencer's position, panics before anything
+changes. A removed module's jacks count as another patch's, so ask `has_output` first if it may have
+gone. A patch that was given the same sample rate and the same modules, as far as the jack's, counts
+as a copy.
 
 ## Modules
 Every module has one output, `out`, and two inputs. An empty input reads 0.
@@ -156,8 +157,8 @@ Proved of cords:
 - `plug` adds one cord, `unplug` takes out one, `move_cord` does both, and `splice` replaces one with
   the two that are described above. The others stay, in their order.
 - `unplug` and `move_cord` fail exactly when the cord isn't there, and `splice` when the module or
-  the cord isn't, with the failures that are given above. They then change nothing. But `move_cord`
-  panics if either jack of the moved cord isn't this patch's, even if there was no cord to move.
+  the cord isn't, with the failures that are given above. They then change nothing. Moving a cord
+  that isn't there never panics, whatever jacks the move names (proved.stet).
 - A splice leaves the other cords delayed or not, as they were, and gives the old cord's delay to the
   second new one. The exception is where that would leave a loop with no delay, or a delay that no
   loop needs. That can only happen if one of the new cords, plugged in alone, would close a loop.

@@ -506,17 +506,17 @@ pub fn Patch.unplug(edit self, from: Output, to: Input) fails NotPluggedIn {
   replan(edit @player, @wiring, @modules)
 }
 
-// Moves either end of a cord, or both. It's the same as unplugging one and plugging in the other.
+// Moves either end of a cord, or both. It's the same as unplugging one and plugging in the other,
+// so the new jacks only have to be this patch's if the cord is there.
 pub fn Patch.move_cord(edit self, cord: Cord, moved: Cord) fails NotPluggedIn {
-  require @has_output(moved.from) and @has_input(moved.to)
-
   claim @keeps_modules(old self, [cord.to, moved.to])
   claim succeeds == (old self).is_plugged(cord.from, cord.to)
   claim if succeeds { @is_plugged(moved.from, moved.to) } else { identical(self, old self) }
   claim if succeeds { @cords() == without_one((old self).cords(), cord) + [moved] }
 
-  pulled = @roster.place(cord) else fail NotPluggedIn {}
-  plugged = @roster.place(moved) else panic("the jacks are this patch's")
+  if not @is_plugged(cord.from, cord.to) { fail NotPluggedIn {} }
+  pulled = @roster.place(cord) else panic("the cord is plugged in")
+  plugged = @roster.place(moved) else panic("a cord can only be moved to this patch's jacks")
   @wiring.move_cord(pulled, plugged)
   proof leaves_out_the_same(@roster, (old @wiring).cords(), pulled)
   skip_reset_at(edit @modules, pulled.to)
