@@ -1,10 +1,12 @@
-import ../patchcord { Hertz, OscillatorKnobs, Output, Patch, Sample, Sequencer, speaker }
+import ../patchcord {
+  Hertz, OscillatorKnobs, Output, Patch, Sample, SampleRate, Sequencer, speaker,
+}
 
-// The beat ticks every 100 samples. The bar is high for the first half of every 1,000.
+// The beat ticks ten times a second. The bar is high for the first half of every second.
 pub data Toy { patch: Patch, beat: Output, bar: Output, low: Output, high: Output }
 
-pub fn Toy.at_each_block_size() -> Toy {
-  var patch = Patch(1_000, block_size: each(1, 7, 128))
+pub fn Toy.at_each_block_size(sample_rate: SampleRate = 1_000) -> Toy {
+  var patch = Patch(sample_rate, block_size: each(1, 7, 128))
   (beat, bar) = (add_square(edit patch, 10), add_square(edit patch, 1))
   (low, high) = (patch.add_sequencer([0]).out, patch.add_sequencer([1_000]).out)
   Toy { patch, beat, bar, low, high }

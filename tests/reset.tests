@@ -1,6 +1,6 @@
 // What a child hears after changing the cords at a reset.
 
-import ../patchcord { Cord, DividerKnobs, OscillatorKnobs, speaker }
+import ../patchcord { Cord, DividerKnobs, FilterKnobs, OscillatorKnobs, speaker }
 import ./helpers { Toy, held }
 
 test "a tune keeps its place when its reset cord moves from a low signal to a high one" {
@@ -96,4 +96,77 @@ test "a rise that a delayed cord brings just after the skipped sample resets the
   _ = toy.play(1_000)
   toy.patch.plug(bar.out, tune.reset)
   expect toy.play(10) == [300] + held(100, 9)
+}
+
+test "a tune keeps its place when a filter is spliced into a reset that has long been high" {
+  var toy = Toy.at_each_block_size(48_000)
+  tune = toy.add_tune()
+  toy.patch.plug(toy.bar, tune.reset)
+  tone = toy.patch.add_filter(FilterKnobs { cutoff: 100 })
+  _ = toy.play(16_800)
+  toy.patch.splice(Cord { from: toy.bar, to: tune.reset }, tone.out)
+  expect toy.play(7_200) == held(400, 2_400) + held(500, 4_800)
+
+  // The next bar still resets it.
+  expect toy.play(24_201).last() == 100
+}
+
+test "a tune keeps its place when a filter is spliced between its output and its own reset" {
+  var toy = Toy.at_each_block_size()
+  tune = toy.add_tune()
+  toy.patch.plug(tune.out, tune.reset)
+  tone = toy.patch.add_filter(FilterKnobs { cutoff: 100 })
+  _ = toy.play(350)
+  toy.patch.splice(Cord { from: tune.out, to: tune.reset }, tone.out)
+  expect toy.play(51) == held(400, 50) + [500]
+}
+
+test "a tune keeps its place when a new module reaches its reset by a delayed cord" {
+  var toy = Toy.at_each_block_size()
+  (tune, is_moved) = (toy.add_tune(), each(false, true))
+  if is_moved { toy.patch.plug(toy.high, tune.reset) }
+  _ = toy.play(350)
+  steady = toy.patch.add_sequencer([1_000])
+  toy.patch.plug(tune.out, steady.clock)
+  cord = Cord { from: steady.out, to: tune.reset }
+  if is_moved {
+    toy.patch.move_cord(Cord { ..cord, from: toy.high }, cord)
+  } else {
+    toy.patch.plug(cord.from, cord.to)
+  }
+
+  expect toy.patch.delayed_cords() == [cord]
+  expect toy.play(51) == held(400, 50) + [500]
+}
+
+test "a rise is skipped for a hundredth of a second after a change, and no longer" {
+  var toy = Toy.at_each_block_size()
+  tune = toy.add_tune()
+  (plugged_at, heard) = each((990, held(100, 100) + [200]), (991, held(300, 100) + [400]))
+  _ = toy.play(plugged_at)
+  toy.patch.plug(toy.bar, tune.reset)
+  _ = toy.play(1_000 - plugged_at)
+  expect toy.play(101) == heard
+}
+
+test "another change starts the time afresh" {
+  var toy = Toy.at_each_block_size()
+  tune = toy.add_tune()
+  cord = Cord { from: toy.bar, to: tune.reset }
+  _ = toy.play(985)
+  toy.patch.plug(cord.from, cord.to)
+  _ = toy.play(6)
+  toy.patch.move_cord(cord, cord)
+  _ = toy.play(9)
+  expect toy.play(101) == held(300, 100) + [400]
+}
+
+test "the time is rounded up to whole samples, and is at least two" {
+  (rate, skipped) = each((50, 2), (200, 2), (250, 3), (22_050, 221))
+  var toy = Toy.at_each_block_size(u32(rate))
+  tune = toy.add_tune()
+  (early, note) = each((skipped, 100), (skipped - 1, 300))
+  _ = toy.play(rate - early)
+  toy.patch.plug(toy.bar, tune.reset)
+  expect toy.play(early + 1).last() == i16(note)
 }
