@@ -35,31 +35,57 @@ pub fn refuses_a_missing_cord(edit patch: Patch, cord: Cord, moved: Cord) {
   patch.move_cord(cord, moved)
 }
 
-// Makes any changes, asking for no samples after each, and then plays one sample. Returns whether a
-// cord was changed at `reset`. If so, its divider or sequencer just follows its clock in that
-// sample. If not, a rise there sends it back to its start.
-pub fn only_a_real_rise_resets(edit patch: Patch, reset: Input, changes: [Change]) -> Bool {
-  claim if counter_at(old patch, reset) is some(before) {
-    counter_at(patch, reset) is some(after)
-      and if not result and reset_rose(before, after) {
-        after.position == 0
-      } else {
-        follows_its_clock(before, after)
+pub type Action = change(Change) | remove(Output) | play(Size)
+
+// Does anything to the cords, with any amount of sound in between, and then plays one more sample.
+// If that's within a hundredth of a second of a change at `reset`, its divider or sequencer just
+// follows its clock. If not, a rise there sends it back to its start.
+pub fn only_a_real_rise_resets(
+  edit patch: Patch,
+  reset: Input,
+  actions: [Action],
+) -> ProofOnly<Bool> {
+  claim result
+
+  spec hundredth = max((Int(patch.sample_rate) + 99) / 100, 2)
+  spec var now = 0
+  spec var skipped_until = 0
+  for action in actions {
+    is_changed = match action {
+      :change(change) => changes_a_cord_at(patch, change, reset)
+      :remove(out) => patch.is_plugged(out, reset)
+      :play(_) => false
+    }
+
+    spec skipped_until = if is_changed { now + hundredth } else { skipped_until }
+    match action {
+      :change(change) => apply(edit patch, change)
+      :remove(out) => patch.remove(out) catch _ {}
+      :play(count) => {
+        play(edit patch, count)
+        spec now += count
       }
+    }
   }
 
-  var is_changed = false, out = [i16(0)]
-  for change in changes {
-    invariant keeps_its_counter(old patch, patch, reset, is_changed)
-
-    if changes_a_cord_at(patch, change, reset) { is_changed = true }
-    apply(edit patch, change)
-    patch.render(edit out[..0])
-  }
-
+  spec was = counter_at(patch, reset)
   proof if patch.module_of(reset.module) is some(unit) { steps_its_counter(unit) }
+  play(edit patch, 1)
+  proof_only(
+    if was is some(before) {
+      counter_at(patch, reset) is some(after)
+        and if now >= skipped_until and reset_rose(before, after) {
+          after.position == 0
+        } else {
+          follows_its_clock(before, after)
+        }
+    }
+  )
+}
+
+fn play(edit patch: Patch, count: Size) {
+  var out = List.filled(count, i16(0))
   patch.render(edit out)
-  is_changed
 }
 
 // The counter whose reset this is, if it's one of the patch's resets at all.

@@ -19,9 +19,12 @@ data Model {
   previous: List<Int> = [],
   cords: List<PlainCord> = [],
 
-  // The resets that read above 0 in the last sample, and the inputs whose cords have changed since.
+  // The resets that read above 0 in the last sample.
   high_resets: Set<Int> = Set(),
-  changed_inputs: Set<Int> = Set(),
+
+  // How many samples have been played, and how many had been when each input's cords last changed.
+  now: Int = 0,
+  changed_at: Map<Int, Int> = Map(),
 }
 
 fn Model.closes_loop(self, cord: PlainCord) -> Bool {
@@ -35,12 +38,12 @@ fn Model.closes_loop(self, cord: PlainCord) -> Bool {
 }
 
 fn Model.plug(edit self, cord: PlainCord) {
-  @changed_inputs.add(cord.input)
+  @changed_at[cord.input] = @now
   @cords.push(PlainCord { ..cord, is_delayed: @closes_loop(cord) })
 }
 
 fn Model.unplug(edit self, cord: PlainCord) {
-  @changed_inputs.add(cord.input)
+  @changed_at[cord.input] = @now
   _ = @cords.remove(@cords.find_last_where(other => other == cord) else panic("it's plugged in"))
   for at in 0..@cords.size { @cords[at].is_delayed = @closes_loop(@cords[at]) }
 }
@@ -50,7 +53,7 @@ fn Model.unplug(edit self, cord: PlainCord) {
 fn Model.splice(edit self, cord: PlainCord, module: Int) {
   _ = @cords.remove(@cords.find_last_where(other => other == cord) else panic("it's plugged in"))
   @plug(PlainCord { from: cord.from, input: 2 * module + 1 })
-  @changed_inputs.add(cord.input)
+  @changed_at[cord.input] = @now
   second = PlainCord { ..cord, from: module }
   @cords.push(PlainCord { ..second, is_delayed: cord.is_delayed or @closes_loop(second) })
   for at in 0..@cords.size { @cords[at].is_delayed = @closes_loop(@cords[at]) }
@@ -70,7 +73,8 @@ fn Model.remove(edit self, module: Int) {
   }
 
   @high_resets = Set.of(@high_resets.filter_map(input => input_without(module, input)))
-  @changed_inputs = Set.of(@changed_inputs.filter_map(input => input_without(module, input)))
+  @changed_at =
+    Map.of_pairs(@changed_at.filter_map((input, time) => (try input_without(module, input), time)))
 }
 
 // An input's number once a module has gone, or none if it was that module's.
@@ -90,7 +94,8 @@ fn Model.input(edit self, input: Int, edit outputs: List<Int?>) -> Sample {
 // The model decides for itself when a reset fires, and gives the module a pulse in just that
 // sample.
 fn Model.reset_pulse(edit self, input: Int, signal: Sample) -> Sample {
-  fires = signal > 0 and not @high_resets.has(input) and not @changed_inputs.has(input)
+  is_skipped = @changed_at.get(input) is some(time) and @now - time < rate / 100
+  fires = signal > 0 and not @high_resets.has(input) and not is_skipped
   if signal > 0 { @high_resets.add(input) } else { @high_resets.swap_remove(input) }
   i16(fires)
 }
@@ -108,7 +113,7 @@ fn Model.output(edit self, at: Int, edit outputs: List<Int?>) -> Int {
 fn Model.next_sample(edit self) -> Sample {
   var outputs: List<Int?> = List.filled(@modules.size, none)
   @previous = List.filled_by(outputs.size, at => @output(at, edit outputs))
-  @changed_inputs.clear()
+  @now += 1
   @input(0, edit outputs)
 }
 
