@@ -17,7 +17,7 @@
 4. Moving a cord never resets a module or loses a sequencer's place, and that goes for what I hear:
    plugging, unplugging, moving or splicing a cord at a module's reset never itself sends it back to
    its start. A change may affect whether that reset is ready to fire, and nothing else in any
-   module.
+   module. A rise that comes after rule 8's time counts as a real one, whatever made it.
 5. Playing allocates nothing, and a patch reuses a small set of buffers. There's no fixed limit on
    them, but one is free for reuse as soon as its signal has been read, and no sooner. Listing the
    cords may allocate the list that it returns. Setting or reading a knob or a single step allocates
@@ -25,8 +25,8 @@
 6. I can plug anything in my patch into anything. It's never refused, and nothing crashes or
    overflows.
 7. Changing one cord leaves the others plugged in where they were.
-8. Every rise at a reset sends its module back to its start, except in the first sample that's played
-   after one of that reset's own cords has changed.
+8. A reset never fires in the hundredth of a second after one of its own cords changes, and every
+   other rise there sends its module back to its start.
 9. The cord that closes a loop takes the delay, so plugging one in never changes the timing of those
    that are already there.
 10. Cords in one input add up, to the limit of 65,536 that README.md gives.
@@ -59,8 +59,8 @@
   A divider is silent until its first tick.
 - A reset goes to the first step at once. If the clock is high, that tick counts as the first,
   so the tune isn't waiting, and stays on that note if a step is inserted before it.
-- A delayed cord brings a rise to a reset one sample late. So if its source rises in the sample
-  that the reset skips, the reset fires in the one after.
+- A delayed cord brings a rise to a reset one sample late. So if its source rises in the last
+  sample that the reset skips, the reset fires in the one after.
 - Moving a clock cord from a low signal to a high one is a tick, as it would be on hardware.
 - Two cords between the same jacks double the signal, and come out one at a time.
 - A cord with another patch's jack is never plugged in, so unplugging, moving or splicing it fails

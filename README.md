@@ -122,13 +122,19 @@ makes needless is dropped, whether it's an older cord's or the one that was to b
 
 ## Changing a reset's cords
 When a cord is plugged into a `reset`, pulled out of it, or moved to or from it, that reset doesn't
-fire in the next sample that's played, so its sequencer or divider keeps its place. Changing only the
-cord's source counts, as a splice does, and so does moving it to where it was. The clock works as
-usual. If the reset reads above 0 in that sample, it has to fall to 0 or less and rise again before it
-fires.
+fire for a hundredth of a second of sound, so its sequencer or divider keeps its place. That's the
+sample rate divided by 100, rounded up, and at least two samples. Changing only the cord's source
+counts, as a splice does, and so do moving it to where it was and removing its source. The clock works
+as usual.
 
-That has one limit: a real rise that lands on just that sample is skipped too. Every other rise
-fires, even one that's caused by a change elsewhere. A failed unplug, move or splice skips nothing.
+Rises in that time are skipped, and not put off. If the reset reads above 0 in the last of those
+samples, it has to fall to 0 or less and rise again before it fires. Another such change starts the
+time afresh, and only samples that are played use it up. A failed unplug, move or splice skips nothing.
+
+That has two limits:
+- A real rise in that time is skipped too.
+- Any later rise fires, even if a change elsewhere or a spliced module made it. So a filter that's
+  slow to rise, or that rings, can still restart the tune.
 
 ## Feedback
 The cord that closes a loop is delayed by one sample, unless the loop already has a delay. It loses
@@ -164,15 +170,14 @@ Proved of cords:
   loop needs. That can only happen if one of the new cords, plugged in alone, would close a loop.
 - `delayed_cords` names every delayed cord, and no other.
 - Plugging, unplugging, moving or splicing a cord leaves every module exactly as it was, including
-  each sequencer's place, except that a reset whose cords changed is skipped once.
+  each sequencer's place, except that a reset whose cords changed is skipped for a time.
 
 Proved of clocks and resets:
 - As it plays, a sequencer or a divider only changes its place at a tick or a reset. A reset that was
   high in one sample doesn't fire in the next. `position` returns a sequencer's place.
-- A reset doesn't fire in the first sample that's played after its cords are changed, and every other
-  rise there sends its module back to its start (proved.stet). So the place is only proved safe for
-  that one sample. A spliced filter can make the reset rise just after it, and restart the tune
-  (REVIEWS.md).
+- A reset doesn't fire in the hundredth of a second of sound after one of its cords is plugged in,
+  unplugged, moved or spliced, or its source is removed. The clock works as usual in that time. Every
+  other rise there sends its module back to its start (proved.stet).
 
 Proved of modules:
 - Adding a module leaves the other modules and the cords as they were, and returns its own jacks.
@@ -182,11 +187,11 @@ Proved of modules:
   its ringing or its count, which go on as described above.
 - An edit changes just the step that's named, and moves the tune's position as described above.
 - A turn or an edit leaves alone every other module, the cords, the sample that a delayed cord
-  carries, and whether a clock or a reset is ready to fire. Setting a value that's already there
-  changes nothing at all.
+  carries, whether a clock or a reset is ready to fire, and how much longer a reset is skipped.
+  Setting a value that's already there changes nothing at all.
 - `remove` takes out one module and just its cords. Every other module keeps its jacks and is as it
-  was, except that a reset that lost a cord is skipped once. No later call gives the patch the removed
-  module's jacks again.
+  was, except that a reset that lost a cord is skipped for a time. No later call gives the patch the
+  removed module's jacks again.
 - The calls for knobs, steps and removal fail exactly when the module or step isn't there, or a tune's
   only step would go, and then change nothing.
 

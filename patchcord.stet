@@ -210,7 +210,7 @@ pub fn Patch.remove(edit self, out: Output) fails NotInPatch {
     }
   }
 
-  unplug_all(edit @wiring, edit @modules, at)
+  unplug_all(edit @wiring, edit @modules, at, @sample_rate)
   spec (named, kept) = (@roster, @wiring.cords())
   @wiring.remove_module(at)
   @roster.remove(out.module)
@@ -220,7 +220,7 @@ pub fn Patch.remove(edit self, out: Output) fails NotInPatch {
   replan(edit @player, @wiring, @modules)
 }
 
-fn unplug_all(edit wires: Wiring, edit modules: [Module], module: Size) {
+fn unplug_all(edit wires: Wiring, edit modules: [Module], module: Size, rate: SampleRate) {
   proved require modules.size == wires.module_count
 
   spec cords = (old wires).cords()
@@ -229,7 +229,8 @@ fn unplug_all(edit wires: Wiring, edit modules: [Module], module: Size) {
   claim every wire in wires.wires { not wire.cord.touches(module) }
   claim wires.cords() == cords.filter(cord => not cord.touches(module))
   claim every at, unit in modules {
-    at == module or unit == (old modules)[at].skipping_reset_if(cords.has(into_reset(module, at)))
+    at == module
+      or unit == (old modules)[at].skipping_reset_if(cords.has(into_reset(module, at)), rate)
   }
 
   spec var pulled = cords[..0]
@@ -242,13 +243,13 @@ fn unplug_all(edit wires: Wiring, edit modules: [Module], module: Size) {
 
     invariant every at, unit in modules {
       at == module
-        or unit == (old modules)[at].skipping_reset_if(pulled.has(into_reset(module, at)))
+        or unit == (old modules)[at].skipping_reset_if(pulled.has(into_reset(module, at)), rate)
     }
 
     decreases wires.wires.size
 
     wires.unplug(newest) catch _ { panic("the cord was just found") }
-    skip_reset_at(edit modules, newest.to)
+    skip_reset_at(edit modules, newest.to, rate)
     spec pulled = pulled + [newest]
   }
 }
@@ -262,7 +263,7 @@ spec fn into_reset(from: Size, to: Size) -> placed.Cord {
 
 // Whether an id means just what it did, except that its module may now skip its reset.
 spec fn Patch.keeps_module(self, before: Patch, id: ModuleId, skips_reset: Bool) -> Bool {
-  @module_of(id) == before.module_of(id)?.skipping_reset_if(skips_reset)
+  @module_of(id) == before.module_of(id)?.skipping_reset_if(skips_reset, @sample_rate)
 }
 
 // Whether a jack is this patch's own. A patch that was given the same sample rate and the same
@@ -481,7 +482,7 @@ pub fn Patch.delete_step(edit self, which: Sequencer, at: Int) fails NotInPatch 
 }
 
 // Plugs any output into any input. A jack takes any number of cords, and an input adds them up.
-// A reset doesn't fire in the next sample after one of its cords is changed.
+// A reset doesn't fire for a hundredth of a second after one of its cords is changed.
 pub fn Patch.plug(edit self, from: Output, to: Input) {
   require @has_output(from) and @has_input(to)
 
@@ -490,7 +491,7 @@ pub fn Patch.plug(edit self, from: Output, to: Input) {
 
   cord = @roster.place(Cord { from, to }) else panic("the jacks are this patch's")
   @wiring.plug(cord)
-  skip_reset_at(edit @modules, cord.to)
+  skip_reset_at(edit @modules, cord.to, @sample_rate)
   replan(edit @player, @wiring, @modules)
 }
 
@@ -502,7 +503,7 @@ pub fn Patch.unplug(edit self, from: Output, to: Input) fails NotPluggedIn {
 
   cord = @roster.place(Cord { from, to }) else fail NotPluggedIn {}
   @wiring.unplug(cord)
-  skip_reset_at(edit @modules, cord.to)
+  skip_reset_at(edit @modules, cord.to, @sample_rate)
   replan(edit @player, @wiring, @modules)
 }
 
@@ -519,8 +520,8 @@ pub fn Patch.move_cord(edit self, cord: Cord, moved: Cord) fails NotPluggedIn {
   plugged = @roster.place(moved) else panic("a cord can only be moved to this patch's jacks")
   @wiring.move_cord(pulled, plugged)
   proof leaves_out_the_same(@roster, (old @wiring).cords(), pulled)
-  skip_reset_at(edit @modules, pulled.to)
-  skip_reset_at(edit @modules, plugged.to)
+  skip_reset_at(edit @modules, pulled.to, @sample_rate)
+  skip_reset_at(edit @modules, plugged.to, @sample_rate)
   replan(edit @player, @wiring, @modules)
 }
 
@@ -555,16 +556,16 @@ pub fn Patch.splice(edit self, cord: Cord, out: Output) fails NotInPatch | NotPl
   pulled = @roster.place(cord) else fail NotPluggedIn {}
   @wiring.splice(pulled, module)
   proof leaves_out_the_same(@roster, (old @wiring).cords(), pulled)
-  skip_reset_at(edit @modules, pulled.to)
+  skip_reset_at(edit @modules, pulled.to, @sample_rate)
   replan(edit @player, @wiring, @modules)
 }
 
 // Changing an input's cords can make its signal jump, which a reset mustn't take for a rise. A
 // reset is always its module's second input.
-fn skip_reset_at(edit modules: [Module], changed: placed.Input) {
+fn skip_reset_at(edit modules: [Module], changed: placed.Input, rate: SampleRate) {
   proved require changed.module < modules.size
 
-  if changed.side == :second { modules[changed.module].skip_reset() }
+  if changed.side == :second { modules[changed.module].skip_reset(rate) }
 }
 
 // Whether every module is exactly as it was, but for whether a reset among the changed inputs is

@@ -1,8 +1,8 @@
 // Laws about several calls. This file is only here for their proofs, and users can't import it.
 
-import ./engine/sound
+import ./engine/sound { Rack }
 import ./modules/counter { Counter }
-import ./modules/module { steps_its_counter }
+import ./modules/module { skips_its_counter, steps_its_counter }
 import ./patchcord {
   BlockSize, Cord, Divider, DividerKnobs, Filter, FilterKnobs, Input, Oscillator, OscillatorKnobs,
   Output, Patch, Sample, SampleRate, Sequencer, Steps,
@@ -47,20 +47,23 @@ pub fn only_a_real_rise_resets(
 ) -> ProofOnly<Bool> {
   claim result
 
-  spec hundredth = max((Int(patch.sample_rate) + 99) / 100, 2)
   spec var now = 0
-  spec var skipped_until = 0
+  spec var skipped_until = Int(counter_at(patch, reset)?.skips_left else 0)
   for action in actions {
+    invariant if counter_at(patch, reset) is some(counter) {
+      counter.skips_left == max(skipped_until - now, 0)
+    }
+
     is_changed = match action {
       :change(change) => changes_a_cord_at(patch, change, reset)
       :remove(out) => patch.is_plugged(out, reset)
       :play(_) => false
     }
 
-    spec skipped_until = if is_changed { now + hundredth } else { skipped_until }
+    spec skipped_until = if is_changed { now + hundredth(patch) } else { skipped_until }
     match action {
       :change(change) => apply(edit patch, change)
-      :remove(out) => patch.remove(out) catch _ {}
+      :remove(out) => remove(edit patch, out)
       :play(count) => {
         play(edit patch, count)
         spec now += count
@@ -83,9 +86,66 @@ pub fn only_a_real_rise_resets(
   )
 }
 
+// In samples, rounded up, and at least two.
+spec fn hundredth(patch: Patch) -> Int { max((Int(patch.sample_rate) + 99) / 100, 2) }
+
+fn remove(edit patch: Patch, out: Output) {
+  claim every reset: Input {
+    counter_at(patch, reset) is none
+      or keeps_its_counter(old patch, patch, reset, (old patch).is_plugged(out, reset))
+  }
+
+  spec before = patch
+  proof skips_its_counter(patch.sample_rate)
+  patch.remove(out) catch _ { return }
+  prove patch.sample_rate == before.sample_rate
+  prove every reset: Input {
+    if counter_at(patch, reset) is some(now) {
+      now == counter_at(before, reset)
+        ?.skipping_reset_if(before.is_plugged(out, reset), before.sample_rate)
+    }
+  } by {
+    prove reset == Input { module: reset.module, side: :second } or reset.side == :first
+  }
+}
+
 fn play(edit patch: Patch, count: Size) {
+  claim every reset: Input {
+    has_used_skips(counter_at(old patch, reset), counter_at(patch, reset), count)
+  }
+
+  prove every at in 0..patch.rack().modules.size {
+    has_used_skips(
+      patch.rack().modules[at].counter(),
+      patch.rack().after(count).modules[at].counter(),
+      count,
+    )
+  } by {
+    playing_uses_skips(patch.rack(), count, at)
+  }
+
   var out = List.filled(count, i16(0))
   patch.render(edit out)
+}
+
+// Whether a module's counter, if it has one, has used up a skip in each of these samples.
+spec fn has_used_skips(before: Counter?, after: Counter?, samples: Int) -> Bool {
+  was = before else return after is none
+  after is some(now) and now.skips_left == max(was.skips_left - samples, 0)
+}
+
+proof fn playing_uses_skips(rack: Rack, samples: Int, at: Int) {
+  require 0 <= at < rack.modules.size, samples >= 0
+  claim has_used_skips(
+    rack.modules[at].counter(),
+    rack.after(samples).modules[at].counter(),
+    samples,
+  )
+
+  if samples > 0 {
+    playing_uses_skips(rack, samples - 1, at)
+    steps_its_counter(rack.after(samples - 1).modules[at])
+  }
 }
 
 // The counter whose reset this is, if it's one of the patch's resets at all.
@@ -94,12 +154,12 @@ spec fn counter_at(patch: Patch, reset: Input) -> Counter? {
   patch.module_of(reset.module)?.counter()
 }
 
-// Whether the counter at `reset` is as it was, except that its reset can't fire if it's skipped.
+// Whether the counter at `reset` is as it was, except that any skip has begun afresh.
 spec fn keeps_its_counter(before: Patch, after: Patch, reset: Input, is_skipped: Bool) -> Bool {
-  was = counter_at(before, reset) else return true
+  was = counter_at(before, reset) else return counter_at(after, reset) is none
   counter_at(after, reset) is some(now)
     and now.is_same_but_for_reset(was)
-    and now.is_reset_high == (is_skipped or was.is_reset_high)
+    and now.skips_left == if is_skipped { hundredth(before) } else { was.skips_left }
 }
 
 spec fn reset_rose(before: Counter, after: Counter) -> Bool {

@@ -40,7 +40,8 @@ type Operation =
   | count(Job, Watch)
 
 // A divider or a sequencer repeats its output until an input crosses zero. `highs` has a bit for
-// each input that's above zero, and is -1 before the first step.
+// each input that's above zero. It's -1 while the next step can't be left out: before the first,
+// and while the reset is being skipped, since each step uses up some of that time.
 data Watch { highs: i32 = -1, output: Sample = 0 }
 
 // Working ahead takes a block of scratch space for each module. So it's only done for this many of
@@ -386,7 +387,8 @@ inline fn Operation.perform(
       (clock, reset) = (now[job.first], now[job.second])
       highs = highs_of(clock, reset)
       if highs != watch.highs {
-        watch = Watch { highs, output: modules[job.module].count(clock, reset) }
+        watch.output = modules[job.module].count(clock, reset)
+        watch.highs = if modules[job.module].is_skipping_reset() { -1 } else { highs }
       }
 
       now[job.out] = watch.output

@@ -4,6 +4,7 @@ part proofs/counter
 
 import masks
 import ./block { Block, Span, capacity, row_count, row_size }
+import ./pitch { SampleRate }
 import ./signal { Sample, Signal }
 
 pub type Length = Int where it >= 1
@@ -15,13 +16,14 @@ pub type Counter {
   // The first tick starts position 0 instead of leaving it, so that no tune skips its first note.
   pub readonly is_started: Bool = false,
   pub readonly is_clock_high: Bool = false,
-
-  // A reset that's being skipped counts as high, whatever it last read.
   pub readonly is_reset_high: Bool = false,
+
+  // The reset can't fire in this many more steps.
+  pub readonly skips_left: u32 = 0,
 } where 0 <= position < length
 
 pub fn Counter.new(length: Length) -> Counter {
-  claim result.length == length
+  claim result.length == length and result.skips_left == 0
 
   Counter { length }
 }
@@ -30,10 +32,10 @@ inline fn is_high(signal: Signal) -> Bool { signal > 0 }
 
 pub inline fn Counter.step(edit self, clock: Signal, reset: Signal) {
   spec is_tick = clock > 0 and not old @is_clock_high
-  spec is_reset = reset > 0 and not old @is_reset_high
+  spec is_reset = reset > 0 and not old @is_reset_high and old @skips_left == 0
 
   claim never panics
-  claim @length == old @length
+  claim @length == old @length and @skips_left == max(old @skips_left - 1, 0)
   claim @is_clock_high == (clock > 0) and @is_reset_high == (reset > 0)
   claim @is_started == if is_reset { clock > 0 } else { is_tick or old @is_started }
   claim if is_reset {
@@ -47,7 +49,7 @@ pub inline fn Counter.step(edit self, clock: Signal, reset: Signal) {
   // Pulling out both cords can't cost a counter its place.
   claim if clock == 0 and reset == 0 { @position == old @position }
 
-  if is_high(reset) and not @is_reset_high {
+  if is_high(reset) and not @is_reset_high and @skips_left == 0 {
     // A tick that's under way counts as the first, so a reset that arrives a sample late, through
     // a feedback loop, works like one that's on time.
     @position = 0
@@ -62,6 +64,7 @@ pub inline fn Counter.step(edit self, clock: Signal, reset: Signal) {
 
   @is_clock_high = is_high(clock)
   @is_reset_high = is_high(reset)
+  if @skips_left > 0 { @skips_left -= 1 }
 }
 
 // The same counter on another circle. It remembers its inputs, so it neither gains nor loses a
@@ -77,13 +80,23 @@ pub spec fn Counter.is_in_step_with(self, other: Counter) -> Bool {
   @is_started == other.is_started
     and @is_clock_high == other.is_clock_high
     and @is_reset_high == other.is_reset_high
+    and @skips_left == other.skips_left
 }
 
-// Keeps the reset from firing in the next step. If it's high then, it has to fall and rise again.
-pub fn Counter.skip_reset(edit self) { @is_reset_high = true }
+// Keeps the reset from firing for a hundredth of a second. If it's high at the end of that, it has
+// to fall and rise again. A delayed cord is a sample late, so that's at least two steps.
+pub fn Counter.skip_reset(edit self, sample_rate: SampleRate) {
+  @skips_left = max(sample_rate.ceil_div(100), 2)
+}
+
+pub spec fn Counter.skipping_reset_if(self, is_skipped: Bool, sample_rate: SampleRate) -> Counter {
+  var next = self
+  if is_skipped { next.skip_reset(sample_rate) }
+  next
+}
 
 pub spec fn Counter.is_same_but_for_reset(self, other: Counter) -> Bool {
-  self == (Counter { ..other, is_reset_high: @is_reset_high })
+  self == (Counter { ..other, skips_left: @skips_left })
 }
 
 pub spec fn Counter.stepped(self, clock: Sample, reset: Sample) -> Counter {
@@ -95,13 +108,15 @@ pub spec fn Counter.stepped(self, clock: Sample, reset: Sample) -> Counter {
 // The counter after it has stepped through the first `count` samples of a block.
 pub spec fn Counter.after(self, clocks: Block, resets: Block, count: Int) -> Counter {
   claim result.length == @length
+  claim if 0 <= count <= capacity { result.skips_left == max(@skips_left - count, 0) }
 
   if not 0 < count <= capacity { return self }
   @after(clocks, resets, count - 1).stepped(clocks[count - 1], resets[count - 1])
 }
 
 // Does what `step` would for each sample of a block, and returns the `output` after each. It only
-// steps where an input crosses zero, which at a musical tempo is in hardly any block.
+// steps where an input crosses zero or the reset is being skipped, which at a musical tempo is in
+// hardly any block.
 pub inline fn Counter.run(
   edit self,
   clocks: Block,
@@ -130,12 +145,13 @@ pub inline fn Counter.run(
     var samples = [latest; row_size]
     var changes =
       u64(crossings(clocks, start, @is_clock_high) | crossings(resets, start, @is_reset_high))
+    changes |= first_lanes(@skips_left)
     while changes != 0 {
       invariant 0 <= done <= row_size and start + done <= size
       invariant self == first_state.after(clocks, resets, start + done) and latest == output(self)
       invariant every lane in 0..64 {
         has_bit(changes, lane)
-          == (done <= lane < row_size and first_state.crosses(clocks, resets, start + lane))
+          == (done <= lane < row_size and first_state.may_change(clocks, resets, start + lane))
       }
 
       invariant every lane in 0..done {
@@ -177,4 +193,11 @@ inline fn crossings(samples: Block, start: Size, was_high: Bool) -> u32 {
 
   highs = masks.bitmask_x32(lane => samples[start + lane] > 0)
   highs ^ ((highs <<% 1) | u32(was_high))
+}
+
+// Has a bit for each of a row's first `count` samples.
+inline fn first_lanes(count: u32) -> u64 {
+  claim every lane in 0..64 { has_bit(result, lane) == (lane < min(count, row_size)) }
+
+  (u64(1) << min(count, row_size)) - 1
 }

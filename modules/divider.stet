@@ -3,6 +3,7 @@
 import cpu/simd512
 import ./block { Block, Span }
 import ./counter { Counter, Length }
+import ./pitch { SampleRate }
 import ./signal { Level, Sample, Signal, default_level }
 
 pub data Knobs { divisor: Length, level: Level = default_level }
@@ -34,7 +35,7 @@ pub inline fn Divider.step(edit self, clock: Signal, reset: Signal) -> Sample {
   output(@counter, @level)
 }
 
-pub fn Divider.skip_reset(edit self) { @counter.skip_reset() }
+pub fn Divider.skip_reset(edit self, sample_rate: SampleRate) { @counter.skip_reset(sample_rate) }
 
 pub spec fn Divider.is_same_but_for_reset(self, other: Divider) -> Bool {
   @counter.is_same_but_for_reset(other.counter) and self == (Divider { ..other, counter: @counter })

@@ -59,22 +59,30 @@ pub inline fn Module.count(edit self, clock: Sample, reset: Sample) -> Sample {
   }
 }
 
-// Keeps its reset, if it has one, from firing in the next step.
-pub fn Module.skip_reset(edit self) {
+// Keeps its reset, if it has one, from firing for a hundredth of a second.
+pub fn Module.skip_reset(edit self, sample_rate: SampleRate) {
   match edit @circuit {
-    :divider(unit) => unit.skip_reset()
-    :sequencer(unit) => unit.skip_reset()
+    :divider(unit) => unit.skip_reset(sample_rate)
+    :sequencer(unit) => unit.skip_reset(sample_rate)
     :oscillator(_) | :filter(_) | :speaker => {}
   }
 }
 
-pub spec fn Module.skipping_reset_if(self, is_skipped: Bool) -> Module {
+pub inline fn Module.is_skipping_reset(self) -> Bool {
+  match @circuit {
+    :divider(unit) => unit.counter.skips_left > 0
+    :sequencer(unit) => unit.counter.skips_left > 0
+    :oscillator(_) | :filter(_) | :speaker => false
+  }
+}
+
+pub spec fn Module.skipping_reset_if(self, is_skipped: Bool, sample_rate: SampleRate) -> Module {
   opaque
 
   claim every rate: SampleRate { result.obeys_its_knobs(rate) == @obeys_its_knobs(rate) }
 
   var next = self
-  if is_skipped { next.skip_reset() }
+  if is_skipped { next.skip_reset(sample_rate) }
   next
 }
 

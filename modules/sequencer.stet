@@ -3,6 +3,7 @@
 import cpu/simd512
 import ./block { Block, Span }
 import ./counter { Counter }
+import ./pitch { SampleRate }
 import ./signal { Sample, Signal }
 
 pub type Steps = List<Sample> where it.size >= 1
@@ -80,7 +81,7 @@ pub inline fn Sequencer.step(edit self, clock: Signal, reset: Signal) -> Sample 
   @steps[@counter.position]
 }
 
-pub fn Sequencer.skip_reset(edit self) { @counter.skip_reset() }
+pub fn Sequencer.skip_reset(edit self, sample_rate: SampleRate) { @counter.skip_reset(sample_rate) }
 
 pub spec fn Sequencer.is_same_but_for_reset(self, other: Sequencer) -> Bool {
   @counter.is_same_but_for_reset(other.counter)

@@ -88,14 +88,14 @@ test "moving a clock cord from a low signal to a high one is a tick" {
   expect toy.play(200) == held(500, 200)
 }
 
-test "a rise that a delayed cord brings just after the skipped sample resets the tune" {
+test "a rise that a delayed cord brings just after the skipped samples resets the tune" {
   var toy = Toy.at_each_block_size()
   tune = toy.add_tune()
   bar = toy.patch.add_oscillator(OscillatorKnobs { wave: :square, frequency: 1 })
   toy.patch.plug(tune.out, bar.level)
-  _ = toy.play(1_000)
+  _ = toy.play(991)
   toy.patch.plug(bar.out, tune.reset)
-  expect toy.play(10) == [300] + held(100, 9)
+  expect toy.play(19) == held(200, 9) + [300] + held(100, 9)
 }
 
 test "a tune keeps its place when a filter is spliced into a reset that has long been high" {

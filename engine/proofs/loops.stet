@@ -78,6 +78,7 @@ spec fn Operation.plays(self, lap: Lap, member: Int, time: Int, module: Module?)
       and state.kind() == :counter
       and (watch.highs == -1
         or (time > 0
+          and not state.is_skipping_reset()
           and watch.highs
             == highs_of(lap.input(member, 0, time - 1), lap.input(member, 1, time - 1))
           and watch.output == state.latest))
@@ -302,7 +303,8 @@ proof fn counts_again(score: Score, node: Size, time: Int) {
   spec before = (clip(score.input(node, 0, time - 1)), clip(score.input(node, 1, time - 1)))
   spec now = (clip(score.input(node, 0, time)), clip(score.input(node, 1, time)))
 
-  claim if highs_of(before.0, before.1) == highs_of(now.0, now.1) {
+  claim if highs_of(before.0, before.1) == highs_of(now.0, now.1)
+      and not score.state(node, time).is_skipping_reset() {
     score.state(node, time + 1) == score.state(node, time)
   } by {
     steps_once(score, node, time - 1)
