@@ -98,14 +98,11 @@ fn remove(edit patch: Patch, out: Output) {
   spec before = patch
   proof skips_its_counter(patch.sample_rate)
   patch.remove(out) catch _ { return }
-  prove patch.sample_rate == before.sample_rate
   prove every reset: Input {
     if counter_at(patch, reset) is some(now) {
       now == counter_at(before, reset)
         ?.skipping_reset_if(before.is_plugged(out, reset), before.sample_rate)
     }
-  } by {
-    prove reset == Input { module: reset.module, side: :second } or reset.side == :first
   }
 }
 
@@ -142,10 +139,7 @@ proof fn playing_uses_skips(rack: Rack, samples: Int, at: Int) {
     samples,
   )
 
-  if samples > 0 {
-    playing_uses_skips(rack, samples - 1, at)
-    steps_its_counter(rack.after(samples - 1).modules[at])
-  }
+  if samples > 0 { playing_uses_skips(rack, samples - 1, at) }
 }
 
 // The counter whose reset this is, if it's one of the patch's resets at all.
