@@ -29,12 +29,13 @@ test percent_passed {
   :low_pass, 0, 24_576, 16_000 => 71
 }
 
-test "any cutoff is transposed in tune, and only then held to 45% of the sample rate" {
+test "any cutoff is transposed in tune, and only then held between 1 Hz and 45% of the rate" {
   for seed in 0..5_000 {
     note = any_note(seed)
     tuned = Filter(Knobs { cutoff: note.knob }, note.rate).tuning_for(note.input)
     cutoff = (F64(tuned.gain) / F64(one)).atan() / pi
-    expect (cutoff / min(note.cycles_in_a_sample(), 0.45) - 1.0).abs() < 1.0e-3
+    expected = min(max(note.cycles_in_a_sample(), 1.0 / F64(note.rate)), 0.45)
+    expect (cutoff / expected - 1.0).abs() < 1.0e-3
   }
 }
 
@@ -45,6 +46,34 @@ test "a filter settles on a steady input, and then falls silent" {
     for _ in 0..16_000 { _ = filter.step(target, 0) }
     expect filter.step(target, 0) == target
   }
+}
+
+// How far a filter is from its steady signal in the last of these seconds. Only a low pass should
+// let any of that through.
+fn Filter.worst_error(edit self, signal: Sample, cutoff: Sample, rate: Int, seconds: Int) -> Int {
+  for _ in rate..seconds * rate { _ = @step(signal, cutoff) }
+  target = if @mode is :low_pass { Int(signal) } else { 0 }
+  var worst = 0
+  for _ in 0..rate { worst = max(worst, (@step(signal, cutoff) - target).abs()) }
+  worst
+}
+
+test "whatever is ringing in a filter dies away, however it's set and transposed" (
+  knobs: Knobs,
+  band: Charge,
+  low: Charge,
+  signal: Sample,
+  cutoff: Sample,
+) {
+  var filter = Filter { ..Filter(knobs, 500), band, low }
+  expect filter.worst_error(signal, cutoff, 500, seconds: 60) == 0
+}
+
+test "the slowest filter settles within one unit for each 40,000 of its sample rate" {
+  (rate, most) = each((8_000, 0), (48_000, 1), (96_000, 2), (192_000, 5))
+  var filter = Filter(Knobs { mode: each(Mode.all), cutoff: 0 }, u32(rate))
+  filter.low = each(-max_charge, 1 << 20)
+  expect filter.worst_error(1_000, 0, rate, seconds: 6) <= most
 }
 
 test "a filter recovers from being driven by its own output" {
