@@ -45,6 +45,8 @@
 18. A splice keeps my patch's timing wherever rule 2 allows: the second new cord takes over the old
     one's delay, if it had one, and the other cords stay delayed or not, as they were.
 19. Moving a cord that isn't there never panics, and changes nothing, whatever jacks it names.
+20. A cutoff goes no lower than 1 Hz, and no higher than 45% of the sample rate, which wins if they
+    clash. So what's ringing in a filter dies away.
 
 ## Other rules that a user would notice
 - Modules keep running while they're unplugged. Only removing one stops it.
@@ -74,9 +76,12 @@
   and for the old cord's reader if the module's output is.
 - A cord that loses its delay skips one sample of its signal, and one that gains a delay repeats
   one.
-- An oscillator goes no higher than half the sample rate, and a cutoff no higher than 45% of it.
-  Those limits apply after transposing, so a knob can be set above them.
-- A filter whose cutoff is 1 Hz or less may settle a little off its signal: by about 1 at 1 Hz, and
-  5 at 0.1 Hz. At 0.001 Hz it may not move at all.
+- An oscillator goes no higher than half the sample rate. That applies after transposing, so its knob
+  can be set higher.
+- A filter at 1 Hz may settle off its signal by about 1 for each 40,000 of the sample rate: at most 1
+  at 48,000, 2 at 96,000 and 5 at 192,000. A higher cutoff settles closer. It's worse than that at
+  sample rates in the millions, and above 26 million a filter at 1 Hz may not move at all.
+- A filter at 1 Hz takes a while to settle: a few seconds with no resonance, and up to 45 with the
+  most.
 - The waves aren't band-limited, so high saws and squares alias, as on an old games console.
 - The speaker doesn't filter out a steady signal, such as a sequencer's.

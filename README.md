@@ -97,6 +97,8 @@ Every module has one output, `out`, and two inputs. An empty input reads 0.
 
 - A signal runs from -32,768 to 32,767. A `level` knob is 8,191 unless you set it.
 - `pitch` and `cutoff` transpose by one semitone for each 512, which is the constant `semitone`.
+- After transposing, a cutoff goes no lower than 1 Hz, and no higher than 45% of the sample rate. The
+  upper limit wins if they clash. The knob reads back as it was set.
 - The `level` input is added to the knob. The saw falls, so a slow one there plucks a note.
 - `clock` and `reset` tick when their signal rises above 0.
 
@@ -208,7 +210,7 @@ Only tested:
 - The planner's plans pass those checks, and its own. That's tried on every set of cords from three
   modules to their first inputs and the speaker, and on random patches of up to 1,000 modules.
 - What each module puts out: the tuning, the waves, the filter's response, and a divider's or a
-  sequencer's signal.
+  sequencer's signal. That includes a cutoff's limits, and that a filter dies away at any cutoff.
 - A new module starts with the knobs or the steps that it was added with.
 - Which of a loop's cords keeps the delay when another is unplugged or moved, a module is removed, or
   a splice can't keep the timing. Random patches, whose cords and modules change as they play, are

@@ -5,9 +5,9 @@ part proofs/filter
 
 import cpu/simd512
 import ./block { Block, Span, capacity, highest, is_steady }
-import ./pitch { Hertz, KnobSpeed, SampleRate, speed_of }
+import ./pitch { Hertz, SampleRate, speed_of, speed_of_one_hertz }
 import ./signal { Sample, Signal, clip, clip_int }
-import ./tuning { Damping, Tuning, Tunings, coefficient_bits, lower_is_gentler, one, tune }
+import ./tuning { Cutoff, Damping, Tuning, Tunings, coefficient_bits, lower_is_gentler, one, tune }
 
 pub type Mode = low_pass | band_pass | high_pass
 
@@ -25,7 +25,7 @@ type Charge = Int where -max_charge <= it <= max_charge
 
 pub type Filter {
   internal mode: Mode,
-  cutoff: KnobSpeed,
+  cutoff: Cutoff,
   internal damping: Damping,
   internal band: Charge = 0,
   internal low: Charge = 0,
@@ -39,7 +39,11 @@ const most_damping = 23_726_566  // The square root of 2.
 const least_damping = one / 10
 
 pub fn Filter.new(knobs: Knobs, sample_rate: SampleRate) -> Filter {
-  cutoff = speed_of(knobs.cutoff, sample_rate)
+  cutoff = Cutoff {
+    knob: speed_of(knobs.cutoff, sample_rate),
+    lowest: speed_of_one_hertz(sample_rate),
+  }
+
   damping = i32(most_damping - (most_damping - least_damping) * knobs.resonance / 100)
   Filter { mode: knobs.mode, cutoff, damping, frequency: knobs.cutoff, resonance: knobs.resonance }
 }

@@ -1,6 +1,6 @@
 import math { pi, tau }
 import ./helpers { any_note, blocks_of }
-import ./pitch { Speed }
+import ./pitch { KnobSpeed, Speed }
 
 // How loud a sine comes out of a filter at 1 kHz, as a percentage, once it has settled.
 fn percent_passed(mode: Mode, resonance: Resonance, cutoff_input: Signal, frequency: Int) -> Int {
@@ -37,6 +37,16 @@ test "any cutoff is transposed in tune, and only then held between 1 Hz and 45% 
     expected = min(max(note.cycles_in_a_sample(), 1.0 / F64(note.rate)), 0.45)
     expect (cutoff / expected - 1.0).abs() < 1.0e-3
   }
+}
+
+// At 44,292, rounding 1 Hz up would give one more unit of gain.
+test "a knob that's at 1 Hz, or is transposed to it, is tuned as if there were no lower limit" {
+  rate = each(u32(1), 2, 3, 1_000, 44_100, 48_000, 44_292)
+  octaves = each(-3..=5)
+  filter = Filter(Knobs { cutoff: Hertz.units(125 << (octaves + 3)) }, rate)
+  input = i16(-6_144 * octaves)
+  expect filter.tuning_for(input)
+    == tune(Cutoff { ..filter.cutoff, lowest: 0 }, filter.damping, input)
 }
 
 test "a filter settles on a steady input, and then falls silent" {
@@ -96,6 +106,7 @@ test "a block is the same as its steps" (start: Filter, inputs: [(Signal, Signal
 
 test "a filter at rest stays as it is at every cutoff up to its highest" (
   cutoff: Speed,
+  lowest: Speed,
   band: i8,
   low: i8,
 ) {
@@ -103,7 +114,7 @@ test "a filter at rest stays as it is at every cutoff up to its highest" (
   knob = KnobSpeed { speed: cutoff / 64 }
   start = Filter {
     mode: :high_pass,
-    cutoff: knob,
+    cutoff: Cutoff { knob, lowest: each(u32(0), lowest / 64) },
     damping,
     band: band % 16,
     low: low % 16,
@@ -123,7 +134,7 @@ test "a filter at rest stays as it is at every cutoff up to its highest" (
 test "a filter that only holds still at a very high cutoff isn't at rest" {
   start = Filter {
     mode: :low_pass,
-    cutoff: KnobSpeed { speed: 1 << 31 },
+    cutoff: Cutoff { knob: KnobSpeed { speed: 1 << 31 }, lowest: 0 },
     damping: most_damping,
     low: 3,
     frequency: 0,

@@ -57,6 +57,11 @@ pub fn speed_of(frequency: Hertz, sample_rate: SampleRate) -> KnobSpeed {
   KnobSpeed { speed: cycle / 2, octaves: most_octaves }
 }
 
+// Rounds down, as transposing does, so that a knob that's brought to just 1 Hz isn't below it.
+pub fn speed_of_one_hertz(sample_rate: SampleRate) -> Speed {
+  u32(cycle / max(Int(sample_rate), 2))
+}
+
 pub inline fn transpose(knob: KnobSpeed, pitch: Sample) -> Speed {
   transpose_by(knob, pitch, coarse_ratios[coarse_entry(pitch)])
 }

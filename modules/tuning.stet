@@ -22,8 +22,13 @@ pub data Tuning { gain: Gain, keep: Fraction }
 
 pub inline fn Tuning.feed(self) -> Gain { i32((Int(@gain) * @keep) >> coefficient_bits) }
 
-pub inline fn tune(cutoff: KnobSpeed, damping: Damping, input: Sample) -> Tuning {
-  gain = tangent(transpose(cutoff, input))
+// No input takes a cutoff below `lowest`, since a filter that's too slow holds its charge for good.
+pub data Cutoff { knob: KnobSpeed, lowest: Speed }
+
+inline fn Cutoff.speed(self, input: Sample) -> Speed { max(transpose(@knob, input), @lowest) }
+
+pub inline fn tune(cutoff: Cutoff, damping: Damping, input: Sample) -> Tuning {
+  gain = tangent(cutoff.speed(input))
   Tuning { gain, keep: i32(u64(one * one) / u64(divisor(gain, damping))) }
 }
 
@@ -51,20 +56,16 @@ pub inline fn Tunings.hold(edit self, tuning: Tuning) {
 }
 
 // Does what `tune` would for each sample of a block.
-pub simd fn Tunings.sweep(
-  edit self,
-  cutoff: KnobSpeed,
-  damping: Damping,
-  inputs: Block,
-  size: Span,
-) {
+pub simd fn Tunings.sweep(edit self, cutoff: Cutoff, damping: Damping, inputs: Block, size: Span) {
   claim every at in 0..size { @get(at) == tune(cutoff, damping, inputs[at]) }
 
   simd512.enable()
   simd.enable_gathers()
 
   // In one loop, a sample's chain of work would be too long for the processor to overlap many.
-  speeds = transpose_block(cutoff, inputs, size)
+  var speeds = transpose_block(cutoff.knob, inputs, size)
+  each_in_rows(size, at => { speeds[at] = max(speeds[at], cutoff.lowest) })
+  prove every at in 0..size { speeds[at] == cutoff.speed(inputs[at]) }
   if find_window(tangents.size - 1, size, at => tangent_entry(speeds[at])) is some(start) {
     (belows, aboves) = (window_at(tangents, start), window_at(tangents, start + 1))
     each_in_rows(size, at => {
@@ -78,6 +79,8 @@ pub simd fn Tunings.sweep(
   // Either way, the gains are the table's. Saying so keeps the proof quick.
   prove every at in 0..size { @gains[at] == tangent(speeds[at]) }
   each_in_rows(size, at => { @keeps[at] = reciprocal(divisor(@gains[at], damping)) })
+  prove every at in 0..size { @keeps[at] == one * one / Int(divisor(@gains[at], damping)) }
+  prove every at in 0..size { @gains[at] == tune(cutoff, damping, inputs[at]).gain }
 }
 
 // Returns `one * one / number`. Vectors can only divide floats, and an F32's quotient may be out by

@@ -1,13 +1,14 @@
 // The coefficients as they're defined, in plain Ints.
-fn plain_tune(cutoff: KnobSpeed, damping: Int, input: Sample) -> (Int, Int) {
-  speed = Int(transpose(cutoff, input))
+fn plain_tune(cutoff: Cutoff, damping: Int, input: Sample) -> (Int, Int) {
+  speed = Int(max(transpose(cutoff.knob, input), cutoff.lowest))
   (entry, between) = (speed / (1 << 21), speed % (1 << 21))
   gain = (Int(tangents[entry]) * ((1 << 21) - between) + Int(tangents[entry + 1]) * between) >> 21
   (gain, one * one / (one + gain * (gain + damping) / one))
 }
 
 test "a sweep gives the plain coefficients for every input" {
-  cutoff = KnobSpeed { speed: each(u32(0), 1_000_001, 89_478_486, 1 << 31) }
+  knob = KnobSpeed { speed: each(u32(0), 1_000_001, 89_478_486, 1 << 31) }
+  cutoff = Cutoff { knob, lowest: each(u32(0), 89_478) }
   damping = each(i32(one / 10), 23_726_566)
   var inputs = [i16(0); capacity], tunings = Tunings {}
   for start in -32_768..32_768 by capacity {
@@ -28,7 +29,7 @@ test "a reciprocal is exact" (start: Divisor) {
 }
 
 test "a sweep is right whether or not its inputs stay within a window" (
-  cutoff: KnobSpeed,
+  cutoff: Cutoff,
   first: Sample,
 ) {
   slope = each(-500, -33, -32, -3, 3, 28, 33, 500)

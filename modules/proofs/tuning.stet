@@ -6,7 +6,7 @@ const tangents_grow: Bool = tangents.is_sorted()
 
 // A lower cutoff has less gain and keeps more. Up to a gain of 1, it also feeds in less, give or
 // take some rounding.
-pub proof fn lower_is_gentler(cutoff: KnobSpeed, damping: Damping, low: Sample, high: Sample) {
+pub proof fn lower_is_gentler(cutoff: Cutoff, damping: Damping, low: Sample, high: Sample) {
   require low <= high
 
   spec lower = tune(cutoff, damping, low)
@@ -15,8 +15,8 @@ pub proof fn lower_is_gentler(cutoff: KnobSpeed, damping: Damping, low: Sample, 
   claim lower.gain <= higher.gain and lower.keep >= higher.keep
   claim if higher.gain <= one { lower.feed() <= higher.feed() + 2 }
 
-  higher_is_faster(cutoff, low, high)
-  tangent_grows(transpose(cutoff, low), transpose(cutoff, high))
+  higher_is_faster(cutoff.knob, low, high)
+  tangent_grows(cutoff.speed(low), cutoff.speed(high))
   if higher.gain <= one { feed_grows(damping, lower, higher) }
 }
 
