@@ -1,18 +1,13 @@
 # Notes
 
 ## Open questions
-- **Is it right that rule 2 outranks a splice's timing?** They only clash if the module is already
-  joined to the cord's ends, so that a new cord closes another loop. Rule 2 is kept then, and the
-  splice isn't refused (rule 6). Keeping the timing would take a loop with no delay, or a delay that
-  no loop needs. With a filter F, and the ring A to B, B to C and C to A, whose last cord is delayed:
-  - If F already feeds A, splicing it into A to B delays A to F, so C to A loses its delay.
-  - If B already feeds F, the same splice delays F to B, and again C to A loses its delay.
-  - If F already feeds C, splicing it into C to A delays C to F, so F to A isn't delayed.
+None.
 
 ## Rules that always hold
 1. My patch sounds the same whatever the block size, and however I cut up my calls for sound.
 2. Every feedback loop has at least one one-sample delay in it, and no delay is kept that could be
-   dropped. A loop that shares no cord with another has exactly one. Overlapping loops may have two.
+   dropped. A loop that shares no cord with another has exactly one. Overlapping loops may have any
+   number.
 3. A cord that isn't in a loop adds no delay.
 4. Moving a cord never resets a module or loses a sequencer's place, and that goes for what I hear:
    plugging, unplugging, moving or splicing a cord at a module's reset never itself sends it back to
@@ -35,7 +30,9 @@
     good.
 12. Turning a knob or editing a tune never restarts a module, and is never itself a tick or a reset,
     nor skips one. Setting something to the value that it already has changes no sample.
-13. A jack never comes to mean a different module, and no cord is left in a removed one.
+13. A jack never comes to mean a different module, and no cord is left in a removed one. That doesn't
+    cover going back to a copy: an old jack may then mean a new module that was added with the same
+    knobs.
 14. Turning, editing, splicing in or removing a module that isn't in my patch, or reading its knobs or
     steps, fails without a panic. A call that fails changes nothing.
 15. A removed module costs no time to play. My patch's memory, and the time to change it, depend on
@@ -69,6 +66,12 @@
   with `NotPluggedIn`.
 - A moved cord counts as newly plugged in, so it takes the delay if it closes a loop. When unplugging or
   splicing leaves more delays than the loops need, the oldest cords lose theirs first.
+- Rule 2 outranks a splice's timing, and the splice isn't refused. They only clash if the module is
+  already joined to the cord's ends, so that a new cord closes another loop. With a filter F, and the
+  ring A to B, B to C and C to A, whose last cord is delayed:
+  - If F already feeds A, splicing it into A to B delays A to F, so C to A loses its delay.
+  - If B already feeds F, the same splice delays F to B, and again C to A loses its delay.
+  - If F already feeds C, splicing it into C to A delays C to F, so F to A isn't delayed.
 - A module can be spliced into one of its own cords, and then it feeds itself.
 - After a splice into a delayed cord, the second new cord starts with the module's own last sample.
   The sample that was on its way along the old cord is dropped.

@@ -83,7 +83,8 @@ Jacks belong to the patch that returned them, and to its copies. Plugging in ano
 moving a cord that's there to one, or asking for its sequencer's position, panics before anything
 changes. A removed module's jacks count as another patch's, so ask `has_output` first if it may have
 gone. A patch that was given the same sample rate and the same modules, as far as the jack's, counts
-as a copy.
+as a copy. So after you go back to a saved copy, a jack from since then may mean a new module that was
+added with the same knobs.
 
 ## Modules
 Every module has one output, `out`, and two inputs. An empty input reads 0.
@@ -100,7 +101,10 @@ Every module has one output, `out`, and two inputs. An empty input reads 0.
 - After transposing, a cutoff goes no lower than 1 Hz, and no higher than 45% of the sample rate. The
   upper limit wins if they clash. The knob reads back as it was set.
 - The `level` input is added to the knob. The saw falls, so a slow one there plucks a note.
-- `clock` and `reset` tick when their signal rises above 0.
+- `clock` and `reset` tick when their signal rises above 0. A filter's ringing counts, so one on a
+  divider's cord can go on making extra ticks or resets, each time that the divider falls.
+- Two oscillators slowly drift apart, even at exact multiples. To keep a bar in step with its beat,
+  make it from the beat with a divider.
 
 ## Changing a module as it plays
 - An oscillator goes on from the same point in its cycle, and a filter keeps the sound that's ringing
@@ -261,3 +265,6 @@ cord also takes a search for each delayed cord whose loop went through it, so op
 1,000 modules at once takes about 12 ms. Removing a module plans once, but searches for each of its
 cords. Among 1,000 modules, that takes 0.5 ms with three cords, and 28 ms with a thousand. A splice
 plans once, and only searches as unplugging does if one of its new cords closes another loop.
+
+There's no promise of speed for removing a much-used module among thousands, which can take seconds,
+or for a JavaScript build, which may barely keep up with 16 voices.

@@ -1,4 +1,6 @@
 # Reviews
+These describe the package as it was at each commit. Their bugs have since been mended and their
+questions answered, and README.md and NOTES.md say what holds today.
 
 ## 2027-01-08, at d8a34e4
 Samples count from 0. "The tune" has the eight steps 100, 200, and so on to 800. It goes to the
