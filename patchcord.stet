@@ -518,8 +518,17 @@ pub fn Patch.move_cord(edit self, cord: Cord, moved: Cord) fails NotPluggedIn {
   if not @is_plugged(cord.from, cord.to) { fail NotPluggedIn {} }
   pulled = @roster.place(cord) else panic("the cord is plugged in")
   plugged = @roster.place(moved) else panic("a cord can only be moved to this patch's jacks")
+  spec (named, others) = (@cords(), without_one(@wiring.cords(), pulled))
+
+  // Going from positions to jacks in steps keeps the proof quick.
+  prove others.map(own => @roster.jacks_of(own)) == without_one(named, cord) by {
+    prove named == @wiring.cords().map(own => @roster.jacks_of(own))
+    leaves_out_the_same(@roster, @wiring.cords(), pulled)
+  }
+
   @wiring.move_cord(pulled, plugged)
-  proof leaves_out_the_same(@roster, (old @wiring).cords(), pulled)
+  prove @wiring.wires.map(wire => @roster.jacks_of(wire.cord))
+    == others.map(own => @roster.jacks_of(own)) + [moved]
   skip_reset_at(edit @modules, pulled.to, @sample_rate)
   skip_reset_at(edit @modules, plugged.to, @sample_rate)
   replan(edit @player, @wiring, @modules)
