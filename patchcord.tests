@@ -1,101 +1,87 @@
 import sim
 import tasks
-
-fn Patch.next(edit self, count: Size) -> List<Sample> {
-  var out = List.filled(count, i16(-1))
-  @render(edit out)
-  out
-}
-
-// A stopped square wave puts out its level knob plus its level input, which makes delays easy to
-// count.
-fn Patch.add_offset(edit self, level: Level) -> Oscillator {
-  @add_oscillator(OscillatorKnobs { wave: :square, frequency: 0, level })
-}
+import ./tests/helpers { add_offset, add_square, play }
 
 test "a patch with nothing in its speaker is silent" {
   var patch = Patch(8)
-  expect patch.next(0).is_empty() and patch.next(2) == [0, 0]
-  _ = patch.add_offset(5)
-  expect patch.next(2) == [0, 0]
+  expect play(edit patch, 0).is_empty() and play(edit patch, 2) == [0, 0]
+  _ = add_offset(edit patch, 5)
+  expect play(edit patch, 2) == [0, 0]
 }
 
 test "a patch keeps its block size as it changes" {
   var patch = Patch(8, block_size: 64)
-  patch.plug(patch.add_offset(5).out, speaker)
+  patch.plug(add_offset(edit patch, 5).out, speaker)
   expect patch.player.block_size == 64 and Patch(8).player.block_size == 128
 }
 
 test "a tick reaches the speaker through a chain of modules in the same sample" {
   var patch = Patch(8, block_size: each(1, 3, 128))
-  voice = patch.add_offset(0)
+  voice = add_offset(edit patch, 0)
   steps = patch.add_sequencer([10, 20, 30])
   half = patch.add_divider(DividerKnobs { divisor: 2 })
-  clock = patch.add_oscillator(OscillatorKnobs { wave: :square, frequency: 4 })
+  clock = add_square(edit patch, 4)
   patch.plug(voice.out, speaker)
   patch.plug(steps.out, voice.level)
   patch.plug(half.out, steps.clock)
-  patch.plug(clock.out, half.clock)
-  expect patch.next(13) == [10, 10, 10, 10, 20, 20, 20, 20, 30, 30, 30, 30, 10]
+  patch.plug(clock, half.clock)
+  expect play(edit patch, 13) == [10, 10, 10, 10, 20, 20, 20, 20, 30, 30, 30, 30, 10]
 }
 
 test "a signal goes round a ring of any length once in each sample" {
   var patch = Patch(8, block_size: each(1, 3, 128))
-  ring = List.filled_by(each(1, 2, 7), i => patch.add_offset(if i == 0 { 1 } else { 0 }))
+  ring = List.filled_by(each(1, 2, 7), i => add_offset(edit patch, if i == 0 { 1 } else { 0 }))
   for at, member in ring { patch.plug(member.out, ring[(at + 1) % ring.size].level) }
   patch.plug(ring[ring.size - 1].out, speaker)
-  expect patch.next(5) == [1, 2, 3, 4, 5]
+  expect play(edit patch, 5) == [1, 2, 3, 4, 5]
 }
 
 test "cords in one input are added up before they're clipped" {
   var patch = Patch(8)
   for _ in 0..2 { patch.plug(patch.add_sequencer([30_000]).out, speaker) }
-  expect patch.next(1) == [32_767]
+  expect play(edit patch, 1) == [32_767]
   patch.plug(patch.add_sequencer([-29_000]).out, speaker)
-  expect patch.next(1) == [31_000]
+  expect play(edit patch, 1) == [31_000]
 }
 
 test "a sequencer goes on from its place when its cord moves to a faster clock" {
   var patch = Patch(8)
-  slow = patch.add_oscillator(OscillatorKnobs { wave: :square, frequency: 2 })
-  fast = patch.add_oscillator(OscillatorKnobs { wave: :square, frequency: 4 })
+  slow = add_square(edit patch, 2)
+  fast = add_square(edit patch, 4)
   steps = patch.add_sequencer([1, 2, 3, 4, 5])
-  patch.plug(slow.out, steps.clock)
+  patch.plug(slow, steps.clock)
   patch.plug(steps.out, speaker)
-  expect patch.next(5) == [1, 1, 1, 1, 2]
+  expect play(edit patch, 5) == [1, 1, 1, 1, 2]
 
-  patch.move_cord(
-    Cord { from: slow.out, to: steps.clock },
-    Cord { from: fast.out, to: steps.clock },
-  )
+  patch.move_cord(Cord { from: slow, to: steps.clock }, Cord { from: fast, to: steps.clock })
   expect patch.position(steps) == 1
-  expect patch.next(5) == [2, 3, 3, 4, 4]
+  expect play(edit patch, 5) == [2, 3, 3, 4, 4]
 
-  patch.unplug(fast.out, steps.clock)
-  expect patch.next(3) == [4, 4, 4] and patch.position(steps) == 3
+  patch.unplug(fast, steps.clock)
+  expect play(edit patch, 3) == [4, 4, 4] and patch.position(steps) == 3
 }
 
 test "a sequencer goes on from its place when its reset cord moves to a high signal" {
   var patch = Patch(8)
   tune = patch.add_sequencer([1, 2, 3, 4])
-  (low, high) = (patch.add_offset(0), patch.add_offset(1))
-  patch.plug(patch.add_oscillator(OscillatorKnobs { wave: :square, frequency: 4 }).out, tune.clock)
+  (low, high) = (add_offset(edit patch, 0), add_offset(edit patch, 1))
+  patch.plug(add_square(edit patch, 4), tune.clock)
   patch.plug(low.out, tune.reset)
   patch.plug(tune.out, speaker)
-  expect patch.next(5) == [1, 1, 2, 2, 3]
+  expect play(edit patch, 5) == [1, 1, 2, 2, 3]
 
   patch.move_cord(Cord { from: low.out, to: tune.reset }, Cord { from: high.out, to: tune.reset })
   expect patch.position(tune) == 2
-  expect patch.next(5) == [3, 4, 4, 1, 1]
+  expect play(edit patch, 5) == [3, 4, 4, 1, 1]
 }
 
 test "any divider is at its level for half of its ticks" (extra: u8, level: Level) {
   divisor = 1 + Int(extra)
   var patch = Patch(8)
   slow = patch.add_divider(DividerKnobs { divisor, level })
-  patch.plug(patch.add_oscillator(OscillatorKnobs { wave: :square, frequency: 4 }).out, slow.clock)
+  patch.plug(add_square(edit patch, 4), slow.clock)
   patch.plug(slow.out, speaker)
-  for at, sample in patch.next(5 * divisor) {
+  for at, sample in play(edit patch, 5 * divisor) {
     expect sample == if at % (2 * divisor) < divisor { level } else { 0 }
   }
 }
@@ -103,10 +89,10 @@ test "any divider is at its level for half of its ticks" (extra: u8, level: Leve
 test "any sequencer plays all its steps in turn, and says which one it's on" (steps: Steps) {
   var patch = Patch(8)
   tune = patch.add_sequencer(steps)
-  patch.plug(patch.add_oscillator(OscillatorKnobs { wave: :square, frequency: 4 }).out, tune.clock)
+  patch.plug(add_square(edit patch, 4), tune.clock)
   patch.plug(tune.out, speaker)
   for at, step in steps + steps {
-    expect patch.next(2) == [step, step] and patch.position(tune) == at % steps.size
+    expect play(edit patch, 2) == [step, step] and patch.position(tune) == at % steps.size
   }
 }
 
@@ -114,11 +100,11 @@ test "an unplugged oscillator keeps time" {
   var patch = Patch(8)
   saw = patch.add_oscillator(OscillatorKnobs { wave: :saw, frequency: 1, level: 4 })
   patch.plug(saw.out, speaker)
-  expect patch.next(2) == [4, 3]
+  expect play(edit patch, 2) == [4, 3]
   patch.unplug(saw.out, speaker)
-  expect patch.next(3) == [0, 0, 0]
+  expect play(edit patch, 3) == [0, 0, 0]
   patch.plug(saw.out, speaker)
-  expect patch.next(2) == [-1, -2]
+  expect play(edit patch, 2) == [-1, -2]
 }
 
 test "a high knob that's transposed down plays the same note at any sample rate" {
@@ -127,35 +113,35 @@ test "a high knob that's transposed down plays the same note at any sample rate"
   voice = patch.add_oscillator(OscillatorKnobs { wave: :square, frequency: 7_040 })
   patch.plug(patch.add_sequencer([-48 * semitone]).out, voice.pitch)
   patch.plug(voice.out, speaker)
-  expect patch.next(rate).chunks_by(sample => sample > 0).size == 2 * 440
+  expect play(edit patch, rate).chunks_by(sample => sample > 0).size == 2 * 440
 }
 
 test "a cord that closes a loop carries the sample from just before it was plugged in" {
   var patch = Patch(8)
-  offset = patch.add_offset(1)
+  offset = add_offset(edit patch, 1)
   patch.plug(offset.out, speaker)
-  expect patch.next(2) == [1, 1]
+  expect play(edit patch, 2) == [1, 1]
   patch.plug(offset.out, offset.level)
-  expect patch.next(2) == [2, 3]
+  expect play(edit patch, 2) == [2, 3]
   expect patch.delayed_cords() == [Cord { from: offset.out, to: offset.level }]
 
   // The sample that's on its way round survives a change elsewhere.
-  patch.plug(offset.out, patch.add_offset(0).pitch)
-  expect patch.next(2) == [4, 5]
+  patch.plug(offset.out, add_offset(edit patch, 0).pitch)
+  expect play(edit patch, 2) == [4, 5]
 }
 
 test "two cords between the same jacks come out one at a time" {
   var patch = Patch(8)
-  offset = patch.add_offset(3)
+  offset = add_offset(edit patch, 3)
   for _ in 0..2 { patch.plug(offset.out, speaker) }
-  expect patch.next(1) == [6]
+  expect play(edit patch, 1) == [6]
   patch.unplug(offset.out, speaker)
-  expect patch.next(1) == [3] and patch.is_plugged(offset.out, speaker)
+  expect play(edit patch, 1) == [3] and patch.is_plugged(offset.out, speaker)
 }
 
 test "a cord that isn't there can't be unplugged or moved" {
   var patch = Patch(8)
-  cord = Cord { from: patch.add_offset(3).out, to: speaker }
+  cord = Cord { from: add_offset(edit patch, 3).out, to: speaker }
   expect patch.unplug(cord.from, cord.to) fails NotPluggedIn {}
   expect patch.move_cord(cord, cord) fails NotPluggedIn {}
   expect patch.cords().is_empty()
@@ -175,7 +161,7 @@ fn slow_tune(block_size: BlockSize, call_size: Size) -> List<Sample> {
   patch.plug(voice.out, tone.input)
   patch.plug(tone.out, tone.cutoff)
   patch.plug(tone.out, speaker)
-  while heard.size < 12_000 { heard.append(patch.next(call_size)) }
+  while heard.size < 12_000 { heard.append(play(edit patch, call_size)) }
   heard
 }
 
@@ -197,7 +183,7 @@ test "everything can be plugged into everything, with every knob at its limit" {
       for to in [slow.clock, slow.reset, tune.clock, tune.reset, speaker] { patch.plug(from, to) }
     }
 
-    patch.next(500)
+    play(edit patch, 500)
   })
 
   expect sounds[0] == sounds[1]
@@ -206,12 +192,12 @@ test "everything can be plugged into everything, with every knob at its limit" {
 test "a filter that's resting in a loop wakes on the sample that its signal changes" {
   sounds = [1, 128].map(block_size => {
     var patch = Patch(8_000, block_size)
-    beat = patch.add_oscillator(OscillatorKnobs { wave: :square, frequency: 9 })
+    beat = add_square(edit patch, 9)
     tone = patch.add_filter(FilterKnobs { mode: :band_pass, cutoff: 500 })
-    patch.plug(beat.out, tone.input)
+    patch.plug(beat, tone.input)
     patch.plug(tone.out, tone.cutoff)
     patch.plug(tone.out, speaker)
-    patch.next(2_000)
+    play(edit patch, 2_000)
   })
 
   expect sounds[0] == sounds[1]
@@ -224,10 +210,10 @@ test "a resting filter wakes on the sample that its cutoff rises" {
   has_neighbor = each(false, true)
   runs = [1, 128].map(block_size => {
     var patch = Patch(8_000, block_size)
-    beat = patch.add_oscillator(OscillatorKnobs { wave: :square, frequency: 2 })
+    beat = add_square(edit patch, 2)
     cutoffs = patch.add_sequencer([24 * semitone, 0, 63 * semitone])
     signal = patch.add_sequencer([100])
-    patch.plug(beat.out, cutoffs.clock)
+    patch.plug(beat, cutoffs.clock)
     for _ in 0..=Int(has_neighbor) {
       tone = patch.add_filter(FilterKnobs { mode: :band_pass, cutoff: 20 })
       patch.plug(signal.out, tone.input)
@@ -237,7 +223,7 @@ test "a resting filter wakes on the sample that its cutoff rises" {
     }
 
     // The cutoff rises at sample 8,000, in the middle of a block.
-    (patch.next(8_064), patch.modules)
+    (play(edit patch, 8_064), patch.modules)
   })
 
   expect runs[0] == runs[1]
@@ -245,12 +231,13 @@ test "a resting filter wakes on the sample that its cutoff rises" {
 
 test "a jack from another patch is never taken for one of this patch's" {
   var patch = Patch(8), other = Patch(8), faster = Patch(9)
-  own = patch.add_offset(1)
+  own = add_offset(edit patch, 1)
   patch.plug(own.out, speaker)
   patch.plug(own.out, own.level)
 
   // The first two are at the same position as this patch's module, and the last is past its end.
-  stranger = [other.add_offset(2), faster.add_offset(1), other.add_offset(1)][each(0..3)]
+  stranger =
+    [add_offset(edit other, 2), add_offset(edit faster, 1), add_offset(edit other, 1)][each(0..3)]
   expect not patch.has_output(stranger.out) and not patch.has_input(stranger.level)
   expect not patch.is_plugged(stranger.out, speaker)
     and not patch.is_plugged(own.out, stranger.level)
@@ -258,12 +245,12 @@ test "a jack from another patch is never taken for one of this patch's" {
 
   cord = Cord { from: own.out, to: speaker }
   expect patch.move_cord(Cord { ..cord, from: stranger.out }, cord) fails NotPluggedIn {}
-  expect patch.next(2) == [1, 2]
+  expect play(edit patch, 2) == [1, 2]
 }
 
 test "a copy of a patch has the jacks that the patch had then" {
   var patch = Patch(8)
-  before = patch.add_offset(1)
+  before = add_offset(edit patch, 1)
   var twin = copy patch
   after = patch.add_sequencer([1, 2])
   _ = twin.add_sequencer([2, 1])

@@ -4,9 +4,7 @@ import sim
 import ../patchcord {
   Cord, DividerKnobs, FilterKnobs, NotInPatch, NotPluggedIn, OscillatorKnobs, Patch, speaker,
 }
-import ./helpers { Toy, held }
-
-const hum = OscillatorKnobs { wave: :sine, frequency: 50 }
+import ./helpers { Toy, add_ring, held, hum }
 
 test "removing what holds a reset down keeps the tune's place, but setting it to 0 is a rise" {
   var toy = Toy.at_each_block_size()
@@ -25,9 +23,7 @@ test "removing what holds a reset down keeps the tune's place, but setting it to
 
 test "a module that's removed from a ring takes its cords with it, and never comes back" {
   var patch = Patch(1_000)
-  (a, b, c) = (patch.add_oscillator(hum), patch.add_oscillator(hum), patch.add_oscillator(hum))
-  for (from, to) in [(a, b), (b, c), (c, a)] { patch.plug(from.out, to.pitch) }
-  patch.plug(a.out, speaker)
+  (a, b, c) = add_ring(edit patch)
 
   twin = copy patch
   patch.remove(b.out)

@@ -1,7 +1,7 @@
 // What a child hears after changing the cords at a reset.
 
 import ../patchcord { Cord, DividerKnobs, FilterKnobs, OscillatorKnobs, speaker }
-import ./helpers { Toy, held }
+import ./helpers { Toy, add_offset, held }
 
 test "a tune keeps its place when its reset cord moves from a low signal to a high one" {
   var toy = Toy.at_each_block_size()
@@ -72,7 +72,7 @@ test "a real rise is only skipped at a reset whose own cords have just changed" 
 test "a rise that's caused by a change elsewhere resets the tune" {
   var toy = Toy.at_each_block_size()
   tune = toy.add_tune()
-  gate = toy.patch.add_oscillator(OscillatorKnobs { wave: :square, frequency: 0, level: 0 })
+  gate = add_offset(edit toy.patch, 0)
   toy.patch.plug(gate.out, tune.reset)
   expect toy.play(350).last() == 400
   toy.patch.plug(toy.high, gate.level)

@@ -1,22 +1,14 @@
 // What happens when a child drops a module onto a cord.
 
 import ../patchcord {
-  Cord, DividerKnobs, Filter, FilterKnobs, Input, NotInPatch, NotPluggedIn, Oscillator,
-  OscillatorKnobs, Output, speaker,
+  Cord, DividerKnobs, FilterKnobs, Input, NotInPatch, NotPluggedIn, OscillatorKnobs, Output,
+  speaker,
 }
-import ./helpers { Toy, held }
+import ./helpers { Toy, add_ring, held }
 
 fn cord(from: Output, to: Input) -> Cord { Cord { from, to } }
 
-// Three sines in a loop whose delayed cord is from `c` to `a`, and a filter with no cords.
-fn add_ring(edit toy: Toy) -> (Oscillator, Oscillator, Oscillator, Filter) {
-  hum = OscillatorKnobs { wave: :sine, frequency: 50 }
-  edit patch = toy.patch
-  (a, b, c) = (patch.add_oscillator(hum), patch.add_oscillator(hum), patch.add_oscillator(hum))
-  for (from, to) in [(a, b), (b, c), (c, a)] { patch.plug(from.out, to.pitch) }
-  patch.plug(a.out, speaker)
-  (a, b, c, patch.add_filter(FilterKnobs { mode: :low_pass, cutoff: 100 }))
-}
+const mellow = FilterKnobs { mode: :low_pass, cutoff: 100 }
 
 test "a tune keeps its place when a divider is spliced into its clock" {
   var toy = Toy.at_each_block_size()
@@ -54,7 +46,8 @@ test "a spliced oscillator goes on from where it was" {
 
 test "a splice into a ring's instant cord leaves the delay where it was" {
   var toy = Toy.at_each_block_size()
-  (a, b, c, f) = add_ring(edit toy)
+  (a, b, c) = add_ring(edit toy.patch)
+  f = toy.patch.add_filter(mellow)
   toy.patch.splice(cord(a.out, b.pitch), f.out)
   kept: List<Cord> = [cord(b.out, c.pitch), cord(c.out, a.pitch), cord(a.out, speaker)]
   expect toy.patch.cords() == kept + [cord(a.out, f.input), cord(f.out, b.pitch)]
@@ -63,7 +56,8 @@ test "a splice into a ring's instant cord leaves the delay where it was" {
 
 test "a splice into a ring's delayed cord gives the delay to the second new one" {
   var toy = Toy.at_each_block_size()
-  (a, b, c, f) = add_ring(edit toy)
+  (a, b, c) = add_ring(edit toy.patch)
+  f = toy.patch.add_filter(mellow)
   toy.patch.splice(cord(c.out, a.pitch), f.out)
   kept: List<Cord> = [cord(a.out, b.pitch), cord(b.out, c.pitch), cord(a.out, speaker)]
   expect toy.patch.cords() == kept + [cord(c.out, f.input), cord(f.out, a.pitch)]
@@ -84,7 +78,8 @@ test "of several cords between the same jacks, only the newest is replaced" {
 
 test "a splice that fails changes nothing, and a missing module is reported first" {
   var toy = Toy.at_each_block_size(), other = copy toy
-  (a, b, c, f) = add_ring(edit toy)
+  (a, b, c) = add_ring(edit toy.patch)
+  f = toy.patch.add_filter(mellow)
   stranger = other.patch.add_divider(DividerKnobs { divisor: 2 })
   var untouched = copy toy
 
@@ -104,7 +99,7 @@ test "a splice that fails changes nothing, and a missing module is reported firs
 
 test "a module can be spliced into its own cord, at either end" {
   var toy = Toy.at_each_block_size()
-  (a, b, c, _) = add_ring(edit toy)
+  (a, b, c) = add_ring(edit toy.patch)
   var twin = copy toy
   kept: List<Cord> = [cord(b.out, c.pitch), cord(c.out, a.pitch), cord(a.out, speaker)]
 
