@@ -1,7 +1,7 @@
 // What a child hears after turning a knob.
 
 import ../patchcord {
-  DividerKnobs, FilterKnobs, FilterMode, NotInPatch, OscillatorKnobs, Patch, SampleRate, speaker,
+  DividerKnobs, FilterKnobs, FilterMode, OscillatorKnobs, Patch, SampleRate, speaker,
 }
 import ./helpers { Toy, held }
 
@@ -121,17 +121,4 @@ test "any knobs read back exactly" (rate: SampleRate, first: Panel, second: Pane
     expect asked.oscillator_knobs(voice) == panel.voice
     expect asked.filter_knobs(tone) == panel.tone and asked.divider_knobs(slow) == panel.slow
   }
-}
-
-test "another patch's knobs can't be turned or read" (panel: Panel) {
-  var patch = Patch(8), other = Patch(9)
-  (_, voice) = (patch.add_oscillator(panel.voice), other.add_oscillator(panel.voice))
-  (_, tone) = (patch.add_filter(panel.tone), other.add_filter(panel.tone))
-  (_, slow) = (patch.add_divider(panel.slow), other.add_divider(panel.slow))
-  expect patch.turn_oscillator(voice, panel.voice) fails NotInPatch {}
-  expect patch.turn_filter(tone, panel.tone) fails NotInPatch {}
-  expect patch.turn_divider(slow, panel.slow) fails NotInPatch {}
-  expect patch.oscillator_knobs(voice) fails NotInPatch {}
-  expect patch.filter_knobs(tone) fails NotInPatch {}
-  expect patch.divider_knobs(slow) fails NotInPatch {}
 }

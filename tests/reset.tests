@@ -1,7 +1,9 @@
 // What a child hears after changing the cords at a reset.
 
-import ../patchcord { Cord, DividerKnobs, FilterKnobs, OscillatorKnobs, speaker }
-import ./helpers { Toy, add_offset, held }
+import ../patchcord {
+  Cord, DividerKnobs, FilterKnobs, NotPluggedIn, OscillatorKnobs, Patch, speaker,
+}
+import ./helpers { Toy, add_offset, add_square, held, play }
 
 test "a tune keeps its place when its reset cord moves from a low signal to a high one" {
   var toy = Toy.at_each_block_size()
@@ -11,6 +13,20 @@ test "a tune keeps its place when its reset cord moves from a low signal to a hi
   _ = toy.play(350)
   toy.patch.move_cord(cord, Cord { ..cord, from: toy.high })
   expect toy.play(51) == held(400, 50) + [500]
+}
+
+test "a sequencer goes on from its place when its reset cord moves to a high signal" {
+  var patch = Patch(8)
+  tune = patch.add_sequencer([1, 2, 3, 4])
+  (low, high) = (add_offset(edit patch, 0), add_offset(edit patch, 1))
+  patch.plug(add_square(edit patch, 4), tune.clock)
+  patch.plug(low.out, tune.reset)
+  patch.plug(tune.out, speaker)
+  expect play(edit patch, 5) == [1, 1, 2, 2, 3]
+
+  patch.move_cord(Cord { from: low.out, to: tune.reset }, Cord { from: high.out, to: tune.reset })
+  expect patch.position(tune) == 2
+  expect play(edit patch, 5) == [3, 4, 4, 1, 1]
 }
 
 test "a reset cord that's put back while it's high waits for its next rise" {
@@ -35,6 +51,21 @@ test "a tune keeps its place when the cord that held its reset down is pulled ou
   _ = toy.play(350)
   toy.patch.unplug(negative, tune.reset)
   expect toy.play(2) == [400, 400]
+}
+
+test "removing what holds a reset down keeps the tune's place, but setting it to 0 is a rise" {
+  var toy = Toy.at_each_block_size()
+  (tune, negative) = (toy.add_tune(), toy.patch.add_sequencer([-1_000]))
+  toy.patch.plug(toy.high, tune.reset)
+  toy.patch.plug(negative.out, tune.reset)
+  _ = toy.play(350)
+
+  var edited = copy toy
+  toy.patch.remove(negative.out)
+  expect toy.patch.cords().size == 3 and toy.play(51) == held(400, 50) + [500]
+
+  edited.patch.set_step(negative, 0, 0)
+  expect edited.play(151) == held(100, 150) + [200]
 }
 
 test "the clock ticks while a reset is skipped, and asking for no samples doesn't use the skip up" {
@@ -64,7 +95,7 @@ test "a real rise is only skipped at a reset whose own cords have just changed" 
   _ = toy.play(1_000)
   toy.patch.plug(toy.low, first.reset)
   toy.patch.plug(toy.low, second.clock)
-  expect toy.patch.unplug(toy.high, second.reset) fails patchcord.NotPluggedIn {}
+  expect toy.patch.unplug(toy.high, second.reset) fails NotPluggedIn {}
   _ = toy.play(1)
   expect toy.patch.position(first) == 2 and toy.patch.position(second) == 0
 }
@@ -96,6 +127,26 @@ test "a rise that a delayed cord brings just after the skipped samples resets th
   _ = toy.play(991)
   toy.patch.plug(bar.out, tune.reset)
   expect toy.play(19) == held(200, 9) + [300] + held(100, 9)
+}
+
+test "a tune keeps its place when a high signal is spliced into its reset" {
+  var toy = Toy.at_each_block_size()
+  tune = toy.add_tune()
+  toy.patch.plug(toy.low, tune.reset)
+  _ = toy.play(350)
+  toy.patch.splice(Cord { from: toy.low, to: tune.reset }, toy.high)
+  expect toy.play(51) == held(400, 50) + [500]
+}
+
+test "a splice that fails skips no reset, and nor does a module that's spliced in" {
+  var toy = Toy.at_each_block_size()
+  tune = toy.add_unheard_tune()
+  toy.patch.plug(toy.bar, tune.reset)
+  toy.patch.plug(toy.low, speaker)
+  _ = toy.play(1_000)
+  expect toy.patch.splice(Cord { from: toy.low, to: tune.reset }, toy.high) fails NotPluggedIn {}
+  toy.patch.splice(Cord { from: toy.low, to: speaker }, tune.out)
+  expect toy.play(1) == [100]
 }
 
 test "a tune keeps its place when a filter is spliced into a reset that has long been high" {

@@ -111,23 +111,3 @@ test "a module can be spliced into its own cord, at either end" {
   expect twin.patch.cords() == kept + [cord(a.out, b.pitch), cord(b.out, b.pitch)]
   expect twin.patch.delayed_cords() == [cord(c.out, a.pitch), cord(b.out, b.pitch)]
 }
-
-test "a tune keeps its place when a high signal is spliced into its reset" {
-  var toy = Toy.at_each_block_size()
-  tune = toy.add_tune()
-  toy.patch.plug(toy.low, tune.reset)
-  _ = toy.play(350)
-  toy.patch.splice(cord(toy.low, tune.reset), toy.high)
-  expect toy.play(51) == held(400, 50) + [500]
-}
-
-test "a splice that fails skips no reset, and nor does a module that's spliced in" {
-  var toy = Toy.at_each_block_size()
-  tune = toy.add_unheard_tune()
-  toy.patch.plug(toy.bar, tune.reset)
-  toy.patch.plug(toy.low, speaker)
-  _ = toy.play(1_000)
-  expect toy.patch.splice(cord(toy.low, tune.reset), toy.high) fails NotPluggedIn {}
-  toy.patch.splice(cord(toy.low, speaker), tune.out)
-  expect toy.play(1) == [100]
-}

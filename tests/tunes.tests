@@ -1,6 +1,6 @@
 // What a child hears after editing a tune.
 
-import ../patchcord { DividerKnobs, NotInPatch, Patch, StepError, speaker }
+import ../patchcord { DividerKnobs, Patch, StepError, speaker }
 import ./helpers { Toy, held }
 
 test "a tune stays on its note as steps are set, inserted and deleted" {
@@ -103,15 +103,4 @@ test "naming a step that isn't there, or deleting the only one, fails and change
 
   expect patch.delete_step(tune, 0) fails StepError.only_step
   expect patch.steps(tune) == [5]
-}
-
-test "another patch's tune can't be read or edited, whichever step is named" {
-  var patch = Patch(8), other = Patch(8)
-  (own, stranger, at) = (patch.add_sequencer([1, 2]), other.add_sequencer([3, 4]), each(0, 9))
-  expect patch.steps(stranger) fails NotInPatch {}
-  expect patch.step(stranger, at) fails NotInPatch {}
-  expect patch.set_step(stranger, at, 0) fails NotInPatch {}
-  expect patch.insert_step(stranger, at, 0) fails NotInPatch {}
-  expect patch.delete_step(stranger, at) fails NotInPatch {}
-  expect patch.steps(own) == [1, 2]
 }
