@@ -1,7 +1,7 @@
 // What a child hears after plugging in, unplugging or moving a cord.
 
 import ../patchcord { Cord, NotPluggedIn, OscillatorKnobs, Patch, speaker }
-import ./helpers { add_offset, add_square, play }
+import ./helpers { add_offset, add_square, hum, play }
 
 test "a sequencer goes on from its place when its cord moves to a faster clock" {
   var patch = Patch(8)
@@ -60,4 +60,27 @@ test "a cord that isn't there can't be unplugged or moved" {
   expect patch.unplug(cord.from, cord.to) fails NotPluggedIn {}
   expect patch.move_cord(cord, cord) fails NotPluggedIn {}
   expect patch.cords().is_empty()
+}
+
+test "a ring's cord that's moved to where it is comes last, and takes the delay" {
+  var patch = Patch(1_000, block_size: each(1, 128))
+  (a, b, c) = (add_offset(edit patch, 1), add_offset(edit patch, 10), add_offset(edit patch, 100))
+  for (from, to) in [(a, b), (b, c), (c, a)] { patch.plug(from.out, to.level) }
+  patch.plug(c.out, speaker)
+  expect play(edit patch, 2) == [111, 222]
+
+  cord = Cord { from: a.out, to: b.level }
+  patch.move_cord(cord, cord)
+  expect patch.cords().last() == cord and patch.delayed_cords() == [cord]
+  expect play(edit patch, 3) == [222, 333, 444]
+}
+
+test "a loop that overlaps others can have three delays" {
+  var patch = Patch(1_000)
+  (a, b) = (patch.add_oscillator(hum), patch.add_oscillator(hum))
+  (c, d) = (patch.add_oscillator(hum), patch.add_oscillator(hum))
+  pairs = [(a, b), (b, c), (c, d), (a, d), (b, a), (c, b), (d, c)]
+  cords = pairs.map(((from, to)) => Cord { from: from.out, to: to.pitch })
+  for cord in cords { patch.plug(cord.from, cord.to) }
+  expect patch.delayed_cords() == cords[4..]
 }

@@ -38,3 +38,11 @@ test "a cutoff that's set or transposed below 1 Hz sounds like 1 Hz" {
 test "a knob below 1 Hz is transposed from where it's set" {
   expect low_passed(0.5, 12_288)[100] == 424
 }
+
+test "every cutoff sounds the same at a sample rate where its limits clash" {
+  var toy = Toy.at_each_block_size(2)
+  tone = toy.patch.add_filter(FilterKnobs { cutoff: each(0, 1, 1_000) })
+  toy.patch.plug(toy.high, tone.input)
+  toy.patch.plug(tone.out, speaker)
+  expect toy.play(4) == [801, 1_152, 891, 1_073]
+}

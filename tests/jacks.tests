@@ -36,6 +36,19 @@ test "a copy of a patch has the jacks that the patch had then" {
   expect not twin.has_output(after.out) and not twin.has_input(after.clock)
 }
 
+test "whether a patch counts as a copy goes by the knobs that its modules were added with" {
+  var first = Patch(1_000), second = Patch(1_000), third = Patch(1_000)
+  low = OscillatorKnobs { wave: :sine, frequency: 440 }
+  high = OscillatorKnobs { ..low, frequency: 880 }
+  (turned, twin) = (first.add_oscillator(low), second.add_oscillator(low))
+  first.turn_oscillator(turned, high)
+  expect first.has_output(twin.out) and second.has_output(turned.out)
+  expect first.oscillator_knobs(twin) == high
+
+  stranger = third.add_oscillator(high)
+  expect not first.has_output(stranger.out) and not third.has_output(turned.out)
+}
+
 test "plugging in a foreign or removed jack, or asking for its sequencer's place, always panics" {
   sim.allow_panics(1)
   var patch = Patch(8), other = Patch(8)

@@ -221,3 +221,28 @@ test "the time is rounded up to whole samples, and is at least two" {
   toy.patch.plug(toy.bar, tune.reset)
   expect toy.play(early + 1).last() == i16(note)
 }
+
+test "removing a reset's source skips it for just as long" {
+  var toy = Toy.at_each_block_size()
+  tune = toy.add_tune()
+  for from in [toy.bar, toy.low] { toy.patch.plug(from, tune.reset) }
+  (removed_at, heard) = each((990, held(100, 100)), (991, held(300, 100)))
+  _ = toy.play(removed_at)
+  toy.patch.remove(toy.low)
+  _ = toy.play(1_000 - removed_at)
+  expect toy.play(100) == heard
+}
+
+test "a copy has what's left of a skip, and a change to the original doesn't start it afresh" {
+  var toy = Toy.at_each_block_size()
+  cord = Cord { from: toy.bar, to: toy.add_tune().reset }
+  (plugged_at, copied_at, heard) = each((985, 991, held(100, 100)), (991, 995, held(300, 100)))
+  _ = toy.play(plugged_at)
+  toy.patch.plug(cord.from, cord.to)
+  _ = toy.play(copied_at - plugged_at)
+
+  var twin = copy toy
+  toy.patch.move_cord(cord, cord)
+  _ = (toy.play(1_000 - copied_at), twin.play(1_000 - copied_at))
+  expect toy.play(100) == held(300, 100) and twin.play(100) == heard
+}

@@ -4,7 +4,7 @@ import ../patchcord {
   Cord, DividerKnobs, FilterKnobs, Input, NotInPatch, NotPluggedIn, OscillatorKnobs, Output,
   speaker,
 }
-import ./helpers { Toy, add_ring, held }
+import ./helpers { Toy, add_offset, add_ring, held }
 
 fn cord(from: Output, to: Input) -> Cord { Cord { from, to } }
 
@@ -110,4 +110,30 @@ test "a module can be spliced into its own cord, at either end" {
   twin.patch.splice(cord(a.out, b.pitch), b.out)
   expect twin.patch.cords() == kept + [cord(a.out, b.pitch), cord(b.out, b.pitch)]
   expect twin.patch.delayed_cords() == [cord(c.out, a.pitch), cord(b.out, b.pitch)]
+}
+
+test "after a splice, the delayed cord starts with the module's own last sample, if it has one" {
+  var toy = Toy.at_each_block_size()
+  offset = add_offset(edit toy.patch, 1)
+  toy.patch.plug(offset.out, offset.level)
+  toy.patch.plug(offset.out, speaker)
+  var late = copy toy
+
+  steady = toy.patch.add_sequencer([50])
+  expect toy.play(3) == [1, 2, 3]
+  toy.patch.splice(cord(offset.out, offset.level), steady.out)
+  expect toy.play(3) == [51, 51, 51]
+
+  expect late.play(3) == [1, 2, 3]
+  newest = late.patch.add_sequencer([50])
+  late.patch.splice(cord(offset.out, offset.level), newest.out)
+  expect late.play(3) == [1, 51, 51]
+}
+
+test "a filter that's spliced into a high clock makes a tick as it rises" {
+  var toy = Toy.at_each_block_size(48_000)
+  (tune, tone) = (toy.add_tune(), toy.patch.add_filter(mellow))
+  _ = toy.play(15_000)
+  toy.patch.splice(cord(toy.beat, tune.clock), tone.out)
+  expect toy.play(3) == [400, 500, 500]
 }
