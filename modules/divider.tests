@@ -1,4 +1,4 @@
-import ./helpers { blocks_of }
+import ./helpers { expect_blocks_match_steps }
 
 // Signals are drawn a sample at a time, with # for high.
 fn divided(divisor: Length, clock: Str, reset: Str) -> Text {
@@ -20,11 +20,5 @@ test divided {
 }
 
 test "a block is the same as its steps" (start: Divider, inputs: [(Signal, Signal)]) {
-  var fast = start, plain = start
-  for chunk in inputs.chunks(each(1, 2, 100)) {
-    (first, second) = blocks_of(chunk)
-    out = fast.run(first, second, chunk.size)
-    for at, input in chunk { expect out[at] == plain.step(input.0, input.1) }
-    expect fast == plain
-  }
+  expect_blocks_match_steps(:divider(start), inputs, each(1, 2, 100))
 }

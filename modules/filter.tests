@@ -1,5 +1,5 @@
 import math { pi, tau }
-import ./helpers { any_note, blocks_of }
+import ./helpers { any_note, expect_blocks_match_steps }
 import ./pitch { KnobSpeed, Speed }
 
 // How loud a sine comes out of a filter at 1 kHz, as a percentage, once it has settled.
@@ -95,13 +95,7 @@ test "a filter recovers from being driven by its own output" {
 }
 
 test "a block is the same as its steps" (start: Filter, inputs: [(Signal, Signal)]) {
-  var fast = start, plain = start
-  for chunk in inputs.chunks(128) {
-    (first, second) = blocks_of(chunk)
-    out = fast.run(first, second, chunk.size)
-    for at, input in chunk { expect out[at] == plain.step(input.0, input.1) }
-    expect fast == plain
-  }
+  expect_blocks_match_steps(:filter(start), inputs, 128)
 }
 
 test "a filter at rest stays as it is at every cutoff up to its highest" (

@@ -1,10 +1,21 @@
 import random
-import ./block { Block, capacity }
+import ./block { Block, Span, capacity }
+import ./module { Circuit, Module }
 import ./pitch { Hertz, SampleRate }
 import ./signal { Sample, Signal, clip }
 
+pub fn expect_blocks_match_steps(circuit: Circuit, inputs: [(Signal, Signal)], block_size: Span) {
+  var fast = Module { circuit }, plain = Module { circuit }
+  for chunk in inputs.chunks(block_size) {
+    (first, second) = blocks_of(chunk)
+    out = fast.run(first, second, chunk.size)
+    for at, input in chunk { expect out[at] == plain.step(input.0, input.1) }
+    expect fast == plain
+  }
+}
+
 // Makes a block of each input. Beyond their size, the inputs are repeated.
-pub fn blocks_of(inputs: [(Signal, Signal)]) -> (Block, Block) {
+fn blocks_of(inputs: [(Signal, Signal)]) -> (Block, Block) {
   var first = [i16(0); capacity], second = [i16(0); capacity]
   for at in 0..capacity {
     input = inputs[at % inputs.size]

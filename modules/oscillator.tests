@@ -1,5 +1,5 @@
 import math { tau }
-import ./helpers { any_note, blocks_of }
+import ./helpers { any_note, expect_blocks_match_steps }
 import ./pitch { semitone }
 
 fn one_second(
@@ -65,13 +65,7 @@ test "a block is the same as its steps" (
   holds_pitch: Bool,
 ) {
   played = inputs.map(input => (if holds_pitch { inputs[0].0 } else { input.0 }, input.1))
-  var fast = start, plain = start
-  for chunk in played.chunks(128) {
-    (first, second) = blocks_of(chunk)
-    out = fast.run(first, second, chunk.size)
-    for at, input in chunk { expect out[at] == plain.step(input.0, input.1) }
-    expect fast == plain
-  }
+  expect_blocks_match_steps(:oscillator(start), played, 128)
 }
 
 test "16-bit arithmetic gives the same sample at every point of every wave" {

@@ -1,4 +1,4 @@
-import ./helpers { blocks_of }
+import ./helpers { expect_blocks_match_steps }
 
 // Inputs are drawn a sample at a time, with # for high.
 fn played(clock: Str, reset: Str) -> Text {
@@ -25,13 +25,7 @@ test "a reset that stays high only counts once" {
 }
 
 test "a block is the same as its steps" (steps: Steps, inputs: [(Signal, Signal)]) {
-  var fast = Sequencer(steps), plain = Sequencer(steps)
-  for chunk in inputs.chunks(each(1, 2, 100)) {
-    (first, second) = blocks_of(chunk)
-    out = fast.run(first, second, chunk.size)
-    for at, input in chunk { expect out[at] == plain.step(input.0, input.1) }
-    expect fast == plain
-  }
+  expect_blocks_match_steps(:sequencer(Sequencer(steps)), inputs, each(1, 2, 100))
 }
 
 test "a tick of one sample is seen anywhere in a block" {
