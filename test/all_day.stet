@@ -2,8 +2,9 @@
 
 import patchcord { Oscillator, OscillatorKnobs, Patch, speaker }
 import tasks
+import ./timing { check_time }
 
-type Problem = wrong_sample(Int) | slowed_down(Duration, Duration)
+data WrongSample { round: Int }
 
 const round_count = 100_000
 
@@ -33,9 +34,9 @@ fn play_all_day() {
     elapsed = Clock.monotonic() - start
     if round < 1_000 { early = min(early, elapsed) }
     if round >= round_count - 1_000 { late = min(late, elapsed) }
-    if heard[0] != 100 * (1 + round / 100 % 8) { fail Problem.wrong_sample(round) }
+    if heard[0] != 100 * (1 + round / 100 % 8) { fail WrongSample { round } }
   }
 
   Console.print("a round took {early} at first, and {late} at last")
-  if late > early * 3 { fail Problem.slowed_down(early, late) }
+  check_time(late, baseline: early, most_times: 3)
 }

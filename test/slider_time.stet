@@ -5,12 +5,7 @@ import patchcord {
   Divider, DividerKnobs, Filter, FilterKnobs, Hertz, Oscillator, OscillatorKnobs, Patch, Sequencer,
   speaker,
 }
-
-data TooSlow { small: Duration, large: Duration }
-
-TooSlow is Shown {
-  fn text(self) -> Text { "a small patch took {@small}, and a large one took {@large}" }
-}
+import ./timing { check_time }
 
 data Toy { patch: Patch, voice: Oscillator, tone: Filter, slow: Divider, tune: Sequencer }
 
@@ -25,7 +20,7 @@ fn main() {
   }
 
   Console.print("8,000 calls took {small} in a small patch, and {large} in a large one")
-  if large > small * 3 { fail TooSlow { small, large } }
+  check_time(large, baseline: small, most_times: 3)
 }
 
 fn Toy.new(other_count: Size) -> Toy {

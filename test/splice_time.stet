@@ -2,12 +2,7 @@
 // in a cord, however many loops go through the one that's replaced.
 
 import patchcord { Cord, FilterKnobs, OscillatorKnobs, Patch }
-
-data TooSlow { plugging: Duration, splicing: Duration }
-
-TooSlow is Shown {
-  fn text(self) -> Text { "plugging took {@plugging}, and splicing took {@splicing}" }
-}
+import ./timing { check_time }
 
 fn main() {
   var patch = Patch(48_000)
@@ -34,5 +29,5 @@ fn main() {
     plugging = min(plugging, middle - start)
   }
 
-  if splicing > plugging * 4 { fail TooSlow { plugging, splicing } }
+  check_time(splicing, baseline: plugging, most_times: 4)
 }

@@ -3,14 +3,7 @@
 
 import patchcord { Cord, Oscillator, OscillatorKnobs, Patch, speaker }
 import random { Rng }
-
-data TooSlow { plugging: Duration, unplugging: Duration }
-
-TooSlow is Shown {
-  fn text(self) -> Text {
-    "plugging took {@plugging}, and unplugging took {@unplugging}"
-  }
-}
+import ./timing { check_time }
 
 // Each has a thousand loops or more.
 table Shape  | module_count: Size {
@@ -68,5 +61,5 @@ fn compare_times(edit patch: Patch, cord: Cord) {
     plugging = min(plugging, plugged - start)
   }
 
-  if unplugging > plugging * 4 { fail TooSlow { plugging, unplugging } }
+  check_time(unplugging, baseline: plugging, most_times: 4)
 }
