@@ -41,14 +41,14 @@ pub simd fn play_filters(
     proof has_its_inputs(batch, is_done, modules, buffers, at)
     spec (modules_before, buffers_before) = (modules, buffers)
     signals[count] = buffers.read(job.first)
-    cutoffs = buffers.read(job.second)
+    bends = buffers.read(job.second)
     unit = modules[job.module].filter()
-    if unit.resting_output(signals[count], cutoffs, size) is some(sample) {
+    if unit.resting_output(signals[count], bends, size) is some(sample) {
       finish(job, [sample; capacity], edit modules, edit buffers, size)
       proof finishing(batch, is_done, at, modules_before, buffers_before, modules, buffers)
       spec is_done = is_done.with_item_at(at, true)
     } else {
-      unit.tune_block(cutoffs, size, edit tunings[count])
+      unit.tune_block(bends, size, edit tunings[count])
       bank.load(count, unit)
       loaded[count] = at
       count += 1

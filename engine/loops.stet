@@ -369,14 +369,14 @@ inline fn Operation.perform(
     :amplify(job, knob, wave) => now[job.out] = amplify(heights[wave][at], knob, now[job.second])
     :filter(job, unit) => now[job.out] = unit.step(now[job.first], now[job.second])
     :resting_filter(job, rest) => {
-      (signal, cutoff) = (now[job.first], now[job.second])
-      if signal == rest.signal and cutoff <= rest.highest_cutoff {
+      (signal, bend) = (now[job.first], now[job.second])
+      if signal == rest.signal and bend <= rest.highest_bend {
         prove modules[node].circuit is :filter(unit)
-          and unit.stepped(signal, cutoff) == (unit, rest.output)
+          and unit.stepped(signal, bend) == (unit, rest.output)
         now[job.out] = rest.output
       } else {
         var unit = modules[job.module].filter()
-        now[job.out] = unit.step(signal, cutoff)
+        now[job.out] = unit.step(signal, bend)
         self = :filter(job, unit)
       }
     }

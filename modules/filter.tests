@@ -3,11 +3,11 @@ import ./helpers { any_note, expect_blocks_match_steps }
 import ./pitch { KnobSpeed, Speed }
 
 // How loud a sine comes out of a filter at 1 kHz, as a percentage, once it has settled.
-fn percent_passed(mode: Mode, resonance: Resonance, cutoff_input: Signal, frequency: Int) -> Int {
+fn percent_passed(mode: Mode, resonance: Resonance, bend: Signal, frequency: Int) -> Int {
   var filter = Filter(Knobs { mode, cutoff: 1_000, resonance }, 48_000), energy = 0
   for at in 0..4_800 {
     input = 2_000.0 * (tau * F64(at * frequency) / 48_000.0).sin()
-    output = Int(filter.step(i32(input.round().to_int() else panic("a sine")), cutoff_input))
+    output = Int(filter.step(i32(input.round().to_int() else panic("a sine")), bend))
     if at >= 2_400 { energy += output * output }
   }
 
@@ -44,9 +44,9 @@ test "a knob that's at 1 Hz, or is transposed to it, is tuned as if there were n
   rate = each(u32(1), 2, 3, 1_000, 44_100, 48_000, 44_292)
   octaves = each(-3..=5)
   filter = Filter(Knobs { cutoff: Hertz.units(125 << (octaves + 3)) }, rate)
-  input = i16(-6_144 * octaves)
-  expect filter.tuning_for(input)
-    == tune(Cutoff { ..filter.cutoff, lowest: 0 }, filter.damping, input)
+  bend = i16(-6_144 * octaves)
+  expect filter.tuning_for(bend)
+    == tune(CutoffSpeeds { ..filter.speeds, lowest: 0 }, filter.damping, bend)
 }
 
 test "a filter settles on a steady input, and then falls silent" {
@@ -60,11 +60,11 @@ test "a filter settles on a steady input, and then falls silent" {
 
 // How far a filter is from its steady signal in the last of these seconds. Only a low pass should
 // let any of that through.
-fn Filter.worst_error(edit self, signal: Sample, cutoff: Sample, rate: Int, seconds: Int) -> Int {
-  for _ in rate..seconds * rate { _ = @step(signal, cutoff) }
+fn Filter.worst_error(edit self, signal: Sample, bend: Sample, rate: Int, seconds: Int) -> Int {
+  for _ in rate..seconds * rate { _ = @step(signal, bend) }
   target = if @mode is :low_pass { Int(signal) } else { 0 }
   var worst = 0
-  for _ in 0..rate { worst = max(worst, (@step(signal, cutoff) - target).abs()) }
+  for _ in 0..rate { worst = max(worst, (@step(signal, bend) - target).abs()) }
   worst
 }
 
@@ -73,10 +73,10 @@ test "whatever is ringing in a filter dies away, however it's set and transposed
   band: Charge,
   low: Charge,
   signal: Sample,
-  cutoff: Sample,
+  bend: Sample,
 ) {
   var filter = Filter { ..Filter(knobs, 500), band, low }
-  expect filter.worst_error(signal, cutoff, 500, seconds: 60) == 0
+  expect filter.worst_error(signal, bend, 500, seconds: 60) == 0
 }
 
 test "the slowest filter settles within one unit for each 40,000 of its sample rate" {
@@ -98,28 +98,28 @@ test "a block is the same as its steps" (start: Filter, inputs: [(Signal, Signal
   expect_blocks_match_steps(:filter(start), inputs, 128)
 }
 
-test "a filter at rest stays as it is at every cutoff up to its highest" (
-  cutoff: Speed,
+test "a filter at rest stays as it is at every bend up to its highest" (
+  speed: Speed,
   lowest: Speed,
   band: i8,
   low: i8,
 ) {
   damping = each(i32(least_damping), most_damping)
-  knob = KnobSpeed { speed: cutoff / 64 }
+  knob = KnobSpeed { speed: speed / 64 }
   start = Filter {
     mode: :high_pass,
-    cutoff: Cutoff { knob, lowest: each(u32(0), lowest / 64) },
+    speeds: CutoffSpeeds { knob, lowest: each(u32(0), lowest / 64) },
     damping,
     band: band % 16,
     low: low % 16,
-    frequency: 0,
+    cutoff: 0,
     resonance: 0,
   }
 
   rest = start.rest() else return
-  for below in 0..=Int(rest.highest_cutoff) + 32_768 by 511 {
+  for below in 0..=Int(rest.highest_bend) + 32_768 by 511 {
     var filter = copy start
-    expect filter.step(rest.signal, i32(rest.highest_cutoff - below)) == rest.output
+    expect filter.step(rest.signal, i32(rest.highest_bend - below)) == rest.output
     expect filter == start
   }
 }
@@ -128,10 +128,10 @@ test "a filter at rest stays as it is at every cutoff up to its highest" (
 test "a filter that only holds still at a very high cutoff isn't at rest" {
   start = Filter {
     mode: :low_pass,
-    cutoff: Cutoff { knob: KnobSpeed { speed: 1 << 31 }, lowest: 0 },
+    speeds: CutoffSpeeds { knob: KnobSpeed { speed: 1 << 31 }, lowest: 0 },
     damping: most_damping,
     low: 3,
-    frequency: 0,
+    cutoff: 0,
     resonance: 0,
   }
 
@@ -150,8 +150,8 @@ test "a filter whose signal holds still comes to rest" {
 }
 
 // A step as it's defined, with a clamp wherever the real one has a branch.
-fn Filter.plain_step(edit self, signal: Sample, cutoff: Sample) -> Sample {
-  tuned = tune(@cutoff, @damping, cutoff)
+fn Filter.plain_step(edit self, signal: Sample, bend: Sample) -> Sample {
+  tuned = tune(@speeds, @damping, bend)
   (gain, keep) = (Int(tuned.gain), Int(tuned.keep))
   input = Int(signal) * (1 << extra_bits)
   band = drop_fraction(keep * @band + gain * keep / one * (input - @low))
@@ -170,8 +170,8 @@ fn Filter.plain_step(edit self, signal: Sample, cutoff: Sample) -> Sample {
 
 test "a step is the same as a plain one" (start: Filter, inputs: [(Sample, Sample)]) {
   var fast = start, plain = start
-  for (signal, cutoff) in inputs {
-    expect fast.step(signal, cutoff) == plain.plain_step(signal, cutoff)
+  for (signal, bend) in inputs {
+    expect fast.step(signal, bend) == plain.plain_step(signal, bend)
     expect fast == plain
   }
 }

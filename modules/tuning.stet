@@ -1,4 +1,4 @@
-// Works out a filter's coefficients from its cutoff.
+// Works out a filter's coefficients from its cutoff, and from the bend that transposes it.
 
 part proofs/tuning
 
@@ -22,13 +22,15 @@ pub data Tuning { gain: Gain, keep: Fraction }
 
 pub inline fn Tuning.feed(self) -> Gain { i32((Int(@gain) * @keep) >> coefficient_bits) }
 
-// No input takes a cutoff below `lowest`, since a filter that's too slow holds its charge for good.
-pub data Cutoff { knob: KnobSpeed, lowest: Speed }
+// No bend takes a cutoff below `lowest`, since a filter that's too slow holds its charge for good.
+pub data CutoffSpeeds { knob: KnobSpeed, lowest: Speed }
 
-inline fn Cutoff.speed(self, input: Sample) -> Speed { max(transpose(@knob, input), @lowest) }
+inline fn CutoffSpeeds.transposed_by(self, bend: Sample) -> Speed {
+  max(transpose(@knob, bend), @lowest)
+}
 
-pub inline fn tune(cutoff: Cutoff, damping: Damping, input: Sample) -> Tuning {
-  gain = tangent(cutoff.speed(input))
+pub inline fn tune(speeds: CutoffSpeeds, damping: Damping, bend: Sample) -> Tuning {
+  gain = tangent(speeds.transposed_by(bend))
   Tuning { gain, keep: i32(u64(one * one) / u64(divisor(gain, damping))) }
 }
 
@@ -56,31 +58,37 @@ pub inline fn Tunings.hold(edit self, tuning: Tuning) {
 }
 
 // Does what `tune` would for each sample of a block.
-pub simd fn Tunings.sweep(edit self, cutoff: Cutoff, damping: Damping, inputs: Block, size: Span) {
-  claim every at in 0..size { @get(at) == tune(cutoff, damping, inputs[at]) }
+pub simd fn Tunings.sweep(
+  edit self,
+  speeds: CutoffSpeeds,
+  damping: Damping,
+  bends: Block,
+  size: Span,
+) {
+  claim every at in 0..size { @get(at) == tune(speeds, damping, bends[at]) }
 
   simd512.enable()
   simd.enable_gathers()
 
   // In one loop, a sample's chain of work would be too long for the processor to overlap many.
-  var speeds = transpose_block(cutoff.knob, inputs, size)
-  each_in_rows(size, at => { speeds[at] = max(speeds[at], cutoff.lowest) })
-  prove every at in 0..size { speeds[at] == cutoff.speed(inputs[at]) }
-  if find_window(tangents.size - 1, size, at => tangent_entry(speeds[at])) is some(start) {
+  var transposed = transpose_block(speeds.knob, bends, size)
+  each_in_rows(size, at => { transposed[at] = max(transposed[at], speeds.lowest) })
+  prove every at in 0..size { transposed[at] == speeds.transposed_by(bends[at]) }
+  if find_window(tangents.size - 1, size, at => tangent_entry(transposed[at])) is some(start) {
     (belows, aboves) = (window_at(tangents, start), window_at(tangents, start + 1))
     each_in_rows(size, at => {
-      entry = (tangent_entry(speeds[at]) -% start) % window_size
-      @gains[at] = interpolate(belows[entry], aboves[entry], speeds[at])
+      entry = (tangent_entry(transposed[at]) -% start) % window_size
+      @gains[at] = interpolate(belows[entry], aboves[entry], transposed[at])
     })
   } else {
-    each_in_rows(size, at => { @gains[at] = tangent(speeds[at]) })
+    each_in_rows(size, at => { @gains[at] = tangent(transposed[at]) })
   }
 
   // Either way, the gains are the table's. Saying so keeps the proof quick.
-  prove every at in 0..size { @gains[at] == tangent(speeds[at]) }
+  prove every at in 0..size { @gains[at] == tangent(transposed[at]) }
   each_in_rows(size, at => { @keeps[at] = reciprocal(divisor(@gains[at], damping)) })
   prove every at in 0..size { @keeps[at] == one * one / Int(divisor(@gains[at], damping)) }
-  prove every at in 0..size { @gains[at] == tune(cutoff, damping, inputs[at]).gain }
+  prove every at in 0..size { @gains[at] == tune(speeds, damping, bends[at]).gain }
 }
 
 // Returns `one * one / number`. Vectors can only divide floats, and an F32's quotient may be out by

@@ -81,7 +81,7 @@ proof fn finishing(
   require 0 <= at < is_done.size, not is_done[at], new_modules.size == modules.size
 
   spec job = batch.jobs[at]
-  spec (signals, cutoffs) = (batch.buffers.block(job.first), batch.buffers.block(job.second))
+  spec (signals, bends) = (batch.buffers.block(job.first), batch.buffers.block(job.second))
   spec out = new_buffers.block(job.out)
 
   require buffers.differs_only_in(new_buffers, job.out)
@@ -91,16 +91,16 @@ proof fn finishing(
 
   require new_modules[job.module].latest == out[batch.size - 1]
   require new_modules[job.module].circuit is :filter(unit)
-    and batch.filter(at).steps_to(unit, signals, cutoffs, out, batch.size)
+    and batch.filter(at).steps_to(unit, signals, bends, out, batch.size)
 
   claim batch.has_played(is_done.with_item_at(at, true), new_modules, new_buffers)
 
   spec module = batch.modules[job.module]
   prove every count in 1..batch.size + 1 {
-    module.after(signals, cutoffs, count) == module.circuit.after(signals, cutoffs, count)
+    module.after(signals, bends, count) == module.circuit.after(signals, bends, count)
   } by {
-    steps_as_its_circuit(module, signals, cutoffs, count)
+    steps_as_its_circuit(module, signals, bends, count)
   }
 
-  prove module.steps_to(new_modules[job.module], signals, cutoffs, out, batch.size)
+  prove module.steps_to(new_modules[job.module], signals, bends, out, batch.size)
 }

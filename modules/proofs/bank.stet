@@ -87,16 +87,15 @@ pub proof fn lane_is_its_filter(
   tunings: [Tunings],
   lane: Size,
   unit: Filter,
-  cutoffs: Block,
+  bends: Block,
   count: Int,
 ) {
   require lane < lane_count, tunings.size == lane_count, 0 <= count <= capacity
-  require bank.holds(lane, unit), unit.is_tuned_by(tunings[lane], cutoffs, count)
+  require bank.holds(lane, unit), unit.is_tuned_by(tunings[lane], bends, count)
   require bank.after(signals, tunings, count).0.stayed_quiet(lane)
-  claim bank.after(signals, tunings, count).0
-    .holds(lane, unit.after(signals[lane], cutoffs, count).0)
+  claim bank.after(signals, tunings, count).0.holds(lane, unit.after(signals[lane], bends, count).0)
   claim every at in 0..count {
-    bank.sample(signals, tunings, lane, at) == unit.after(signals[lane], cutoffs, at + 1).1
+    bank.sample(signals, tunings, lane, at) == unit.after(signals[lane], bends, at + 1).1
   }
 
   decreases count
@@ -107,14 +106,14 @@ pub proof fn lane_is_its_filter(
     spec (input, gain, keep) =
       (inputs_at(signals, at), gains_at(tunings, at), keeps_at(tunings, at))
     was_quiet(before, input, gain, keep, lane)
-    lane_is_its_filter(bank, signals, tunings, lane, unit, cutoffs, at)
+    lane_is_its_filter(bank, signals, tunings, lane, unit, bends, at)
     steps_alike(
       before,
       input,
       gain,
       keep,
       lane,
-      unit.after(signals[lane], cutoffs, at).0,
+      unit.after(signals[lane], bends, at).0,
       signals[lane][at],
       tunings[lane].get(at),
     )

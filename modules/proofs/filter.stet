@@ -4,8 +4,8 @@ part of filter
 
 spec fn Filter.gap(self, signal: Sample) -> Int { Int(signal) * (1 << extra_bits) - @low }
 
-spec fn Filter.is_rounded_away(self, signal: Sample, cutoff: Sample) -> Bool {
-  (band, gap, tuned) = (@band.abs(), @gap(signal).abs(), @tuning_for(cutoff))
+spec fn Filter.is_rounded_away(self, signal: Sample, bend: Sample) -> Bool {
+  (band, gap, tuned) = (@band.abs(), @gap(signal).abs(), @tuning_for(bend))
   band + gap == 0
     or (tuned.gain <= one
       and tuned.gain * band < one / 2
@@ -17,15 +17,13 @@ spec fn Filter.held_output(self, signal: Sample) -> Sample {
   @passed(signal, Tuning { gain: 0, keep: one }).1
 }
 
-proof fn stays_put(filter: Filter, signal: Sample, lower: Sample, cutoff: Sample) {
-  require lower <= cutoff, filter.is_rounded_away(signal, cutoff)
+proof fn stays_put(filter: Filter, signal: Sample, lower: Sample, bend: Sample) {
+  require lower <= bend, filter.is_rounded_away(signal, bend)
   claim filter.stepped(signal, lower) == (filter, filter.held_output(signal))
 
-  spec (tuned, top) = (filter.tuning_for(lower), filter.tuning_for(cutoff))
+  spec (tuned, top) = (filter.tuning_for(lower), filter.tuning_for(bend))
   spec (band, gap) = (filter.band.abs(), filter.gap(signal).abs())
-  if band + gap > 0 {
-    lower_is_gentler(filter.cutoff, filter.damping, lower, cutoff)
-  }
+  if band + gap > 0 { lower_is_gentler(filter.speeds, filter.damping, lower, bend) }
 
   small_changes_vanish(filter, signal, tuned)
 }

@@ -6,17 +6,17 @@ const tangents_grow: Bool = tangents.is_sorted()
 
 // A lower cutoff has less gain and keeps more. Up to a gain of 1, it also feeds in less, give or
 // take some rounding.
-pub proof fn lower_is_gentler(cutoff: Cutoff, damping: Damping, low: Sample, high: Sample) {
+pub proof fn lower_is_gentler(speeds: CutoffSpeeds, damping: Damping, low: Sample, high: Sample) {
   require low <= high
 
-  spec lower = tune(cutoff, damping, low)
-  spec higher = tune(cutoff, damping, high)
+  spec lower = tune(speeds, damping, low)
+  spec higher = tune(speeds, damping, high)
 
   claim lower.gain <= higher.gain and lower.keep >= higher.keep
   claim if higher.gain <= one { lower.feed() <= higher.feed() + 2 }
 
-  higher_is_faster(cutoff.knob, low, high)
-  tangent_grows(cutoff.speed(low), cutoff.speed(high))
+  higher_is_faster(speeds.knob, low, high)
+  tangent_grows(speeds.transposed_by(low), speeds.transposed_by(high))
   if higher.gain <= one { feed_grows(damping, lower, higher) }
 }
 
