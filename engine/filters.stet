@@ -21,7 +21,7 @@ pub simd fn play_filters(
   require tunings.size == lane_count
   proved require can_batch(jobs, modules, buffers)
 
-  spec batch = Batch { jobs, modules: old modules, buffers: old buffers, size }
+  spec batch = FilterJobs { jobs, modules: old modules, buffers: old buffers, size }
 
   claim batch.has_played(jobs.map(_ => true), modules, buffers)
   claim never panics
@@ -118,10 +118,15 @@ pub spec fn can_batch(jobs: [Job], modules: [Module], buffers: Buffers) -> Bool 
 }
 
 // Some jobs, and how things stood before any of them was played.
-pub spec data Batch { jobs: List<Job>, modules: List<Module>, buffers: Buffers, size: Span }
+pub spec data FilterJobs { jobs: List<Job>, modules: List<Module>, buffers: Buffers, size: Span }
 
 // Whether the jobs that are done have done what their steps would, and nothing else has changed.
-pub spec fn Batch.has_played(self, is_done: [Bool], modules: [Module], buffers: Buffers) -> Bool {
+pub spec fn FilterJobs.has_played(
+  self,
+  is_done: [Bool],
+  modules: [Module],
+  buffers: Buffers,
+) -> Bool {
   is_done.size == @jobs.size
     and modules.size == @modules.size
     and buffers.samples.size == @buffers.samples.size

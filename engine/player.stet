@@ -10,7 +10,7 @@ import ../modules/module { Kind, Module }
 import ../modules/signal { Sample }
 import ../modules/tuning { Tunings }
 import ./buffers { Adder, Buffer, Buffers, Job }
-import ./filters { Batch, can_batch, play_filters }
+import ./filters { FilterJobs, can_batch, play_filters }
 import ./ledger { Turns, first_turn }
 import ./loops { Lap, Looper, Needs, most_ahead }
 import ./network { Network }

@@ -23,7 +23,7 @@ pub fn batches(network: Network, groups: [Group], is_filter: [Bool]) -> List<Bat
   claim every batch in result { batch.is_within(network.sources.size) }
 
   var schedule = Schedule {
-    turns_needed: List.filled(network.sources.size, 0),
+    rounds_needed: List.filled(network.sources.size, 0),
     depths: List.filled(network.sources.size, 0),
   }
 
@@ -42,25 +42,28 @@ pub fn batches(network: Network, groups: [Group], is_filter: [Bool]) -> List<Bat
   schedule.batches
 }
 
-// Turns are counted back from the end of a stretch, and go to each kind of group in rotation.
-table Kind | first_turn: Int | period: Int {
-  plain    | 0               | 2
-  filter   | 1               | 4
-  feedback | 3               | 4
+// A stretch runs in rounds, each of which can have many groups of one kind. Rounds are counted back
+// from the end, and go to each kind in rotation.
+table GroupKind | first_round: Int | period: Int {
+  plain         | 0                | 2
+  filter        | 1                | 4
+  feedback      | 3                | 4
 }
 
-fn kind_of(group: Group, is_filter: [Bool]) -> Kind {
+inline fn GroupKind.has_round(self, round: Int) -> Bool { round % @period == @first_round }
+
+fn kind_of(group: Group, is_filter: [Bool]) -> GroupKind {
   match group {
     :single(node) => if node < is_filter.size and is_filter[node] { :filter } else { :plain }
     :feedback(_) => :feedback
   }
 }
 
-// `turns_needed` has how many turns must be left after each node, for the nodes that read it.
-type Schedule { batches: List<Batch> = [], turns_needed: List<u32>, depths: List<u32> }
+// `rounds_needed` has how many rounds must be left after each node, for the nodes that read it.
+type Schedule { batches: List<Batch> = [], rounds_needed: List<u32>, depths: List<u32> }
 
 spec fn Schedule.is_for(self, network: Network) -> Bool {
-  @turns_needed.size == network.sources.size
+  @rounds_needed.size == network.sources.size
     and @depths.size == network.sources.size
     and every batch in @batches { batch.is_within(network.sources.size) }
 }
@@ -71,21 +74,21 @@ fn Schedule.add_stretch(edit self, network: Network, groups: [Group], is_filter:
     and every group in groups { group.is_within(network.sources.size) }
   claim @is_for(network)
 
-  var turns = List.filled(groups.size, 0)
+  var rounds = List.filled(groups.size, 0)
   for at, group in reverse groups {
     kind = kind_of(group, is_filter)
-    turns[at] = match group {
-      :single(node) => @take_turn(network, [node], kind)
-      :feedback(nodes) => @take_turn(network, nodes, kind)
+    rounds[at] = match group {
+      :single(node) => @choose_round(network, [node], kind)
+      :feedback(nodes) => @choose_round(network, nodes, kind)
     }
   }
 
-  for turn in reverse 0..=(turns.max() else 0) {
+  for round in reverse 0..=(rounds.max() else 0) {
     var together = List<Node>()
     for at, group in groups {
-      if turns[at] != turn { continue }
+      if rounds[at] != round { continue }
       match group {
-        :single(node) => if turn % 2 == 0 {
+        :single(node) => if GroupKind.plain.has_round(round) {
           @batches.push(:single(node))
         } else {
           together.push(node)
@@ -96,7 +99,7 @@ fn Schedule.add_stretch(edit self, network: Network, groups: [Group], is_filter:
 
     match together {
       [] => {}
-      _ if turn % Kind.feedback.period == Kind.feedback.first_turn => @add_loops(network, together)
+      _ if GroupKind.feedback.has_round(round) => @add_loops(network, together)
       [node] => @batches.push(:single(node))
       else => @batches.push(:filters(together))
     }
@@ -119,21 +122,21 @@ fn Schedule.add_loops(edit self, network: Network, nodes: [Node]) {
   @batches.push(:loops(nodes.sorted_by(node => @depths[node])))
 }
 
-fn Schedule.take_turn(edit self, network: Network, nodes: [Node], kind: Kind) -> Int {
+fn Schedule.choose_round(edit self, network: Network, nodes: [Node], kind: GroupKind) -> Int {
   proved require @is_for(network) and network.has_all(nodes)
   claim @is_for(network)
 
   var earliest: u32 = 0
-  for node in nodes { earliest = max(earliest, @turns_needed[node]) }
-  turn = Int(earliest) + (kind.first_turn - earliest).floor_mod(kind.period)
+  for node in nodes { earliest = max(earliest, @rounds_needed[node]) }
+  round = Int(earliest) + (kind.first_round - earliest).floor_mod(kind.period)
 
-  // Plain nodes keep their order within a turn, so they can share one with their sources.
-  needed = to_u32(if kind is :plain { turn } else { turn + 1 })
+  // Plain nodes keep their order within a round, so they can share one with their sources.
+  needed = to_u32(if kind is :plain { round } else { round + 1 })
   for node in nodes {
     for source in network.sources[node] {
-      @turns_needed[source.node] = max(@turns_needed[source.node], needed)
+      @rounds_needed[source.node] = max(@rounds_needed[source.node], needed)
     }
   }
 
-  turn
+  round
 }

@@ -7,18 +7,21 @@ import ./network { Network, Node }
 import ./order { Order }
 import ./sound { Rack, follows_its_inputs }
 
-data Member { node: u32, first: u32, second: u32 }
+// A node to run, and the two that it reads.
+data Instruction { node: u32, first: u32, second: u32 }
 
 // The cells hold each node's latest sample, but carry nothing from one call to the next.
 pub type Stepper {
-  members: List<Member>,
+  instructions: List<Instruction>,
   pub readonly heard: Node,
   cells: List<Signal>,
   pub readonly order: ProofOnly<Order>,
 }
   claim @cells.size == @order.nodes.size and @heard < @order.network.silence
-  claim @members.size + 1 == @order.nodes.size
-  claim every at, member in @members { member.is_for(@order.network, @order.nodes[at + 1]) }
+  claim @instructions.size + 1 == @order.nodes.size
+  claim every at, instruction in @instructions {
+    instruction.is_for(@order.network, @order.nodes[at + 1])
+  }
 
 pub fn Stepper.new(order: Order, heard: Node) -> Stepper {
   proved require heard < order.network.silence
@@ -26,19 +29,19 @@ pub fn Stepper.new(order: Order, heard: Node) -> Stepper {
   claim never panics
 
   Stepper {
-    members: order.nodes[1..].map(node => member_of(order.network, node)),
+    instructions: order.nodes[1..].map(node => instruction_of(order.network, node)),
     heard,
     cells: List.filled(order.nodes.size, i32(0)),
     order: proof_only(order),
   }
 }
 
-fn member_of(network: Network, node: Node) -> Member {
+fn instruction_of(network: Network, node: Node) -> Instruction {
   [first, second] = network.sources[node]
-  Member { node: u32(node), first: u32(first.node), second: u32(second.node) }
+  Instruction { node: u32(node), first: u32(first.node), second: u32(second.node) }
 }
 
-spec fn Member.is_for(self, network: Network, node: Node) -> Bool {
+spec fn Instruction.is_for(self, network: Network, node: Node) -> Bool {
   @node == node
     and network.sources.get(node) is some([first, second])
     and @first == first.node
@@ -69,7 +72,7 @@ pub fn Stepper.play(edit self, edit modules: [Module], edit out: [Sample]) {
 
     spec rack = start.after(time)
     proof follows_its_inputs(rack, turns, modules.size)
-    for at, member in @members {
+    for at, instruction in @instructions {
       invariant every node in 0..cells.size {
         if turns[node] <= at { cells[node] == rack.signal(node) }
       }
@@ -79,13 +82,16 @@ pub fn Stepper.play(edit self, edit modules: [Module], edit out: [Sample]) {
           and cells[node] == modules[node].latest
       }
 
-      (first, second) = (cells[member.first], cells[member.second])
-      prove turns[member.node] == at + 1 and member.node != modules.size
-      prove first == rack.input(member.node, 0) and second == rack.input(member.node, 1)
-      proof follows_its_inputs(rack, turns, member.node)
-      proof if member.node < modules.size { clips_its_inputs(modules[member.node], first, second) }
-      cells[member.node] = if member.node < modules.size {
-        modules[member.node].step(first, second)
+      (first, second) = (cells[instruction.first], cells[instruction.second])
+      prove turns[instruction.node] == at + 1 and instruction.node != modules.size
+      prove first == rack.input(instruction.node, 0) and second == rack.input(instruction.node, 1)
+      proof follows_its_inputs(rack, turns, instruction.node)
+      proof if instruction.node < modules.size {
+        clips_its_inputs(modules[instruction.node], first, second)
+      }
+
+      cells[instruction.node] = if instruction.node < modules.size {
+        modules[instruction.node].step(first, second)
       } else {
         add(first, second)
       }

@@ -2,7 +2,7 @@
 
 part of filters
 
-spec fn Batch.filter(self, at: Int) -> Filter {
+spec fn FilterJobs.filter(self, at: Int) -> Filter {
   require 0 <= at < @jobs.size,
     @jobs[at].module < @modules.size,
     @modules[@jobs[at].module].circuit is :filter(_)
@@ -10,7 +10,7 @@ spec fn Batch.filter(self, at: Int) -> Filter {
   @modules[@jobs[at].module].filter()
 }
 
-spec fn Batch.is_loaded(
+spec fn FilterJobs.is_loaded(
   self,
   at: Int,
   bank: Bank,
@@ -51,7 +51,7 @@ spec fn are_waiting(
 }
 
 proof fn has_its_inputs(
-  batch: Batch,
+  batch: FilterJobs,
   is_done: [Bool],
   modules: [Module],
   buffers: Buffers,
@@ -68,7 +68,7 @@ proof fn has_its_inputs(
 }
 
 proof fn finishing(
-  batch: Batch,
+  batch: FilterJobs,
   is_done: [Bool],
   at: Int,
   modules: [Module],

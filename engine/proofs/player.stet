@@ -209,7 +209,7 @@ proof fn has_filtered(
   new_buffers: Buffers,
 ) {
   require score.is_at(start, modules, buffers), allows_filters(score, start, jobs)
-  require (Batch { jobs, modules, buffers, size: score.size }).has_played(
+  require (FilterJobs { jobs, modules, buffers, size: score.size }).has_played(
     jobs.map(_ => true),
     new_modules,
     new_buffers,
