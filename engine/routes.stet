@@ -44,7 +44,7 @@ pub spec fn has_no_instant_loop(wires: [Wire]) -> Bool {
   every wire in wires { wire.is_delayed or not closes_loop(wires, wire.cord) }
 }
 
-// Rule 2: every loop has a delay, and none could be dropped.
+// Whether every loop has a delay, and none could be dropped.
 pub spec fn has_right_delays(wires: [Wire]) -> Bool {
   every wire in wires { wire.is_delayed == closes_loop(wires, wire.cord) }
 }

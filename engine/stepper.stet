@@ -48,8 +48,8 @@ spec fn Instruction.is_for(self, network: Network, node: Node) -> Bool {
     and @second == second.node
 }
 
-// A delayed cord needs no code of its own. Instant cords lead from its reader round to its source,
-// so the reader runs first, while the source's cell still has the sample before.
+// A delayed cord needs no code of its own. An Order has passed `Network.runs_in`, so the cord's
+// reader runs while its source's cell still has the sample before.
 pub fn Stepper.play(edit self, edit modules: [Module], edit out: [Sample]) {
   proved require modules.size == @order.network.silence
 

@@ -10,13 +10,13 @@ import ./placed { Cord }
 import ./routes {
   Route, Wire, are_within, closes_loop, finds_loop, gains_no_loop, has_no_instant_loop,
   has_right_delays, plugs_in_time, spliced, instant_sources, is_instant, is_route,
-  keeps_loops_by_detour, keeps_other_loops, leads_later, loses_loops, may_loop_through, swaps_loops,
+  keeps_loops_by_detour, keeps_other_loops, loses_loops, may_loop_through, swaps_loops,
 }
 
 // The wires are in the order that they were plugged in.
 pub type Wiring { pub readonly module_count: Size = 0, pub readonly wires: List<Wire> = [] }
   claim are_within(@wires, @module_count)
-  claim every wire in @wires { wire.is_delayed == closes_loop(@wires, wire.cord) }
+  claim has_right_delays(@wires)
 
 pub data NotPluggedIn {}
 
@@ -157,7 +157,7 @@ pub fn Wiring.splice(edit self, cord: Cord, module: Size) fails NotPluggedIn {
 }
 
 // Whether the second new cord has taken over the old one's delay, and the others are as they were,
-// if rule 2 allows that at all.
+// if that can leave every loop with a delay, and none needless.
 pub spec fn keeps_timing(before: [Wire], after: [Wire], cord: Cord, module: Size) -> Bool {
   at = before.find_last_where(wire => wire.cord == cord) else return false
   every is_first_delayed: Bool {
@@ -177,7 +177,7 @@ fn drop_needless_delays(edit wires: List<Wire>, module_count: Size, is_in_doubt:
 
   claim wires.map(wire => wire.cord) == (old wires).map(wire => wire.cord)
   claim are_within(wires, module_count)
-  claim every wire in wires { wire.is_delayed == closes_loop(wires, wire.cord) }
+  claim has_right_delays(wires)
   claim if has_right_delays(old wires) { wires == old wires }
   claim never panics except [too_large]
 
@@ -207,32 +207,17 @@ pub fn Wiring.sources(self) -> Graph {
   Graph.from_edges(@module_count, edges) else too_large()
 }
 
-// Rule 2: every feedback loop has a delay.
+// Every feedback loop has a delay.
 pub proof fn every_loop_has_a_delay(wiring: Wiring, route: [Wire], start: Int) {
   require route.size > 0, is_route(wiring.wires, route, start, start)
   claim any wire in route { wire.is_delayed }
 }
 
-// Rule 3: a cord is only delayed if it's in a loop, and in one that has no other delay.
+// A cord is only delayed if it's in a loop, and in one that has no other delay.
 pub proof fn every_delay_is_needed(wiring: Wiring, wire: Wire) {
   require wiring.wires.has(wire), wire.is_delayed
   claim any back: Route {
     is_route(wiring.wires, back.wires, wire.cord.to.module, wire.cord.from.module)
       and is_instant(back.wires)
-  }
-}
-
-// So in any order that has each module after its instant sources, a delayed cord's reader has its
-// turn before its source does, and gets the sample before. The stepper relies on that.
-pub proof fn delays_need_no_code(wiring: Wiring, turns: [Int]) {
-  require turns.size == wiring.module_count
-  require every wire in wiring.wires {
-    wire.is_delayed or turns[wire.cord.from.module] < turns[wire.cord.to.module]
-  }
-
-  claim every wire in wiring.wires {
-    if wire.is_delayed { turns[wire.cord.to.module] <= turns[wire.cord.from.module] }
-  } by {
-    leads_later(wiring.wires, turns, wire.cord.to.module, wire.cord.from.module)
   }
 }

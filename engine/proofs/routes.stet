@@ -175,41 +175,6 @@ proof fn route_is_found(
   }
 }
 
-pub proof fn leads_later(wires: [Wire], turns: [Int], from: Int, to: Int) {
-  require leads(wires, from, to), 0 <= from < turns.size, 0 <= to < turns.size
-  require are_within(wires, turns.size)
-  require every wire in wires {
-    wire.is_delayed or turns[wire.cord.from.module] < turns[wire.cord.to.module]
-  }
-
-  claim turns[from] <= turns[to]
-
-  prove every route: Route {
-    if is_route(wires, route.wires, from, to) and is_instant(route.wires) {
-      turns[from] <= turns[to]
-    }
-  } by {
-    runs_later(wires, turns, route.wires, from, to)
-  }
-}
-
-proof fn runs_later(wires: [Wire], turns: [Int], route: [Wire], from: Int, to: Int) {
-  require is_route(wires, route, from, to),
-    is_instant(route),
-    0 <= from < turns.size,
-    0 <= to < turns.size
-  require are_within(wires, turns.size)
-  require every wire in wires {
-    wire.is_delayed or turns[wire.cord.from.module] < turns[wire.cord.to.module]
-  }
-
-  claim turns[from] <= turns[to]
-
-  if route.last() is some(last) {
-    runs_later(wires, turns, route[..route.size - 1], from, last.cord.from.module)
-  }
-}
-
 // Taking out a cord only opens the loops that went through it.
 pub proof fn keeps_other_loops(before: [Wire], after: [Wire], lost: Cord) {
   require gains_at_most(after, before, lost)
