@@ -192,12 +192,8 @@ pub fn Patch.remove(edit self, out: Output) fails NotInPatch {
     @cords() == (old self).cords().filter(cord => cord.from != out and cord.to.module != out.module)
   }
 
-  // Every other jack means the module that it did.
-  claim every id: ModuleId {
-    if succeeds and id != out.module {
-      @keeps_module(old self, id, (old self).is_plugged(out, Input { module: id, side: :second }))
-    }
-  }
+  claim every id: ModuleId { id == out.module or @roster.has(id) == (old @roster).has(id) }
+  claim if succeeds { @keeps_modules(old self, (old self).inputs_fed_by(out)) }
 
   at = @find(out)
   if out.module == speaker_id { panic("the speaker has no output") }
@@ -229,8 +225,7 @@ fn unplug_all(edit wires: Wiring, edit modules: [Module], module: Size, rate: Sa
   claim every wire in wires.wires { not wire.cord.touches(module) }
   claim wires.cords() == cords.filter(cord => not cord.touches(module))
   claim every at, unit in modules {
-    at == module
-      or unit == (old modules)[at].skipping_reset_if(cords.has(into_reset(module, at)), rate)
+    at == module or unit == after_change((old modules)[at], cords.has(into_reset(module, at)), rate)
   }
 
   spec var pulled = cords[..0]
@@ -243,7 +238,7 @@ fn unplug_all(edit wires: Wiring, edit modules: [Module], module: Size, rate: Sa
 
     invariant every at, unit in modules {
       at == module
-        or unit == (old modules)[at].skipping_reset_if(pulled.has(into_reset(module, at)), rate)
+        or unit == after_change((old modules)[at], pulled.has(into_reset(module, at)), rate)
     }
 
     decreases wires.wires.size
@@ -259,11 +254,6 @@ spec fn into_reset(from: Size, to: Size) -> placed.Cord {
     from: placed.Output { module: from },
     to: placed.Input { module: to, side: :second },
   }
-}
-
-// Whether an id means just what it did, except that its module may now skip its reset.
-spec fn Patch.keeps_module(self, before: Patch, id: ModuleId, skips_reset: Bool) -> Bool {
-  @module_of(id) == before.module_of(id)?.skipping_reset_if(skips_reset, @sample_rate)
 }
 
 // Whether a jack is this patch's own. A patch that was given the same sample rate and the same
@@ -487,6 +477,7 @@ pub fn Patch.plug(edit self, from: Output, to: Input) {
   require @has_output(from) and @has_input(to)
 
   claim @keeps_modules(old self, [to])
+  claim identical(@roster, old @roster)
   claim @cords() == (old self).cords() + [Cord { from, to }]
 
   cord = @roster.place(Cord { from, to }) else panic("the jacks are this patch's")
@@ -496,9 +487,9 @@ pub fn Patch.plug(edit self, from: Output, to: Input) {
 }
 
 pub fn Patch.unplug(edit self, from: Output, to: Input) fails NotPluggedIn {
-  claim @keeps_modules(old self, [to])
   claim succeeds == (old self).is_plugged(from, to)
-  claim if fails { identical(self, old self) }
+  claim if succeeds { @keeps_modules(old self, [to]) } else { identical(self, old self) }
+  claim identical(@roster, old @roster)
   claim @cords() == without_one((old self).cords(), Cord { from, to })
 
   cord = @roster.place(Cord { from, to }) else fail NotPluggedIn {}
@@ -510,8 +501,9 @@ pub fn Patch.unplug(edit self, from: Output, to: Input) fails NotPluggedIn {
 // Moves either end of a cord, or both. It's the same as unplugging one and plugging in the other,
 // so the new jacks only have to be this patch's if the cord is there.
 pub fn Patch.move_cord(edit self, cord: Cord, moved: Cord) fails NotPluggedIn {
-  claim @keeps_modules(old self, [cord.to, moved.to])
   claim succeeds == (old self).is_plugged(cord.from, cord.to)
+  claim if succeeds { @keeps_modules(old self, [cord.to, moved.to]) }
+  claim identical(@roster, old @roster)
   claim if succeeds { @is_plugged(moved.from, moved.to) } else { identical(self, old self) }
   claim if succeeds { @cords() == without_one((old self).cords(), cord) + [moved] }
 
@@ -547,6 +539,7 @@ pub fn Patch.splice(edit self, cord: Cord, out: Output) fails NotInPatch | NotPl
   }
 
   claim if succeeds { @keeps_modules(old self, [cord.to]) } else { identical(self, old self) }
+  claim identical(@roster, old @roster)
   claim if succeeds {
     @cords()
       == without_one((old self).cords(), cord) + [
@@ -577,16 +570,26 @@ fn skip_reset_at(edit modules: [Module], changed: placed.Input, rate: SampleRate
   if changed.side == :second { modules[changed.module].skip_reset(rate) }
 }
 
-// Whether every module is exactly as it was, but for whether a reset among the changed inputs is
-// ready to fire.
-spec fn Patch.keeps_modules(self, before: Patch, changed: [Input]) -> Bool {
-  identical(@roster, before.roster) and every at, module in @modules {
-    if changed.any(jack => @roster.position(jack.module) == at and jack.side == :second) {
-      module.is_same_but_for_reset(before.modules[at])
-    } else {
-      identical(module, before.modules[at])
+// Whether each of this patch's modules has the same jacks as before, and is exactly as it was,
+// except that each reset among the changed inputs is skipped afresh.
+internal spec fn Patch.keeps_modules(self, before: Patch, changed: [Input]) -> Bool {
+  every id: ModuleId {
+    if @roster.has(id) {
+      before.module_of(id) is some(was)
+        and @module_of(id)
+          == after_change(was, changed.has(Input { module: id, side: :second }), before.sample_rate)
     }
   }
+}
+
+spec fn after_change(module: Module, is_at_reset: Bool, rate: SampleRate) -> Module {
+  if is_at_reset { module.with_reset_skipped(rate) } else { module }
+}
+
+spec fn Patch.inputs_fed_by(self, out: Output) -> [Input] {
+  claim every jack: Input { result.has(jack) == @is_plugged(out, jack) }
+
+  @cords().filter(cord => cord.from == out).map(cord => cord.to)
 }
 
 fn replan(edit playing: Player, wires: Wiring, modules: [Module]) {

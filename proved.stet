@@ -1,8 +1,8 @@
 // Laws about several calls. This file is only here for their proofs, and users can't import it.
 
 import ./engine/sound { Rack }
-import ./modules/counter { Counter }
-import ./modules/module { skips_its_counter, steps_its_counter }
+import ./modules/counter { Counter, skip_length }
+import ./modules/module { steps_its_counter }
 import ./patchcord {
   BlockSize, Cord, Divider, DividerKnobs, Filter, FilterKnobs, Input, Oscillator, OscillatorKnobs,
   Output, Patch, Sample, SampleRate, Sequencer, Steps,
@@ -55,15 +55,20 @@ pub fn only_a_real_rise_resets(
     }
 
     is_changed = match action {
-      :change(change) => changes_a_cord_at(patch, change, reset)
+      :change(change) => changed_inputs(patch, change).has(reset)
       :remove(out) => patch.is_plugged(out, reset)
       :play(_) => false
     }
 
-    spec skipped_until = if is_changed { now + hundredth(patch) } else { skipped_until }
+    spec skipped_until = if is_changed {
+      now + skip_length(patch.sample_rate)
+    } else {
+      skipped_until
+    }
+
     match action {
       :change(change) => apply(edit patch, change)
-      :remove(out) => remove(edit patch, out)
+      :remove(out) => patch.remove(out) catch _ {}
       :play(count) => {
         play(edit patch, count)
         spec now += count
@@ -84,26 +89,6 @@ pub fn only_a_real_rise_resets(
         }
     }
   )
-}
-
-// In samples, rounded up, and at least two.
-spec fn hundredth(patch: Patch) -> Int { max((Int(patch.sample_rate) + 99) / 100, 2) }
-
-fn remove(edit patch: Patch, out: Output) {
-  claim every reset: Input {
-    counter_at(patch, reset) is none
-      or keeps_its_counter(old patch, patch, reset, (old patch).is_plugged(out, reset))
-  }
-
-  spec before = patch
-  proof skips_its_counter(patch.sample_rate)
-  patch.remove(out) catch _ { return }
-  prove every reset: Input {
-    if counter_at(patch, reset) is some(now) {
-      now == counter_at(before, reset)
-        ?.skipping_reset_if(before.is_plugged(out, reset), before.sample_rate)
-    }
-  }
 }
 
 fn play(edit patch: Patch, count: Size) {
@@ -148,14 +133,6 @@ spec fn counter_at(patch: Patch, reset: Input) -> Counter? {
   patch.module_of(reset.module)?.counter()
 }
 
-// Whether the counter at `reset` is as it was, except that any skip has begun afresh.
-spec fn keeps_its_counter(before: Patch, after: Patch, reset: Input, is_skipped: Bool) -> Bool {
-  was = counter_at(before, reset) else return counter_at(after, reset) is none
-  counter_at(after, reset) is some(now)
-    and now.is_same_but_for_reset(was)
-    and now.skips_left == if is_skipped { hundredth(before) } else { was.skips_left }
-}
-
 spec fn reset_rose(before: Counter, after: Counter) -> Bool {
   after.is_reset_high and not before.is_reset_high
 }
@@ -166,14 +143,16 @@ spec fn follows_its_clock(before: Counter, after: Counter) -> Bool {
     and after.position == (before.position + Int(before.is_started and is_tick)) % before.length
 }
 
-fn changes_a_cord_at(patch: Patch, change: Change, jack: Input) -> Bool {
+// The inputs whose cords a change would affect, which is none if it would fail.
+fn changed_inputs(patch: Patch, change: Change) -> List<Input> {
   match change {
-    :plug(cord) => cord.to == jack
-    :unplug(cord) => patch.is_plugged(cord.from, cord.to) and cord.to == jack
-    :move_cord(cord, moved) =>
-      patch.is_plugged(cord.from, cord.to) and (cord.to == jack or moved.to == jack)
-    :splice(cord, out) =>
-      patch.has_output(out) and patch.is_plugged(cord.from, cord.to) and cord.to == jack
+    :plug(cord) => [cord.to]
+    :unplug(cord) if patch.is_plugged(cord.from, cord.to) => [cord.to]
+    :move_cord(cord, moved) if patch.is_plugged(cord.from, cord.to) => [cord.to, moved.to]
+    :splice(cord, out) if patch.has_output(out) and patch.is_plugged(cord.from, cord.to) => [
+      cord.to,
+    ]
+    :unplug(_) | :move_cord(_, _) | :splice(_, _) => []
   }
 }
 
@@ -289,9 +268,8 @@ fn plays_alike(edit one: Patch, edit other: Patch, first: Size, more: Size) -> B
 }
 
 fn apply(edit patch: Patch, change: Change) {
-  claim every reset: Input {
-    keeps_its_counter(old patch, patch, reset, changes_a_cord_at(old patch, change, reset))
-  }
+  claim every jack: Input { patch.has_input(jack) == (old patch).has_input(jack) }
+  claim patch.keeps_modules(old patch, changed_inputs(old patch, change))
 
   match change {
     :plug(cord) => patch.plug(cord.from, cord.to)

@@ -89,15 +89,14 @@ pub fn Counter.skip_reset(edit self, sample_rate: SampleRate) {
   @skips_left = max(sample_rate.ceil_div(100), 2)
 }
 
-pub spec fn Counter.skipping_reset_if(self, is_skipped: Bool, sample_rate: SampleRate) -> Counter {
-  var next = self
-  if is_skipped { next.skip_reset(sample_rate) }
-  next
+// What a change to its reset's cords should make of a counter. The claims check `skip_reset`
+// against this, so neither may call the other.
+pub spec fn Counter.with_reset_skipped(self, sample_rate: SampleRate) -> Counter {
+  Counter { ..self, skips_left: u32(skip_length(sample_rate)) }
 }
 
-pub spec fn Counter.is_same_but_for_reset(self, other: Counter) -> Bool {
-  self == (Counter { ..other, skips_left: @skips_left })
-}
+// A hundredth of a second in samples, rounded up, and at least two.
+pub spec fn skip_length(sample_rate: SampleRate) -> Int { max((Int(sample_rate) + 99) / 100, 2) }
 
 pub spec fn Counter.stepped(self, clock: Sample, reset: Sample) -> Counter {
   var next = self

@@ -37,8 +37,8 @@ pub inline fn Divider.step(edit self, clock: Signal, reset: Signal) -> Sample {
 
 pub fn Divider.skip_reset(edit self, sample_rate: SampleRate) { @counter.skip_reset(sample_rate) }
 
-pub spec fn Divider.is_same_but_for_reset(self, other: Divider) -> Bool {
-  @counter.is_same_but_for_reset(other.counter) and self == (Divider { ..other, counter: @counter })
+pub spec fn Divider.with_reset_skipped(self, sample_rate: SampleRate) -> Divider {
+  Divider { ..self, counter: @counter.with_reset_skipped(sample_rate) }
 }
 
 pub spec fn Divider.after(self, clocks: Block, resets: Block, count: Int) -> Divider {

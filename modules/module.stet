@@ -76,23 +76,20 @@ pub inline fn Module.is_skipping_reset(self) -> Bool {
   }
 }
 
-pub spec fn Module.skipping_reset_if(self, is_skipped: Bool, sample_rate: SampleRate) -> Module {
+// The same module, except that its reset, if it has one, has a whole skip ahead of it.
+pub spec fn Module.with_reset_skipped(self, sample_rate: SampleRate) -> Module {
   opaque
 
+  claim result.counter() == @counter()?.with_reset_skipped(sample_rate)
   claim every rate: SampleRate { result.obeys_its_knobs(rate) == @obeys_its_knobs(rate) }
 
-  var next = self
-  if is_skipped { next.skip_reset(sample_rate) }
-  next
-}
-
-// Whether the two can only differ in whether a reset is ready to fire.
-pub spec fn Module.is_same_but_for_reset(self, other: Module) -> Bool {
-  identical(self, Module { ..other, circuit: @circuit }) and match (@circuit, other.circuit) {
-    (:divider(unit), :divider(twin)) => unit.is_same_but_for_reset(twin)
-    (:sequencer(unit), :sequencer(twin)) => unit.is_same_but_for_reset(twin)
-    else => identical(@circuit, other.circuit)
+  circuit: Circuit = match @circuit {
+    :divider(unit) => :divider(unit.with_reset_skipped(sample_rate))
+    :sequencer(unit) => :sequencer(unit.with_reset_skipped(sample_rate))
+    :oscillator(_) | :filter(_) | :speaker => @circuit
   }
+
+  Module { ..self, circuit }
 }
 
 pub inline fn Module.oscillator(self) -> edit Oscillator {

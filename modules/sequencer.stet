@@ -83,9 +83,8 @@ pub inline fn Sequencer.step(edit self, clock: Signal, reset: Signal) -> Sample 
 
 pub fn Sequencer.skip_reset(edit self, sample_rate: SampleRate) { @counter.skip_reset(sample_rate) }
 
-pub spec fn Sequencer.is_same_but_for_reset(self, other: Sequencer) -> Bool {
-  @counter.is_same_but_for_reset(other.counter)
-    and self == (Sequencer { ..other, counter: @counter })
+pub spec fn Sequencer.with_reset_skipped(self, sample_rate: SampleRate) -> Sequencer {
+  Sequencer { ..self, counter: @counter.with_reset_skipped(sample_rate) }
 }
 
 pub spec fn Sequencer.after(self, clocks: Block, resets: Block, count: Int) -> Sequencer {

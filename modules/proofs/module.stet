@@ -42,13 +42,6 @@ pub proof fn steps_its_counter(module: Module) {
   }
 }
 
-pub proof fn skips_its_counter(sample_rate: SampleRate) {
-  claim every module: Module, is_skipped: Bool {
-    module.skipping_reset_if(is_skipped, sample_rate).counter()
-      == module.counter()?.skipping_reset_if(is_skipped, sample_rate)
-  }
-}
-
 spec fn Module.stepped_by(self, first: Signal, second: Signal) -> Module {
   var next = self
   _ = next.step(first, second)
