@@ -6,6 +6,8 @@ pub module
 // No index, sum or conversion in the package can fail.
 must only panic explicitly
 
+part edits, terms
+
 import ./engine/network { Network }
 import ./engine/placed
 import ./engine/plan
@@ -145,39 +147,6 @@ pub fn Patch.add_sequencer(edit self, take steps: Steps) -> Sequencer {
   Sequencer { clock, reset, out }
 }
 
-// The settings are a number for the kind of module, and then its knobs.
-fn Patch.add(edit self, take circuit: Circuit, settings: [Int]) -> (Input, Input, Output) {
-  proved require (Module { circuit }).obeys_its_knobs(@sample_rate)
-  claim @adds_to(old self, old circuit)
-  claim @are_newest(result.0, result.1, result.2)
-  claim every id: ModuleId {
-    if (old @roster).has_retired(id) { @roster.has_retired(id) }
-  }
-
-  module = @roster.add([Int(@sample_rate)] + settings)
-  @modules.push(Module { circuit })
-  @wiring.add_module()
-  replan(edit @player, @wiring, @modules)
-  (Input { module, side: :first }, Input { module, side: :second }, Output { module })
-}
-
-// Whether this has one more module than `before`, whose modules, cords and jacks are as they were.
-spec fn Patch.adds_to(self, before: Patch, circuit: Circuit) -> Bool {
-  identical(@modules, before.modules + [Module { circuit }])
-    and @wiring.wires == before.wiring.wires
-    and every id: ModuleId {
-      if before.roster.has(id) { @roster.position(id) == before.roster.position(id) }
-    }
-}
-
-// Whether these are the jacks of this patch's last module.
-spec fn Patch.are_newest(self, first: Input, second: Input, out: Output) -> Bool {
-  @has_output(out)
-    and @roster.position(out.module) == @modules.size - 1
-    and first == (Input { module: out.module, side: :first })
-    and second == (Input { ..first, side: :second })
-}
-
 // Removes the module that has this output, after unplugging its cords from the newest to the
 // oldest. From then on, its jacks count as another patch's.
 pub fn Patch.remove(edit self, out: Output) fails NotInPatch {
@@ -216,44 +185,159 @@ pub fn Patch.remove(edit self, out: Output) fails NotInPatch {
   replan(edit @player, @wiring, @modules)
 }
 
-fn unplug_all(edit wires: Wiring, edit modules: [Module], module: Size, rate: SampleRate) {
-  proved require modules.size == wires.module_count
+// Plugs any output into any input. A jack takes any number of cords, and an input adds them up.
+// A reset doesn't fire for a hundredth of a second after one of its cords is changed.
+pub fn Patch.plug(edit self, from: Output, to: Input) {
+  require @has_output(from) and @has_input(to)
 
-  spec cords = (old wires).cords()
+  claim @keeps_modules(old self, [to])
+  claim identical(@roster, old @roster)
+  claim @cords() == (old self).cords() + [Cord { from, to }]
 
-  claim wires.module_count == old wires.module_count
-  claim every wire in wires.wires { not wire.cord.touches(module) }
-  claim wires.cords() == cords.filter(cord => not cord.touches(module))
-  claim every at, unit in modules {
-    at == module or unit == after_change((old modules)[at], cords.has(into_reset(module, at)), rate)
-  }
-
-  spec var pulled = cords[..0]
-  while wires.newest_cord_at(module) is some(newest) {
-    invariant wires.cords().filter(cord => not cord.touches(module))
-      == cords.filter(cord => not cord.touches(module))
-    invariant every cord: placed.Cord {
-      cords.has(cord) == (pulled.has(cord) or wires.cords().has(cord))
-    }
-
-    invariant every at, unit in modules {
-      at == module
-        or unit == after_change((old modules)[at], pulled.has(into_reset(module, at)), rate)
-    }
-
-    decreases wires.wires.size
-
-    wires.unplug(newest) catch _ { panic("the cord was just found") }
-    skip_reset_at(edit modules, newest.to, rate)
-    spec pulled = pulled + [newest]
-  }
+  cord = @roster.place(Cord { from, to }) else panic("the jacks are this patch's")
+  @wiring.plug(cord)
+  skip_reset_at(edit @modules, cord.to, @sample_rate)
+  replan(edit @player, @wiring, @modules)
 }
 
-spec fn into_reset(from: Size, to: Size) -> placed.Cord {
-  placed.Cord {
-    from: placed.Output { module: from },
-    to: placed.Input { module: to, side: :second },
+pub fn Patch.unplug(edit self, from: Output, to: Input) fails NotPluggedIn {
+  claim succeeds == (old self).is_plugged(from, to)
+  claim if succeeds { @keeps_modules(old self, [to]) } else { identical(self, old self) }
+  claim identical(@roster, old @roster)
+  claim @cords() == without_one((old self).cords(), Cord { from, to })
+
+  cord = @roster.place(Cord { from, to }) else fail NotPluggedIn {}
+  @wiring.unplug(cord)
+  skip_reset_at(edit @modules, cord.to, @sample_rate)
+  replan(edit @player, @wiring, @modules)
+}
+
+// Moves either end of a cord, or both. It's the same as unplugging one and plugging in the other,
+// so the new jacks only have to be this patch's if the cord is there.
+pub fn Patch.move_cord(edit self, cord: Cord, moved: Cord) fails NotPluggedIn {
+  claim succeeds == (old self).is_plugged(cord.from, cord.to)
+  claim if succeeds { @keeps_modules(old self, [cord.to, moved.to]) }
+  claim identical(@roster, old @roster)
+  claim if succeeds { @is_plugged(moved.from, moved.to) } else { identical(self, old self) }
+  claim if succeeds { @cords() == without_one((old self).cords(), cord) + [moved] }
+
+  if not @is_plugged(cord.from, cord.to) { fail NotPluggedIn {} }
+  pulled = @roster.place(cord) else panic("the cord is plugged in")
+  plugged = @roster.place(moved) else panic("a cord can only be moved to this patch's jacks")
+  spec (named, others) = (@cords(), without_one(@wiring.cords(), pulled))
+
+  // Going from positions to jacks in steps keeps the proof quick.
+  prove others.map(own => @roster.jacks_of(own)) == without_one(named, cord) by {
+    prove named == @wiring.cords().map(own => @roster.jacks_of(own))
+    leaves_out_the_same(@roster, @wiring.cords(), pulled)
   }
+
+  @wiring.move_cord(pulled, plugged)
+  prove @wiring.wires.map(wire => @roster.jacks_of(wire.cord))
+    == others.map(own => @roster.jacks_of(own)) + [moved]
+  skip_reset_at(edit @modules, pulled.to, @sample_rate)
+  skip_reset_at(edit @modules, plugged.to, @sample_rate)
+  replan(edit @player, @wiring, @modules)
+}
+
+// Replaces a cord with two, which run through the first input of the module that has this output.
+// The second takes over any delay, and the other cords keep their timing, unless the module's own
+// cords make a new one close another loop.
+pub fn Patch.splice(edit self, cord: Cord, out: Output) fails NotInPatch | NotPluggedIn {
+  claim if not (old self).has_output(out) {
+    fails NotInPatch
+  } else if (old self).is_plugged(cord.from, cord.to) {
+    succeeds
+  } else {
+    fails NotPluggedIn
+  }
+
+  claim if succeeds { @keeps_modules(old self, [cord.to]) } else { identical(self, old self) }
+  claim identical(@roster, old @roster)
+  claim if succeeds {
+    @cords()
+      == without_one((old self).cords(), cord) + [
+        Cord { from: cord.from, to: Input { module: out.module, side: :first } },
+        Cord { from: out, to: cord.to },
+      ]
+  }
+
+  claim if succeeds {
+    @roster.place(cord) is some(own)
+      and @roster.position(out.module) is some(at)
+      and keeps_timing(old @wiring.wires, @wiring.wires, own, at)
+  }
+
+  module = @find(out)
+  pulled = @roster.place(cord) else fail NotPluggedIn {}
+  @wiring.splice(pulled, module)
+  proof leaves_out_the_same(@roster, (old @wiring).cords(), pulled)
+  skip_reset_at(edit @modules, pulled.to, @sample_rate)
+  replan(edit @player, @wiring, @modules)
+}
+
+// Fills `out`, which can have any size, with the next samples.
+pub fn Patch.render(edit self, edit out: [Sample]) {
+  spec start = (old self).rack()
+
+  claim never allocates
+  claim never frees
+  claim terminates
+  claim never panics
+  claim identical(@wiring, old @wiring) and identical(@roster, old @roster)
+  claim every at, module in @modules { module.is_set_like((old @modules)[at]) }
+
+  // Neither the block size nor the size of `out` has any part in a rack.
+  claim identical(@rack(), start.after(out.size))
+  claim every at, sample in out { sample == start.after(at + 1).latest(plan.speaker) }
+
+  // In each sample, every module steps once on what its cords carry. A delayed cord is exactly one
+  // sample late, and no other is late at all.
+  claim if @wiring.wires.size <= most_exact_cords {
+    every at in 0..out.size {
+      is_one_sample(@wiring.wires, start.after(at).modules, start.after(at + 1).modules)
+    }
+  }
+
+  prove every at in 0..out.size {
+    if @wiring.wires.size <= most_exact_cords {
+      is_one_sample(@wiring.wires, start.after(at).modules, start.after(at + 1).modules)
+    }
+  } by {
+    follows_its_wires(start.after(at), @player.turns(), @wiring.wires)
+  }
+
+  prove every at, module in start.after(out.size).modules {
+    module.is_set_like(@modules[at]) and module.obeys_its_knobs(@sample_rate)
+  } by {
+    keeps_its_settings(start, out.size, at, @sample_rate)
+  }
+
+  @player.play(edit @modules, edit out)
+}
+
+// Every cord, from the oldest to the one that was last plugged in or moved.
+pub fn Patch.cords(self) -> List<Cord> { @wiring.wires.map(wire => @roster.jacks_of(wire.cord)) }
+
+// The cords that have a one-sample delay, in the same order.
+pub fn Patch.delayed_cords(self) -> List<Cord> {
+  claim every cord: Cord {
+    result.has(cord)
+      == (@cords().has(cord)
+        and @roster.place(cord) is some(own)
+        and closes_loop(@wiring.wires, own))
+  }
+
+  @wiring.wires.filter(wire => wire.is_delayed).map(wire => @roster.jacks_of(wire.cord))
+}
+
+pub fn Patch.is_plugged(self, from: Output, to: Input) -> Bool {
+  claim result == @cords().has(Cord { from, to })
+  claim if result { @has_output(from) and @has_input(to) }
+  claim never allocates
+
+  cord = @roster.place(Cord { from, to }) else return false
+  @wiring.wires.any(wire => wire.cord == cord)
 }
 
 // Whether a jack is this patch's own. A patch that was given the same sample rate and the same
@@ -268,26 +352,6 @@ pub fn Patch.has_input(self, jack: Input) -> Bool {
   claim never allocates
 
   @roster.has(jack.module)
-}
-
-// The position of the module that has this output.
-fn Patch.find(self, out: Output) -> Size { @roster.position(out.module) else fail NotInPatch {} }
-
-spec fn Patch.circuit_of(self, out: Output) -> Circuit? { @module_of(out.module)?.circuit }
-
-// Whether nothing has changed but one module's circuit. That leaves the sample that it last played.
-spec fn Patch.only_adjusts(self, before: Patch, out: Output) -> Bool {
-  @sample_rate == before.sample_rate
-    and identical(@roster, before.roster)
-    and identical(@wiring, before.wiring)
-    and identical(@player, before.player)
-    and every at, module in @modules {
-      if @roster.position(out.module) == at {
-        module.latest == before.modules[at].latest
-      } else {
-        identical(module, before.modules[at])
-      }
-    }
 }
 
 pub fn Patch.oscillator_knobs(self, which: Oscillator) -> OscillatorKnobs fails NotInPatch {
@@ -384,6 +448,19 @@ pub fn Patch.turn_divider(edit self, which: Divider, knobs: DividerKnobs) fails 
   unit.turn(knobs)
 }
 
+// The step that a sequencer is on, counting from 0.
+pub fn Patch.position(self, steps: Sequencer) -> Int {
+  require @has_output(steps.out)
+
+  claim @module_of(steps.out.module)?.circuit is some(:sequencer(played))
+    and result == played.counter.position
+  claim never allocates
+
+  at = @roster.position(steps.out.module) else panic("the sequencer is from this patch")
+  :sequencer(unit) = @modules[at].circuit else panic("the sequencer is from this patch")
+  unit.counter.position
+}
+
 pub fn Patch.steps(self, which: Sequencer) -> Steps fails NotInPatch {
   claim if @circuit_of(which.out) is some(:sequencer(own)) {
     succeeds and result == own.steps
@@ -469,226 +546,4 @@ pub fn Patch.delete_step(edit self, which: Sequencer, at: Int) fails NotInPatch 
   module = @find(which.out)
   :sequencer(unit) = edit @modules[module].circuit else fail NotInPatch {}
   unit.delete(at)
-}
-
-// Plugs any output into any input. A jack takes any number of cords, and an input adds them up.
-// A reset doesn't fire for a hundredth of a second after one of its cords is changed.
-pub fn Patch.plug(edit self, from: Output, to: Input) {
-  require @has_output(from) and @has_input(to)
-
-  claim @keeps_modules(old self, [to])
-  claim identical(@roster, old @roster)
-  claim @cords() == (old self).cords() + [Cord { from, to }]
-
-  cord = @roster.place(Cord { from, to }) else panic("the jacks are this patch's")
-  @wiring.plug(cord)
-  skip_reset_at(edit @modules, cord.to, @sample_rate)
-  replan(edit @player, @wiring, @modules)
-}
-
-pub fn Patch.unplug(edit self, from: Output, to: Input) fails NotPluggedIn {
-  claim succeeds == (old self).is_plugged(from, to)
-  claim if succeeds { @keeps_modules(old self, [to]) } else { identical(self, old self) }
-  claim identical(@roster, old @roster)
-  claim @cords() == without_one((old self).cords(), Cord { from, to })
-
-  cord = @roster.place(Cord { from, to }) else fail NotPluggedIn {}
-  @wiring.unplug(cord)
-  skip_reset_at(edit @modules, cord.to, @sample_rate)
-  replan(edit @player, @wiring, @modules)
-}
-
-// Moves either end of a cord, or both. It's the same as unplugging one and plugging in the other,
-// so the new jacks only have to be this patch's if the cord is there.
-pub fn Patch.move_cord(edit self, cord: Cord, moved: Cord) fails NotPluggedIn {
-  claim succeeds == (old self).is_plugged(cord.from, cord.to)
-  claim if succeeds { @keeps_modules(old self, [cord.to, moved.to]) }
-  claim identical(@roster, old @roster)
-  claim if succeeds { @is_plugged(moved.from, moved.to) } else { identical(self, old self) }
-  claim if succeeds { @cords() == without_one((old self).cords(), cord) + [moved] }
-
-  if not @is_plugged(cord.from, cord.to) { fail NotPluggedIn {} }
-  pulled = @roster.place(cord) else panic("the cord is plugged in")
-  plugged = @roster.place(moved) else panic("a cord can only be moved to this patch's jacks")
-  spec (named, others) = (@cords(), without_one(@wiring.cords(), pulled))
-
-  // Going from positions to jacks in steps keeps the proof quick.
-  prove others.map(own => @roster.jacks_of(own)) == without_one(named, cord) by {
-    prove named == @wiring.cords().map(own => @roster.jacks_of(own))
-    leaves_out_the_same(@roster, @wiring.cords(), pulled)
-  }
-
-  @wiring.move_cord(pulled, plugged)
-  prove @wiring.wires.map(wire => @roster.jacks_of(wire.cord))
-    == others.map(own => @roster.jacks_of(own)) + [moved]
-  skip_reset_at(edit @modules, pulled.to, @sample_rate)
-  skip_reset_at(edit @modules, plugged.to, @sample_rate)
-  replan(edit @player, @wiring, @modules)
-}
-
-// Replaces a cord with two, which run through the first input of the module that has this output.
-// The second takes over any delay, and the other cords keep their timing, unless the module's own
-// cords make a new one close another loop.
-pub fn Patch.splice(edit self, cord: Cord, out: Output) fails NotInPatch | NotPluggedIn {
-  claim if not (old self).has_output(out) {
-    fails NotInPatch
-  } else if (old self).is_plugged(cord.from, cord.to) {
-    succeeds
-  } else {
-    fails NotPluggedIn
-  }
-
-  claim if succeeds { @keeps_modules(old self, [cord.to]) } else { identical(self, old self) }
-  claim identical(@roster, old @roster)
-  claim if succeeds {
-    @cords()
-      == without_one((old self).cords(), cord) + [
-        Cord { from: cord.from, to: Input { module: out.module, side: :first } },
-        Cord { from: out, to: cord.to },
-      ]
-  }
-
-  claim if succeeds {
-    @roster.place(cord) is some(own)
-      and @roster.position(out.module) is some(at)
-      and keeps_timing(old @wiring.wires, @wiring.wires, own, at)
-  }
-
-  module = @find(out)
-  pulled = @roster.place(cord) else fail NotPluggedIn {}
-  @wiring.splice(pulled, module)
-  proof leaves_out_the_same(@roster, (old @wiring).cords(), pulled)
-  skip_reset_at(edit @modules, pulled.to, @sample_rate)
-  replan(edit @player, @wiring, @modules)
-}
-
-// Changing an input's cords can make its signal jump, which a reset mustn't take for a rise. A
-// reset is always its module's second input.
-fn skip_reset_at(edit modules: [Module], changed: placed.Input, rate: SampleRate) {
-  proved require changed.module < modules.size
-
-  if changed.side == :second { modules[changed.module].skip_reset(rate) }
-}
-
-// Whether each of this patch's modules has the same jacks as before, and is exactly as it was,
-// except that each reset among the changed inputs is skipped afresh.
-internal spec fn Patch.keeps_modules(self, before: Patch, changed: [Input]) -> Bool {
-  every id: ModuleId {
-    if @roster.has(id) {
-      before.module_of(id) is some(was)
-        and @module_of(id)
-          == after_change(was, changed.has(Input { module: id, side: :second }), before.sample_rate)
-    }
-  }
-}
-
-spec fn after_change(module: Module, is_at_reset: Bool, rate: SampleRate) -> Module {
-  if is_at_reset { module.with_reset_skipped(rate) } else { module }
-}
-
-spec fn Patch.inputs_fed_by(self, out: Output) -> [Input] {
-  claim every jack: Input { result.has(jack) == @is_plugged(out, jack) }
-
-  @cords().filter(cord => cord.from == out).map(cord => cord.to)
-}
-
-fn replan(edit playing: Player, wires: Wiring, modules: [Module]) {
-  claim playing.is_ready(modules)
-  claim identical(playing.network(), Network(wires))
-    and is_permutation(playing.network().wires, wires.wires)
-
-  playing.retire()
-  playing = Player(Network(wires), modules, playing.block_size)
-}
-
-// Fills `out`, which can have any size, with the next samples.
-pub fn Patch.render(edit self, edit out: [Sample]) {
-  spec start = (old self).rack()
-
-  claim never allocates
-  claim never frees
-  claim terminates
-  claim never panics
-  claim identical(@wiring, old @wiring) and identical(@roster, old @roster)
-  claim every at, module in @modules { module.is_set_like((old @modules)[at]) }
-
-  // Neither the block size nor the size of `out` has any part in a rack.
-  claim identical(@rack(), start.after(out.size))
-  claim every at, sample in out { sample == start.after(at + 1).latest(plan.speaker) }
-
-  // In each sample, every module steps once on what its cords carry. A delayed cord is exactly one
-  // sample late, and no other is late at all.
-  claim if @wiring.wires.size <= most_exact_cords {
-    every at in 0..out.size {
-      is_one_sample(@wiring.wires, start.after(at).modules, start.after(at + 1).modules)
-    }
-  }
-
-  prove every at in 0..out.size {
-    if @wiring.wires.size <= most_exact_cords {
-      is_one_sample(@wiring.wires, start.after(at).modules, start.after(at + 1).modules)
-    }
-  } by {
-    follows_its_wires(start.after(at), @player.turns(), @wiring.wires)
-  }
-
-  prove every at, module in start.after(out.size).modules {
-    module.is_set_like(@modules[at]) and module.obeys_its_knobs(@sample_rate)
-  } by {
-    keeps_its_settings(start, out.size, at, @sample_rate)
-  }
-
-  @player.play(edit @modules, edit out)
-}
-
-// All that a patch's sound depends on: how its modules are joined, and the state that they're in.
-internal spec fn Patch.rack(self) -> Rack { Rack { network: @player.network(), modules: @modules } }
-
-internal spec fn Patch.module_of(self, id: ModuleId) -> Module? {
-  @modules.get(try @roster.position(id))
-}
-
-// Whether two patches are the same in all but their block sizes.
-internal spec fn Patch.is_like(self, other: Patch) -> Bool {
-  @sample_rate == other.sample_rate
-    and identical(@roster, other.roster)
-    and identical(@wiring, other.wiring)
-    and identical(@rack(), other.rack())
-}
-
-// The step that a sequencer is on, counting from 0.
-pub fn Patch.position(self, steps: Sequencer) -> Int {
-  require @has_output(steps.out)
-
-  claim @module_of(steps.out.module)?.circuit is some(:sequencer(played))
-    and result == played.counter.position
-  claim never allocates
-
-  at = @roster.position(steps.out.module) else panic("the sequencer is from this patch")
-  :sequencer(unit) = @modules[at].circuit else panic("the sequencer is from this patch")
-  unit.counter.position
-}
-
-// Every cord, from the oldest to the one that was last plugged in or moved.
-pub fn Patch.cords(self) -> List<Cord> { @wiring.wires.map(wire => @roster.jacks_of(wire.cord)) }
-
-// The cords that have a one-sample delay, in the same order.
-pub fn Patch.delayed_cords(self) -> List<Cord> {
-  claim every cord: Cord {
-    result.has(cord)
-      == (@cords().has(cord)
-        and @roster.place(cord) is some(own)
-        and closes_loop(@wiring.wires, own))
-  }
-
-  @wiring.wires.filter(wire => wire.is_delayed).map(wire => @roster.jacks_of(wire.cord))
-}
-
-pub fn Patch.is_plugged(self, from: Output, to: Input) -> Bool {
-  claim result == @cords().has(Cord { from, to })
-  claim if result { @has_output(from) and @has_input(to) }
-  claim never allocates
-
-  cord = @roster.place(Cord { from, to }) else return false
-  @wiring.wires.any(wire => wire.cord == cord)
 }

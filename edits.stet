@@ -1,0 +1,73 @@
+// The private helpers of Patch's calls. Those that run partway through a change take just the
+// fields that they need, since the patch's claims don't hold then.
+
+part of patchcord
+
+// The position of the module that has this output.
+fn Patch.find(self, out: Output) -> Size { @roster.position(out.module) else fail NotInPatch {} }
+
+// The settings are a number for the kind of module, and then its knobs.
+fn Patch.add(edit self, take circuit: Circuit, settings: [Int]) -> (Input, Input, Output) {
+  proved require (Module { circuit }).obeys_its_knobs(@sample_rate)
+  claim @adds_to(old self, old circuit)
+  claim @are_newest(result.0, result.1, result.2)
+  claim every id: ModuleId {
+    if (old @roster).has_retired(id) { @roster.has_retired(id) }
+  }
+
+  module = @roster.add([Int(@sample_rate)] + settings)
+  @modules.push(Module { circuit })
+  @wiring.add_module()
+  replan(edit @player, @wiring, @modules)
+  (Input { module, side: :first }, Input { module, side: :second }, Output { module })
+}
+
+fn unplug_all(edit wires: Wiring, edit modules: [Module], module: Size, rate: SampleRate) {
+  proved require modules.size == wires.module_count
+
+  spec cords = (old wires).cords()
+
+  claim wires.module_count == old wires.module_count
+  claim every wire in wires.wires { not wire.cord.touches(module) }
+  claim wires.cords() == cords.filter(cord => not cord.touches(module))
+  claim every at, unit in modules {
+    at == module or unit == after_change((old modules)[at], cords.has(into_reset(module, at)), rate)
+  }
+
+  spec var pulled = cords[..0]
+  while wires.newest_cord_at(module) is some(newest) {
+    invariant wires.cords().filter(cord => not cord.touches(module))
+      == cords.filter(cord => not cord.touches(module))
+    invariant every cord: placed.Cord {
+      cords.has(cord) == (pulled.has(cord) or wires.cords().has(cord))
+    }
+
+    invariant every at, unit in modules {
+      at == module
+        or unit == after_change((old modules)[at], pulled.has(into_reset(module, at)), rate)
+    }
+
+    decreases wires.wires.size
+
+    wires.unplug(newest) catch _ { panic("the cord was just found") }
+    skip_reset_at(edit modules, newest.to, rate)
+    spec pulled = pulled + [newest]
+  }
+}
+
+// Changing an input's cords can make its signal jump, which a reset mustn't take for a rise. A
+// reset is always its module's second input.
+fn skip_reset_at(edit modules: [Module], changed: placed.Input, rate: SampleRate) {
+  proved require changed.module < modules.size
+
+  if changed.side == :second { modules[changed.module].skip_reset(rate) }
+}
+
+fn replan(edit playing: Player, wires: Wiring, modules: [Module]) {
+  claim playing.is_ready(modules)
+  claim identical(playing.network(), Network(wires))
+    and is_permutation(playing.network().wires, wires.wires)
+
+  playing.retire()
+  playing = Player(Network(wires), modules, playing.block_size)
+}
