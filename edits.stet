@@ -22,34 +22,35 @@ fn Patch.add(edit self, take circuit: Circuit, settings: [Int]) -> (Input, Input
   (Input { module, side: :first }, Input { module, side: :second }, Output { module })
 }
 
-fn unplug_all(edit wires: Wiring, edit modules: [Module], module: Size, rate: SampleRate) {
-  proved require modules.size == wires.module_count
+fn unplug_all(edit wiring: Wiring, edit modules: [Module], module: Size, rate: SampleRate) {
+  proved require modules.size == wiring.module_count
 
-  spec cords = (old wires).cords()
+  spec cords = (old wiring).cords()
 
-  claim wires.module_count == old wires.module_count
-  claim every wire in wires.wires { not wire.cord.touches(module) }
-  claim wires.cords() == cords.filter(cord => not cord.touches(module))
-  claim every at, unit in modules {
-    at == module or unit == after_change((old modules)[at], cords.has(into_reset(module, at)), rate)
+  claim wiring.module_count == old wiring.module_count
+  claim every wire in wiring.wires { not wire.cord.touches(module) }
+  claim wiring.cords() == cords.filter(cord => not cord.touches(module))
+  claim every other, unit in modules {
+    other == module
+      or unit == after_change((old modules)[other], cords.has(into_reset(module, other)), rate)
   }
 
   spec var pulled = cords[..0]
-  while wires.newest_cord_at(module) is some(newest) {
-    invariant wires.cords().filter(cord => not cord.touches(module))
+  while wiring.newest_cord_at(module) is some(newest) {
+    invariant wiring.cords().filter(cord => not cord.touches(module))
       == cords.filter(cord => not cord.touches(module))
     invariant every cord: placed.Cord {
-      cords.has(cord) == (pulled.has(cord) or wires.cords().has(cord))
+      cords.has(cord) == (pulled.has(cord) or wiring.cords().has(cord))
     }
 
-    invariant every at, unit in modules {
-      at == module
-        or unit == after_change((old modules)[at], pulled.has(into_reset(module, at)), rate)
+    invariant every other, unit in modules {
+      other == module
+        or unit == after_change((old modules)[other], pulled.has(into_reset(module, other)), rate)
     }
 
-    decreases wires.wires.size
+    decreases wiring.wires.size
 
-    wires.unplug(newest) catch _ { panic("the cord was just found") }
+    wiring.unplug(newest) catch _ { panic("the cord was just found") }
     skip_reset_at(edit modules, newest.to, rate)
     spec pulled = pulled + [newest]
   }
@@ -63,11 +64,11 @@ fn skip_reset_at(edit modules: [Module], changed: placed.Input, rate: SampleRate
   if changed.side == :second { modules[changed.module].skip_reset(rate) }
 }
 
-fn replan(edit playing: Player, wires: Wiring, modules: [Module]) {
-  claim playing.is_ready(modules)
-  claim identical(playing.network(), Network(wires))
-    and is_permutation(playing.network().wires, wires.wires)
+fn replan(edit player: Player, wiring: Wiring, modules: [Module]) {
+  claim player.is_ready(modules)
+  claim identical(player.network(), Network(wiring))
+    and is_permutation(player.network().wires, wiring.wires)
 
-  playing.retire()
-  playing = Player(Network(wires), modules, playing.block_size)
+  player.retire()
+  player = Player(Network(wiring), modules, player.block_size)
 }

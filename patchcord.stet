@@ -11,12 +11,12 @@ part edits, terms
 import ./engine/network { Network }
 import ./engine/placed
 import ./engine/plan
-import ./engine/player { Player }
+import ./engine/player as engine_player { Player }
 import ./engine/routes { closes_loop }
 import ./engine/sound {
   Rack, follows_its_wires, is_one_sample, keeps_its_settings, most_exact_cords,
 }
-import ./engine/wiring { Wiring, keeps_timing, without_one }
+import ./engine/wiring as engine_wiring { Wiring, keeps_timing, without_one }
 import ./jacks { ModuleId, speaker_id }
 import ./modules/counter
 import ./modules/divider
@@ -32,12 +32,12 @@ pub type Sample = signal.Sample
 pub type Level = signal.Level
 pub type Hertz = pitch.Hertz
 pub type SampleRate = pitch.SampleRate
-pub type BlockSize = player.BlockSize
+pub type BlockSize = engine_player.BlockSize
 
 pub type Output = jacks.Output
 pub type Input = jacks.Input
 pub type Cord = jacks.Cord
-pub type NotPluggedIn = wiring.NotPluggedIn
+pub type NotPluggedIn = engine_wiring.NotPluggedIn
 
 pub type Wave = oscillator.Wave
 pub type OscillatorKnobs = oscillator.Knobs
@@ -100,15 +100,15 @@ pub type Patch {
 // The block size is the most samples that are worked on at once. It only affects speed, and
 // anything over 128 works as 128 does.
 pub fn Patch.new(sample_rate: SampleRate, block_size: BlockSize = 128) -> Patch {
-  var empty = Wiring()
-  empty.add_module()
+  var wiring = Wiring()
+  wiring.add_module()
   modules: List<Module> = [Module { circuit: :speaker }]
   Patch {
     sample_rate,
-    player: Player(Network(empty), modules, block_size),
+    player: Player(Network(wiring), modules, block_size),
     modules,
     roster: Roster(),
-    wiring: empty,
+    wiring,
   }
 }
 
@@ -164,22 +164,22 @@ pub fn Patch.remove(edit self, out: Output) fails NotInPatch {
   claim every id: ModuleId { id == out.module or @roster.has(id) == (old @roster).has(id) }
   claim if succeeds { @keeps_modules(old self, (old self).inputs_fed_by(out)) }
 
-  at = @find(out)
+  module = @find(out)
   if out.module == speaker_id { panic("the speaker has no output") }
-  proof filters_the_same(@roster, @wiring.cords(), out, at)
+  proof filters_the_same(@roster, @wiring.cords(), out, module)
   prove @cords() == @wiring.cords().map(cord => @roster.jacks_of(cord))
   prove every id: ModuleId {
     if @roster.position(id) is some(other) {
       @is_plugged(out, Input { module: id, side: :second })
-        == @wiring.cords().has(into_reset(at, other))
+        == @wiring.cords().has(into_reset(module, other))
     }
   }
 
-  unplug_all(edit @wiring, edit @modules, at, @sample_rate)
+  unplug_all(edit @wiring, edit @modules, module, @sample_rate)
   spec (named, kept) = (@roster, @wiring.cords())
-  @wiring.remove_module(at)
+  @wiring.remove_module(module)
   @roster.remove(out.module)
-  @modules.swap_remove(at)
+  @modules.swap_remove(module)
   prove @wiring.cords().map(cord => @roster.jacks_of(cord))
     == kept.map(cord => named.jacks_of(cord))
   replan(edit @player, @wiring, @modules)
@@ -264,8 +264,8 @@ pub fn Patch.splice(edit self, cord: Cord, out: Output) fails NotInPatch | NotPl
 
   claim if succeeds {
     @roster.place(cord) is some(own)
-      and @roster.position(out.module) is some(at)
-      and keeps_timing(old @wiring.wires, @wiring.wires, own, at)
+      and @roster.position(out.module) is some(module)
+      and keeps_timing(old @wiring.wires, @wiring.wires, own, module)
   }
 
   module = @find(out)
@@ -285,32 +285,32 @@ pub fn Patch.render(edit self, edit out: [Sample]) {
   claim terminates
   claim never panics
   claim identical(@wiring, old @wiring) and identical(@roster, old @roster)
-  claim every at, module in @modules { module.is_set_like((old @modules)[at]) }
+  claim every module, unit in @modules { unit.is_set_like((old @modules)[module]) }
 
   // Neither the block size nor the size of `out` has any part in a rack.
   claim identical(@rack(), start.after(out.size))
-  claim every at, sample in out { sample == start.after(at + 1).latest(plan.speaker) }
+  claim every time, sample in out { sample == start.after(time + 1).latest(plan.speaker) }
 
   // In each sample, every module steps once on what its cords carry. A delayed cord is exactly one
   // sample late, and no other is late at all.
   claim if @wiring.wires.size <= most_exact_cords {
-    every at in 0..out.size {
-      is_one_sample(@wiring.wires, start.after(at).modules, start.after(at + 1).modules)
+    every time in 0..out.size {
+      is_one_sample(@wiring.wires, start.after(time).modules, start.after(time + 1).modules)
     }
   }
 
-  prove every at in 0..out.size {
+  prove every time in 0..out.size {
     if @wiring.wires.size <= most_exact_cords {
-      is_one_sample(@wiring.wires, start.after(at).modules, start.after(at + 1).modules)
+      is_one_sample(@wiring.wires, start.after(time).modules, start.after(time + 1).modules)
     }
   } by {
-    follows_its_wires(start.after(at), @player.turns(), @wiring.wires)
+    follows_its_wires(start.after(time), @player.turns(), @wiring.wires)
   }
 
-  prove every at, module in start.after(out.size).modules {
-    module.is_set_like(@modules[at]) and module.obeys_its_knobs(@sample_rate)
+  prove every module, unit in start.after(out.size).modules {
+    unit.is_set_like(@modules[module]) and unit.obeys_its_knobs(@sample_rate)
   } by {
-    keeps_its_settings(start, out.size, at, @sample_rate)
+    keeps_its_settings(start, out.size, module, @sample_rate)
   }
 
   @player.play(edit @modules, edit out)
@@ -381,8 +381,8 @@ pub fn Patch.turn_oscillator(edit self, which: Oscillator, knobs: OscillatorKnob
   claim never allocates
   claim never panics
 
-  at = @find(which.out)
-  :oscillator(unit) = edit @modules[at].circuit else fail NotInPatch {}
+  module = @find(which.out)
+  :oscillator(unit) = edit @modules[module].circuit else fail NotInPatch {}
   unit.turn(knobs, @sample_rate)
 }
 
@@ -412,8 +412,8 @@ pub fn Patch.turn_filter(edit self, which: Filter, knobs: FilterKnobs) fails Not
   claim never allocates
   claim never panics
 
-  at = @find(which.out)
-  :filter(unit) = edit @modules[at].circuit else fail NotInPatch {}
+  module = @find(which.out)
+  :filter(unit) = edit @modules[module].circuit else fail NotInPatch {}
   unit.turn(knobs, @sample_rate)
 }
 
@@ -443,21 +443,21 @@ pub fn Patch.turn_divider(edit self, which: Divider, knobs: DividerKnobs) fails 
   claim never allocates
   claim never panics
 
-  at = @find(which.out)
-  :divider(unit) = edit @modules[at].circuit else fail NotInPatch {}
+  module = @find(which.out)
+  :divider(unit) = edit @modules[module].circuit else fail NotInPatch {}
   unit.turn(knobs)
 }
 
 // The step that a sequencer is on, counting from 0.
-pub fn Patch.position(self, steps: Sequencer) -> Int {
-  require @has_output(steps.out)
+pub fn Patch.position(self, which: Sequencer) -> Int {
+  require @has_output(which.out)
 
-  claim @module_of(steps.out.module)?.circuit is some(:sequencer(played))
-    and result == played.counter.position
+  claim @module_of(which.out.module)?.circuit is some(:sequencer(own))
+    and result == own.counter.position
   claim never allocates
 
-  at = @roster.position(steps.out.module) else panic("the sequencer is from this patch")
-  :sequencer(unit) = @modules[at].circuit else panic("the sequencer is from this patch")
+  module = @roster.position(which.out.module) else panic("the sequencer is from this patch")
+  :sequencer(unit) = @modules[module].circuit else panic("the sequencer is from this patch")
   unit.counter.position
 }
 
