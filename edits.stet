@@ -6,8 +6,8 @@ part of patchcord
 // The position of the module that has this output.
 fn Patch.find(self, out: Output) -> Size { @roster.position(out.module) else fail NotInPatch {} }
 
-// The settings are a number for the kind of module, and then its knobs.
-fn Patch.add(edit self, take circuit: Circuit, settings: [Int]) -> (Input, Input, Output) {
+// Returns the new module's jacks.
+fn Patch.add(edit self, take circuit: Circuit) -> (Input, Input, Output) {
   proved require (Module { circuit }).obeys_its_knobs(@sample_rate)
   claim @adds_to(old self, old circuit)
   claim @are_newest(result.0, result.1, result.2)
@@ -15,7 +15,7 @@ fn Patch.add(edit self, take circuit: Circuit, settings: [Int]) -> (Input, Input
     if (old @roster).has_retired(id) { @roster.has_retired(id) }
   }
 
-  module = @roster.add([Int(@sample_rate)] + settings)
+  module = @roster.add([Int(@sample_rate)] + circuit.settings())
   @modules.push(Module { circuit })
   @wiring.add_module()
   replan(edit @player, @wiring, @modules)

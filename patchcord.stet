@@ -116,8 +116,7 @@ pub fn Patch.add_oscillator(edit self, knobs: OscillatorKnobs) -> Oscillator {
   claim @adds_to(old self, :oscillator(oscillator.Oscillator(knobs, @sample_rate)))
   claim @are_newest(result.pitch, result.level, result.out)
 
-  settings = [0, Int(knobs.wave), knobs.frequency.units, knobs.level]
-  (first, second, out) = @add(:oscillator(oscillator.Oscillator(knobs, @sample_rate)), settings)
+  (first, second, out) = @add(:oscillator(oscillator.Oscillator(knobs, @sample_rate)))
   Oscillator { pitch: first, level: second, out }
 }
 
@@ -125,8 +124,7 @@ pub fn Patch.add_filter(edit self, knobs: FilterKnobs) -> Filter {
   claim @adds_to(old self, :filter(filter.Filter(knobs, @sample_rate)))
   claim @are_newest(result.input, result.cutoff, result.out)
 
-  settings = [1, Int(knobs.mode), knobs.cutoff.units, knobs.resonance]
-  (input, cutoff, out) = @add(:filter(filter.Filter(knobs, @sample_rate)), settings)
+  (input, cutoff, out) = @add(:filter(filter.Filter(knobs, @sample_rate)))
   Filter { input, cutoff, out }
 }
 
@@ -134,7 +132,7 @@ pub fn Patch.add_divider(edit self, knobs: DividerKnobs) -> Divider {
   claim @adds_to(old self, :divider(divider.Divider(knobs)))
   claim @are_newest(result.clock, result.reset, result.out)
 
-  (clock, reset, out) = @add(:divider(divider.Divider(knobs)), [2, knobs.divisor, knobs.level])
+  (clock, reset, out) = @add(:divider(divider.Divider(knobs)))
   Divider { clock, reset, out }
 }
 
@@ -142,8 +140,7 @@ pub fn Patch.add_sequencer(edit self, take steps: Steps) -> Sequencer {
   claim @adds_to(old self, :sequencer(sequencer.Sequencer(old steps)))
   claim @are_newest(result.clock, result.reset, result.out)
 
-  settings = [3] + steps.map(step => Int(step))
-  (clock, reset, out) = @add(:sequencer(sequencer.Sequencer(steps)), settings)
+  (clock, reset, out) = @add(:sequencer(sequencer.Sequencer(steps)))
   Sequencer { clock, reset, out }
 }
 

@@ -8,6 +8,8 @@ import ./signal { Level, Sample, Signal, default_level }
 
 pub data Knobs { divisor: Length, level: Level = default_level }
 
+internal fn Knobs.numbers(self) -> [Int; 2] { [@divisor, @level] }
+
 pub type Divider { pub readonly counter: Counter, level: Level }
 
 pub fn Divider.new(knobs: Knobs) -> Divider {

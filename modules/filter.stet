@@ -20,6 +20,8 @@ pub type Resonance = Int where 0 <= it <= 100
 
 pub data Knobs { mode: Mode = :low_pass, cutoff: Hertz, resonance: Resonance = 0 }
 
+internal fn Knobs.numbers(self) -> [Int; 3] { [Int(@mode), @cutoff.units, @resonance] }
+
 // The integrators keep more bits than a sample, so that a low cutoff doesn't stall them. They
 // saturate at 16 times full scale, as a circuit would at its supply voltage.
 pub const extra_bits = 14

@@ -18,6 +18,20 @@ pub type Circuit =
   | sequencer(Sequencer)
   | speaker
 
+// Numbers that tell it from any circuit that's set differently: which case it is, and then its
+// knobs or its steps.
+pub fn Circuit.settings(self) -> List<Int> {
+  match self {
+    :oscillator(unit) => [Int(Tag.oscillator)] + unit.knobs().numbers()
+    :filter(unit) => [Int(Tag.filter)] + unit.knobs().numbers()
+    :divider(unit) => [Int(Tag.divider)] + unit.knobs().numbers()
+    :sequencer(unit) => [Int(Tag.sequencer)] + unit.steps.map(step => Int(step))
+    :speaker => [Int(Tag.speaker)]
+  }
+}
+
+type Tag = oscillator | filter | divider | sequencer | speaker
+
 // `latest` is the last sample that the module put out, which is what a delayed cord carries. It's
 // kept outside loops too, since a cord may close one at any time.
 pub data Module { circuit: Circuit, latest: Sample = 0 }

@@ -13,6 +13,8 @@ pub type Wave = sine | triangle | saw | square
 
 pub data Knobs { wave: Wave, frequency: Hertz, level: Level = default_level }
 
+internal fn Knobs.numbers(self) -> [Int; 3] { [Int(@wave), @frequency.units, @level] }
+
 pub type Oscillator {
   pub readonly wave: Wave,
   speed: KnobSpeed,
