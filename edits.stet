@@ -56,10 +56,29 @@ fn unplug_all(edit wiring: Wiring, edit modules: [Module], module: Size, rate: S
   }
 }
 
+// The last module takes its position, which changes no cord's jacks.
+fn remove_unplugged(edit wiring: Wiring, edit roster: Roster, id: ModuleId, module: Size) {
+  proved require roster.size() == wiring.module_count
+  proved require roster.position(id) == module and id != speaker_id
+  proved require every wire in wiring.wires { not wire.cord.touches(module) }
+  claim wiring.cords().map(cord => roster.jacks_of(cord))
+    == (old wiring).cords().map(cord => (old roster).jacks_of(cord))
+
+  wiring.remove_module(module)
+  roster.remove(id)
+}
+
 // Changing an input's cords can make its signal jump, which a reset mustn't take for a rise. A
 // reset is always its module's second input.
 fn skip_reset_at(edit modules: [Module], changed: placed.Input, rate: SampleRate) {
   proved require changed.module < modules.size
+  claim every module, unit in modules {
+    unit == after_change(
+      (old modules)[module],
+      changed == (placed.Input { module, side: :second }),
+      rate,
+    )
+  }
 
   if changed.side == :second { modules[changed.module].skip_reset(rate) }
 }

@@ -6,7 +6,7 @@ pub module
 // No index, sum or conversion in the package can fail.
 must only panic explicitly
 
-part edits, terms
+part edits, terms, proofs/patchcord
 
 import ./engine/network { Network }
 import ./engine/placed
@@ -163,22 +163,10 @@ pub fn Patch.remove(edit self, out: Output) fails NotInPatch {
 
   module = @find(out)
   if out.module == speaker_id { panic("the speaker has no output") }
-  proof filters_the_same(@roster, @wiring.cords(), out, module)
-  prove @cords() == @wiring.cords().map(cord => @roster.jacks_of(cord))
-  prove every id: ModuleId {
-    if @roster.position(id) is some(other) {
-      @is_plugged(out, Input { module: id, side: :second })
-        == @wiring.cords().has(into_reset(module, other))
-    }
-  }
-
+  proof finds_its_cords(self, out, module)
   unplug_all(edit @wiring, edit @modules, module, @sample_rate)
-  spec (named, kept) = (@roster, @wiring.cords())
-  @wiring.remove_module(module)
-  @roster.remove(out.module)
+  remove_unplugged(edit @wiring, edit @roster, out.module, module)
   @modules.swap_remove(module)
-  prove @wiring.cords().map(cord => @roster.jacks_of(cord))
-    == kept.map(cord => named.jacks_of(cord))
   replan(edit @player, @wiring, @modules)
 }
 
@@ -221,17 +209,8 @@ pub fn Patch.move_cord(edit self, cord: Cord, moved: Cord) fails NotPluggedIn {
   if not @is_plugged(cord.from, cord.to) { fail NotPluggedIn {} }
   pulled = @roster.place(cord) else panic("the cord is plugged in")
   plugged = @roster.place(moved) else panic("a cord can only be moved to this patch's jacks")
-  spec (named, others) = (@cords(), without_one(@wiring.cords(), pulled))
-
-  // Going from positions to jacks in steps keeps the proof quick.
-  prove others.map(own => @roster.jacks_of(own)) == without_one(named, cord) by {
-    prove named == @wiring.cords().map(own => @roster.jacks_of(own))
-    leaves_out_the_same(@roster, @wiring.cords(), pulled)
-  }
-
+  proof moves_the_same(self, pulled, plugged)
   @wiring.move_cord(pulled, plugged)
-  prove @wiring.wires.map(wire => @roster.jacks_of(wire.cord))
-    == others.map(own => @roster.jacks_of(own)) + [moved]
   skip_reset_at(edit @modules, pulled.to, @sample_rate)
   skip_reset_at(edit @modules, plugged.to, @sample_rate)
   replan(edit @player, @wiring, @modules)
@@ -296,20 +275,7 @@ pub fn Patch.render(edit self, edit out: [Sample]) {
     }
   }
 
-  prove every time in 0..out.size {
-    if @wiring.wires.size <= most_exact_cords {
-      is_one_sample(@wiring.wires, start.after(time).modules, start.after(time + 1).modules)
-    }
-  } by {
-    follows_its_wires(start.after(time), @player.turns(), @wiring.wires)
-  }
-
-  prove every module, unit in start.after(out.size).modules {
-    unit.is_set_like(@modules[module]) and unit.obeys_its_knobs(@sample_rate)
-  } by {
-    keeps_its_settings(start, out.size, module, @sample_rate)
-  }
-
+  proof plays_as_wired(self, out.size)
   @player.play(edit @modules, edit out)
 }
 
