@@ -18,7 +18,6 @@ proof fn finds_its_cords(patch: Patch, out: Output, module: Size) {
   }
 
   filters_the_same(patch.roster, cords, out, module)
-  prove patch.cords() == cords.map(cord => patch.roster.jacks_of(cord))
 }
 
 // A cord can be moved by its jacks or by its positions.

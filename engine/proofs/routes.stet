@@ -202,6 +202,8 @@ pub proof fn keeps_loops_by_detour(before: [Wire], after: [Wire], lost: Cord, vi
 
       // then the second,
       one_wire_leads(after, via, lost.to.module)
+
+      // which brings it to the old cord's reader,
       leads_through(after, wire.cord.to.module, via, lost.to.module)
 
       // and goes on as it did.
@@ -226,6 +228,8 @@ pub proof fn plugs_in_time(wires: [Wire], at: Int, module: Size, is_first_delaye
   if closes_loop(wires, first.cord) { leads_before(after, wires, cord, module, cord.from.module) }
   if first.is_delayed {
     leads_before(wires, after, second.cord, module, cord.from.module)
+
+    // If both new wires are delayed, the splice adds no instant one.
     if second.is_delayed { loses_loops(wires, after) }
   }
 
