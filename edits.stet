@@ -15,11 +15,11 @@ fn Patch.add(edit self, take circuit: Circuit) -> (Input, Input, Output) {
     if (old @roster).has_retired(id) { @roster.has_retired(id) }
   }
 
-  module = @roster.add([Int(@sample_rate)] + circuit.settings())
+  id = @roster.add([Int(@sample_rate)] + circuit.settings())
   @modules.push(Module { circuit })
   @wiring.add_module()
   replan(edit @player, @wiring, @modules)
-  (Input { module, side: :first }, Input { module, side: :second }, Output { module })
+  (Input { module: id, side: :first }, Input { module: id, side: :second }, Output { module: id })
 }
 
 fn unplug_all(edit wiring: Wiring, edit modules: [Module], module: Size, rate: SampleRate) {

@@ -1,5 +1,7 @@
 // A miniature modular synthesizer. Add modules to a Patch, plug cords between them, and ask it for
 // audio. Its cords and its modules can be changed between any two samples.
+//
+// This file has all of the calls. Each begins with its claims, whose terms are in terms.stet.
 
 pub module
 
@@ -158,6 +160,7 @@ pub fn Patch.remove(edit self, out: Output) fails NotInPatch {
     @cords() == (old self).cords().filter(cord => cord.from != out and cord.to.module != out.module)
   }
 
+  // Every other jack means the module that it did.
   claim every id: ModuleId { id == out.module or @roster.has(id) == (old @roster).has(id) }
   claim if succeeds { @keeps_modules(old self, (old self).inputs_fed_by(out)) }
 

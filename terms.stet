@@ -63,6 +63,7 @@ internal spec fn Patch.keeps_modules(self, before: Patch, changed: [Input]) -> B
   }
 }
 
+// What a change to the cords should make of one module, given whether it's at that module's reset.
 spec fn after_change(module: Module, is_at_reset: Bool, rate: SampleRate) -> Module {
   if is_at_reset { module.with_reset_skipped(rate) } else { module }
 }

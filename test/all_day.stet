@@ -6,6 +6,10 @@ import ./timing { check_time }
 
 data WrongSample { round: Int }
 
+WrongSample is Shown {
+  fn text(self) -> Text { "the tune was on the wrong note in round {@round}" }
+}
+
 const round_count = 100_000
 
 // This is less than one byte for each round.
