@@ -54,6 +54,11 @@ Clocks and resets:
   A divider is silent until its first tick, even if it's turned.
 - A reset goes to the first step at once. If the clock is high, that tick counts as the first,
   so the tune isn't waiting, and stays on that note if a step is inserted before it.
+- A move skips the reset at both its old and its new input, even if only the cord's source changes, or
+  it's moved to where it was. Another change starts the skip afresh, and only samples that are played
+  use it up.
+- A skipped rise isn't put off. If the reset reads above 0 in the last skipped sample, it has to fall to
+  0 or less and rise again before it fires.
 - A delayed cord brings a rise to a reset one sample late. So if its source rises in the last
   sample that the reset skips, the reset fires in the one after.
 - Moving a clock's cord from a low signal to a high one is a tick, as it would be on hardware. So can a
@@ -74,6 +79,16 @@ Cords and delays:
 - A module can be spliced into one of its own cords, and then it feeds itself.
 - After a splice into a delayed cord, the second new cord starts with the module's own last sample.
   The sample that was on its way along the old cord is dropped.
+
+Memory:
+- A buffer is 320 bytes, and an input with three or more cords uses a running sum of 512. A chain or a
+  ring of 100 modules takes two buffers. Filters and loops run in batches of up to 24, so 200 filtered
+  voices take 25. Many voices that each go to two places can take one each, and so can each input of a
+  loop that's fed from outside it.
+- The space for working out filter tunings and oscillator waves ahead of time is at most 36 KB, however
+  large the patch.
+- `position`, `is_plugged`, `has_input` and `has_output` allocate nothing. Inserting or deleting a step
+  may allocate.
 
 Copies and failures:
 - Whether another patch counts as a copy goes by the modules as they were added, including any that
