@@ -15,7 +15,7 @@ fn Patch.add(edit self, take circuit: Circuit) -> (Input, Input, Output) {
     if (old @roster).has_retired(id) { @roster.has_retired(id) }
   }
 
-  id = @roster.add([Int(@sample_rate)] + circuit.settings())
+  id = @roster.add(circuit.settings(@sample_rate))
   @modules.push(Module { circuit })
   @wiring.add_module()
   replan(edit @player, @wiring, @modules)

@@ -18,15 +18,16 @@ pub type Circuit =
   | sequencer(Sequencer)
   | speaker
 
-// Numbers that tell it from any circuit that's set differently: which case it is, and then its
-// knobs or its steps.
-pub fn Circuit.settings(self) -> List<Int> {
+// Numbers that tell it from any circuit that's set differently: its sample rate, which case it is,
+// and then its knobs or its steps.
+pub fn Circuit.settings(self, sample_rate: SampleRate) -> List<Int> {
+  rate = Int(sample_rate)
   match self {
-    :oscillator(unit) => [Int(Tag.oscillator)] + unit.knobs().numbers()
-    :filter(unit) => [Int(Tag.filter)] + unit.knobs().numbers()
-    :divider(unit) => [Int(Tag.divider)] + unit.knobs().numbers()
-    :sequencer(unit) => [Int(Tag.sequencer)] + unit.steps.map(step => Int(step))
-    :speaker => [Int(Tag.speaker)]
+    :oscillator(unit) => [rate, Int(Tag.oscillator)] + unit.knobs().numbers()
+    :filter(unit) => [rate, Int(Tag.filter)] + unit.knobs().numbers()
+    :divider(unit) => [rate, Int(Tag.divider)] + unit.knobs().numbers()
+    :sequencer(unit) => [rate, Int(Tag.sequencer)] + unit.steps.map(step => Int(step))
+    :speaker => [rate, Int(Tag.speaker)]
   }
 }
 
